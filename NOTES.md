@@ -1,0 +1,23 @@
+# Notes
+
+## Open questions
+SPEC.md is silent on these. Each has the answer that the package gives today.
+
+- **What if two call chains wait for each other?** Neither is looping back, so neither may reenter,
+  and their mail would wait forever. The call that would close the circle is handed back.
+- **May a turn have several calls open at once?** No. A chain is a line and not a tree, so a turn
+  makes its calls one after another. It can send any number of one-way messages.
+- **What if an entity's save never succeeds?** It stays loaded and keeps serving mail, and the save
+  is retried without end. That holds up a shutdown too, since giving up would lose its changes.
+- **What if a load, a turn or a save never ends?** The package waits. Only the caller can stop that
+  work, and going on without it could make a second instance or let an old save land on a new one.
+
+## Rules that must always hold
+1. An entity never has two live instances.
+2. An entity is never unloaded with unsaved changes.
+3. An entity is never saved or unloaded in the middle of a turn, or while it waits on a call.
+4. Every accepted message is delivered or handed back exactly once, even if it arrives while its
+   entity is being saved.
+5. An entity runs one turn at a time, and only the chain that it's waiting on may reenter it.
+6. Nothing waits forever: if the caller carries out its orders, all mail is dealt with and every
+   idle entity leaves memory.

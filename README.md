@@ -1,0 +1,2 @@
+# sleepers
+Loads, runs, saves and unloads addressable entities as messages arrive.
