@@ -1,0 +1,31 @@
+// Each of these takes the directory's next order, and expects it to be the one described.
+import sleepers { Directory, Load, Reason, Turn, Undelivered }
+
+pub type Rooms = Directory<Text, Text>
+
+pub fn expect_load(edit rooms: Rooms, address: Str) -> Load<Text> {
+  order = rooms.next_order()
+  some(:load(load)) = order else panic("expected a load of {address}")
+  expect load.address == address
+  load
+}
+
+pub fn expect_run(edit rooms: Rooms, address: Str, message: Str) -> Turn<Text> {
+  order = rooms.next_order()
+  some(:run(turn, delivered)) = order else panic("expected {address} to run {message}")
+  expect turn.address == address and delivered == message
+  turn
+}
+
+pub fn expect_hand_back(edit rooms: Rooms, to: Str, message: Str, reason: Reason) {
+  expect rooms.next_order() == :hand_back(Undelivered<Text, Text> { to, message, reason })
+}
+
+pub fn expect_nothing(edit rooms: Rooms) { expect rooms.next_order() is none }
+
+// Sends a message to a sleeping entity, and returns the turn that handles it.
+pub fn wake(edit rooms: Rooms, address: Str, message: Str) -> Turn<Text> {
+  rooms.send(address, message)
+  rooms.loaded(expect_load(edit rooms, address))
+  expect_run(edit rooms, address, message)
+}
