@@ -21,3 +21,9 @@ SPEC.md is silent on these. Each has the answer that the package gives today.
 5. An entity runs one turn at a time, and only the chain that it's waiting on may reenter it.
 6. Nothing waits forever: if the caller carries out its orders, all mail is dealt with and every
    idle entity leaves memory.
+
+## Other rules
+- An entity's mail runs in the order that it arrived. Entities that are ready take turns.
+- A failed load hands back all the mail that was waiting for it, and isn't retried until more comes.
+- An entity that no turn has changed is unloaded without a save.
+- While a store is down, at least one waiting message runs between two attempts to save.

@@ -7,10 +7,15 @@ pub type Order<Address, Message> =
   | load(Load<Address>)
   // Give the message to the instance, and then call `finish`.
   | run(Turn<Address>, Message)
+  // Write the instance's state to storage, and then call `saved` or `save_failed`.
+  | save(Save<Address>)
+  // Drop the instance before you carry out any later order. There's nothing to report.
+  | unload(Address)
   // The message won't be delivered, and is the caller's again.
   | hand_back(Undelivered<Address, Message>)
 
 pub type Load<Address> { pub readonly address: Address, internal readonly number: Int }
+pub type Save<Address> { pub readonly address: Address, internal readonly number: Int }
 
 // The handling of one message by one entity.
 pub type Turn<Address> { pub readonly address: Address, internal readonly number: Int }
@@ -19,12 +24,20 @@ internal fn Load.new(take address: Address, number: Int) -> Load<Address> {
   Load { address, number }
 }
 
+internal fn Save.new(take address: Address, number: Int) -> Save<Address> {
+  Save { address, number }
+}
+
 internal fn Turn.new(take address: Address, number: Int) -> Turn<Address> {
   Turn { address, number }
 }
 
 Load is Equal
+Save is Equal
 Turn is Equal
+
+// Whether a turn changed anything that has to be saved.
+pub type Outcome = changed | unchanged
 
 pub data Undelivered<Address, Message> { to: Address, message: Message, reason: Reason }
 

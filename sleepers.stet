@@ -7,16 +7,23 @@ pub module
 
 import ./agenda { Agenda, Booking }
 import ./entity { Entity }
+import ./options as settings
 import ./orders
 
+pub type Options = settings.Options
+pub type Delay = settings.Delay
+pub type RetryDelay = settings.RetryDelay
 pub type Order<Address, Message> = orders.Order<Address, Message>
 pub type Load<Address> = orders.Load<Address>
+pub type Save<Address> = orders.Save<Address>
 pub type Turn<Address> = orders.Turn<Address>
+pub type Outcome = orders.Outcome
 pub type Undelivered<Address, Message> = orders.Undelivered<Address, Message>
 pub type Reason = orders.Reason
 pub type StaleTicket = orders.StaleTicket
 
 pub type Directory<Address: Key + Copy + Owned, Message: Owned> {
+  options: Options,
   // An entity that's asleep and has no mail isn't here, so it costs nothing.
   residents: Map<Address, Resident<Address, Message>> = Map(),
   agenda: Agenda<Address> = Agenda.new(),
@@ -29,30 +36,40 @@ type Resident<Address: Owned, Message: Owned> {
   booking: Booking = :unbooked,
 }
 
-pub fn Directory.new() -> Directory<Address, Message> { Directory {} }
+pub fn Directory.new(options: Options = Options {}) -> Directory<Address, Message> {
+  Directory { options }
+}
 
 // Accepts a message, which a later order either delivers or hands back.
 pub fn Directory.send(edit self, to: Address, take message: Message) {
   edit resident = @residents.get_or_insert_by(to, () => Resident {})
   resident.entity.post(message)
-  rebook(edit @agenda, to, edit resident)
+  rebook(edit @agenda, to, edit resident, @options)
 }
 
 // Returns the next thing to do, or none if there's nothing for now.
-pub fn Directory.next_order(edit self) -> Order<Address, Message>? {
+pub fn Directory.next_order(edit self, now: MonotonicTime) -> Order<Address, Message>? {
   if @undelivered.pop_front() is some(mail) { return :hand_back(mail) }
-  address = try @agenda.pop()
+  address = try @agenda.pop(now)
   edit resident = @residents.get(address) else panic("the agenda holds only residents")
   resident.booking = :unbooked
   @tickets_given += 1
-  resident.entity.give_order(address, @tickets_given)
+  order = resident.entity.give_order(address, @tickets_given)
+  if order is :unload(_) { _ = @residents.swap_remove(address) }
+  order
+}
+
+// How long the caller can sleep before `next_order` has something to return. None means that only a
+// message or a report can bring another order.
+pub fn Directory.wait_time(self, now: MonotonicTime) -> Duration? {
+  if @undelivered.is_empty() { @agenda.wait_time(now) } else { 0s }
 }
 
 // Reports that the entity's instance is ready to run.
 pub fn Directory.loaded(edit self, load: Load<Address>) fails StaleTicket {
   edit resident = @residents.get(load.address) else fail StaleTicket {}
   resident.entity.loaded(load.number)
-  rebook(edit @agenda, load.address, edit resident)
+  rebook(edit @agenda, load.address, edit resident, @options)
 }
 
 // Reports that no instance was made. The entity's mail is handed back, and its next message starts
@@ -67,10 +84,27 @@ pub fn Directory.load_failed(edit self, load: Load<Address>) fails StaleTicket {
 }
 
 // Reports that a turn has ended.
-pub fn Directory.finish(edit self, turn: Turn<Address>) fails StaleTicket {
+pub fn Directory.finish(edit self, turn: Turn<Address>, outcome: Outcome, now: MonotonicTime)
+    fails StaleTicket {
   edit resident = @residents.get(turn.address) else fail StaleTicket {}
-  resident.entity.finish(turn.number)
-  rebook(edit @agenda, turn.address, edit resident)
+  resident.entity.finish(turn.number, outcome, now)
+  rebook(edit @agenda, turn.address, edit resident, @options)
+}
+
+// Reports that the entity's state is in storage. If mail arrived meanwhile, the same instance runs
+// it.
+pub fn Directory.saved(edit self, save: Save<Address>) fails StaleTicket {
+  edit resident = @residents.get(save.address) else fail StaleTicket {}
+  resident.entity.saved(save.number)
+  rebook(edit @agenda, save.address, edit resident, @options)
+}
+
+// Reports that the state may not be in storage. The entity stays loaded and goes on with its mail,
+// and the save is ordered again after `retry_after`.
+pub fn Directory.save_failed(edit self, save: Save<Address>, now: MonotonicTime) fails StaleTicket {
+  edit resident = @residents.get(save.address) else fail StaleTicket {}
+  resident.entity.save_failed(save.number, now + @options.retry_after)
+  rebook(edit @agenda, save.address, edit resident, @options)
 }
 
 // The number of entities that are loaded or have mail.
@@ -81,6 +115,7 @@ fn rebook<Address: Copy + Owned, Message: Owned>(
   edit agenda: Agenda<Address>,
   address: Address,
   edit resident: Resident<Address, Message>,
+  options: Options,
 ) {
-  if resident.entity.is_ready() { agenda.book(address, edit resident.booking) }
+  agenda.book(address, edit resident.booking, resident.entity.due(options))
 }

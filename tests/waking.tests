@@ -1,5 +1,5 @@
 import sleepers { Directory, StaleTicket }
-import ./helpers { Rooms, expect_hand_back, expect_load, expect_nothing, expect_run, wake }
+import ./helpers { Rooms, expect_hand_back, expect_load, expect_nothing, expect_run, now, wake }
 
 test "mail waits for one load, and then runs in order, a turn at a time" {
   var rooms = Rooms.new()
@@ -11,8 +11,8 @@ test "mail waits for one load, and then runs in order, a turn at a time" {
   rooms.loaded(load)
   first = expect_run(edit rooms, "hall", "first")
   expect_nothing(edit rooms)
-  rooms.finish(first)
-  rooms.finish(expect_run(edit rooms, "hall", "second"))
+  rooms.finish(first, :unchanged, now())
+  rooms.finish(expect_run(edit rooms, "hall", "second"), :unchanged, now())
   expect_nothing(edit rooms)
 }
 
@@ -22,10 +22,10 @@ test "entities run side by side, and a long mailbox doesn't hold up the others" 
   attic = wake(edit rooms, "attic", "a1")
   for message in ["h2", "h3"] { rooms.send("hall", message) }
   rooms.send("attic", "a2")
-  rooms.finish(hall)
-  rooms.finish(attic)
+  rooms.finish(hall, :unchanged, now())
+  rooms.finish(attic, :unchanged, now())
 
-  rooms.finish(expect_run(edit rooms, "hall", "h2"))
+  rooms.finish(expect_run(edit rooms, "hall", "h2"), :unchanged, now())
   _ = expect_run(edit rooms, "attic", "a2")
   _ = expect_run(edit rooms, "hall", "h3")
 }
@@ -64,9 +64,9 @@ test "finishing a turn twice doesn't end the next one" {
   var rooms = Rooms.new()
   first = wake(edit rooms, "hall", "first")
   for message in ["second", "third"] { rooms.send("hall", message) }
-  rooms.finish(first)
+  rooms.finish(first, :unchanged, now())
   _ = expect_run(edit rooms, "hall", "second")
-  expect rooms.finish(first) fails StaleTicket {}
+  expect rooms.finish(first, :unchanged, now()) fails StaleTicket {}
   expect_nothing(edit rooms)
 }
 
@@ -75,9 +75,9 @@ unique type Parcel { grams: Int }
 test "an address can be any key, and a message needn't be one that can be copied" {
   var lockers = Directory<(Text, Int), Parcel>.new()
   lockers.send(("north", 7), Parcel { grams: 250 })
-  some(:load(load)) = lockers.next_order() else panic("expected a load")
+  some(:load(load)) = lockers.next_order(now()) else panic("expected a load")
   lockers.loaded(load)
-  expect lockers.next_order() is some(:run(turn, parcel))
+  expect lockers.next_order(now()) is some(:run(turn, parcel))
     and turn.address == ("north", 7)
     and parcel.grams == 250
 }

@@ -1,0 +1,13 @@
+// The settings of a directory.
+
+pub type Delay = Duration where it >= 0s
+
+// With no delay at all, a store that's down would be asked again in a loop that never rests.
+pub type RetryDelay = Duration where it > 0s
+
+pub data Options {
+  // How long after its last turn an entity is saved, if it has to be, and unloaded.
+  idle_after: Delay = 5m,
+  // How long after a failed save it's tried again.
+  retry_after: RetryDelay = 5s,
+}
