@@ -27,3 +27,4 @@ SPEC.md is silent on these. Each has the answer that the package gives today.
 - A failed load hands back all the mail that was waiting for it, and isn't retried until more comes.
 - An entity that no turn has changed is unloaded without a save.
 - While a store is down, at least one waiting message runs between two attempts to save.
+- A save that's due goes ahead of waiting mail only once a turn has ended at or after its time.

@@ -6,8 +6,8 @@ import ./orders { Load, Order, Outcome, Save, StaleTicket, Turn }
 // A number is that of the ticket whose report the entity is waiting for.
 internal type Phase = asleep | loading(Int) | awake | saving(Int)
 
-// How the instance compares with what's in storage. A failed save holds the time to try again.
-type Changes = saved | unsaved | save_failed(MonotonicTime)
+// How the instance compares with what's in storage. Each time is when the next save is due.
+type Changes = saved | unsaved(MonotonicTime) | save_failed(MonotonicTime)
 
 internal type Entity<Address: Owned, Message: Owned> {
   phase: Phase = :asleep,
@@ -24,8 +24,10 @@ internal fn Entity.post(edit self, take message: Message) { @mailbox.push_back(m
 internal fn Entity.due(self, options: Options) -> Due {
   if @next_step() is none { return :after_report }
   if not @mailbox.is_empty() { return :now }
+  idle_at = @last_turn_ended + options.idle_after
   match @changes {
-    :saved | :unsaved => :at(@last_turn_ended + options.idle_after)
+    :saved => :at(idle_at)
+    :unsaved(save_at) => :at(min(save_at, idle_at))
     :save_failed(retry_at) => :at(retry_at)
   }
 }
@@ -48,8 +50,7 @@ fn Entity.next_step(self) -> Step? {
 fn Entity.is_save_next(self) -> Bool {
   match @changes {
     :saved => false
-    :unsaved => @mailbox.is_empty()
-    :save_failed(retry_at) => @mailbox.is_empty() or retry_at <= @last_turn_ended
+    :unsaved(save_at) | :save_failed(save_at) => @mailbox.is_empty() or save_at <= @last_turn_ended
   }
 }
 
@@ -93,12 +94,17 @@ internal fn Entity.load_failed(edit self, number: Int) -> List<Message> fails St
   replace(edit @mailbox, Deque()).into_list()
 }
 
-internal fn Entity.finish(edit self, number: Int, outcome: Outcome, now: MonotonicTime)
-    fails StaleTicket {
+internal fn Entity.finish(
+  edit self,
+  number: Int,
+  outcome: Outcome,
+  now: MonotonicTime,
+  options: Options,
+) fails StaleTicket {
   if @running != number { fail StaleTicket {} }
   @running = none
   @last_turn_ended = now
-  if outcome is :changed and @changes is :saved { @changes = :unsaved }
+  if outcome is :changed and @changes is :saved { @changes = :unsaved(now + options.save_after) }
 }
 
 // No turn runs during a save, so one that succeeds has covered every change.

@@ -87,7 +87,7 @@ pub fn Directory.load_failed(edit self, load: Load<Address>) fails StaleTicket {
 pub fn Directory.finish(edit self, turn: Turn<Address>, outcome: Outcome, now: MonotonicTime)
     fails StaleTicket {
   edit resident = @residents.get(turn.address) else fail StaleTicket {}
-  resident.entity.finish(turn.number, outcome, now)
+  resident.entity.finish(turn.number, outcome, now, @options)
   rebook(edit @agenda, turn.address, edit resident, @options)
 }
 

@@ -3,7 +3,7 @@ import ./helpers {
   Rooms, expect_load, expect_nothing, expect_run, expect_save, expect_unload, now, pass, wake,
 }
 
-const options = Options { idle_after: 60s, retry_after: 5s }
+const options = Options { idle_after: 60s, save_after: 1h, retry_after: 5s }
 
 // Returns a directory whose hall has unsaved changes, and has just gone idle.
 fn with_idle_hall() -> Rooms {
