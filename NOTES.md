@@ -28,3 +28,5 @@ SPEC.md is silent on these. Each has the answer that the package gives today.
 - An entity that no turn has changed is unloaded without a save.
 - While a store is down, at least one waiting message runs between two attempts to save.
 - A save that's due goes ahead of waiting mail only once a turn has ended at or after its time.
+- A call that loops back runs ahead of the entity's other mail. A one-way message never reenters.
+- A call that can't be delivered is handed back before its turn is resumed.

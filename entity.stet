@@ -1,7 +1,7 @@
 // The life of one entity. It knows nothing of the others.
 import ./agenda { Due }
 import ./options { Options }
-import ./orders { Load, Order, Outcome, Save, StaleTicket, Turn }
+import ./orders { CallEnd, Chain, Load, Order, Outcome, Save, StaleTicket, Turn }
 
 // A number is that of the ticket whose report the entity is waiting for.
 internal type Phase = asleep | loading(Int) | awake | saving(Int)
@@ -9,21 +9,41 @@ internal type Phase = asleep | loading(Int) | awake | saving(Int)
 // How the instance compares with what's in storage. Each time is when the next save is due.
 type Changes = saved | unsaved(MonotonicTime) | save_failed(MonotonicTime)
 
+// `caller` is the turn that waits for the message to be handled, if it was sent by `call`.
+internal data Mail<Address: Owned, Message: Owned> { message: Message, caller: Turn<Address>? }
+
+type OpenTurn<Address: Owned> { number: Int, chain: Chain, caller: Turn<Address>? }
+
 internal type Entity<Address: Owned, Message: Owned> {
   phase: Phase = :asleep,
-  mailbox: Deque<Message> = Deque(),
-  running: Int? = none,
+  mailbox: Deque<Mail<Address, Message>> = Deque(),
+  running: OpenTurn<Address>? = none,
+  // The turns that wait on a call, outermost first. Each later one has reentered the one before.
+  waiting: List<OpenTurn<Address>> = [],
+  // How the innermost of those calls ended, until its turn is resumed.
+  call_end: CallEnd? = none,
   changes: Changes = :saved,
   last_turn_ended: MonotonicTime = MonotonicTime.distant_past(),
 }
 
 internal fn Entity.new() -> Entity<Address, Message> { Entity {} }
 
-internal fn Entity.post(edit self, take message: Message) { @mailbox.push_back(message) }
+// The chain that has a turn open here, if any. Until that ends, mail from all others has to wait.
+internal fn Entity.holder(self) -> Chain? { @running?.chain else @waiting.last()?.chain }
+
+// Whether the mail is a call from the chain that this entity is waiting on.
+internal fn Entity.is_reentry(self, mail: Mail<Address, Message>) -> Bool {
+  mail.caller is some(caller) and @holder() == caller.chain
+}
+
+// A call that loops back goes ahead of the other mail, which can't run until it has.
+internal fn Entity.post(edit self, take mail: Mail<Address, Message>) {
+  if @is_reentry(mail) { @mailbox.push_front(mail) } else { @mailbox.push_back(mail) }
+}
 
 internal fn Entity.due(self, options: Options) -> Due {
   if @next_step() is none { return :after_report }
-  if not @mailbox.is_empty() { return :now }
+  if not @mailbox.is_empty() or not @waiting.is_empty() { return :now }
   idle_at = @last_turn_ended + options.idle_after
   match @changes {
     :saved => :at(idle_at)
@@ -32,7 +52,7 @@ internal fn Entity.due(self, options: Options) -> Due {
   }
 }
 
-type Step = load | run | save | unload
+type Step = load | run | resume | save | unload
 
 // What the entity will do when it's due, or none if it's waiting for a report.
 fn Entity.next_step(self) -> Step? {
@@ -40,9 +60,15 @@ fn Entity.next_step(self) -> Step? {
     :asleep => :load
     :loading(_) | :saving(_) => none
     :awake if @running is not none => none
+    :awake if not @waiting.is_empty() => @next_step_in_call()
     :awake if @is_save_next() => :save
     :awake => if @mailbox.is_empty() { :unload } else { :run }
   }
+}
+
+fn Entity.next_step_in_call(self) -> Step? {
+  if @call_end is not none { return :resume }
+  if @mailbox.first() is some(mail) and @is_reentry(mail) { :run } else { none }
 }
 
 // A save that's overdue goes ahead of the mail, or a busy entity would never be saved. It's judged
@@ -67,9 +93,18 @@ internal fn Entity.give_order(
       :load(Load.new(address, number))
     }
     :run => {
-      message = @mailbox.pop_front() else panic("an entity that's due to run has mail")
-      @running = number
-      :run(Turn.new(address, number), message)
+      mail = @mailbox.pop_front() else panic("an entity that's due to run has mail")
+      Mail { message, caller } = take mail
+      chain = caller?.chain else number
+      @running = OpenTurn { number, chain, caller }
+      :run(Turn.new(address, number, chain), message)
+    }
+    :resume => {
+      turn = @waiting.pop() else panic("an entity that's due to resume has a waiting turn")
+      end = @call_end.take() else panic("a turn is resumed when its call has ended")
+      ticket = Turn.new(address, turn.number, turn.chain)
+      @running = turn
+      :resume(ticket, end)
     }
     :save => {
       @phase = :saving(number)
@@ -88,23 +123,42 @@ internal fn Entity.loaded(edit self, number: Int) fails StaleTicket {
 }
 
 // Returns the mail that was waiting for the load.
-internal fn Entity.load_failed(edit self, number: Int) -> List<Message> fails StaleTicket {
+internal fn Entity.load_failed(edit self, number: Int) -> List<Mail<Address, Message>>
+    fails StaleTicket {
   if @phase != :loading(number) { fail StaleTicket {} }
   @phase = :asleep
   replace(edit @mailbox, Deque()).into_list()
 }
 
+// Makes the running turn wait on a call.
+internal fn Entity.suspend(edit self, number: Int) fails StaleTicket {
+  @waiting.push(@take_running(number))
+}
+
+// Lets the innermost waiting turn go on. No other's call can end, since calls are nested.
+internal fn Entity.end_call(edit self, number: Int, end: CallEnd) {
+  require @waiting.last()?.number == number and @running is none and @call_end is none
+
+  @call_end = end
+}
+
+// Ends the running turn, and returns the turn that called it, if any.
 internal fn Entity.finish(
   edit self,
   number: Int,
   outcome: Outcome,
   now: MonotonicTime,
   options: Options,
-) fails StaleTicket {
-  if @running != number { fail StaleTicket {} }
-  @running = none
+) -> Turn<Address>? fails StaleTicket {
+  turn = @take_running(number)
   @last_turn_ended = now
   if outcome is :changed and @changes is :saved { @changes = :unsaved(now + options.save_after) }
+  turn.caller
+}
+
+fn Entity.take_running(edit self, number: Int) -> OpenTurn<Address> fails StaleTicket {
+  if @running?.number != number { fail StaleTicket {} }
+  @running.take() else panic("it was just found")
 }
 
 // No turn runs during a save, so one that succeeds has covered every change.

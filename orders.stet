@@ -1,12 +1,14 @@
 // What a directory tells its caller to do. Work that takes time comes with a ticket, which the
-// caller passes back to say how it ended. A ticket is good for one report, and only to the
-// directory that it came from.
+// caller passes back to say how it ended. A ticket means something only to the directory that
+// it came from.
 
 pub type Order<Address, Message> =
   // Build the entity's instance, and then call `loaded` or `load_failed`.
   | load(Load<Address>)
-  // Give the message to the instance, and then call `finish`.
+  // Give the message to the instance, and then call `finish`, or `call` to wait on an entity.
   | run(Turn<Address>, Message)
+  // The turn's call is over. Go on with it, and then call `finish` or `call` again.
+  | resume(Turn<Address>, CallEnd)
   // Write the instance's state to storage, and then call `saved` or `save_failed`.
   | save(Save<Address>)
   // Drop the instance before you carry out any later order. There's nothing to report.
@@ -17,8 +19,16 @@ pub type Order<Address, Message> =
 pub type Load<Address> { pub readonly address: Address, internal readonly number: Int }
 pub type Save<Address> { pub readonly address: Address, internal readonly number: Int }
 
-// The handling of one message by one entity.
-pub type Turn<Address> { pub readonly address: Address, internal readonly number: Int }
+// The handling of one message by one entity. It keeps the same ticket across its calls.
+pub type Turn<Address> {
+  pub readonly address: Address,
+  internal readonly number: Int,
+  internal readonly chain: Chain,
+}
+
+// A turn that `send` caused, and every turn that its calls lead to. It's known by the number of
+// that first turn. Since a caller waits, at most one turn of a chain is running.
+internal type Chain = Int
 
 internal fn Load.new(take address: Address, number: Int) -> Load<Address> {
   Load { address, number }
@@ -28,8 +38,8 @@ internal fn Save.new(take address: Address, number: Int) -> Save<Address> {
   Save { address, number }
 }
 
-internal fn Turn.new(take address: Address, number: Int) -> Turn<Address> {
-  Turn { address, number }
+internal fn Turn.new(take address: Address, number: Int, chain: Chain) -> Turn<Address> {
+  Turn { address, number, chain }
 }
 
 Load is Equal
@@ -38,6 +48,10 @@ Turn is Equal
 
 // Whether a turn changed anything that has to be saved.
 pub type Outcome = changed | unchanged
+
+// A call is answered when the turn that it started has finished. If it wasn't delivered, its
+// message has been handed back by an earlier order.
+pub type CallEnd = answered | undelivered(Reason)
 
 pub data Undelivered<Address, Message> { to: Address, message: Message, reason: Reason }
 

@@ -6,7 +6,7 @@
 pub module
 
 import ./agenda { Agenda, Booking }
-import ./entity { Entity }
+import ./entity { Entity, Mail }
 import ./options as settings
 import ./orders
 
@@ -18,6 +18,7 @@ pub type Load<Address> = orders.Load<Address>
 pub type Save<Address> = orders.Save<Address>
 pub type Turn<Address> = orders.Turn<Address>
 pub type Outcome = orders.Outcome
+pub type CallEnd = orders.CallEnd
 pub type Undelivered<Address, Message> = orders.Undelivered<Address, Message>
 pub type Reason = orders.Reason
 pub type StaleTicket = orders.StaleTicket
@@ -40,11 +41,19 @@ pub fn Directory.new(options: Options = Options {}) -> Directory<Address, Messag
   Directory { options }
 }
 
-// Accepts a message, which a later order either delivers or hands back.
+// Accepts a message, which a later order either delivers or hands back. It starts a new call chain,
+// even if a turn sends it, so it never reenters an entity.
 pub fn Directory.send(edit self, to: Address, take message: Message) {
-  edit resident = @residents.get_or_insert_by(to, () => Resident {})
-  resident.entity.post(message)
-  rebook(edit @agenda, to, edit resident, @options)
+  @post(to, Mail { message, caller: none })
+}
+
+// Accepts a message from a running turn, which then waits until an order resumes it. Meanwhile its
+// entity runs only calls that this one leads to. If it fails, the message hasn't been accepted.
+pub fn Directory.call(edit self, turn: Turn<Address>, to: Address, take message: Message)
+    fails StaleTicket {
+  edit resident = @residents.get(turn.address) else fail StaleTicket {}
+  resident.entity.suspend(turn.number)
+  @post(to, Mail { message, caller: turn })
 }
 
 // Returns the next thing to do, or none if there's nothing for now.
@@ -78,17 +87,25 @@ pub fn Directory.load_failed(edit self, load: Load<Address>) fails StaleTicket {
   edit resident = @residents.get(load.address) else fail StaleTicket {}
   stranded = resident.entity.load_failed(load.number)
   _ = @residents.swap_remove(load.address)
-  for message in take stranded {
-    @undelivered.push_back(Undelivered { to: load.address, message, reason: :load_failed })
-  }
+  for mail in take stranded { @hand_back(load.address, mail, :load_failed) }
 }
 
-// Reports that a turn has ended.
-pub fn Directory.finish(edit self, turn: Turn<Address>, outcome: Outcome, now: MonotonicTime)
-    fails StaleTicket {
+// Reports that a turn has ended. `outcome` covers all of it, including what it did before its
+// calls.
+//
+// If a call started the turn, this returns the turn that made the call, which a later order
+// resumes. That's where to leave a reply.
+pub fn Directory.finish(
+  edit self,
+  turn: Turn<Address>,
+  outcome: Outcome,
+  now: MonotonicTime,
+) -> ignorable Turn<Address>? fails StaleTicket {
   edit resident = @residents.get(turn.address) else fail StaleTicket {}
-  resident.entity.finish(turn.number, outcome, now, @options)
+  caller = resident.entity.finish(turn.number, outcome, now, @options)
   rebook(edit @agenda, turn.address, edit resident, @options)
+  if caller is some(waiting) { @end_call(waiting, :answered) }
+  caller
 }
 
 // Reports that the entity's state is in storage. If mail arrived meanwhile, the same instance runs
@@ -110,7 +127,25 @@ pub fn Directory.save_failed(edit self, save: Save<Address>, now: MonotonicTime)
 // The number of entities that are loaded or have mail.
 pub fn Directory.size(self) -> Size { @residents.size }
 
-// Has to follow every change to an entity, or its next order would never be given.
+fn Directory.post(edit self, to: Address, take mail: Mail<Address, Message>) {
+  edit resident = @residents.get_or_insert_by(to, () => Resident {})
+  resident.entity.post(mail)
+  rebook(edit @agenda, to, edit resident, @options)
+}
+
+fn Directory.hand_back(edit self, to: Address, take mail: Mail<Address, Message>, reason: Reason) {
+  Mail { message, caller } = take mail
+  @undelivered.push_back(Undelivered { to, message, reason })
+  if caller is some(waiting) { @end_call(waiting, :undelivered(reason)) }
+}
+
+fn Directory.end_call(edit self, caller: Turn<Address>, end: CallEnd) {
+  edit resident = @residents.get(caller.address) else panic("an entity with an open call is loaded")
+  resident.entity.end_call(caller.number, end)
+  rebook(edit @agenda, caller.address, edit resident, @options)
+}
+
+// Has to follow any change that may give an entity an order, or that order would never be given.
 fn rebook<Address: Copy + Owned, Message: Owned>(
   edit agenda: Agenda<Address>,
   address: Address,

@@ -1,4 +1,4 @@
-import sleepers { Directory, Load, Reason, Save, Turn, Undelivered }
+import sleepers { CallEnd, Directory, Load, Reason, Save, Turn, Undelivered }
 
 pub type Rooms = Directory<Text, Text>
 
@@ -22,6 +22,10 @@ pub fn expect_run(edit rooms: Rooms, address: Str, message: Str) -> Turn<Text> {
   turn
 }
 
+pub fn expect_resume(edit rooms: Rooms, turn: Turn<Text>, end: CallEnd) {
+  expect rooms.next_order(now()) == :resume(turn, end)
+}
+
 pub fn expect_save(edit rooms: Rooms, address: Str) -> Save<Text> {
   order = rooms.next_order(now())
   some(:save(save)) = order else panic("expected a save of {address}")
@@ -42,6 +46,18 @@ pub fn expect_nothing(edit rooms: Rooms) { expect rooms.next_order(now()) is non
 // Sends a message to a sleeping entity, and returns the turn that handles it.
 pub fn wake(edit rooms: Rooms, address: Str, message: Str) -> Turn<Text> {
   rooms.send(address, message)
+  rooms.loaded(expect_load(edit rooms, address))
+  expect_run(edit rooms, address, message)
+}
+
+// Calls a sleeping entity, and returns the turn that handles the call.
+pub fn call_and_wake(
+  edit rooms: Rooms,
+  caller: Turn<Text>,
+  address: Str,
+  message: Str,
+) -> Turn<Text> {
+  rooms.call(caller, address, message)
   rooms.loaded(expect_load(edit rooms, address))
   expect_run(edit rooms, address, message)
 }
