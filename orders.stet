@@ -56,7 +56,10 @@ pub type CallEnd = answered | undelivered(Reason)
 pub data Undelivered<Address, Message> { to: Address, message: Message, reason: Reason }
 
 // Why a message wasn't delivered.
-pub type Reason = load_failed
+pub type Reason =
+  | load_failed
+  // It's a call, and would have waited for a chain that is itself waiting for the caller's.
+  | deadlock
 
 // A report's ticket isn't for work that's under way, so the report changed nothing.
 pub data StaleTicket {}

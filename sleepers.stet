@@ -8,7 +8,7 @@ pub module
 import ./agenda { Agenda, Booking }
 import ./entity { Entity, Mail }
 import ./options as settings
-import ./orders
+import ./orders { Chain }
 
 pub type Options = settings.Options
 pub type Delay = settings.Delay
@@ -29,6 +29,8 @@ pub type Directory<Address: Key + Copy + Owned, Message: Owned> {
   residents: Map<Address, Resident<Address, Message>> = Map(),
   agenda: Agenda<Address> = Agenda.new(),
   undelivered: Deque<Undelivered<Address, Message>> = Deque(),
+  // The mailbox that each chain is stuck in, while its latest call waits there for a turn.
+  queued_calls: Map<Chain, Address> = Map(),
   tickets_given: Int = 0,
 }
 
@@ -53,7 +55,16 @@ pub fn Directory.call(edit self, turn: Turn<Address>, to: Address, take message:
     fails StaleTicket {
   edit resident = @residents.get(turn.address) else fail StaleTicket {}
   resident.entity.suspend(turn.number)
-  @post(to, Mail { message, caller: turn })
+
+  mail = Mail { message, caller: turn }
+  if @holder_of(to) == turn.chain {
+    @post(to, mail)
+  } else if @first_in_line(to) == turn.chain {
+    @hand_back(to, mail, :deadlock)
+  } else {
+    @queued_calls[turn.chain] = to
+    @post(to, mail)
+  }
 }
 
 // Returns the next thing to do, or none if there's nothing for now.
@@ -64,6 +75,7 @@ pub fn Directory.next_order(edit self, now: MonotonicTime) -> Order<Address, Mes
   resident.booking = :unbooked
   @tickets_given += 1
   order = resident.entity.give_order(address, @tickets_given)
+  if order is :run(turn, _) { _ = @queued_calls.swap_remove(turn.chain) }
   if order is :unload(_) { _ = @residents.swap_remove(address) }
   order
 }
@@ -127,6 +139,24 @@ pub fn Directory.save_failed(edit self, save: Save<Address>, now: MonotonicTime)
 // The number of entities that are loaded or have mail.
 pub fn Directory.size(self) -> Size { @residents.size }
 
+fn Directory.holder_of(self, address: Address) -> Chain? {
+  (try @residents.get(address)).entity.holder()
+}
+
+// The chain that has to move before the entity can be free: its holder, or the one that the holder
+// is queued behind, and so on. None if that line ends at an entity that nobody holds.
+//
+// Only a call can close a circle, since a chain that's granted an entity isn't queued anywhere.
+fn Directory.first_in_line(self, address: Address) -> Chain? {
+  var chain = try @holder_of(address)
+  for _ in 0..=@queued_calls.size {
+    ahead = @queued_calls.get(chain) else return chain
+    chain = try @holder_of(ahead)
+  }
+
+  panic("chains never wait in a circle")
+}
+
 fn Directory.post(edit self, to: Address, take mail: Mail<Address, Message>) {
   edit resident = @residents.get_or_insert_by(to, () => Resident {})
   resident.entity.post(mail)
@@ -136,7 +166,10 @@ fn Directory.post(edit self, to: Address, take mail: Mail<Address, Message>) {
 fn Directory.hand_back(edit self, to: Address, take mail: Mail<Address, Message>, reason: Reason) {
   Mail { message, caller } = take mail
   @undelivered.push_back(Undelivered { to, message, reason })
-  if caller is some(waiting) { @end_call(waiting, :undelivered(reason)) }
+  if caller is some(waiting) {
+    _ = @queued_calls.swap_remove(waiting.chain)
+    @end_call(waiting, :undelivered(reason))
+  }
 }
 
 fn Directory.end_call(edit self, caller: Turn<Address>, end: CallEnd) {
