@@ -30,3 +30,4 @@ SPEC.md is silent on these. Each has the answer that the package gives today.
 - A save that's due goes ahead of waiting mail only once a turn has ended at or after its time.
 - A call that loops back runs ahead of the entity's other mail. A one-way message never reenters.
 - A call that can't be delivered is handed back before its turn is resumed.
+- A call that would both deadlock and overfill a mailbox is handed back as a deadlock.

@@ -28,6 +28,10 @@ internal type Entity<Address: Owned, Message: Owned> {
 
 internal fn Entity.new() -> Entity<Address, Message> { Entity {} }
 
+internal fn Entity.is_full(self, options: Options) -> Bool {
+  options.mailbox_limit is some(limit) and @mailbox.size >= limit
+}
+
 // The chain that has a turn open here, if any. Until that ends, mail from all others has to wait.
 internal fn Entity.holder(self) -> Chain? { @running?.chain else @waiting.last()?.chain }
 

@@ -5,6 +5,9 @@ pub type Delay = Duration where it >= 0s
 // With no delay at all, a store that's down would be asked again in a loop that never rests.
 pub type RetryDelay = Duration where it > 0s
 
+// A sleeping entity's first message has to wait for the load.
+pub type MailboxLimit = Int where it >= 1
+
 pub data Options {
   // How long after its last turn an entity is saved, if it has to be, and unloaded.
   idle_after: Delay = 5m,
@@ -13,4 +16,7 @@ pub data Options {
   save_after: Delay = 1m,
   // How long after a failed save it's tried again.
   retry_after: RetryDelay = 5s,
+  // The most messages that may wait for one entity, or none for no limit. A call that loops back is
+  // let in regardless, since it doesn't have to wait.
+  mailbox_limit: MailboxLimit? = none,
 }

@@ -60,6 +60,8 @@ pub type Reason =
   | load_failed
   // It's a call, and would have waited for a chain that is itself waiting for the caller's.
   | deadlock
+  // The entity already had `mailbox_limit` messages waiting.
+  | mailbox_full
 
 // A report's ticket isn't for work that's under way, so the report changed nothing.
 pub data StaleTicket {}

@@ -13,6 +13,7 @@ import ./orders { Chain }
 pub type Options = settings.Options
 pub type Delay = settings.Delay
 pub type RetryDelay = settings.RetryDelay
+pub type MailboxLimit = settings.MailboxLimit
 pub type Order<Address, Message> = orders.Order<Address, Message>
 pub type Load<Address> = orders.Load<Address>
 pub type Save<Address> = orders.Save<Address>
@@ -46,7 +47,8 @@ pub fn Directory.new(options: Options = Options {}) -> Directory<Address, Messag
 // Accepts a message, which a later order either delivers or hands back. It starts a new call chain,
 // even if a turn sends it, so it never reenters an entity.
 pub fn Directory.send(edit self, to: Address, take message: Message) {
-  @post(to, Mail { message, caller: none })
+  mail = Mail<Address, Message> { message, caller: none }
+  if @is_full(to) { @hand_back(to, mail, :mailbox_full) } else { @post(to, mail) }
 }
 
 // Accepts a message from a running turn, which then waits until an order resumes it. Meanwhile its
@@ -61,6 +63,8 @@ pub fn Directory.call(edit self, turn: Turn<Address>, to: Address, take message:
     @post(to, mail)
   } else if @first_in_line(to) == turn.chain {
     @hand_back(to, mail, :deadlock)
+  } else if @is_full(to) {
+    @hand_back(to, mail, :mailbox_full)
   } else {
     @queued_calls[turn.chain] = to
     @post(to, mail)
@@ -138,6 +142,10 @@ pub fn Directory.save_failed(edit self, save: Save<Address>, now: MonotonicTime)
 
 // The number of entities that are loaded or have mail.
 pub fn Directory.size(self) -> Size { @residents.size }
+
+fn Directory.is_full(self, address: Address) -> Bool {
+  @residents.get(address) is some(resident) and resident.entity.is_full(@options)
+}
 
 fn Directory.holder_of(self, address: Address) -> Chain? {
   (try @residents.get(address)).entity.holder()
