@@ -9,6 +9,8 @@ SPEC.md is silent on these. Each has the answer that the package gives today.
   makes its calls one after another. It can send any number of one-way messages.
 - **What if an entity's save never succeeds?** It stays loaded and keeps serving mail, and the save
   is retried without end. That holds up a shutdown too, since giving up would lose its changes.
+- **Is "mid-shutdown" about one entity or the whole server?** Mail is kept in both. A directory
+  that's shutting down still delivers it, so entities that never stop sending keep it from emptying.
 - **What if a load, a turn or a save never ends?** The package waits. Only the caller can stop that
   work, and going on without it could make a second instance or let an old save land on a new one.
 

@@ -140,6 +140,18 @@ pub fn Directory.save_failed(edit self, save: Save<Address>, now: MonotonicTime)
   rebook(edit @agenda, save.address, edit resident, @options)
 }
 
+// From now on, retires each entity as soon as it has no mail. Mail is still accepted, so that what
+// entities send each other isn't lost. Stop taking work from outside, and go on until `is_empty`.
+pub fn Directory.shut_down(edit self) {
+  @options.idle_after = 0s
+  for address, edit resident in @residents {
+    rebook(edit @agenda, address, edit resident, @options)
+  }
+}
+
+// Whether every entity is asleep and all mail has been dealt with, so that stopping loses nothing.
+pub fn Directory.is_empty(self) -> Bool { @residents.is_empty() and @undelivered.is_empty() }
+
 // The number of entities that are loaded or have mail.
 pub fn Directory.size(self) -> Size { @residents.size }
 

@@ -1,0 +1,50 @@
+import ./helpers {
+  Rooms, expect_hand_back, expect_load, expect_nothing, expect_run, expect_save, expect_unload, now,
+  pass, wake,
+}
+
+test "a shutdown retires idle entities at once, and busy ones when their mail is done" {
+  var rooms = Rooms.new()
+  rooms.finish(wake(edit rooms, "attic", "look"), :unchanged, now())
+  hall = wake(edit rooms, "hall", "paint")
+  rooms.send("hall", "look")
+  rooms.shut_down()
+  expect_unload(edit rooms, "attic")
+  expect_nothing(edit rooms)
+
+  rooms.finish(hall, :changed, now())
+  rooms.finish(expect_run(edit rooms, "hall", "look"), :unchanged, now())
+  rooms.saved(expect_save(edit rooms, "hall"))
+  expect not rooms.is_empty()
+  expect_unload(edit rooms, "hall")
+  expect rooms.is_empty()
+}
+
+test "a shutdown waits out a failed save" {
+  var rooms = Rooms.new()
+  rooms.finish(wake(edit rooms, "hall", "paint"), :changed, now())
+  rooms.shut_down()
+  rooms.save_failed(expect_save(edit rooms, "hall"), now())
+  expect_nothing(edit rooms)
+  expect not rooms.is_empty()
+
+  pass(5s)
+  rooms.saved(expect_save(edit rooms, "hall"))
+  expect_unload(edit rooms, "hall")
+}
+
+test "mail still wakes an entity during a shutdown" {
+  var rooms = Rooms.new()
+  rooms.shut_down()
+  rooms.finish(wake(edit rooms, "hall", "look"), :unchanged, now())
+  expect_unload(edit rooms, "hall")
+}
+
+test "a directory isn't empty while it has mail to hand back" {
+  var rooms = Rooms.new()
+  rooms.send("hall", "look")
+  rooms.load_failed(expect_load(edit rooms, "hall"))
+  expect not rooms.is_empty()
+  expect_hand_back(edit rooms, "hall", "look", :load_failed)
+  expect rooms.is_empty()
+}
