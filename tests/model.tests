@@ -1,0 +1,157 @@
+// A slow, plain directory, written from the rules and not from the code. It has no chain numbers,
+// agenda or mailboxes, and works out what's owed by searching flat lists.
+import sleepers { CallEnd, Options, Outcome, Reason }
+
+// A message is its own id. `caller` is the message whose turn made the call.
+pub data Letter { id: Int, to: Int, caller: Int? }
+
+pub type Owed = load | run(Int) | resume(Int, CallEnd) | save | unload
+
+type VisitState = running | waiting | called_back(CallEnd)
+type Visit { letter: Letter, state: VisitState }
+type Stage = asleep | loading | awake | saving
+
+type Body {
+  stage: Stage = :asleep,
+  used_at: MonotonicTime = MonotonicTime.distant_past(),
+  changed_at: MonotonicTime? = none,
+  failed_at: MonotonicTime? = none,
+}
+
+pub type Model {
+  options: Options,
+  bodies: List<Body>,
+  letters: List<Letter> = [],
+  visits: List<Visit> = [],
+  pub returns: List<(Letter, Reason)> = [],
+  pub is_shutting_down: Bool = false,
+}
+
+pub fn Model.new(options: Options, entities: Size) -> Model {
+  Model { options, bodies: List.filled(entities, Body {}) }
+}
+
+// The entity's next order, and the time from which it's owed.
+pub fn Model.owed(self, address: Int) -> (Owed, MonotonicTime)? {
+  already = MonotonicTime.distant_past()
+  body = @bodies[address]
+  letters = @letters.filter(letter => letter.to == address)
+  if body.stage is :asleep and not letters.is_empty() { return (:load, already) }
+  if body.stage is not :awake { return none }
+
+  if @visits_at(address).last() is some(visit) {
+    return match visit.state {
+      :running => none
+      :called_back(end) => (:resume(visit.letter.id, end), already)
+      :waiting => (:run(try letters.first_where(letter => @loops_back(letter))?.id), already)
+    }
+  }
+
+  save_at = body.failed_at.map(time => time + @options.retry_after)
+    else body.changed_at.map(time => time + @options.save_after)
+
+  if letters.first() is some(letter) {
+    is_overdue = save_at is some(time) and time <= body.used_at
+    return (if is_overdue { :save } else { :run(letter.id) }, already)
+  }
+
+  idle_at = body.used_at + if @is_shutting_down { 0s } else { @options.idle_after }
+  time = save_at else return (:unload, idle_at)
+  (:save, if body.failed_at is none { min(time, idle_at) } else { time })
+}
+
+pub fn Model.give(edit self, address: Int, owed: Owed) {
+  match owed {
+    :load => @bodies[address].stage = :loading
+    :save => @bodies[address].stage = :saving
+    :unload => @bodies[address] = Body {}
+    :resume(id, _) => @visit(id).state = :running
+    :run(id) => {
+      at = @letters.find_where(letter => letter.id == id) else panic("no such letter")
+      @visits.push(Visit { letter: @letters.remove(at), state: :running })
+    }
+  }
+}
+
+pub fn Model.post(edit self, letter: Letter) {
+  if letter.caller is some(caller) { @visit(caller).state = :waiting }
+  waiting = @letters.count(other => other.to == letter.to)
+  if @loops_back(letter) {
+    @letters.push(letter)
+  } else if letter.caller is some(caller) and @is_held_up_by(letter.to, caller) {
+    @refuse(letter, :deadlock)
+  } else if @options.mailbox_limit is some(limit) and waiting >= limit {
+    @refuse(letter, :mailbox_full)
+  } else {
+    @letters.push(letter)
+  }
+}
+
+pub fn Model.end_load(edit self, address: Int, is_ok: Bool) {
+  @bodies[address].stage = if is_ok { :awake } else { :asleep }
+  if is_ok { return }
+  for letter in @letters.filter(letter => letter.to == address) { @refuse(letter, :load_failed) }
+  @letters.retain(letter => letter.to != address)
+}
+
+pub fn Model.end_save(edit self, address: Int, is_ok: Bool, now: MonotonicTime) {
+  edit body = @bodies[address]
+  body.stage = :awake
+  body.failed_at = if is_ok { none } else { now }
+  if is_ok { body.changed_at = none }
+}
+
+// Returns the message whose turn was waiting for this one.
+pub fn Model.finish(edit self, id: Int, outcome: Outcome, now: MonotonicTime) -> Int? {
+  letter = copy @visit(id).letter
+  @visits.retain(visit => visit.letter.id != id)
+  edit body = @bodies[letter.to]
+  body.used_at = now
+  if outcome is :changed { body.changed_at = body.changed_at else now }
+  if letter.caller is some(caller) { @visit(caller).state = :called_back(:answered) }
+  letter.caller
+}
+
+pub fn Model.size(self) -> Int {
+  var size = 0
+  for address, body in @bodies {
+    if body.stage is not :asleep or @letters.any(letter => letter.to == address) { size += 1 }
+  }
+
+  size
+}
+
+fn Model.refuse(edit self, letter: Letter, reason: Reason) {
+  @returns.push((letter, reason))
+  if letter.caller is some(caller) { @visit(caller).state = :called_back(:undelivered(reason)) }
+}
+
+fn Model.visit(self, id: Int) -> edit Visit {
+  @visits.first_where(visit => visit.letter.id == id) else panic("no turn for {id}")
+}
+
+fn Model.visits_at(self, address: Int) -> List<Visit> {
+  @visits.filter(visit => visit.letter.to == address)
+}
+
+// Whether its caller, or its caller's caller and so on, is a turn of the entity that it's for.
+fn Model.loops_back(self, letter: Letter) -> Bool {
+  id = letter.caller else return false
+  before = @visit(id).letter
+  before.to == letter.to or @loops_back(Letter { ..letter, caller: before.caller })
+}
+
+// Whether the entity can't be free until the given turn has ended.
+fn Model.is_held_up_by(self, address: Int, turn: Int) -> Bool {
+  @visits_at(address).any(visit => @waits_for(visit.letter.id, turn))
+}
+
+fn Model.waits_for(self, waiter: Int, turn: Int) -> Bool {
+  waiter == turn
+    or @visits.any(visit => visit.letter.caller == waiter and @waits_for(visit.letter.id, turn))
+    or @letters.any(
+      letter => letter.caller == waiter
+        and not @loops_back(letter)
+        and @is_held_up_by(letter.to, turn)
+    )
+}

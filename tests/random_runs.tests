@@ -1,0 +1,244 @@
+// A caller that has many loads, turns and saves under way at once, and ends them in any order.
+// Every order is compared with the model. Apart from that, the caller keeps real instances and
+// storage, so that a mistake which the model shares would still show up as a lost change.
+import random
+import sleepers { Directory, Load, Options, Order, Outcome, Save, StaleTicket, Turn }
+import ./model { Letter, Model, Owed }
+
+type Job = load(Load<Int>) | turn(Turn<Int>, Int) | save(Save<Int>)
+
+type World {
+  rng: random.Rng,
+  directory: Directory<Int, Int>,
+  model: Model,
+  now: MonotonicTime = MonotonicTime.distant_past() + 1h,
+  jobs: List<Job> = [],
+  ended_jobs: List<Job> = [],
+  // The message of each turn that has begun and not finished.
+  open_turns: Map<Turn<Int>, Int> = Map(),
+  // An entity's state is the number of turns that have changed it.
+  instances: Map<Int, Int> = Map(),
+  storage: List<Int>,
+  changes_made: List<Int>,
+  // For each message, how often it has been delivered or handed back.
+  arrivals: List<Int> = [],
+  seen: Set<Text> = Set(),
+}
+
+fn World.new(seed: u64) -> World {
+  var rng = random.new(seed)
+  entities = 1 + rng.below(10)
+  options = Options {
+    idle_after: 1s * rng.below(8),
+    save_after: 1s * rng.below(12),
+    retry_after: 1s * (1 + rng.below(4)),
+    mailbox_limit: if rng.below(3) == 0 { 1 + rng.below(3) } else { none },
+  }
+
+  World {
+    rng,
+    directory: Directory.new(options),
+    model: Model.new(options, entities),
+    storage: List.filled(entities, 0),
+    changes_made: List.filled(entities, 0),
+  }
+}
+
+// Takes one order, and returns false if there was none.
+fn World.take_order(edit self) -> Bool {
+  wait = @expected_wait()
+  expect @directory.wait_time(@now) == wait
+  order = @directory.next_order(@now)
+  expect (order is not none) == (wait == 0s)
+  if order is some(given) { @carry_out(given) }
+  expect @directory.size() == @model.size()
+  order is not none
+}
+
+fn World.expected_wait(self) -> Duration? {
+  if not @model.returns.is_empty() { return 0s }
+  var waits = List<Duration>()
+  for address in 0..@storage.size {
+    if @model.owed(address) is some((_, time)) { waits.push(max(time - @now, 0s)) }
+  }
+
+  waits.min()
+}
+
+fn World.carry_out(edit self, order: Order<Int, Int>) {
+  match order {
+    :load(load) => {
+      @expect_owed(load.address, :load)
+      expect not @instances.has(load.address)
+      @instances[load.address] = @storage[load.address]
+      @jobs.push(:load(load))
+    }
+    :run(turn, id) => {
+      @expect_owed(turn.address, :run(id))
+      expect @instances[turn.address] == @changes_made[turn.address]
+      if @has_open_turn(turn.address) { @seen.add("reentry") }
+      @arrivals[id] += 1
+      @open_turns[turn] = id
+      @jobs.push(:turn(turn, id))
+    }
+    :resume(turn, end) => {
+      @expect_owed(turn.address, :resume(@open_turns[turn], end))
+      @jobs.push(:turn(turn, @open_turns[turn]))
+    }
+    :save(save) => {
+      @expect_owed(save.address, :save)
+      expect not @has_open_turn(save.address)
+      @jobs.push(:save(save))
+    }
+    :unload(address) => {
+      @expect_owed(address, :unload)
+      expect not @has_open_turn(address)
+      expect @instances.swap_remove(address) == @storage[address]
+    }
+    :hand_back(mail) => {
+      (letter, reason) = @model.returns.remove(0)
+      expect (mail.to, mail.message, mail.reason) == (letter.to, letter.id, reason)
+      @arrivals[letter.id] += 1
+      @seen.add(reason.name)
+    }
+  }
+}
+
+fn World.expect_owed(edit self, address: Int, order: Owed) {
+  expect @model.returns.is_empty()
+  expect @model.owed(address) is some((owed, time)) and owed == order and time <= @now
+  expect not @jobs.any(job => address_of(job) == address)
+  @model.give(address, order)
+}
+
+fn address_of(job: Job) -> Int {
+  match job {
+    :load(load) => load.address
+    :turn(turn, _) => turn.address
+    :save(save) => save.address
+  }
+}
+
+fn World.has_open_turn(self, address: Int) -> Bool {
+  @open_turns.any((turn, _) => turn.address == address)
+}
+
+// Makes up a message, and tells the model of it.
+fn World.write_letter(edit self, caller: Int?) -> Letter {
+  letter = Letter { id: @arrivals.size, to: @rng.below(@storage.size), caller }
+  if @jobs.any(job => job is :save(save) and save.address == letter.to) { @seen.add("mid-save") }
+  @arrivals.push(0)
+  @model.post(letter)
+  letter
+}
+
+// If all goes well, the job neither fails nor makes a call.
+fn World.end_job(edit self, all_goes_well: Bool) {
+  job = @jobs.swap_remove(@rng.below(@jobs.size))
+  @ended_jobs.push(job)
+  is_ok = all_goes_well or @rng.below(4) > 0
+  match job {
+    :load(load) => {
+      @model.end_load(load.address, is_ok)
+      if is_ok { @directory.loaded(load) } else { @directory.load_failed(load) }
+      if not is_ok { _ = @instances.swap_remove(load.address) }
+    }
+    :save(save) => {
+      @model.end_save(save.address, is_ok, @now)
+      if is_ok { @directory.saved(save) } else { @directory.save_failed(save, @now) }
+      if is_ok { @storage[save.address] = @instances[save.address] }
+    }
+    :turn(turn, id) if not all_goes_well and @rng.below(2) == 0 => {
+      letter = @write_letter(id)
+      @directory.call(turn, letter.to, letter.id)
+    }
+    :turn(turn, id) => {
+      outcome: Outcome = if @rng.below(2) == 0 { :changed } else { :unchanged }
+      if outcome is :changed {
+        @instances[turn.address] += 1
+        @changes_made[turn.address] += 1
+      }
+
+      _ = @open_turns.swap_remove(turn)
+      caller = @directory.finish(turn, outcome, @now)
+      expect caller.map(waiting => @open_turns[waiting]) == @model.finish(id, outcome, @now)
+    }
+  }
+}
+
+// The model isn't told, so a stale report that changed anything would make the two disagree.
+fn World.repeat_report(edit self) {
+  job = copy @ended_jobs[@rng.below(@ended_jobs.size)]
+  if @jobs.has(job) { return }  // It's a turn that has been resumed.
+  match job {
+    :load(load) => {
+      expect @directory.loaded(load) fails StaleTicket {}
+      expect @directory.load_failed(load) fails StaleTicket {}
+    }
+    :save(save) => {
+      expect @directory.saved(save) fails StaleTicket {}
+      expect @directory.save_failed(save, @now) fails StaleTicket {}
+    }
+    :turn(turn, _) => {
+      expect @directory.finish(turn, :changed, @now) fails StaleTicket {}
+      expect @directory.call(turn, 0, -1) fails StaleTicket {}
+    }
+  }
+}
+
+// Each run has its own rate of mail, so that some are crowded and some are mostly asleep.
+fn World.run(edit self, steps: Int) {
+  mail_rate = 1 + @rng.below(12)
+  for _ in 0..steps {
+    match @rng.below(90 + mail_rate) {
+      0..=39 => _ = @take_order()
+      40..=74 => if not @jobs.is_empty() { @end_job(all_goes_well: false) }
+      75..=84 => @now += 1s * @rng.below(4)
+      85..=89 => if not @ended_jobs.is_empty() { @repeat_report() }
+      else => {
+        letter = @write_letter(none)
+        @directory.send(letter.to, letter.id)
+      }
+    }
+  }
+}
+
+// With no more mail and no more failures, everything has to come to rest with nothing lost.
+fn World.settle(edit self) {
+  while not @directory.is_empty() {
+    if @take_order() { continue }
+    if @jobs.is_empty() {
+      @now += @directory.wait_time(@now) else panic("the directory is stuck")
+    } else {
+      @end_job(all_goes_well: true)
+    }
+  }
+
+  expect @arrivals.all(count => count == 1)
+  expect @storage == @changes_made
+  expect @instances.is_empty() and @open_turns.is_empty() and @jobs.is_empty()
+}
+
+test "a directory agrees with the model, and loses nothing" (seed: u64, shuts_down: Bool) {
+  var world = World.new(seed)
+  world.run(600)
+  if shuts_down {
+    world.directory.shut_down()
+    world.model.is_shutting_down = true
+  }
+
+  world.run(200)
+  world.settle()
+}
+
+test "such runs reach the hard cases" {
+  var seen = Set<Text>()
+  for seed in 0..30 {
+    var world = World.new(u64(seed))
+    world.run(800)
+    world.settle()
+    seen.add_all(world.seen)
+  }
+
+  expect seen == Set.of(["reentry", "mid-save", "load_failed", "deadlock", "mailbox_full"])
+}
