@@ -7,6 +7,7 @@ pub module
 
 import ./agenda { Agenda, Booking }
 import ./entity { Entity, Mail }
+import ./lines { Lines }
 import ./options as settings
 import ./orders { Chain }
 
@@ -30,8 +31,7 @@ pub type Directory<Address: Key + Copy + Owned, Message: Owned> {
   residents: Map<Address, Resident<Address, Message>> = Map(),
   agenda: Agenda<Address> = Agenda.new(),
   undelivered: Deque<Undelivered<Address, Message>> = Deque(),
-  // The mailbox that each chain is stuck in, while its latest call waits there for a turn.
-  queued_calls: Map<Chain, Address> = Map(),
+  lines: Lines<Address> = Lines.new(),
   tickets_given: Int = 0,
 }
 
@@ -59,14 +59,14 @@ pub fn Directory.call(edit self, turn: Turn<Address>, to: Address, take message:
   resident.entity.suspend(turn.number)
 
   mail = Mail { message, caller: turn }
-  if @holder_of(to) == turn.chain {
+  if holder_of(@residents, to) == turn.chain {
     @post(to, mail)
-  } else if @first_in_line(to) == turn.chain {
+  } else if @lines.head(to, address => holder_of(@residents, address)) == turn.chain {
     @hand_back(to, mail, :deadlock)
   } else if @is_full(to) {
     @hand_back(to, mail, :mailbox_full)
   } else {
-    @queued_calls[turn.chain] = to
+    @lines.join(turn.chain, to)
     @post(to, mail)
   }
 }
@@ -79,7 +79,7 @@ pub fn Directory.next_order(edit self, now: MonotonicTime) -> Order<Address, Mes
   resident.booking = :unbooked
   @tickets_given += 1
   order = resident.entity.give_order(address, @tickets_given)
-  if order is :run(turn, _) { _ = @queued_calls.swap_remove(turn.chain) }
+  if order is :run(turn, _) { @lines.leave(turn.chain) }
   if order is :unload(_) { _ = @residents.swap_remove(address) }
   order
 }
@@ -159,24 +159,6 @@ fn Directory.is_full(self, address: Address) -> Bool {
   @residents.get(address) is some(resident) and resident.entity.is_full(@options)
 }
 
-fn Directory.holder_of(self, address: Address) -> Chain? {
-  (try @residents.get(address)).entity.holder()
-}
-
-// The chain that has to move before the entity can be free: its holder, or the one that the holder
-// is queued behind, and so on. None if that line ends at an entity that nobody holds.
-//
-// Only a call can close a circle, since a chain that's granted an entity isn't queued anywhere.
-fn Directory.first_in_line(self, address: Address) -> Chain? {
-  var chain = try @holder_of(address)
-  for _ in 0..=@queued_calls.size {
-    ahead = @queued_calls.get(chain) else return chain
-    chain = try @holder_of(ahead)
-  }
-
-  panic("chains never wait in a circle")
-}
-
 fn Directory.post(edit self, to: Address, take mail: Mail<Address, Message>) {
   edit resident = @residents.get_or_insert_by(to, () => Resident {})
   resident.entity.post(mail)
@@ -187,7 +169,7 @@ fn Directory.hand_back(edit self, to: Address, take mail: Mail<Address, Message>
   Mail { message, caller } = take mail
   @undelivered.push_back(Undelivered { to, message, reason })
   if caller is some(waiting) {
-    _ = @queued_calls.swap_remove(waiting.chain)
+    @lines.leave(waiting.chain)
     @end_call(waiting, :undelivered(reason))
   }
 }
@@ -206,4 +188,11 @@ fn rebook<Address: Copy + Owned, Message: Owned>(
   options: Options,
 ) {
   agenda.book(address, edit resident.booking, resident.entity.due(options))
+}
+
+fn holder_of<Address: Key + Owned, Message: Owned>(
+  residents: Map<Address, Resident<Address, Message>>,
+  address: Address,
+) -> Chain? {
+  (try residents.get(address)).entity.holder()
 }

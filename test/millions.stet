@@ -32,6 +32,20 @@ fn Server.carry_out_orders(edit self) {
   }
 }
 
+fn Server.start_turn(edit self, address: Int) -> Turn<Int> {
+  @directory.send(address, 0)
+  some(:load(load)) = @directory.next_order(@now) else panic("expected a load")
+  @directory.loaded(load)
+  @next_turn()
+}
+
+fn Server.next_turn(edit self) -> Turn<Int> {
+  match @directory.next_order(@now) else panic("expected an order") {
+    :run(turn, _) | :resume(turn, _) => turn
+    else => panic("expected a turn")
+  }
+}
+
 fn Server.stop(edit self) {
   @directory.shut_down()
   @carry_out_orders()
@@ -84,17 +98,27 @@ fn one_chain(count: Int) {
 
 // Every entity is running, and then each calls the one before it, so that all wait in one line.
 fn one_line(count: Int) {
-  var server = Server {}, turns = List<Turn<Int>>()
-  for address in 0..count { server.directory.send(address, 0) }
-  while server.directory.next_order(server.now) is some(order) {
-    if order is :load(load) { server.directory.loaded(load) }
-    if order is :run(turn, _) { turns.push(turn) }
-  }
-
+  var server = Server {}
+  turns = List.filled_by(count, address => server.start_turn(address))
   for turn in turns[1..] { server.directory.call(turn, turn.address - 1, 0) }
   server.directory.finish(turns[0], :changed, server.now)
   server.stop()
   check(server.turns == 2 * (count - 1), "every call in the line was answered")
+}
+
+// A line of 100,000 chains that moves: as the one at its head finishes, another joins its tail.
+fn moving_line(count: Int) {
+  var server = Server {}, head = server.start_turn(0)
+  for address in 1..count {
+    server.directory.call(server.start_turn(address), address - 1, 0)
+    if address < 100_000 { continue }
+
+    server.directory.finish(head, :unchanged, server.now)
+    server.directory.finish(server.next_turn(), :unchanged, server.now)
+    head = server.next_turn()
+  }
+
+  check(head.address == count - 100_000, "the line moved in order")
 }
 
 fn timed(what: Str, count: Int, work: fn(Int) fails StaleTicket) {
@@ -108,5 +132,6 @@ fn main() {
   timed("entities awake at once, with three messages each", 1_000_000, all_awake)
   timed("messages in one mailbox", 1_000_000, one_mailbox)
   timed("calls in one chain", 1_000_000, one_chain)
-  timed("chains waiting in one line", 20_000, one_line)
+  timed("chains waiting in one line", 1_000_000, one_line)
+  timed("chains passing through a line", 1_000_000, moving_line)
 }
