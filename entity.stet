@@ -25,6 +25,10 @@ internal type Entity<Address: Owned, Message: Owned> {
   changes: Changes = :saved,
   last_turn_ended: MonotonicTime = MonotonicTime.distant_past(),
 }
+  claim @phase is :awake or (@running is none and @waiting.is_empty())
+  claim @phase is :awake | :saving(_) or @changes is :saved
+  claim @phase is not :saving(_) or @changes is not :saved
+  claim every turn in @waiting { @holder() == turn.chain }
 
 internal fn Entity.new() -> Entity<Address, Message> { Entity {} }
 
@@ -176,4 +180,25 @@ internal fn Entity.save_failed(edit self, number: Int, retry_at: MonotonicTime) 
   if @phase != :saving(number) { fail StaleTicket {} }
   @phase = :awake
   @changes = :save_failed(retry_at)
+}
+
+// The claims are written in these terms, which are never compiled.
+
+// All that the rules about instances and turns depend on. Turns are known by their numbers.
+internal spec data Status {
+  phase: Phase = :asleep,
+  has_unsaved_changes: Bool = false,
+  running: Int? = none,
+  waiting: List<Int> = [],
+  holder: Chain? = none,
+}
+
+internal spec fn Entity.status(self) -> Status {
+  Status {
+    phase: @phase,
+    has_unsaved_changes: @changes is not :saved,
+    running: @running?.number,
+    waiting: @waiting.map(turn => turn.number),
+    holder: @holder(),
+  }
 }

@@ -6,7 +6,7 @@
 pub module
 
 import ./agenda { Agenda, Booking }
-import ./entity { Entity, Mail }
+import ./entity { Entity, Mail, Status }
 import ./lines { Lines }
 import ./options as settings
 import ./orders { Chain }
@@ -34,6 +34,7 @@ pub type Directory<Address: Key + Copy + Owned, Message: Owned> {
   lines: Lines<Address> = Lines.new(),
   tickets_given: Int = 0,
 }
+  claim every pub method { @tickets_given >= old @tickets_given }
 
 type Resident<Address: Owned, Message: Owned> {
   entity: Entity<Address, Message> = Entity.new(),
@@ -73,6 +74,14 @@ pub fn Directory.call(edit self, turn: Turn<Address>, to: Address, take message:
 
 // Returns the next thing to do, or none if there's nothing for now.
 pub fn Directory.next_order(edit self, now: MonotonicTime) -> Order<Address, Message>? {
+  // No two tickets have the same number, so a stale one can't pass for a later one.
+  claim match result {
+    some(:load(load)) => old @tickets_given < load.number <= @tickets_given
+    some(:save(save)) => old @tickets_given < save.number <= @tickets_given
+    some(:run(turn, _)) => old @tickets_given < turn.number <= @tickets_given
+    else => true
+  }
+
   if @undelivered.pop_front() is some(mail) { return :hand_back(mail) }
   address = try @agenda.pop(now)
   edit resident = @residents.get(address) else panic("the agenda holds only residents")
@@ -195,4 +204,10 @@ fn holder_of<Address: Key + Owned, Message: Owned>(
   address: Address,
 ) -> Chain? {
   (try residents.get(address)).entity.holder()
+}
+
+// The claims are written in these terms, which are never compiled.
+
+internal spec fn Directory.status(self, address: Address) -> Status {
+  if @residents.get(address) is some(resident) { resident.entity.status() } else { Status {} }
 }

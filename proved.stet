@@ -1,0 +1,144 @@
+// This file is only here for its proofs, and the package's users can't import it. Each law is about
+// any series of calls on a new directory, with any times and any tickets, stale or not.
+import ./entity { Status }
+import ./sleepers { Directory, Load, Options, Order, Outcome, Save, StaleTicket, Turn }
+
+pub type Event =
+  | send(Int, Int)
+  | call(Turn<Int>, Int, Int)
+  | next_order(MonotonicTime)
+  | loaded(Load<Int>)
+  | load_failed(Load<Int>)
+  | finish(Turn<Int>, Outcome, MonotonicTime)
+  | saved(Save<Int>)
+  | save_failed(Save<Int>, MonotonicTime)
+  | shut_down
+
+// Every order for the watched entity is safe to carry out. `view` is what the caller knows of that
+// entity, from nothing but the orders that it has taken and the reports that it has made.
+pub fn orders_are_safe(options: Options, events: [Event], watched: Int) -> ProofOnly<Bool> {
+  claim result
+
+  var directory = Directory<Int, Int>.new(options)
+  spec var view = Status {}
+  spec var all_safe = true
+  for event in events {
+    invariant all_safe and view == directory.status(watched)
+
+    order = apply(edit directory, event) catch StaleTicket { .. } { continue }
+    if order is some(given) and address_of(given) == watched {
+      spec all_safe = all_safe and is_safe(view, given)
+      spec view = after_order(view, given)
+    } else if reported_on(event) == watched {
+      spec view = after_report(view, event)
+    }
+  }
+
+  proof_only(all_safe)
+}
+
+spec fn is_safe(view: Status, order: Order<Int, Int>) -> Bool {
+  is_free = view.phase is :awake and view.running is none
+  match order {
+    :load(_) => view.phase is :asleep
+    :run(turn, _) => is_free and (view.waiting.is_empty() or view.holder == turn.chain)
+    :resume(turn, _) => is_free and view.waiting.last() == turn.number and view.holder == turn.chain
+    :save(_) => is_free and view.waiting.is_empty()
+    :unload(_) => is_free and view.waiting.is_empty() and not view.has_unsaved_changes
+    :hand_back(_) => true
+  }
+}
+
+// Whether the report's ticket is for the work that's under way.
+spec fn is_awaited(view: Status, report: Event) -> Bool {
+  match report {
+    :loaded(load) | :load_failed(load) => view.phase == :loading(load.number)
+    :saved(save) | :save_failed(save, _) => view.phase == :saving(save.number)
+    :call(turn, _, _) | :finish(turn, _, _) => view.running == turn.number
+    :send(_, _) | :next_order(_) | :shut_down => true
+  }
+}
+
+spec fn after_order(view: Status, order: Order<Int, Int>) -> Status {
+  match order {
+    :load(load) => Status { ..view, phase: :loading(load.number) }
+    :run(turn, _) => Status { ..view, running: turn.number, holder: turn.chain }
+    :resume(turn, _) => Status {
+      ..view,
+      running: turn.number,
+      waiting: view.waiting[..max(view.waiting.size - 1, 0)],
+    }
+    :save(save) => Status { ..view, phase: :saving(save.number) }
+    :unload(_) => Status { ..view, phase: :asleep }
+    :hand_back(_) => view
+  }
+}
+
+spec fn after_report(view: Status, report: Event) -> Status {
+  match report {
+    :loaded(_) | :save_failed(_, _) => Status { ..view, phase: :awake }
+    :load_failed(_) => Status { ..view, phase: :asleep }
+    :saved(_) => Status { ..view, phase: :awake, has_unsaved_changes: false }
+    :call(turn, _, _) => Status { ..view, running: none, waiting: view.waiting + [turn.number] }
+    :finish(_, outcome, _) => Status {
+      ..view,
+      running: none,
+      holder: if view.waiting.is_empty() { none } else { view.holder },
+      has_unsaved_changes: view.has_unsaved_changes or outcome is :changed,
+    }
+    :send(_, _) | :next_order(_) | :shut_down => view
+  }
+}
+
+fn address_of(order: Order<Int, Int>) -> Int {
+  match order {
+    :load(load) => load.address
+    :run(turn, _) | :resume(turn, _) => turn.address
+    :save(save) => save.address
+    :unload(address) => address
+    :hand_back(mail) => mail.to
+  }
+}
+
+// The entity that the event's ticket is for, if it has one.
+fn reported_on(event: Event) -> Int? {
+  match event {
+    :loaded(load) | :load_failed(load) => load.address
+    :saved(save) | :save_failed(save, _) => save.address
+    :call(turn, _, _) | :finish(turn, _, _) => turn.address
+    :send(_, _) | :next_order(_) | :shut_down => none
+  }
+}
+
+// Makes the event's call, and returns the order that it gave, if any.
+fn apply(edit directory: Directory<Int, Int>, event: Event) -> Order<Int, Int>? fails StaleTicket {
+  // A report is refused exactly when its ticket is stale.
+  claim fails
+    == (reported_on(event) is some(address)
+      and not is_awaited((old directory).status(address), event))
+
+  claim every address: Int {
+    if succeeds and result is some(order) and address_of(order) == address {
+      is_safe((old directory).status(address), order)
+        and directory.status(address) == after_order((old directory).status(address), order)
+    } else if succeeds and reported_on(event) == address {
+      directory.status(address) == after_report((old directory).status(address), event)
+    } else {
+      directory.status(address) == (old directory).status(address)
+    }
+  }
+
+  match event {
+    :next_order(now) => return directory.next_order(now)
+    :send(to, message) => directory.send(to, message)
+    :call(turn, to, message) => directory.call(turn, to, message)
+    :loaded(load) => directory.loaded(load)
+    :load_failed(load) => directory.load_failed(load)
+    :finish(turn, outcome, now) => directory.finish(turn, outcome, now)
+    :saved(save) => directory.saved(save)
+    :save_failed(save, now) => directory.save_failed(save, now)
+    :shut_down => directory.shut_down()
+  }
+
+  none
+}
