@@ -202,3 +202,14 @@ internal spec fn Entity.status(self) -> Status {
     holder: @holder(),
   }
 }
+
+internal spec fn Entity.copies_of(self, message: Message) -> Int {
+  copies_in(@mailbox.items(), message)
+}
+
+internal spec fn copies_in<Address: Owned, Message: Owned>(
+  mailbox: [Mail<Address, Message>],
+  message: Message,
+) -> Int {
+  mailbox.count(mail => identical(mail.message, message))
+}

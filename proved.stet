@@ -37,6 +37,28 @@ pub fn orders_are_safe(options: Options, events: [Event], watched: Int) -> Proof
   proof_only(all_safe)
 }
 
+// Mail never comes out more often than it went in, and an empty directory has given all of it out.
+// Equal messages are counted together, so one that's sent once comes out once.
+pub fn mail_comes_out_once(
+  options: Options,
+  events: [Event],
+  to: Int,
+  message: Int,
+) -> ProofOnly<Bool> {
+  claim result
+
+  var directory = Directory<Int, Int>.new(options), accepted = 0, given_out = 0
+  for event in events {
+    invariant accepted == given_out + directory.copies_of(to, message)
+
+    order = apply(edit directory, event) catch StaleTicket { .. } { continue }
+    if mail_in(event) == (to, message) { accepted += 1 }
+    if mail_out(order) == (to, message) { given_out += 1 }
+  }
+
+  proof_only(given_out <= accepted and (given_out == accepted or not directory.is_empty()))
+}
+
 spec fn is_safe(view: Status, order: Order<Int, Int>) -> Bool {
   is_free = view.phase is :awake and view.running is none
   match order {
@@ -90,6 +112,21 @@ spec fn after_report(view: Status, report: Event) -> Status {
   }
 }
 
+fn mail_in(event: Event) -> (Int, Int)? {
+  match event {
+    :send(to, message) | :call(_, to, message) => (to, message)
+    else => none
+  }
+}
+
+fn mail_out(order: Order<Int, Int>?) -> (Int, Int)? {
+  match try order {
+    :run(turn, message) => (turn.address, message)
+    :hand_back(mail) => (mail.to, mail.message)
+    else => none
+  }
+}
+
 fn address_of(order: Order<Int, Int>) -> Int {
   match order {
     :load(load) => load.address
@@ -125,6 +162,15 @@ fn apply(edit directory: Directory<Int, Int>, event: Event) -> Order<Int, Int>? 
       directory.status(address) == after_report((old directory).status(address), event)
     } else {
       directory.status(address) == (old directory).status(address)
+    }
+  }
+
+  claim every to: Int {
+    every message: Int {
+      directory.copies_of(to, message)
+        == (old directory).copies_of(to, message)
+          + (if succeeds and mail_in(event) == (to, message) { 1 } else { 0 })
+          - (if succeeds and mail_out(result) == (to, message) { 1 } else { 0 })
     }
   }
 

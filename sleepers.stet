@@ -6,7 +6,7 @@
 pub module
 
 import ./agenda { Agenda, Booking }
-import ./entity { Entity, Mail, Status }
+import ./entity { Entity, Mail, Status, copies_in }
 import ./lines { Lines }
 import ./options as settings
 import ./orders { Chain }
@@ -109,10 +109,27 @@ pub fn Directory.loaded(edit self, load: Load<Address>) fails StaleTicket {
 // Reports that no instance was made. The entity's mail is handed back, and its next message starts
 // a new load.
 pub fn Directory.load_failed(edit self, load: Load<Address>) fails StaleTicket {
+  claim every address: Address {
+    @status(address)
+      == if succeeds and address == load.address { Status {} } else { (old self).status(address) }
+  }
+
+  claim @has_same_mail_as(old self)
+
   edit resident = @residents.get(load.address) else fail StaleTicket {}
   stranded = resident.entity.load_failed(load.number)
   _ = @residents.swap_remove(load.address)
-  for mail in take stranded { @hand_back(load.address, mail, :load_failed) }
+  spec all = stranded
+  for at, mail in take stranded {
+    invariant every to: Address {
+      every message: Message {
+        left = if to == load.address { copies_in(all[at..], message) } else { 0 }
+        @copies_of(to, message) + left == (old self).copies_of(to, message)
+      }
+    }
+
+    @hand_back(load.address, mail, :load_failed)
+  }
 }
 
 // Reports that a turn has ended. `outcome` covers all of it, including what it did before its
@@ -126,6 +143,8 @@ pub fn Directory.finish(
   outcome: Outcome,
   now: MonotonicTime,
 ) -> ignorable Turn<Address>? fails StaleTicket {
+  claim @has_same_mail_as(old self)
+
   edit resident = @residents.get(turn.address) else fail StaleTicket {}
   caller = resident.entity.finish(turn.number, outcome, now, @options)
   rebook(edit @agenda, turn.address, edit resident, @options)
@@ -169,14 +188,25 @@ fn Directory.is_full(self, address: Address) -> Bool {
 }
 
 fn Directory.post(edit self, to: Address, take mail: Mail<Address, Message>) {
+  claim every address: Address { @status(address) == (old self).status(address) }
+
   edit resident = @residents.get_or_insert_by(to, () => Resident {})
   resident.entity.post(mail)
   rebook(edit @agenda, to, edit resident, @options)
 }
 
 fn Directory.hand_back(edit self, to: Address, take mail: Mail<Address, Message>, reason: Reason) {
-  Mail { message, caller } = take mail
-  @undelivered.push_back(Undelivered { to, message, reason })
+  claim every address: Address { @status(address) == (old self).status(address) }
+  claim every address: Address {
+    every message: Message {
+      @copies_of(address, message)
+        == (old self).copies_of(address, message)
+          + if address == to and identical((old mail).message, message) { 1 } else { 0 }
+    }
+  }
+
+  Mail { message: returned, caller } = take mail
+  @undelivered.push_back(Undelivered { to, message: returned, reason })
   if caller is some(waiting) {
     @lines.leave(waiting.chain)
     @end_call(waiting, :undelivered(reason))
@@ -184,6 +214,9 @@ fn Directory.hand_back(edit self, to: Address, take mail: Mail<Address, Message>
 }
 
 fn Directory.end_call(edit self, caller: Turn<Address>, end: CallEnd) {
+  claim every address: Address { @status(address) == (old self).status(address) }
+  claim @has_same_mail_as(old self)
+
   edit resident = @residents.get(caller.address) else panic("an entity with an open call is loaded")
   resident.entity.end_call(caller.number, end)
   rebook(edit @agenda, caller.address, edit resident, @options)
@@ -210,4 +243,16 @@ fn holder_of<Address: Key + Owned, Message: Owned>(
 
 internal spec fn Directory.status(self, address: Address) -> Status {
   if @residents.get(address) is some(resident) { resident.entity.status() } else { Status {} }
+}
+
+// How many such messages the directory holds, to deliver or to hand back.
+internal spec fn Directory.copies_of(self, to: Address, message: Message) -> Int {
+  @undelivered.items().count(mail => mail.to == to and identical(mail.message, message))
+    + if @residents.get(to) is some(resident) { resident.entity.copies_of(message) } else { 0 }
+}
+
+spec fn Directory.has_same_mail_as(self, other: Directory<Address, Message>) -> Bool {
+  every to: Address {
+    every message: Message { @copies_of(to, message) == other.copies_of(to, message) }
+  }
 }
