@@ -1,2 +1,109 @@
 # sleepers
-Loads, runs, saves and unloads addressable entities as messages arrive.
+A Stet package for servers that stand for millions of carts, rooms or devices, and keep only the busy
+ones in memory. A `Directory` wakes an entity when mail comes, grants it one turn at a time, lets a
+call chain reenter an entity that's waiting on it, and saves and unloads the idle ones.
+
+It does no I/O, reads no clock and holds no instances. You pass in messages, results and the time,
+and it returns orders. An address is any Map key, and a message is any value that you own.
+
+## Start here
+Add the package with `stet add path/to/sleepers my/sleepers`. This program counts visits to pages:
+
+```stet
+import my/sleepers { Directory }
+
+fn main() {
+  var directory = Directory<Text, Int>.new()
+  var instances = Map<Text, Int>(), storage = Map<Text, Int>()
+
+  directory.send("home", 2)
+  directory.send("home", 3)
+  directory.shut_down()  // Or else the page would stay loaded for five minutes.
+
+  while directory.next_order(Clock.monotonic()) is some(order) {
+    match order {
+      :load(load) => {
+        instances[load.address] = storage.get(load.address) else 0
+        directory.loaded(load)
+      }
+      :run(turn, visits) => {
+        instances[turn.address] += visits
+        directory.finish(turn, :changed, Clock.monotonic())
+      }
+      :resume(_, _) => panic("no turn here makes a call")
+      :save(save) => {
+        storage[save.address] = instances[save.address]
+        directory.saved(save)
+      }
+      :unload(address) => instances.swap_remove(address)
+      :hand_back(mail) => Log.line("lost {mail.message} visits: {mail.reason}")
+    }
+  }
+
+  Console.print("{storage["home"]} visits")  // Prints "5 visits".
+}
+```
+
+demo/main.stet goes further, with a call that loops back, a reply, and mail that lands during a save.
+
+## Using it
+| Call | What it does |
+|-|-|
+| `send(to, message)` | Accepts a message, from outside or from a turn. Nobody waits for it. |
+| `call(turn, to, message)` | Accepts a message from a running turn, which waits until it's resumed. |
+| `next_order(now)` | Returns the next thing to do. After any other call, take orders until it's none. |
+| `wait_time(now)` | Says how long you can then sleep, unless a message or a result comes. |
+| `shut_down()` | Retires each entity as soon as its mail is done. Go on until `is_empty()`. |
+| `size()` | Counts the entities that are loaded or have mail. |
+
+| Order | What you do | What you report |
+|-|-|-|
+| `:load(load)` | Build the instance. | `loaded(load)` or `load_failed(load)` |
+| `:run(turn, message)` | Handle the message. | `finish(turn, :changed, now)`, the same with `:unchanged`, or `call` |
+| `:resume(turn, end)` | Go on after the turn's call, which is `:answered` or `:undelivered(reason)`. | The same |
+| `:save(save)` | Store the instance's state. | `saved(save)` or `save_failed(save, now)` |
+| `:unload(address)` | Drop the instance, before you take another order. | Nothing |
+| `:hand_back(mail)` | Deal with a message that met `:load_failed`, `:deadlock` or `:mailbox_full`. | Nothing |
+
+Loads, turns and saves may take as long as they like, and end in any order. If a call started a turn,
+`finish` returns the turn that made the call, so that you can leave it a reply.
+
+| Option | Default | Meaning |
+|-|-|-|
+| `idle_after` | 5m | How long after its last turn an entity is retired. |
+| `save_after` | 1m | How long after its first unsaved change an entity is saved, even if it's busy. |
+| `retry_after` | 5s | How long after a failed save it's tried again. |
+| `mailbox_limit` | none | The most messages that may wait for one entity. |
+
+### Your part
+- **Report on every ticket,** even if the work timed out or panicked, since its entity waits till then.
+  A late second report fails with `StaleTicket`, and changes nothing.
+- **Stop the work before you report that it failed.** Drop an instance that arrives after
+  `load_failed`, and make sure that an abandoned write can't land on top of a later one.
+- **Say `:changed` if any part of the turn changed the entity,** or that change may never be saved.
+- **Give an address to one directory only,** and a ticket only to the directory that it came from.
+  Waiting mail lives in memory, and doesn't survive a crash.
+
+## What's proved
+For any series of calls, with any times and any stale reports (proved.stet):
+- An entity is never loaded while it has an instance, or while another load is under way.
+- It's never unloaded with a reported change that hasn't been saved, and never saved or unloaded
+  while it has a running turn, an open call or a save under way.
+- It runs one turn at a time, and none while it's loading or being saved. While a turn waits on a
+  call, only turns of the same chain run there. Working out a turn's chain is only tested.
+- A message is never delivered or handed back more often than it was accepted, and when the
+  directory is empty, each has come out exactly once, under the address that it was sent to.
+- A report is refused exactly when its ticket isn't for the work that's under way.
+
+The proofs are checked with Int addresses and messages, and cover the calls that return. The package
+panics if it finds its own records inconsistent, and that it never does is only tested.
+
+## What's only tested
+That orders do come, and on time: mail runs in order, a call that loops back gets in, deadlocks are
+found, callers are resumed, idle entities leave and failed saves are retried. Examples cover each,
+and random runs compare every order with a plain model, amid failures and repeated reports.
+
+test/millions.stet runs five million entities through a directory, and a million each of loaded
+entities, waiting messages, nested calls and chains waiting in line. With Int addresses, each part
+took about two seconds at most, and the run peaked under 500 MB. A sleeping entity takes no memory, but a
+directory keeps the room that it needed at its busiest.
