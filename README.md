@@ -60,13 +60,15 @@ demo/main.stet goes further, with a call that loops back, a reply, and mail that
 |-|-|-|
 | `:load(load)` | Build the instance. | `loaded(load)` or `load_failed(load)` |
 | `:run(turn, message)` | Handle the message. | `finish(turn, :changed, now)`, the same with `:unchanged`, or `call` |
-| `:resume(turn, end)` | Go on after the turn's call, which is `:answered` or `:undelivered(reason)`. | The same |
+| `:resume(turn, end)` | Go on after the turn's call, which is `:answered` or `:undelivered(reason)`. | The same, with this new ticket |
 | `:save(save)` | Store the instance's state. | `saved(save)` or `save_failed(save, now)` |
 | `:unload(address)` | Drop the instance, before you take another order. | Nothing |
 | `:hand_back(mail)` | Deal with a message that met `:load_failed`, `:deadlock` or `:mailbox_full`. | Nothing |
 
-Loads, turns and saves may take as long as they like, and end in any order. If a call started a turn,
-`finish` returns the turn that made the call, so that you can leave it a reply.
+Loads, turns and saves may take as long as they like, and end in any order. A ticket is good for one
+report, so a turn gets a new one when it's resumed. Keep a waiting turn's state under `turn.id`, a
+`TurnId` that stays the same. If a call started a turn, `finish` returns the turn that made the call,
+so that you can leave a reply under its `id`.
 
 | Option | Default | Meaning |
 |-|-|-|

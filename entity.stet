@@ -1,7 +1,7 @@
 // The life of one entity. It knows nothing of the others.
 import ./agenda { Due }
 import ./options { Options }
-import ./orders { CallEnd, Chain, Load, Order, Outcome, Save, StaleTicket, Turn }
+import ./orders { CallEnd, Chain, Load, Order, Outcome, Save, StaleTicket, Turn, TurnId }
 
 // A number is that of the ticket whose report the entity is waiting for.
 internal type Phase = asleep | loading(Int) | awake | saving(Int)
@@ -12,7 +12,8 @@ type Changes = saved | unsaved(MonotonicTime) | save_failed(MonotonicTime)
 // `caller` is the turn that waits for the message to be handled, if it was sent by `call`.
 internal data Mail<Address: Owned, Message: Owned> { message: Message, caller: Turn<Address>? }
 
-type OpenTurn<Address: Owned> { number: Int, chain: Chain, caller: Turn<Address>? }
+// The number is that of its latest ticket.
+type OpenTurn<Address: Owned> { id: TurnId, number: Int, chain: Chain, caller: Turn<Address>? }
 
 internal type Entity<Address: Owned, Message: Owned> {
   phase: Phase = :asleep,
@@ -104,15 +105,16 @@ internal fn Entity.give_order(
       mail = @mailbox.pop_front() else panic("an entity that's due to run has mail")
       Mail { message, caller } = take mail
       chain = caller?.chain else number
-      @running = OpenTurn { number, chain, caller }
-      :run(Turn.new(address, number, chain), message)
+      id = TurnId.new(number)
+      @running = OpenTurn { id, number, chain, caller }
+      :run(Turn.new(address, id, number, chain), message)
     }
     :resume => {
       turn = @waiting.pop() else panic("an entity that's due to resume has a waiting turn")
       end = @call_end.take() else panic("a turn is resumed when its call has ended")
-      ticket = Turn.new(address, turn.number, turn.chain)
-      @running = turn
-      :resume(ticket, end)
+      OpenTurn { id, chain, caller, .. } = take turn
+      @running = OpenTurn { id, number, chain, caller }
+      :resume(Turn.new(address, id, number, chain), end)
     }
     :save => {
       @phase = :saving(number)
@@ -139,8 +141,8 @@ internal fn Entity.load_failed(edit self, number: Int) -> List<Mail<Address, Mes
 }
 
 // Makes the running turn wait on a call.
-internal fn Entity.suspend(edit self, number: Int) fails StaleTicket {
-  @waiting.push(@take_running(number))
+internal fn Entity.suspend(edit self, ticket: Turn<Address>) fails StaleTicket {
+  @waiting.push(@take_running(ticket))
 }
 
 // Lets the innermost waiting turn go on. No other's call can end, since calls are nested.
@@ -153,19 +155,24 @@ internal fn Entity.end_call(edit self, number: Int, end: CallEnd) {
 // Ends the running turn, and returns the turn that called it, if any.
 internal fn Entity.finish(
   edit self,
-  number: Int,
+  ticket: Turn<Address>,
   outcome: Outcome,
   now: MonotonicTime,
   options: Options,
 ) -> Turn<Address>? fails StaleTicket {
-  turn = @take_running(number)
+  turn = @take_running(ticket)
   @last_turn_ended = now
   if outcome is :changed and @changes is :saved { @changes = :unsaved(now + options.save_after) }
   turn.caller
 }
 
-fn Entity.take_running(edit self, number: Int) -> OpenTurn<Address> fails StaleTicket {
-  if @running?.number != number { fail StaleTicket {} }
+// It compares the whole ticket, since one from another directory could have the right number, and
+// would then put a call in the wrong chain.
+fn Entity.take_running(edit self, ticket: Turn<Address>) -> OpenTurn<Address> fails StaleTicket {
+  is_current = @running is some(turn)
+    and (turn.id, turn.number, turn.chain) == (ticket.id, ticket.number, ticket.chain)
+
+  if not is_current { fail StaleTicket {} }
   @running.take() else panic("it was just found")
 }
 
@@ -184,12 +191,13 @@ internal fn Entity.save_failed(edit self, number: Int, retry_at: MonotonicTime) 
 
 // The claims are written in these terms, which are never compiled.
 
-// All that the rules about instances and turns depend on. Turns are known by their numbers.
+// All that the rules about instances and turns depend on.
 internal spec data Status {
   phase: Phase = :asleep,
   has_unsaved_changes: Bool = false,
-  running: Int? = none,
-  waiting: List<Int> = [],
+  // The running turn, and the number of its ticket.
+  running: (TurnId, Int)? = none,
+  waiting: List<TurnId> = [],
   holder: Chain? = none,
 }
 
@@ -197,8 +205,8 @@ internal spec fn Entity.status(self) -> Status {
   Status {
     phase: @phase,
     has_unsaved_changes: @changes is not :saved,
-    running: @running?.number,
-    waiting: @waiting.map(turn => turn.number),
+    running: @running.map(turn => (turn.id, turn.number)),
+    waiting: @waiting.map(turn => turn.id),
     holder: @holder(),
   }
 }

@@ -7,7 +7,7 @@ pub type Order<Address, Message> =
   | load(Load<Address>)
   // Give the message to the instance, and then call `finish`, or `call` to wait on an entity.
   | run(Turn<Address>, Message)
-  // The turn's call is over. Go on with it, and then call `finish` or `call` again.
+  // The turn's call is over. Go on with it, and then call `finish` or `call` with this new ticket.
   | resume(Turn<Address>, CallEnd)
   // Write the instance's state to storage, and then call `saved` or `save_failed`.
   | save(Save<Address>)
@@ -19,12 +19,20 @@ pub type Order<Address, Message> =
 pub type Load<Address> { pub readonly address: Address, internal readonly number: Int }
 pub type Save<Address> { pub readonly address: Address, internal readonly number: Int }
 
-// The handling of one message by one entity. It keeps the same ticket across its calls.
+// A turn is the handling of one message by one entity. It gets a new ticket each time that it's
+// resumed, or a repeat of its last call would pass for its next one.
+//
+// Turn isn't Equal, so that nobody keeps a waiting turn's state under a ticket that won't come
+// back.
 pub type Turn<Address> {
   pub readonly address: Address,
+  pub readonly id: TurnId,
   internal readonly number: Int,
   internal readonly chain: Chain,
 }
+
+// The same on all of a turn's tickets, and on those of no other turn. It can be a Map's key.
+pub type TurnId { internal readonly first_ticket: Int }
 
 // A turn that `send` caused, and every turn that its calls lead to. It's known by the number of
 // that first turn. Since a caller waits, at most one turn of a chain is running.
@@ -38,13 +46,20 @@ internal fn Save.new(take address: Address, number: Int) -> Save<Address> {
   Save { address, number }
 }
 
-internal fn Turn.new(take address: Address, number: Int, chain: Chain) -> Turn<Address> {
-  Turn { address, number, chain }
+internal fn Turn.new(
+  take address: Address,
+  id: TurnId,
+  number: Int,
+  chain: Chain,
+) -> Turn<Address> {
+  Turn { address, id, number, chain }
 }
+
+internal fn TurnId.new(first_ticket: Int) -> TurnId { TurnId { first_ticket } }
 
 Load is Equal
 Save is Equal
-Turn is Equal
+TurnId is Equal
 
 // Whether a turn changed anything that has to be saved.
 pub type Outcome = changed | unchanged

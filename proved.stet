@@ -64,7 +64,7 @@ spec fn is_safe(view: Status, order: Order<Int, Int>) -> Bool {
   match order {
     :load(_) => view.phase is :asleep
     :run(turn, _) => is_free and (view.waiting.is_empty() or view.holder == turn.chain)
-    :resume(turn, _) => is_free and view.waiting.last() == turn.number and view.holder == turn.chain
+    :resume(turn, _) => is_free and view.waiting.last() == turn.id and view.holder == turn.chain
     :save(_) => is_free and view.waiting.is_empty()
     :unload(_) => is_free and view.waiting.is_empty() and not view.has_unsaved_changes
     :hand_back(_) => true
@@ -76,7 +76,8 @@ spec fn is_awaited(view: Status, report: Event) -> Bool {
   match report {
     :loaded(load) | :load_failed(load) => view.phase == :loading(load.number)
     :saved(save) | :save_failed(save, _) => view.phase == :saving(save.number)
-    :call(turn, _, _) | :finish(turn, _, _) => view.running == turn.number
+    :call(turn, _, _) | :finish(turn, _, _) =>
+      view.running == (turn.id, turn.number) and view.holder == turn.chain
     :send(_, _) | :next_order(_) | :shut_down => true
   }
 }
@@ -84,10 +85,10 @@ spec fn is_awaited(view: Status, report: Event) -> Bool {
 spec fn after_order(view: Status, order: Order<Int, Int>) -> Status {
   match order {
     :load(load) => Status { ..view, phase: :loading(load.number) }
-    :run(turn, _) => Status { ..view, running: turn.number, holder: turn.chain }
+    :run(turn, _) => Status { ..view, running: (turn.id, turn.number), holder: turn.chain }
     :resume(turn, _) => Status {
       ..view,
-      running: turn.number,
+      running: (turn.id, turn.number),
       waiting: view.waiting[..max(view.waiting.size - 1, 0)],
     }
     :save(save) => Status { ..view, phase: :saving(save.number) }
@@ -101,7 +102,7 @@ spec fn after_report(view: Status, report: Event) -> Status {
     :loaded(_) | :save_failed(_, _) => Status { ..view, phase: :awake }
     :load_failed(_) => Status { ..view, phase: :asleep }
     :saved(_) => Status { ..view, phase: :awake, has_unsaved_changes: false }
-    :call(turn, _, _) => Status { ..view, running: none, waiting: view.waiting + [turn.number] }
+    :call(turn, _, _) => Status { ..view, running: none, waiting: view.waiting + [turn.id] }
     :finish(_, outcome, _) => Status {
       ..view,
       running: none,

@@ -19,6 +19,7 @@ pub type Order<Address, Message> = orders.Order<Address, Message>
 pub type Load<Address> = orders.Load<Address>
 pub type Save<Address> = orders.Save<Address>
 pub type Turn<Address> = orders.Turn<Address>
+pub type TurnId = orders.TurnId
 pub type Outcome = orders.Outcome
 pub type CallEnd = orders.CallEnd
 pub type Undelivered<Address, Message> = orders.Undelivered<Address, Message>
@@ -52,12 +53,13 @@ pub fn Directory.send(edit self, to: Address, take message: Message) {
   if @is_full(to) { @hand_back(to, mail, :mailbox_full) } else { @post(to, mail) }
 }
 
-// Accepts a message from a running turn, which then waits until an order resumes it. Meanwhile its
-// entity runs only calls that this one leads to. If it fails, the message hasn't been accepted.
+// Accepts a message from a running turn, which then waits until an order resumes it with a new
+// ticket. Meanwhile its entity runs only calls that this one leads to. If it fails, the message
+// hasn't been accepted.
 pub fn Directory.call(edit self, turn: Turn<Address>, to: Address, take message: Message)
     fails StaleTicket {
   edit resident = @residents.get(turn.address) else fail StaleTicket {}
-  resident.entity.suspend(turn.number)
+  resident.entity.suspend(turn)
 
   mail = Mail { message, caller: turn }
   if holder_of(@residents, to) == turn.chain {
@@ -78,7 +80,7 @@ pub fn Directory.next_order(edit self, now: MonotonicTime) -> Order<Address, Mes
   claim match result {
     some(:load(load)) => old @tickets_given < load.number <= @tickets_given
     some(:save(save)) => old @tickets_given < save.number <= @tickets_given
-    some(:run(turn, _)) => old @tickets_given < turn.number <= @tickets_given
+    some(:run(turn, _) | :resume(turn, _)) => old @tickets_given < turn.number <= @tickets_given
     else => true
   }
 
@@ -136,7 +138,7 @@ pub fn Directory.load_failed(edit self, load: Load<Address>) fails StaleTicket {
 // calls.
 //
 // If a call started the turn, this returns the turn that made the call, which a later order
-// resumes. That's where to leave a reply.
+// resumes. Leave a reply under its `id`.
 pub fn Directory.finish(
   edit self,
   turn: Turn<Address>,
@@ -146,7 +148,7 @@ pub fn Directory.finish(
   claim @has_same_mail_as(old self)
 
   edit resident = @residents.get(turn.address) else fail StaleTicket {}
-  caller = resident.entity.finish(turn.number, outcome, now, @options)
+  caller = resident.entity.finish(turn, outcome, now, @options)
   rebook(edit @agenda, turn.address, edit resident, @options)
   if caller is some(waiting) { @end_call(waiting, :answered) }
   caller

@@ -1,6 +1,6 @@
 // A shop whose carts and warehouse sleep in storage. A checkout calls the warehouse, which calls
 // back into the waiting cart, and a customer adds an item just as her cart is being saved.
-import sleepers { CallEnd, Directory, Options, Save, Turn }
+import sleepers { CallEnd, Directory, Options, Save, Turn, TurnId }
 
 type Message = add(Text) | check_out | pack_for(Text) | hand_over_items
 
@@ -11,7 +11,7 @@ type Shop {
   storage: Map<Text, List<Text>> = Map(),
   saves_under_way: List<Save<Text>> = [],
   // What each turn that has made a call needs in order to go on.
-  waiting: Map<Turn<Text>, Waiting> = Map(),
+  waiting: Map<TurnId, Waiting> = Map(),
 }
 
 data Waiting { message: Message, reply: List<Text> = [] }
@@ -49,21 +49,21 @@ fn Shop.run(edit self, turn: Turn<Text>, message: Message, now: MonotonicTime) {
     }
     :check_out => {
       @directory.call(turn, "warehouse", :pack_for(turn.address))
-      @waiting[turn] = Waiting { message }
+      @waiting[turn.id] = Waiting { message }
     }
     :pack_for(cart) => {
       @directory.call(turn, cart, :hand_over_items)
-      @waiting[turn] = Waiting { message }
+      @waiting[turn.id] = Waiting { message }
     }
     :hand_over_items => {
       caller = @directory.finish(turn, :changed, now) else panic("only a call asks for the items")
-      @waiting[caller].reply = replace(edit @instances[turn.address], [])
+      @waiting[caller.id].reply = replace(edit @instances[turn.address], [])
     }
   }
 }
 
 fn Shop.resume(edit self, turn: Turn<Text>, end: CallEnd, now: MonotonicTime) {
-  waiting = @waiting.swap_remove(turn) else panic("a turn that's resumed has made a call")
+  waiting = @waiting.swap_remove(turn.id) else panic("a turn that's resumed has made a call")
   Console.print("{turn.address}: resume {waiting.message}, {end}")
   @instances[turn.address].extend(waiting.reply)
   @directory.finish(turn, if waiting.reply.is_empty() { :unchanged } else { :changed }, now)

@@ -11,10 +11,10 @@ test "a caller waits for its call, and its other mail waits for the caller" {
   attic = call_and_wake(edit rooms, hall, "attic", "ask")
   expect_nothing(edit rooms)
 
-  expect rooms.finish(attic, :unchanged, now()) == hall
-  expect_resume(edit rooms, hall, :answered)
+  expect rooms.finish(attic, :unchanged, now())?.id == hall.id
+  resumed = expect_resume(edit rooms, hall, :answered)
   expect_nothing(edit rooms)
-  expect rooms.finish(hall, :unchanged, now()) is none
+  expect rooms.finish(resumed, :unchanged, now()) is none
   _ = expect_run(edit rooms, "hall", "next")
 }
 
@@ -29,12 +29,11 @@ test "a chain that loops back reenters ahead of the waiting mail, and unwinds in
 
   for caller in [cellar, attic, hall] {
     rooms.finish(turn, :unchanged, now())
-    expect_resume(edit rooms, caller, :answered)
+    turn = expect_resume(edit rooms, caller, :answered)
     expect_nothing(edit rooms)
-    turn = caller
   }
 
-  rooms.finish(hall, :unchanged, now())
+  rooms.finish(turn, :unchanged, now())
   _ = expect_run(edit rooms, "hall", "next")
 }
 
@@ -55,8 +54,7 @@ test "neither another chain's call nor a one-way message reenters" {
   expect_nothing(edit rooms)
 
   rooms.finish(attic, :unchanged, now())
-  expect_resume(edit rooms, hall, :answered)
-  rooms.finish(hall, :unchanged, now())
+  rooms.finish(expect_resume(edit rooms, hall, :answered), :unchanged, now())
   _ = expect_run(edit rooms, "hall", "knock")
 }
 
@@ -90,5 +88,31 @@ test "a turn can't finish or call again until it has been resumed" {
   rooms.finish(attic, :unchanged, now())
   expect rooms.finish(hall, :unchanged, now()) fails StaleTicket {}
   expect_resume(edit rooms, hall, :answered)
+  expect_nothing(edit rooms)
+}
+
+test "the ticket that made a call stays stale after its turn has been resumed" {
+  var rooms = Rooms.new()
+  hall = wake(edit rooms, "hall", "start")
+  rooms.finish(call_and_wake(edit rooms, hall, "attic", "ask"), :unchanged, now())
+  resumed = expect_resume(edit rooms, hall, :answered)
+
+  expect rooms.call(hall, "attic", "ask") fails StaleTicket {}
+  expect rooms.finish(hall, :unchanged, now()) fails StaleTicket {}
+  expect_nothing(edit rooms)
+
+  rooms.call(resumed, "attic", "ask again")
+  _ = expect_run(edit rooms, "attic", "ask again")
+}
+
+test "another directory's ticket can't put a call in the wrong chain" {
+  var rooms = Rooms.new(), others = Rooms.new()
+  _ = call_and_wake(edit rooms, wake(edit rooms, "hall", "start"), "attic", "ask")
+
+  // This has the same address and number as the attic's turn above, but begins a chain.
+  _ = wake(edit others, "hall", "start")
+  foreign = wake(edit others, "attic", "start")
+
+  expect rooms.call(foreign, "hall", "loop") fails StaleTicket {}
   expect_nothing(edit rooms)
 }

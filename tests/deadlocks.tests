@@ -12,12 +12,12 @@ test "the call that would close a circle of chains is handed back, and the other
 
   rooms.call(turns[size - 1], "room 0", "ask")
   expect_hand_back(edit rooms, "room 0", "ask", :deadlock)
-  expect_resume(edit rooms, turns[size - 1], :undelivered(:deadlock))
+  var turn = expect_resume(edit rooms, turns[size - 1], :undelivered(:deadlock))
 
   for i in reverse 1..size {
-    rooms.finish(turns[i], :unchanged, now())
+    rooms.finish(turn, :unchanged, now())
     rooms.finish(expect_run(edit rooms, "room {i}", "ask"), :unchanged, now())
-    expect_resume(edit rooms, turns[i - 1], :answered)
+    turn = expect_resume(edit rooms, turns[i - 1], :answered)
   }
 }
 

@@ -22,8 +22,12 @@ pub fn expect_run(edit rooms: Rooms, address: Str, message: Str) -> Turn<Text> {
   turn
 }
 
-pub fn expect_resume(edit rooms: Rooms, turn: Turn<Text>, end: CallEnd) {
-  expect rooms.next_order(now()) == :resume(turn, end)
+// Returns the turn's new ticket.
+pub fn expect_resume(edit rooms: Rooms, turn: Turn<Text>, end: CallEnd) -> ignorable Turn<Text> {
+  order = rooms.next_order(now())
+  some(:resume(resumed, ended)) = order else panic("expected {turn.address} to resume")
+  expect (resumed.address, resumed.id, ended) == (turn.address, turn.id, end)
+  resumed
 }
 
 pub fn expect_save(edit rooms: Rooms, address: Str) -> Save<Text> {

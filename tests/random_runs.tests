@@ -2,10 +2,12 @@
 // Every order is compared with the model. Apart from that, the caller keeps real instances and
 // storage, so that a mistake which the model shares would still show up as a lost change.
 import random
-import sleepers { Directory, Load, Options, Order, Outcome, Save, StaleTicket, Turn }
+import sleepers { Directory, Load, Options, Order, Outcome, Save, StaleTicket, Turn, TurnId }
 import ./model { Letter, Model, Owed }
 
 type Job = load(Load<Int>) | turn(Turn<Int>, Int) | save(Save<Int>)
+
+type OpenTurn { address: Int, message: Int }
 
 type World {
   rng: random.Rng,
@@ -14,8 +16,8 @@ type World {
   now: MonotonicTime = MonotonicTime.distant_past() + 1h,
   jobs: List<Job> = [],
   ended_jobs: List<Job> = [],
-  // The message of each turn that has begun and not finished.
-  open_turns: Map<Turn<Int>, Int> = Map(),
+  // Each turn that has begun and not finished.
+  open_turns: Map<TurnId, OpenTurn> = Map(),
   // An entity's state is the number of turns that have changed it.
   instances: Map<Int, Int> = Map(),
   storage: List<Int>,
@@ -78,12 +80,14 @@ fn World.carry_out(edit self, order: Order<Int, Int>) {
       expect @instances[turn.address] == @changes_made[turn.address]
       if @has_open_turn(turn.address) { @seen.add("reentry") }
       @arrivals[id] += 1
-      @open_turns[turn] = id
+      expect not @open_turns.has(turn.id)
+      @open_turns[turn.id] = OpenTurn { address: turn.address, message: id }
       @jobs.push(:turn(turn, id))
     }
     :resume(turn, end) => {
-      @expect_owed(turn.address, :resume(@open_turns[turn], end))
-      @jobs.push(:turn(turn, @open_turns[turn]))
+      id = @open_turns[turn.id].message
+      @expect_owed(turn.address, :resume(id, end))
+      @jobs.push(:turn(turn, id))
     }
     :save(save) => {
       @expect_owed(save.address, :save)
@@ -120,7 +124,7 @@ fn address_of(job: Job) -> Int {
 }
 
 fn World.has_open_turn(self, address: Int) -> Bool {
-  @open_turns.any((turn, _) => turn.address == address)
+  @open_turns.any((_, turn) => turn.address == address)
 }
 
 // Makes up a message, and tells the model of it.
@@ -159,9 +163,10 @@ fn World.end_job(edit self, all_goes_well: Bool) {
         @changes_made[turn.address] += 1
       }
 
-      _ = @open_turns.swap_remove(turn)
+      _ = @open_turns.swap_remove(turn.id)
       caller = @directory.finish(turn, outcome, @now)
-      expect caller.map(waiting => @open_turns[waiting]) == @model.finish(id, outcome, @now)
+      expect caller.map(waiting => @open_turns[waiting.id].message)
+        == @model.finish(id, outcome, @now)
     }
   }
 }
@@ -169,7 +174,6 @@ fn World.end_job(edit self, all_goes_well: Bool) {
 // The model isn't told, so a stale report that changed anything would make the two disagree.
 fn World.repeat_report(edit self) {
   job = copy @ended_jobs[@rng.below(@ended_jobs.size)]
-  if @jobs.has(job) { return }  // It's a turn that has been resumed.
   match job {
     :load(load) => {
       expect @directory.loaded(load) fails StaleTicket {}
@@ -180,6 +184,10 @@ fn World.repeat_report(edit self) {
       expect @directory.save_failed(save, @now) fails StaleTicket {}
     }
     :turn(turn, _) => {
+      if @jobs.any(other => other is :turn(resumed, _) and resumed.id == turn.id) {
+        @seen.add("repeat after a resume")
+      }
+
       expect @directory.finish(turn, :changed, @now) fails StaleTicket {}
       expect @directory.call(turn, 0, -1) fails StaleTicket {}
     }
@@ -240,5 +248,12 @@ test "such runs reach the hard cases" {
     seen.add_all(world.seen)
   }
 
-  expect seen == Set.of(["reentry", "mid-save", "load_failed", "deadlock", "mailbox_full"])
+  expect seen == Set.of([
+    "reentry",
+    "mid-save",
+    "load_failed",
+    "deadlock",
+    "mailbox_full",
+    "repeat after a resume",
+  ])
 }
