@@ -59,6 +59,37 @@ pub fn mail_comes_out_once(
   proof_only(given_out <= accepted and (given_out == accepted or not directory.is_empty()))
 }
 
+// A ticket is good for one report. Any other with its number is refused, however late it comes.
+pub fn a_ticket_is_used_once(
+  options: Options,
+  events: [Event],
+  address: Int,
+  number: Int,
+) -> ProofOnly<Bool> {
+  claim result
+
+  var directory = Directory<Int, Int>.new(options), accepted = 0
+  for event in events {
+    spec awaited = awaited_number(directory.status(address))
+
+    invariant if awaited is some(latest) { latest <= directory.tickets_given }
+    invariant accepted == 0
+      or (accepted == 1 and number <= directory.tickets_given and awaited != number)
+
+    _ = apply(edit directory, event) catch StaleTicket { .. } { continue }
+    if reported_on(event) == address and number_in(event) == number { accepted += 1 }
+  }
+
+  proof_only(accepted <= 1)
+}
+
+spec fn awaited_number(view: Status) -> Int? {
+  match view.phase {
+    :loading(number) | :saving(number) => number
+    :asleep | :awake => view.running?.1
+  }
+}
+
 spec fn is_safe(view: Status, order: Order<Int, Int>) -> Bool {
   is_free = view.phase is :awake and view.running is none
   match order {
@@ -144,6 +175,15 @@ fn reported_on(event: Event) -> Int? {
     :loaded(load) | :load_failed(load) => load.address
     :saved(save) | :save_failed(save, _) => save.address
     :call(turn, _, _) | :finish(turn, _, _) => turn.address
+    :send(_, _) | :next_order(_) | :shut_down => none
+  }
+}
+
+fn number_in(event: Event) -> Int? {
+  match event {
+    :loaded(load) | :load_failed(load) => load.number
+    :saved(save) | :save_failed(save, _) => save.number
+    :call(turn, _, _) | :finish(turn, _, _) => turn.number
     :send(_, _) | :next_order(_) | :shut_down => none
   }
 }

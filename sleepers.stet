@@ -33,7 +33,7 @@ pub type Directory<Address: Key + Copy + Owned, Message: Owned> {
   agenda: Agenda<Address> = Agenda.new(),
   undelivered: Deque<Undelivered<Address, Message>> = Deque(),
   lines: Lines<Address> = Lines.new(),
-  tickets_given: Int = 0,
+  internal readonly tickets_given: Int = 0,
 }
   claim every pub method { @tickets_given >= old @tickets_given }
 
