@@ -13,7 +13,12 @@ type Changes = saved | unsaved(MonotonicTime) | save_failed(MonotonicTime)
 internal data Mail<Address: Owned, Message: Owned> { message: Message, caller: Turn<Address>? }
 
 // The number is that of its latest ticket.
-type OpenTurn<Address: Owned> { id: TurnId, number: Int, chain: Chain, caller: Turn<Address>? }
+internal data OpenTurn<Address: Owned> {
+  id: TurnId,
+  number: Int,
+  chain: Chain,
+  caller: Turn<Address>?,
+}
 
 internal type Entity<Address: Owned, Message: Owned> {
   phase: Phase = :asleep,
@@ -30,6 +35,7 @@ internal type Entity<Address: Owned, Message: Owned> {
   claim @phase is :awake | :saving(_) or @changes is :saved
   claim @phase is not :saving(_) or @changes is not :saved
   claim every turn in @waiting { @holder() == turn.chain }
+  claim @call_end is none or (@running is none and not @waiting.is_empty())
 
 internal fn Entity.new() -> Entity<Address, Message> { Entity {} }
 
@@ -95,6 +101,21 @@ internal fn Entity.give_order(
   take address: Address,
   number: Int,
 ) -> Order<Address, Message> {
+  claim every chain: Chain {
+    was = (old self).share_of(chain)
+    now = @share_of(chain)
+    match result {
+      :run(turn, _) if turn.chain == chain => now.is_after_run(was, turn)
+      :resume(turn, _) if turn.chain == chain => now.is_after_resume(was, turn)
+      :unload(_) => was == Share {}
+      else => now == was
+    }
+  }
+
+  claim if result is :run(turn, _) | :resume(turn, _) {
+    turn.address == address and turn.number == number
+  }
+
   step = @next_step() else panic("an entity that's waiting for a report isn't due")
   match step {
     :load => {
@@ -132,12 +153,29 @@ internal fn Entity.loaded(edit self, number: Int) fails StaleTicket {
   @phase = :awake
 }
 
-// Returns the mail that was waiting for the load.
-internal fn Entity.load_failed(edit self, number: Int) -> List<Mail<Address, Message>>
+// Takes out the next message that was waiting for a load which has failed.
+internal fn Entity.pop_stranded(edit self, number: Int) -> Mail<Address, Message>?
     fails StaleTicket {
+  claim if succeeds and result is none { @holds_nothing() }
+  claim every message: Message {
+    (old self).copies_of(message)
+      == @copies_of(message)
+        + if succeeds and result is some(mail) and identical(mail.message, message) { 1 } else { 0 }
+  }
+
+  claim every chain: Chain {
+    was = (old self).share_of(chain)
+    now = @share_of(chain)
+    if succeeds and result?.caller is some(caller) and caller.chain == chain {
+      was == Share { callers: [some(caller)] + now.callers }
+        and now == Share { callers: now.callers }
+    } else {
+      now == was
+    }
+  }
+
   if @phase != :loading(number) { fail StaleTicket {} }
-  @phase = :asleep
-  replace(edit @mailbox, Deque()).into_list()
+  @mailbox.pop_front()
 }
 
 // Makes the running turn wait on a call.
@@ -211,13 +249,65 @@ internal spec fn Entity.status(self) -> Status {
   }
 }
 
-internal spec fn Entity.copies_of(self, message: Message) -> Int {
-  copies_in(@mailbox.items(), message)
+// All that an entity holds of one chain.
+internal spec data Share<Address: Owned> {
+  waiting: List<OpenTurn<Address>> = [],
+  running: OpenTurn<Address>? = none,
+  // The `caller` of each of the chain's calls in the mailbox.
+  callers: List<Turn<Address>?> = [],
+  is_reentry_next: Bool = false,
+  has_call_end: Bool = false,
 }
 
-internal spec fn copies_in<Address: Owned, Message: Owned>(
-  mailbox: [Mail<Address, Message>],
-  message: Message,
-) -> Int {
-  mailbox.count(mail => identical(mail.message, message))
+// A sent message begins a chain that's named after its ticket, and a call goes on with its
+// caller's.
+internal spec fn Share.is_after_run(self, was: Share<Address>, ticket: Turn<Address>) -> Bool {
+  turn = @running else return false
+  turn.has_ticket(ticket)
+    and was.running is none
+    and @waiting == was.waiting
+    and not @has_call_end
+    and (not @is_reentry_next or not @callers.is_empty())
+    and if turn.caller is none {
+      ticket.chain == ticket.number and @callers == was.callers
+    } else {
+      was.callers == [turn.caller] + @callers
+    }
+}
+
+internal spec fn Share.is_after_resume(self, was: Share<Address>, ticket: Turn<Address>) -> Bool {
+  last = was.waiting.last() else return false
+  turn = OpenTurn { ..last, number: ticket.number }
+  was.has_call_end
+    and turn.has_ticket(ticket)
+    and self == Share {
+      ..was,
+      waiting: was.waiting[..was.waiting.size - 1],
+      running: turn,
+      has_call_end: false,
+    }
+}
+
+spec fn OpenTurn.has_ticket(self, ticket: Turn<Address>) -> Bool {
+  (@id, @number, @chain) == (ticket.id, ticket.number, ticket.chain)
+}
+
+internal spec fn Entity.share_of(self, chain: Chain) -> Share<Address> {
+  is_holder = @holder() == chain
+  Share {
+    waiting: if is_holder { @waiting } else { [] },
+    running: if is_holder { @running } else { none },
+    callers: @mailbox.items().map(mail => mail.caller).filter(caller => caller?.chain == chain),
+    is_reentry_next: is_holder and @mailbox.first()?.caller?.chain == chain,
+    has_call_end: is_holder and @call_end is not none,
+  }
+}
+
+internal spec fn Entity.holds_nothing(self) -> Bool {
+  (every chain: Chain { @share_of(chain) == Share {} })
+    and every message: Message { @copies_of(message) == 0 }
+}
+
+internal spec fn Entity.copies_of(self, message: Message) -> Int {
+  @mailbox.items().count(mail => identical(mail.message, message))
 }

@@ -6,7 +6,8 @@
 pub module
 
 import ./agenda { Agenda, Booking }
-import ./entity { Entity, Mail, Status, copies_in }
+import ./chains { Chains, grant_keeps_shares }
+import ./entity { Entity, Mail, Share, Status }
 import ./lines { Lines }
 import ./options as settings
 import ./orders { Chain }
@@ -34,8 +35,19 @@ pub type Directory<Address: Key + Copy + Owned, Message: Owned> {
   undelivered: Deque<Undelivered<Address, Message>> = Deque(),
   lines: Lines<Address> = Lines.new(),
   internal readonly tickets_given: Int = 0,
+  chains: ProofOnly<Chains<Address>> = proof_only(Chains.new()),
 }
+  claim every chain: Chain { @chains.stack(chain).is_linked(chain) }
+  claim every chain: Chain {
+    chain <= @tickets_given or @chains.stack(chain).top is :nothing
+  }
+  claim every address: Address {
+    every chain: Chain {
+      share_of(@residents, address, chain) == @chains.stack(chain).share_at(address)
+    }
+  }
   claim every pub method { @tickets_given >= old @tickets_given }
+  claim every pub method { @chains.has_no_more_in_hand_than(old @chains) }
 
 type Resident<Address: Owned, Message: Owned> {
   entity: Entity<Address, Message> = Entity.new(),
@@ -58,8 +70,27 @@ pub fn Directory.send(edit self, to: Address, take message: Message) {
 // hasn't been accepted.
 pub fn Directory.call(edit self, turn: Turn<Address>, to: Address, take message: Message)
     fails StaleTicket {
+  spec was = (old self).status(turn.address)
+
+  claim succeeds == (was.running == (turn.id, turn.number) and was.holder == turn.chain)
+  claim every address: Address {
+    @status(address)
+      == if succeeds and address == turn.address {
+        Status { ..was, running: none, waiting: was.waiting + [turn.id] }
+      } else {
+        (old self).status(address)
+      }
+  }
+
+  claim if succeeds {
+    @has_one_more_than(old self, to, message)
+  } else {
+    @has_same_mail_as(old self)
+  }
+
   edit resident = @residents.get(turn.address) else fail StaleTicket {}
   resident.entity.suspend(turn)
+  @chains = proof_only(@chains.after_call(turn.chain))
 
   mail = Mail { message, caller: turn }
   if holder_of(@residents, to) == turn.chain {
@@ -91,6 +122,11 @@ pub fn Directory.next_order(edit self, now: MonotonicTime) -> Order<Address, Mes
   @tickets_given += 1
   order = resident.entity.give_order(address, @tickets_given)
   if order is :run(turn, _) { @lines.leave(turn.chain) }
+  if order is :run(turn, _) | :resume(turn, _) {
+    proof grant_keeps_shares(@chains.stack(turn.chain), turn, resident.entity.share_of(turn.chain))
+    @chains = proof_only(@chains.after_grant(turn))
+  }
+
   if order is :unload(_) { _ = @residents.swap_remove(address) }
   order
 }
@@ -111,6 +147,7 @@ pub fn Directory.loaded(edit self, load: Load<Address>) fails StaleTicket {
 // Reports that no instance was made. The entity's mail is handed back, and its next message starts
 // a new load.
 pub fn Directory.load_failed(edit self, load: Load<Address>) fails StaleTicket {
+  claim succeeds == ((old self).status(load.address).phase == :loading(load.number))
   claim every address: Address {
     @status(address)
       == if succeeds and address == load.address { Status {} } else { (old self).status(address) }
@@ -118,20 +155,15 @@ pub fn Directory.load_failed(edit self, load: Load<Address>) fails StaleTicket {
 
   claim @has_same_mail_as(old self)
 
-  edit resident = @residents.get(load.address) else fail StaleTicket {}
-  stranded = resident.entity.load_failed(load.number)
-  _ = @residents.swap_remove(load.address)
-  spec all = stranded
-  for at, mail in take stranded {
-    invariant every to: Address {
-      every message: Message {
-        left = if to == load.address { copies_in(all[at..], message) } else { 0 }
-        @copies_of(to, message) + left == (old self).copies_of(to, message)
-      }
-    }
+  while @pop_stranded(load) is some(mail) {
+    invariant every address: Address { @status(address) == (old self).status(address) }
+    invariant @has_same_mail_as(old self) and @chains.has_no_more_in_hand_than(old @chains)
 
     @hand_back(load.address, mail, :load_failed)
   }
+
+  prove @has_same_mail_as(old self)
+  _ = @residents.swap_remove(load.address)
 }
 
 // Reports that a turn has ended. `outcome` covers all of it, including what it did before its
@@ -150,6 +182,7 @@ pub fn Directory.finish(
   edit resident = @residents.get(turn.address) else fail StaleTicket {}
   caller = resident.entity.finish(turn, outcome, now, @options)
   rebook(edit @agenda, turn.address, edit resident, @options)
+  @chains = proof_only(@chains.after_finish(turn.chain))
   if caller is some(waiting) { @end_call(waiting, :answered) }
   caller
 }
@@ -189,23 +222,46 @@ fn Directory.is_full(self, address: Address) -> Bool {
   @residents.get(address) is some(resident) and resident.entity.is_full(@options)
 }
 
-fn Directory.post(edit self, to: Address, take mail: Mail<Address, Message>) {
+// Takes out the next message that was waiting for the load.
+fn Directory.pop_stranded(edit self, load: Load<Address>) -> Mail<Address, Message>?
+    fails StaleTicket {
+  claim succeeds == ((old self).status(load.address).phase == :loading(load.number))
   claim every address: Address { @status(address) == (old self).status(address) }
+  claim if succeeds and result is some(mail) {
+    (old self).has_one_more_than(self, load.address, mail.message)
+      and identical(@chains, (old @chains).with_call(mail.caller, :in_hand))
+      and @chains.has_in_hand(mail.caller)
+  } else {
+    @has_same_mail_as(old self) and identical(@chains, old @chains)
+  }
+
+  claim if succeeds and result is none {
+    @residents.get(load.address) is some(resident) and resident.entity.holds_nothing()
+  }
+
+  edit resident = @residents.get(load.address) else fail StaleTicket {}
+  mail = try resident.entity.pop_stranded(load.number)
+  @chains = proof_only(@chains.with_call(mail.caller, :in_hand))
+  mail
+}
+
+fn Directory.post(edit self, to: Address, take mail: Mail<Address, Message>) {
+  proved require @chains.has_in_hand(mail.caller)
+  claim identical(@chains, (old @chains).with_call(mail.caller, :posted(to)))
+  claim every address: Address { @status(address) == (old self).status(address) }
+  claim @has_one_more_than(old self, to, mail.message)
 
   edit resident = @residents.get_or_insert_by(to, () => Resident {})
+  @chains = proof_only(@chains.with_call(mail.caller, :posted(to)))
   resident.entity.post(mail)
   rebook(edit @agenda, to, edit resident, @options)
 }
 
 fn Directory.hand_back(edit self, to: Address, take mail: Mail<Address, Message>, reason: Reason) {
+  proved require @chains.has_in_hand(mail.caller)
+  claim identical(@chains, (old @chains).with_call(mail.caller, :call_ended))
   claim every address: Address { @status(address) == (old self).status(address) }
-  claim every address: Address {
-    every message: Message {
-      @copies_of(address, message)
-        == (old self).copies_of(address, message)
-          + if address == to and identical((old mail).message, message) { 1 } else { 0 }
-    }
-  }
+  claim @has_one_more_than(old self, to, mail.message)
 
   Mail { message: returned, caller } = take mail
   @undelivered.push_back(Undelivered { to, message: returned, reason })
@@ -216,11 +272,14 @@ fn Directory.hand_back(edit self, to: Address, take mail: Mail<Address, Message>
 }
 
 fn Directory.end_call(edit self, caller: Turn<Address>, end: CallEnd) {
+  proved require @chains.has_in_hand(caller)
+  claim identical(@chains, (old @chains).with_call(caller, :call_ended))
   claim every address: Address { @status(address) == (old self).status(address) }
   claim @has_same_mail_as(old self)
 
   edit resident = @residents.get(caller.address) else panic("an entity with an open call is loaded")
   resident.entity.end_call(caller.number, end)
+  @chains = proof_only(@chains.with_call(caller, :call_ended))
   rebook(edit @agenda, caller.address, edit resident, @options)
 }
 
@@ -247,10 +306,33 @@ internal spec fn Directory.status(self, address: Address) -> Status {
   if @residents.get(address) is some(resident) { resident.entity.status() } else { Status {} }
 }
 
+spec fn share_of<Address: Key + Owned, Message: Owned>(
+  residents: Map<Address, Resident<Address, Message>>,
+  address: Address,
+  chain: Chain,
+) -> Share<Address> {
+  if residents.get(address) is some(resident) { resident.entity.share_of(chain) } else { Share {} }
+}
+
 // How many such messages the directory holds, to deliver or to hand back.
 internal spec fn Directory.copies_of(self, to: Address, message: Message) -> Int {
   @undelivered.items().count(mail => mail.to == to and identical(mail.message, message))
     + if @residents.get(to) is some(resident) { resident.entity.copies_of(message) } else { 0 }
+}
+
+spec fn Directory.has_one_more_than(
+  self,
+  other: Directory<Address, Message>,
+  to: Address,
+  added: Message,
+) -> Bool {
+  every address: Address {
+    every message: Message {
+      @copies_of(address, message)
+        == other.copies_of(address, message)
+          + if address == to and identical(added, message) { 1 } else { 0 }
+    }
+  }
 }
 
 spec fn Directory.has_same_mail_as(self, other: Directory<Address, Message>) -> Bool {
