@@ -10,23 +10,34 @@ internal type Booking = unbooked | ready | alarm(Alarm)
 // A time, and a number that tells apart the alarms that are set for it.
 internal type Alarm = (MonotonicTime, Int)
 
-internal type Agenda<Address: Owned> {
+internal type Agenda<Address: Key + Owned> {
   ready: Deque<Address> = Deque(),
   alarms: SortedMap<Alarm, Address> = SortedMap.new(),
   alarms_set: Int = 0,
   was_last_an_alarm: Bool = false,
 }
+  claim @alarms.is_valid()
+  claim every alarm in @alarms.entries() { alarm.key.1 <= @alarms_set }
 
-internal fn Agenda.new() -> Agenda<Address> { Agenda {} }
+internal fn Agenda.new() -> Agenda<Address> {
+  claim every address: Address { result.has_booking(address, :unbooked) }
+
+  Agenda {}
+}
 
 // Replaces an entity's booking. One that's ready keeps its place in line, since nothing but giving
 // its order can make it stop being ready.
-internal fn Agenda.book<Address: Owned + Copy>(
+internal fn Agenda.book<Address: Key + Owned + Copy>(
   edit self,
   address: Address,
   edit booking: Booking,
   due: Due,
 ) {
+  proved require @has_booking(address, booking)
+  proved require booking is not :ready or due is :now
+  claim @has_booking(address, booking) and booked_for(booking) == due
+  claim @keeps_bookings_of(old self, address)
+
   match booking {
     :ready => return
     :alarm(alarm) => _ = @alarms.remove(alarm)
@@ -52,6 +63,16 @@ internal fn Agenda.book<Address: Owned + Copy>(
 // The line and the alarms take turns, so that endless mail can't put off saves, and a million
 // entities that go idle together can't hold up the mail.
 internal fn Agenda.pop(edit self, now: MonotonicTime) -> Address? {
+  claim (result is not none) == ((old self).wait_time(now) == 0s)
+  claim @keeps_bookings_of(old self, result)
+  claim if result is some(address) {
+    every booking: Booking {
+      if (old self).has_booking(address, booking) {
+        wait_for(booked_for(booking), now) == 0s and @has_booking(address, :unbooked)
+      }
+    }
+  }
+
   is_alarm_due = @next_alarm() is some(time) and time <= now
   @was_last_an_alarm = is_alarm_due and (@ready.is_empty() or not @was_last_an_alarm)
   if not @was_last_an_alarm { return @ready.pop_front() }
@@ -61,7 +82,51 @@ internal fn Agenda.pop(edit self, now: MonotonicTime) -> Address? {
 
 // How long it is until `pop` has something to return, or none if the agenda is empty.
 internal fn Agenda.wait_time(self, now: MonotonicTime) -> Duration? {
+  claim every address: Address {
+    every booking: Booking {
+      if @has_booking(address, booking) and wait_for(booked_for(booking), now) is some(wait) {
+        result is some(shortest) and 0s <= shortest <= wait
+      }
+    }
+  }
+
   if @ready.is_empty() { max(try @next_alarm() - now, 0s) } else { 0s }
 }
 
 fn Agenda.next_alarm(self) -> MonotonicTime? { @alarms.first()?.key.0 }
+
+// The claims are written in these terms, which are never compiled.
+
+// Whether the entity is in the agenda just where its booking says, and nowhere else.
+internal spec fn Agenda.has_booking(self, address: Address, booking: Booking) -> Bool {
+  opaque
+  @ready.items().count(each => each == address) == (if booking is :ready { 1 } else { 0 })
+    and (if booking is :alarm(alarm) { @alarms.get(alarm) == address } else { true })
+    and every alarm in @alarms.entries() { alarm.value != address or booking == :alarm(alarm.key) }
+}
+
+internal spec fn Agenda.keeps_bookings_of(self, other: Agenda<Address>, except: Address?) -> Bool {
+  every address: Address {
+    every booking: Booking {
+      if except != address and other.has_booking(address, booking) {
+        @has_booking(address, booking)
+      }
+    }
+  }
+}
+
+internal spec fn booked_for(booking: Booking) -> Due {
+  match booking {
+    :ready => :now
+    :alarm((time, _)) => :at(time)
+    :unbooked => :after_report
+  }
+}
+
+internal spec fn wait_for(due: Due, now: MonotonicTime) -> Duration? {
+  match due {
+    :now => 0s
+    :at(time) => max(time - now, 0s)
+    :after_report => none
+  }
+}

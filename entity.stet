@@ -239,6 +239,11 @@ internal spec data Status {
   holder: Chain? = none,
 }
 
+// Whether it's loading, being saved or in the middle of a turn.
+internal spec fn Status.is_busy(self) -> Bool {
+  @phase is :loading(_) | :saving(_) or @running is not none or not @waiting.is_empty()
+}
+
 internal spec fn Entity.status(self) -> Status {
   Status {
     phase: @phase,

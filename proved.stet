@@ -83,6 +83,17 @@ pub fn a_ticket_is_used_once(
   proof_only(accepted <= 1)
 }
 
+// A caller that sleeps for as long as it's told to then gets an order.
+pub fn an_order_comes_after_the_wait(
+  edit directory: Directory<Int, Int>,
+  now: MonotonicTime,
+) -> Bool {
+  claim result
+
+  wait = directory.wait_time(now) else return true
+  directory.next_order(now + wait) is not none
+}
+
 spec fn awaited_number(view: Status) -> Int? {
   match view.phase {
     :loading(number) | :saving(number) => number
@@ -204,6 +215,8 @@ fn apply(edit directory: Directory<Int, Int>, event: Event) -> Order<Int, Int>? 
     } else {
       directory.status(address) == (old directory).status(address)
     }
+  } by {
+    cases event
   }
 
   claim every to: Int {
@@ -213,6 +226,8 @@ fn apply(edit directory: Directory<Int, Int>, event: Event) -> Order<Int, Int>? 
           + (if succeeds and mail_in(event) == (to, message) { 1 } else { 0 })
           - (if succeeds and mail_out(result) == (to, message) { 1 } else { 0 })
     }
+  } by {
+    cases event
   }
 
   match event {

@@ -5,7 +5,7 @@
 
 pub module
 
-import ./agenda { Agenda, Booking }
+import ./agenda { Agenda, Booking, booked_for }
 import ./chains { Chains, grant_keeps_shares }
 import ./entity { Entity, Mail, Share, Status }
 import ./lines { Lines }
@@ -46,6 +46,11 @@ pub type Directory<Address: Key + Copy + Owned, Message: Owned> {
       share_of(@residents, address, chain) == @chains.stack(chain).share_at(address)
     }
   }
+  // Each entity is in the agenda for just when it will have an order to give.
+  claim every address: Address {
+    @agenda.has_booking(address, @residents.get(address)?.booking else :unbooked)
+  }
+  claim every address: Address { is_booked_on_time(@residents, address, @options) }
   claim every pub method { @tickets_given >= old @tickets_given }
   claim every pub method { @chains.has_no_more_in_hand_than(old @chains) }
 
@@ -107,6 +112,8 @@ pub fn Directory.call(edit self, turn: Turn<Address>, to: Address, take message:
 
 // Returns the next thing to do, or none if there's nothing for now.
 pub fn Directory.next_order(edit self, now: MonotonicTime) -> Order<Address, Message>? {
+  claim (result is not none) == ((old self).wait_time(now) == 0s)
+
   // No two tickets have the same number, so a stale one can't pass for a later one.
   claim match result {
     some(:load(load)) => old @tickets_given < load.number <= @tickets_given
@@ -134,6 +141,18 @@ pub fn Directory.next_order(edit self, now: MonotonicTime) -> Order<Address, Mes
 // How long the caller can sleep before `next_order` has something to return. None means that only a
 // message or a report can bring another order.
 pub fn Directory.wait_time(self, now: MonotonicTime) -> Duration? {
+  // Mail only waits for an entity that's busy, so what lands during a save is run after it.
+  claim every to: Address {
+    every message: Message {
+      @copies_of(to, message) == 0 or @status(to).is_busy() or result == 0s
+    }
+  }
+
+  // An idle entity is never forgotten in memory.
+  claim every address: Address {
+    @status(address).phase is :asleep or @status(address).is_busy() or result is not none
+  }
+
   if @undelivered.is_empty() { @agenda.wait_time(now) } else { 0s }
 }
 
@@ -208,6 +227,14 @@ pub fn Directory.save_failed(edit self, save: Save<Address>, now: MonotonicTime)
 pub fn Directory.shut_down(edit self) {
   @options.idle_after = 0s
   for address, edit resident in @residents {
+    invariant every each: Address {
+      @agenda.has_booking(each, @residents.get(each)?.booking else :unbooked)
+    }
+
+    invariant every each: Address {
+      is_booked_on_time(@residents, each, if _rest.has(each) { old @options } else { @options })
+    }
+
     rebook(edit @agenda, address, edit resident, @options)
   }
 }
@@ -284,12 +311,15 @@ fn Directory.end_call(edit self, caller: Turn<Address>, end: CallEnd) {
 }
 
 // Has to follow any change that may give an entity an order, or that order would never be given.
-fn rebook<Address: Copy + Owned, Message: Owned>(
+fn rebook<Address: Key + Copy + Owned, Message: Owned>(
   edit agenda: Agenda<Address>,
   address: Address,
   edit resident: Resident<Address, Message>,
   options: Options,
 ) {
+  proved require agenda.has_booking(address, resident.booking)
+  proved require resident.booking is not :ready or resident.entity.due(options) is :now
+
   agenda.book(address, edit resident.booking, resident.entity.due(options))
 }
 
@@ -304,6 +334,15 @@ fn holder_of<Address: Key + Owned, Message: Owned>(
 
 internal spec fn Directory.status(self, address: Address) -> Status {
   if @residents.get(address) is some(resident) { resident.entity.status() } else { Status {} }
+}
+
+spec fn is_booked_on_time<Address: Key + Owned, Message: Owned>(
+  residents: Map<Address, Resident<Address, Message>>,
+  address: Address,
+  options: Options,
+) -> Bool {
+  resident = residents.get(address) else return true
+  booked_for(resident.booking) == resident.entity.due(options)
 }
 
 spec fn share_of<Address: Key + Owned, Message: Owned>(
