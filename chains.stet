@@ -48,6 +48,11 @@ internal spec fn Stack.waiting_at(self, address: Address) -> [OpenTurn<Address>]
   @waiting.filter(frame => frame.ticket.address == address).map(frame => frame.turn())
 }
 
+// Where the chain is in line, if it is. A call that loops back doesn't have to queue.
+internal spec fn Stack.queued_at(self) -> Address? {
+  if @top is :posted(to) and @waiting_at(to).is_empty() { to } else { none }
+}
+
 // What the entity has to hold of this chain.
 internal spec fn Stack.share_at(self, address: Address) -> Share<Address> {
   is_posted = @top is :posted(to) and to == address

@@ -244,6 +244,23 @@ internal spec fn Status.is_busy(self) -> Bool {
   @phase is :loading(_) | :saving(_) or @running is not none or not @waiting.is_empty()
 }
 
+internal spec fn Status.is_running<Address>(self, ticket: Turn<Address>) -> Bool {
+  @running == (ticket.id, ticket.number) and @holder == ticket.chain
+}
+
+internal spec fn Status.after_call(self, turn: TurnId) -> Status {
+  Status { ..self, running: none, waiting: @waiting + [turn] }
+}
+
+internal spec fn Status.after_finish(self, outcome: Outcome) -> Status {
+  Status {
+    ..self,
+    running: none,
+    holder: if @waiting.is_empty() { none } else { @holder },
+    has_unsaved_changes: @has_unsaved_changes or outcome is :changed,
+  }
+}
+
 internal spec fn Entity.status(self) -> Status {
   Status {
     phase: @phase,

@@ -5,10 +5,17 @@
 // that's granted an entity isn't queued anywhere.
 import ./orders { Chain }
 
-internal type Lines<Address: Owned> {
+part proofs/lines
+
+internal type Lines<Address: Key + Owned> {
   calls: Map<Chain, QueuedCall<Address>> = Map(),
   calls_queued: Int = 0,
+  holders: ProofOnly<SpecMap<Address, Chain>> = proof_only(SpecMap<Address, Chain>()),
+  ahead: ProofOnly<Ahead> = proof_only(Ahead.nobody()),
 }
+  // Every line has an end, so no chains wait in a circle.
+  claim every chain: Chain { @ahead.of(chain) == @line_from(@blocker(chain)) }
+  claim every chain: Chain { @has_sound_call(chain) }
 
 // The number tells it from the same chain's other calls.
 type QueuedCall<Address: Owned> { to: Address, number: Int, shortcut: Shortcut? = none }
@@ -17,15 +24,52 @@ type QueuedCall<Address: Owned> { to: Address, number: Int, shortcut: Shortcut? 
 // anything, so nothing between it and the shortcut's owner can have moved.
 type Shortcut { chain: Chain, number: Int }
 
-internal fn Lines.new() -> Lines<Address> { Lines {} }
+internal fn Lines.new() -> Lines<Address> {
+  claim every chain: Chain { result.queued_at(chain) is none }
+  claim every address: Address { result.holder(address) is none }
+
+  Lines {}
+}
 
 internal fn Lines.join(edit self, chain: Chain, take to: Address) {
+  proved require @queued_at(chain) is none and @head_of(to) != chain
+  claim @queued_at(chain) == to and @keeps_calls_of(old self, chain)
+  claim @has_holders_of(old self)
+
+  @ahead = proof_only(@ahead_after_join(chain, to))
   @calls_queued += 1
   @calls[chain] = QueuedCall { to, number: @calls_queued }
+  prove every each: Chain { @ahead.of(each) == @line_from(@blocker(each)) }
 }
 
 // Does nothing if the chain isn't queued.
-internal fn Lines.leave(edit self, chain: Chain) { _ = @calls.swap_remove(chain) }
+internal fn Lines.leave(edit self, chain: Chain) {
+  proved require @blocker(chain) is none
+  claim @queued_at(chain) is none and @keeps_calls_of(old self, chain)
+  claim @has_holders_of(old self)
+
+  @ahead = proof_only(@ahead_after_leave(chain))
+  _ = @calls.swap_remove(chain)
+}
+
+// Tells the proofs who holds an entity now. A queued chain can't take or let go of one.
+internal fn Lines.note_holder(edit self, address: ProofOnly<Address>, holder: ProofOnly<Chain?>) {
+  proved require not @is_queued(@holder(address)) and not @is_queued(holder)
+  claim @holder(address) == holder
+  claim every other: Address {
+    other == address or @holder(other) == (old self).holder(other)
+  }
+
+  claim @keeps_calls_of(old self, none)
+
+  @holders = proof_only(
+    if holder is some(chain) {
+      @holders.with_entry(address, chain)
+    } else {
+      @holders.without(address)
+    }
+  )
+}
 
 // Returns the chain that has to move before the entity can be free: its holder, or the one that the
 // holder is queued behind, and so on. None if that line ends at an entity that nobody holds.
@@ -33,14 +77,25 @@ internal fn Lines.leave(edit self, chain: Chain) { _ = @calls.swap_remove(chain)
 // It leaves shortcuts that halve the way for the next search, as a union-find does. Without them,
 // entities that each call their neighbor would take quadratic time.
 internal fn Lines.head(edit self, address: Address, holder_of: fn(Address) -> Chain?) -> Chain? {
+  proved require every each: Address { holder_of(each) == @holder(each) }
+  claim result == @head_of(address) and result == (old self).head_of(address)
+  claim @keeps_calls_of(old self, none) and @has_holders_of(old self)
+
   var chain = try holder_of(address), one_back: Chain? = none, two_back: Chain? = none
-  for _ in 0..=@calls.size {
+  proof line_fits(self, chain)
+  for _steps in 0..=@calls.size {
+    invariant @calls.size == old @calls.size and @keeps_calls_of(old self, none)
+    invariant @head_from(chain) == (old self).head_of(address)
+    invariant _steps + @line_from(chain).size <= @calls.size
+    invariant @is_behind(one_back, chain) and @is_behind(two_back, chain)
+
     number = @calls.get(chain)?.number else return chain
     if two_back is some(behind) { @calls[behind].shortcut = Shortcut { chain, number } }
     two_back = one_back
     one_back = chain
 
     call = @calls[chain]
+    proof line_goes_on(self, chain)
     chain = @shortcut_from(call) else try holder_of(call.to)
   }
 
@@ -50,4 +105,40 @@ internal fn Lines.head(edit self, address: Address, holder_of: fn(Address) -> Ch
 fn Lines.shortcut_from(self, call: QueuedCall<Address>) -> Chain? {
   shortcut = try call.shortcut
   if @calls.get(shortcut.chain)?.number == shortcut.number { shortcut.chain } else { none }
+}
+
+// The claims are written in these terms, which are never compiled.
+
+internal spec fn Lines.holder(self, address: Address) -> Chain? { @holders.get(address) }
+internal spec fn Lines.queued_at(self, chain: Chain) -> Address? { @calls.get(chain)?.to }
+
+spec fn Lines.is_queued(self, chain: Chain?) -> Bool {
+  chain is some(some_chain) and @calls.has(some_chain)
+}
+
+// The chain that this one is queued behind.
+internal spec fn Lines.blocker(self, chain: Chain) -> Chain? { @holder(try @queued_at(chain)) }
+
+// The chain and all that it waits for, nearest first, as far as they're queued.
+spec fn Lines.line_from(self, start: Chain?) -> [Chain] {
+  if start is some(chain) and @calls.has(chain) { [chain] + @ahead.of(chain) } else { [] }
+}
+
+spec fn Lines.head_from(self, chain: Chain) -> Chain? {
+  if @calls.has(chain) { @blocker(@ahead.front(chain)) } else { chain }
+}
+
+// What a search without shortcuts would find.
+internal spec fn Lines.head_of(self, address: Address) -> Chain? {
+  @head_from(try @holder(address))
+}
+
+internal spec fn Lines.keeps_calls_of(self, other: Lines<Address>, except: Chain?) -> Bool {
+  every chain: Chain {
+    except == chain or @queued_at(chain) == other.queued_at(chain)
+  }
+}
+
+internal spec fn Lines.has_holders_of(self, other: Lines<Address>) -> Bool {
+  identical(@holders, other.holders)
 }

@@ -118,8 +118,7 @@ spec fn is_awaited(view: Status, report: Event) -> Bool {
   match report {
     :loaded(load) | :load_failed(load) => view.phase == :loading(load.number)
     :saved(save) | :save_failed(save, _) => view.phase == :saving(save.number)
-    :call(turn, _, _) | :finish(turn, _, _) =>
-      view.running == (turn.id, turn.number) and view.holder == turn.chain
+    :call(turn, _, _) | :finish(turn, _, _) => view.is_running(turn)
     :send(_, _) | :next_order(_) | :shut_down => true
   }
 }
@@ -144,13 +143,8 @@ spec fn after_report(view: Status, report: Event) -> Status {
     :loaded(_) | :save_failed(_, _) => Status { ..view, phase: :awake }
     :load_failed(_) => Status { ..view, phase: :asleep }
     :saved(_) => Status { ..view, phase: :awake, has_unsaved_changes: false }
-    :call(turn, _, _) => Status { ..view, running: none, waiting: view.waiting + [turn.id] }
-    :finish(_, outcome, _) => Status {
-      ..view,
-      running: none,
-      holder: if view.waiting.is_empty() { none } else { view.holder },
-      has_unsaved_changes: view.has_unsaved_changes or outcome is :changed,
-    }
+    :call(turn, _, _) => view.after_call(turn.id)
+    :finish(_, outcome, _) => view.after_finish(outcome)
     :send(_, _) | :next_order(_) | :shut_down => view
   }
 }

@@ -46,6 +46,11 @@ pub type Directory<Address: Key + Copy + Owned, Message: Owned> {
       share_of(@residents, address, chain) == @chains.stack(chain).share_at(address)
     }
   }
+  claim every address: Address { @lines.holder(address) == holder_of(@residents, address) }
+  claim every chain: Chain {
+    @chains.stack(chain).top is :in_hand
+      or @lines.queued_at(chain) == @chains.stack(chain).queued_at()
+  }
   // Each entity is in the agenda for just when it will have an order to give.
   claim every address: Address {
     @agenda.has_booking(address, @residents.get(address)?.booking else :unbooked)
@@ -77,16 +82,12 @@ pub fn Directory.call(edit self, turn: Turn<Address>, to: Address, take message:
     fails StaleTicket {
   spec was = (old self).status(turn.address)
 
-  claim succeeds == (was.running == (turn.id, turn.number) and was.holder == turn.chain)
-  claim every address: Address {
-    @status(address)
-      == if succeeds and address == turn.address {
-        Status { ..was, running: none, waiting: was.waiting + [turn.id] }
-      } else {
-        (old self).status(address)
-      }
-  }
-
+  claim succeeds == was.is_running(turn)
+  claim @has_statuses_of(
+    old self,
+    turn.address,
+    if succeeds { was.after_call(turn.id) } else { was },
+  )
   claim if succeeds {
     @has_one_more_than(old self, to, message)
   } else {
@@ -113,6 +114,11 @@ pub fn Directory.call(edit self, turn: Turn<Address>, to: Address, take message:
 // Returns the next thing to do, or none if there's nothing for now.
 pub fn Directory.next_order(edit self, now: MonotonicTime) -> Order<Address, Message>? {
   claim (result is not none) == ((old self).wait_time(now) == 0s)
+  claim match result {
+    some(:run(turn, message)) => (old self).has_one_more_than(self, turn.address, message)
+    some(:hand_back(mail)) => (old self).has_one_more_than(self, mail.to, mail.message)
+    else => @has_same_mail_as(old self)
+  }
 
   // No two tickets have the same number, so a stale one can't pass for a later one.
   claim match result {
@@ -128,7 +134,11 @@ pub fn Directory.next_order(edit self, now: MonotonicTime) -> Order<Address, Mes
   resident.booking = :unbooked
   @tickets_given += 1
   order = resident.entity.give_order(address, @tickets_given)
-  if order is :run(turn, _) { @lines.leave(turn.chain) }
+  if order is :run(turn, _) {
+    @lines.leave(turn.chain)
+    @lines.note_holder(proof_only(address), proof_only(turn.chain))
+  }
+
   if order is :run(turn, _) | :resume(turn, _) {
     proof grant_keeps_shares(@chains.stack(turn.chain), turn, resident.entity.share_of(turn.chain))
     @chains = proof_only(@chains.after_grant(turn))
@@ -158,6 +168,16 @@ pub fn Directory.wait_time(self, now: MonotonicTime) -> Duration? {
 
 // Reports that the entity's instance is ready to run.
 pub fn Directory.loaded(edit self, load: Load<Address>) fails StaleTicket {
+  spec was = (old self).status(load.address)
+
+  claim succeeds == (was.phase == :loading(load.number))
+  claim @has_statuses_of(
+    old self,
+    load.address,
+    if succeeds { Status { ..was, phase: :awake } } else { was },
+  )
+  claim @has_same_mail_as(old self)
+
   edit resident = @residents.get(load.address) else fail StaleTicket {}
   resident.entity.loaded(load.number)
   rebook(edit @agenda, load.address, edit resident, @options)
@@ -166,12 +186,10 @@ pub fn Directory.loaded(edit self, load: Load<Address>) fails StaleTicket {
 // Reports that no instance was made. The entity's mail is handed back, and its next message starts
 // a new load.
 pub fn Directory.load_failed(edit self, load: Load<Address>) fails StaleTicket {
-  claim succeeds == ((old self).status(load.address).phase == :loading(load.number))
-  claim every address: Address {
-    @status(address)
-      == if succeeds and address == load.address { Status {} } else { (old self).status(address) }
-  }
+  spec was = (old self).status(load.address)
 
+  claim succeeds == (was.phase == :loading(load.number))
+  claim @has_statuses_of(old self, load.address, if succeeds { Status {} } else { was })
   claim @has_same_mail_as(old self)
 
   while @pop_stranded(load) is some(mail) {
@@ -196,12 +214,21 @@ pub fn Directory.finish(
   outcome: Outcome,
   now: MonotonicTime,
 ) -> ignorable Turn<Address>? fails StaleTicket {
+  spec was = (old self).status(turn.address)
+
+  claim succeeds == was.is_running(turn)
+  claim @has_statuses_of(
+    old self,
+    turn.address,
+    if succeeds { was.after_finish(outcome) } else { was },
+  )
   claim @has_same_mail_as(old self)
 
   edit resident = @residents.get(turn.address) else fail StaleTicket {}
   caller = resident.entity.finish(turn, outcome, now, @options)
   rebook(edit @agenda, turn.address, edit resident, @options)
   @chains = proof_only(@chains.after_finish(turn.chain))
+  @lines.note_holder(proof_only(turn.address), proof_only(resident.entity.holder()))
   if caller is some(waiting) { @end_call(waiting, :answered) }
   caller
 }
@@ -209,6 +236,16 @@ pub fn Directory.finish(
 // Reports that the entity's state is in storage. If mail arrived meanwhile, the same instance runs
 // it.
 pub fn Directory.saved(edit self, save: Save<Address>) fails StaleTicket {
+  spec was = (old self).status(save.address)
+
+  claim succeeds == (was.phase == :saving(save.number))
+  claim @has_statuses_of(
+    old self,
+    save.address,
+    if succeeds { Status { ..was, phase: :awake, has_unsaved_changes: false } } else { was },
+  )
+  claim @has_same_mail_as(old self)
+
   edit resident = @residents.get(save.address) else fail StaleTicket {}
   resident.entity.saved(save.number)
   rebook(edit @agenda, save.address, edit resident, @options)
@@ -217,6 +254,16 @@ pub fn Directory.saved(edit self, save: Save<Address>) fails StaleTicket {
 // Reports that the state may not be in storage. The entity stays loaded and goes on with its mail,
 // and the save is ordered again after `retry_after`.
 pub fn Directory.save_failed(edit self, save: Save<Address>, now: MonotonicTime) fails StaleTicket {
+  spec was = (old self).status(save.address)
+
+  claim succeeds == (was.phase == :saving(save.number))
+  claim @has_statuses_of(
+    old self,
+    save.address,
+    if succeeds { Status { ..was, phase: :awake } } else { was },
+  )
+  claim @has_same_mail_as(old self)
+
   edit resident = @residents.get(save.address) else fail StaleTicket {}
   resident.entity.save_failed(save.number, now + @options.retry_after)
   rebook(edit @agenda, save.address, edit resident, @options)
@@ -225,6 +272,9 @@ pub fn Directory.save_failed(edit self, save: Save<Address>, now: MonotonicTime)
 // From now on, retires each entity as soon as it has no mail. Mail is still accepted, so that what
 // entities send each other isn't lost. Stop taking work from outside, and go on until `is_empty`.
 pub fn Directory.shut_down(edit self) {
+  claim every address: Address { @status(address) == (old self).status(address) }
+  claim @has_same_mail_as(old self)
+
   @options.idle_after = 0s
   for address, edit resident in @residents {
     invariant every each: Address {
@@ -258,6 +308,8 @@ fn Directory.pop_stranded(edit self, load: Load<Address>) -> Mail<Address, Messa
     (old self).has_one_more_than(self, load.address, mail.message)
       and identical(@chains, (old @chains).with_call(mail.caller, :in_hand))
       and @chains.has_in_hand(mail.caller)
+      and (mail.caller is none
+        or (mail.caller is some(caller) and @lines.blocker(caller.chain) is none))
   } else {
     @has_same_mail_as(old self) and identical(@chains, old @chains)
   }
@@ -274,6 +326,11 @@ fn Directory.pop_stranded(edit self, load: Load<Address>) -> Mail<Address, Messa
 
 fn Directory.post(edit self, to: Address, take mail: Mail<Address, Message>) {
   proved require @chains.has_in_hand(mail.caller)
+  proved require if mail.caller is some(caller) {
+    @lines.queued_at(caller.chain)
+      == if holder_of(@residents, to) == caller.chain { none } else { some(to) }
+  }
+
   claim identical(@chains, (old @chains).with_call(mail.caller, :posted(to)))
   claim every address: Address { @status(address) == (old self).status(address) }
   claim @has_one_more_than(old self, to, mail.message)
@@ -286,6 +343,7 @@ fn Directory.post(edit self, to: Address, take mail: Mail<Address, Message>) {
 
 fn Directory.hand_back(edit self, to: Address, take mail: Mail<Address, Message>, reason: Reason) {
   proved require @chains.has_in_hand(mail.caller)
+  proved require if mail.caller is some(caller) { @lines.blocker(caller.chain) is none }
   claim identical(@chains, (old @chains).with_call(mail.caller, :call_ended))
   claim every address: Address { @status(address) == (old self).status(address) }
   claim @has_one_more_than(old self, to, mail.message)
@@ -299,7 +357,7 @@ fn Directory.hand_back(edit self, to: Address, take mail: Mail<Address, Message>
 }
 
 fn Directory.end_call(edit self, caller: Turn<Address>, end: CallEnd) {
-  proved require @chains.has_in_hand(caller)
+  proved require @chains.has_in_hand(caller) and @lines.queued_at(caller.chain) is none
   claim identical(@chains, (old @chains).with_call(caller, :call_ended))
   claim every address: Address { @status(address) == (old self).status(address) }
   claim @has_same_mail_as(old self)
@@ -334,6 +392,18 @@ fn holder_of<Address: Key + Owned, Message: Owned>(
 
 internal spec fn Directory.status(self, address: Address) -> Status {
   if @residents.get(address) is some(resident) { resident.entity.status() } else { Status {} }
+}
+
+// Whether the two have the same statuses, apart from the one that's given.
+spec fn Directory.has_statuses_of(
+  self,
+  other: Directory<Address, Message>,
+  changed: Address,
+  status: Status,
+) -> Bool {
+  every address: Address {
+    @status(address) == if address == changed { status } else { other.status(address) }
+  }
 }
 
 spec fn is_booked_on_time<Address: Key + Owned, Message: Owned>(
