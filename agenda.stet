@@ -1,5 +1,6 @@
 // Says which entity gives the next order, without looking at those that have nothing to do.
 import sorted { SortedMap }
+import ./counters { next_number, out_of_numbers }
 
 // When an entity will have an order to give, if nothing else happens to it.
 internal type Due = now | at(MonotonicTime) | after_report
@@ -35,8 +36,12 @@ internal fn Agenda.book<Address: Key + Owned + Copy>(
 ) {
   proved require @has_booking(address, booking)
   proved require booking is not :ready or due is :now
+  require @alarms.size < 1 << 32  // An entity has one at most, and a Map holds fewer than this.
+  claim never panics except [out_of_numbers]
   claim @has_booking(address, booking) and booked_for(booking) == due
   claim @keeps_bookings_of(old self, address)
+  claim @alarm_count() - Int(booking is :alarm(_))
+    == (old self).alarm_count() - Int(old booking is :alarm(_))
 
   match booking {
     :ready => return
@@ -50,7 +55,7 @@ internal fn Agenda.book<Address: Key + Owned + Copy>(
       booking = :ready
     }
     :at(time) => {
-      @alarms_set += 1
+      @alarms_set = next_number(@alarms_set)
       _ = @alarms.put((time, @alarms_set), address)
       booking = :alarm((time, @alarms_set))
     }
@@ -68,7 +73,9 @@ internal fn Agenda.pop(edit self, now: MonotonicTime) -> Address? {
   claim if result is some(address) {
     every booking: Booking {
       if (old self).has_booking(address, booking) {
-        wait_for(booked_for(booking), now) == 0s and @has_booking(address, :unbooked)
+        wait_for(booked_for(booking), now) == 0s
+          and @has_booking(address, :unbooked)
+          and @alarm_count() == (old self).alarm_count() - Int(booking is :alarm(_))
       }
     }
   }
@@ -114,6 +121,8 @@ internal spec fn Agenda.keeps_bookings_of(self, other: Agenda<Address>, except: 
     }
   }
 }
+
+internal spec fn Agenda.alarm_count(self) -> Int { @alarms.size }
 
 internal spec fn booked_for(booking: Booking) -> Due {
   match booking {

@@ -330,6 +330,8 @@ internal spec fn Entity.holds_nothing(self) -> Bool {
     and every message: Message { @copies_of(message) == 0 }
 }
 
+internal spec fn Entity.mailbox_size(self) -> Int { @mailbox.size }
+
 internal spec fn Entity.copies_of(self, message: Message) -> Int {
   @mailbox.items().count(mail => identical(mail.message, message))
 }

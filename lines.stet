@@ -3,6 +3,7 @@
 // A chain is queued while its latest call sits in a mailbox. It's then in line behind the chain
 // that holds that entity, which may be queued too. Only a call can close a circle, since a chain
 // that's granted an entity isn't queued anywhere.
+import ./counters { next_number }
 import ./orders { Chain }
 
 part proofs/lines
@@ -37,7 +38,7 @@ internal fn Lines.join(edit self, chain: Chain, take to: Address) {
   claim @has_holders_of(old self)
 
   @ahead = proof_only(@ahead_after_join(chain, to))
-  @calls_queued += 1
+  @calls_queued = next_number(@calls_queued)
   @calls[chain] = QueuedCall { to, number: @calls_queued }
   prove every each: Chain { @ahead.of(each) == @line_from(@blocker(each)) }
 }

@@ -1,5 +1,6 @@
 // This file is only here for its proofs, and the package's users can't import it. Each law is about
 // any series of calls on a new directory, with any times and any tickets, stale or not.
+import ./counters { out_of_numbers }
 import ./entity { Status }
 import ./sleepers { Directory, Load, Options, Order, Outcome, Save, StaleTicket, Turn }
 
@@ -92,6 +93,19 @@ pub fn an_order_comes_after_the_wait(
 
   wait = directory.wait_time(now) else return true
   directory.next_order(now + wait) is not none
+}
+
+// A panic would lose all waiting mail and unsaved changes, and a hang would strand them.
+pub fn every_call_returns(options: Options, events: [Event], now: MonotonicTime) {
+  claim never panics except [out_of_numbers]
+  claim terminates
+
+  var directory = Directory<Int, Int>.new(options)
+  for event in events {
+    _ = apply(edit directory, event) catch StaleTicket { .. } { continue }
+  }
+
+  _ = (directory.wait_time(now), directory.size(), directory.is_empty())
 }
 
 spec fn awaited_number(view: Status) -> Int? {

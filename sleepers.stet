@@ -7,6 +7,7 @@ pub module
 
 import ./agenda { Agenda, Booking, booked_for }
 import ./chains { Chains, grant_keeps_shares }
+import ./counters { next_number }
 import ./entity { Entity, Mail, Share, Status }
 import ./lines { Lines }
 import ./options as settings
@@ -56,6 +57,8 @@ pub type Directory<Address: Key + Copy + Owned, Message: Owned> {
     @agenda.has_booking(address, @residents.get(address)?.booking else :unbooked)
   }
   claim every address: Address { is_booked_on_time(@residents, address, @options) }
+  // So the alarms fit in their SortedMap, which would panic at 2^48.
+  claim @agenda.alarm_count() == alarms_booked(@residents)
   claim every pub method { @tickets_given >= old @tickets_given }
   claim every pub method { @chains.has_no_more_in_hand_than(old @chains) }
 
@@ -132,7 +135,7 @@ pub fn Directory.next_order(edit self, now: MonotonicTime) -> Order<Address, Mes
   address = try @agenda.pop(now)
   edit resident = @residents.get(address) else panic("the agenda holds only residents")
   resident.booking = :unbooked
-  @tickets_given += 1
+  @tickets_given = next_number(@tickets_given)
   order = resident.entity.give_order(address, @tickets_given)
   if order is :run(turn, _) {
     @lines.leave(turn.chain)
@@ -193,6 +196,7 @@ pub fn Directory.load_failed(edit self, load: Load<Address>) fails StaleTicket {
   claim @has_same_mail_as(old self)
 
   while @pop_stranded(load) is some(mail) {
+    decreases @mailbox_size(load.address)
     invariant every address: Address { @status(address) == (old self).status(address) }
     invariant @has_same_mail_as(old self) and @chains.has_no_more_in_hand_than(old @chains)
 
@@ -277,6 +281,7 @@ pub fn Directory.shut_down(edit self) {
 
   @options.idle_after = 0s
   for address, edit resident in @residents {
+    invariant @agenda.alarm_count() == alarms_booked(@residents)
     invariant every each: Address {
       @agenda.has_booking(each, @residents.get(each)?.booking else :unbooked)
     }
@@ -308,6 +313,7 @@ fn Directory.pop_stranded(edit self, load: Load<Address>) -> Mail<Address, Messa
     (old self).has_one_more_than(self, load.address, mail.message)
       and identical(@chains, (old @chains).with_call(mail.caller, :in_hand))
       and @chains.has_in_hand(mail.caller)
+      and @mailbox_size(load.address) < (old self).mailbox_size(load.address)
       and (mail.caller is none
         or (mail.caller is some(caller) and @lines.blocker(caller.chain) is none))
   } else {
@@ -345,6 +351,7 @@ fn Directory.hand_back(edit self, to: Address, take mail: Mail<Address, Message>
   proved require @chains.has_in_hand(mail.caller)
   proved require if mail.caller is some(caller) { @lines.blocker(caller.chain) is none }
   claim identical(@chains, (old @chains).with_call(mail.caller, :call_ended))
+  claim @mailbox_size(to) == (old self).mailbox_size(to)
   claim every address: Address { @status(address) == (old self).status(address) }
   claim @has_one_more_than(old self, to, mail.message)
 
@@ -377,6 +384,7 @@ fn rebook<Address: Key + Copy + Owned, Message: Owned>(
 ) {
   proved require agenda.has_booking(address, resident.booking)
   proved require resident.booking is not :ready or resident.entity.due(options) is :now
+  proved require agenda.alarm_count() < 1 << 32
 
   agenda.book(address, edit resident.booking, resident.entity.due(options))
 }
@@ -406,6 +414,12 @@ spec fn Directory.has_statuses_of(
   }
 }
 
+spec fn alarms_booked<Address: Key + Owned, Message: Owned>(
+  residents: Map<Address, Resident<Address, Message>>,
+) -> Int {
+  residents.entry_list().count(entry => entry.value.booking is :alarm(_))
+}
+
 spec fn is_booked_on_time<Address: Key + Owned, Message: Owned>(
   residents: Map<Address, Resident<Address, Message>>,
   address: Address,
@@ -421,6 +435,10 @@ spec fn share_of<Address: Key + Owned, Message: Owned>(
   chain: Chain,
 ) -> Share<Address> {
   if residents.get(address) is some(resident) { resident.entity.share_of(chain) } else { Share {} }
+}
+
+internal spec fn Directory.mailbox_size(self, address: Address) -> Int {
+  if @residents.get(address) is some(resident) { resident.entity.mailbox_size() } else { 0 }
 }
 
 // How many such messages the directory holds, to deliver or to hand back.
