@@ -244,6 +244,14 @@ internal spec fn Status.is_busy(self) -> Bool {
   @phase is :loading(_) | :saving(_) or @running is not none or not @waiting.is_empty()
 }
 
+// The number of the ticket that the caller has yet to report on, if any.
+internal spec fn Status.awaited(self) -> Int? {
+  match @phase {
+    :loading(number) | :saving(number) => number
+    :asleep | :awake => @running?.1
+  }
+}
+
 internal spec fn Status.is_running<Address>(self, ticket: Turn<Address>) -> Bool {
   @running == (ticket.id, ticket.number) and @holder == ticket.chain
 }

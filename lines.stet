@@ -125,6 +125,9 @@ spec fn Lines.line_from(self, start: Chain?) -> [Chain] {
   if start is some(chain) and @calls.has(chain) { [chain] + @ahead.of(chain) } else { [] }
 }
 
+// How many queued chains there are from this one to the end of its line.
+internal spec fn Lines.length_from(self, start: Chain?) -> Int { @line_from(start).size }
+
 spec fn Lines.head_from(self, chain: Chain) -> Chain? {
   if @calls.has(chain) { @blocker(@ahead.front(chain)) } else { chain }
 }

@@ -2,7 +2,9 @@
 // any series of calls on a new directory, with any times and any tickets, stale or not.
 import ./counters { out_of_numbers }
 import ./entity { Status }
-import ./sleepers { Directory, Load, Options, Order, Outcome, Save, StaleTicket, Turn }
+import ./sleepers {
+  Directory, Load, Options, Order, Outcome, Save, StaleTicket, Turn, is_empty_at_rest,
+}
 
 pub type Event =
   | send(Int, Int)
@@ -71,7 +73,7 @@ pub fn a_ticket_is_used_once(
 
   var directory = Directory<Int, Int>.new(options), accepted = 0
   for event in events {
-    spec awaited = awaited_number(directory.status(address))
+    spec awaited = directory.status(address).awaited()
 
     invariant if awaited is some(latest) { latest <= directory.tickets_given }
     invariant accepted == 0
@@ -108,11 +110,24 @@ pub fn every_call_returns(options: Options, events: [Event], now: MonotonicTime)
   _ = (directory.wait_time(now), directory.size(), directory.is_empty())
 }
 
-spec fn awaited_number(view: Status) -> Int? {
-  match view.phase {
-    :loading(number) | :saving(number) => number
-    :asleep | :awake => view.running?.1
+// Until the directory is empty, an order is coming or the caller owes a report. So no mail is
+// stranded, no turn waits on a call that can't end, and no entity is left in memory.
+pub fn is_never_stuck(options: Options, events: [Event], now: MonotonicTime) -> ProofOnly<Bool> {
+  claim result
+
+  var directory = Directory<Int, Int>.new(options)
+  for event in events {
+    invariant directory.has_no_call_in_hand()
+
+    _ = apply(edit directory, event) catch StaleTicket { .. } { continue }
   }
+
+  proof is_empty_at_rest(directory, now)
+  proof_only(
+    directory.is_empty()
+      or directory.wait_time(now) is not none
+      or any address: Int { directory.status(address).awaited() is not none }
+  )
 }
 
 spec fn is_safe(view: Status, order: Order<Int, Int>) -> Bool {
@@ -209,6 +224,9 @@ fn number_in(event: Event) -> Int? {
 
 // Makes the event's call, and returns the order that it gave, if any.
 fn apply(edit directory: Directory<Int, Int>, event: Event) -> Order<Int, Int>? fails StaleTicket {
+  claim if (old directory).has_no_call_in_hand() { directory.has_no_call_in_hand() }
+  claim directory.tickets_given >= old directory.tickets_given
+
   // A report is refused exactly when its ticket is stale.
   claim fails
     == (reported_on(event) is some(address)

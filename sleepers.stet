@@ -13,6 +13,8 @@ import ./lines { Lines }
 import ./options as settings
 import ./orders { Chain }
 
+part proofs/sleepers
+
 pub type Options = settings.Options
 pub type Delay = settings.Delay
 pub type RetryDelay = settings.RetryDelay
@@ -439,6 +441,10 @@ spec fn share_of<Address: Key + Owned, Message: Owned>(
 
 internal spec fn Directory.mailbox_size(self, address: Address) -> Int {
   if @residents.get(address) is some(resident) { resident.entity.mailbox_size() } else { 0 }
+}
+
+internal spec fn Directory.has_no_call_in_hand(self) -> Bool {
+  every chain: Chain { @chains.stack(chain).top is not :in_hand }
 }
 
 // How many such messages the directory holds, to deliver or to hand back.

@@ -1,0 +1,78 @@
+// Why a directory is never stuck.
+part of sleepers
+
+// The directory has no order to give at any time, and the caller has no report to make.
+internal spec fn Directory.is_at_rest(self, now: MonotonicTime) -> Bool {
+  @wait_time(now) is none and every address: Address { @status(address).awaited() is none }
+}
+
+// An entity at rest could only be waiting on a call that's queued at another one, and so on without
+// end. But every line has an end.
+internal proof fn nobody_is_awake_at_rest<Address: Key + Copy + Owned, Message: Owned>(
+  directory: Directory<Address, Message>,
+  now: MonotonicTime,
+  address: Address,
+) {
+  require directory.has_no_call_in_hand() and directory.is_at_rest(now)
+  decreases directory.lines.length_from(holder_of(directory.residents, address))
+  claim not directory.residents.has(address)
+
+  if directory.residents.has(address) {
+    waits_in_line_at_rest(directory, now, address)
+    if holder_of(directory.residents, address) is some(chain)
+        and directory.lines.queued_at(chain) is some(to) {
+      prove directory.residents.has(to)
+      nobody_is_awake_at_rest(directory, now, to)
+    }
+  }
+}
+
+proof fn waits_in_line_at_rest<Address: Key + Copy + Owned, Message: Owned>(
+  directory: Directory<Address, Message>,
+  now: MonotonicTime,
+  address: Address,
+) {
+  require directory.has_no_call_in_hand() and directory.is_at_rest(now)
+  require directory.residents.has(address)
+  claim holder_of(directory.residents, address) is some(chain)
+    and directory.lines.queued_at(chain) is some(to)
+    and directory.residents.has(to)
+
+  prove every each: Address {
+    if directory.residents.get(each) is some(resident) {
+      resident.entity.due(directory.options) is :after_report
+        and directory.status(each).awaited() is none
+    }
+  }
+
+  prove holder_of(directory.residents, address) is not none
+
+  if holder_of(directory.residents, address) is some(chain) {
+    stack = directory.chains.stack(chain)
+    prove not share_of(directory.residents, address, chain).waiting.is_empty()
+    prove stack.top is not :nothing
+    if stack.top is :running(frame) {
+      prove share_of(directory.residents, frame.ticket.address, chain).running is none
+    }
+
+    if stack.last_caller() is some(caller) {
+      prove not share_of(directory.residents, caller.address, chain).has_call_end
+    }
+
+    if stack.top is :posted(to) {
+      prove not share_of(directory.residents, to, chain).is_reentry_next
+    }
+  }
+}
+
+internal proof fn is_empty_at_rest<Address: Key + Copy + Owned, Message: Owned>(
+  directory: Directory<Address, Message>,
+  now: MonotonicTime,
+) {
+  require directory.has_no_call_in_hand()
+  claim if directory.is_at_rest(now) { directory.is_empty() }
+
+  if directory.is_at_rest(now) and directory.residents.keys().first() is some(address) {
+    nobody_is_awake_at_rest(directory, now, address)
+  }
+}
