@@ -1,7 +1,7 @@
 // The life of one entity. It knows nothing of the others.
 import ./agenda { Due }
 import ./options { Options }
-import ./orders { CallEnd, Chain, Load, Order, Outcome, Save, StaleTicket, Turn, TurnId }
+import ./orders { CallEnd, Chain, Load, Order, Outcome, Reason, Save, StaleTicket, Turn, TurnId }
 
 // A number is that of the ticket whose report the entity is waiting for.
 internal type Phase = asleep | loading(Int) | awake | saving(Int)
@@ -116,6 +116,14 @@ internal fn Entity.give_order(
     turn.address == address and turn.number == number
   }
 
+  claim @holder() == if result is :run(turn, _) { some(turn.chain) } else { (old self).holder() }
+  claim if result is :run(_, message) {
+    @running is some(turn)
+      and (old self).has_one_more_than(self, message, :mailbox(turn.caller?.chain))
+  } else {
+    identical(@mailbox, old @mailbox)
+  }
+
   step = @next_step() else panic("an entity that's waiting for a report isn't due")
   match step {
     :load => {
@@ -157,10 +165,8 @@ internal fn Entity.loaded(edit self, number: Int) fails StaleTicket {
 internal fn Entity.pop_stranded(edit self, number: Int) -> Mail<Address, Message>?
     fails StaleTicket {
   claim if succeeds and result is none { @holds_nothing() }
-  claim every message: Message {
-    (old self).copies_of(message)
-      == @copies_of(message)
-        + if succeeds and result is some(mail) and identical(mail.message, message) { 1 } else { 0 }
+  claim if succeeds and result is some(mail) {
+    (old self).has_one_more_than(self, mail.message, mail.place())
   }
 
   claim every chain: Chain {
@@ -334,12 +340,39 @@ internal spec fn Entity.share_of(self, chain: Chain) -> Share<Address> {
 }
 
 internal spec fn Entity.holds_nothing(self) -> Bool {
-  (every chain: Chain { @share_of(chain) == Share {} })
-    and every message: Message { @copies_of(message) == 0 }
+  (every chain: Chain { @share_of(chain) == Share {} }) and every message: Message {
+    every place: Place { @copies_of(message, place) == 0 }
+  }
 }
 
 internal spec fn Entity.mailbox_size(self) -> Int { @mailbox.size }
 
-internal spec fn Entity.copies_of(self, message: Message) -> Int {
-  @mailbox.items().count(mail => identical(mail.message, message))
+// Where a message is in the directory. One in a mailbox has its caller's chain, if it's a call.
+internal spec type Place = anywhere | mailbox(Chain?) | handed_back(Reason)
+
+internal spec fn Place.covers(self, place: Place) -> Bool { self is :anywhere or self == place }
+
+internal spec fn Mail.place(self) -> Place { :mailbox(@caller?.chain) }
+
+// The chain that called the turn, going by its first ticket, or none if it began a chain.
+internal spec fn calling_chain<Address>(ticket: Turn<Address>) -> Chain? {
+  if ticket.chain == ticket.number { none } else { ticket.chain }
+}
+
+internal spec fn Entity.copies_of(self, message: Message, place: Place) -> Int {
+  @mailbox.items().count(mail => identical(mail.message, message) and place.covers(mail.place()))
+}
+
+internal spec fn Entity.has_one_more_than(
+  self,
+  other: Entity<Address, Message>,
+  added: Message,
+  at: Place,
+) -> Bool {
+  every message: Message {
+    every place: Place {
+      @copies_of(message, place)
+        == other.copies_of(message, place) + Int(identical(added, message) and place.covers(at))
+    }
+  }
 }

@@ -1,7 +1,8 @@
 // This file is only here for its proofs, and the package's users can't import it. Each law is about
 // any series of calls on a new directory, with any times and any tickets, stale or not.
 import ./counters { out_of_numbers }
-import ./entity { Status }
+import ./entity { Place, Status, calling_chain }
+import ./orders { Chain }
 import ./sleepers {
   Directory, Load, Options, Order, Outcome, Save, StaleTicket, Turn, is_empty_at_rest,
 }
@@ -52,7 +53,7 @@ pub fn mail_comes_out_once(
 
   var directory = Directory<Int, Int>.new(options), accepted = 0, given_out = 0
   for event in events {
-    invariant accepted == given_out + directory.copies_of(to, message)
+    invariant accepted == given_out + directory.copies_of(to, message, :anywhere)
 
     order = apply(edit directory, event) catch StaleTicket { .. } { continue }
     if mail_in(event) == (to, message) { accepted += 1 }
@@ -60,6 +61,37 @@ pub fn mail_comes_out_once(
   }
 
   proof_only(given_out <= accepted and (given_out == accepted or not directory.is_empty()))
+}
+
+// A call runs in its caller's chain, and a sent message begins a chain that no turn has been in.
+// `caller` is a chain to watch the calls of, or none to watch what's sent.
+pub fn mail_runs_in_the_right_chain(
+  options: Options,
+  events: [Event],
+  to: Int,
+  message: Int,
+  caller: Chain?,
+) -> ProofOnly<Bool> {
+  claim result
+
+  var directory = Directory<Int, Int>.new(options), accepted = 0
+  spec var delivered = 0
+  spec var newest_chain = 0
+  spec var all_new = true
+  for event in events {
+    invariant delivered + directory.copies_of(to, message, :mailbox(caller)) <= accepted
+    invariant all_new and newest_chain <= directory.tickets_given
+
+    order = apply(edit directory, event) catch StaleTicket { .. } { continue }
+    if mail_in(event) == (to, message) and chain_in(event) == caller { accepted += 1 }
+    if order is some(:run(turn, _)) {
+      spec delivered += Int(mail_out(order) == (to, message) and calling_chain(turn) == caller)
+      spec all_new = all_new and (calling_chain(turn) is not none or turn.chain > newest_chain)
+      spec newest_chain = max(newest_chain, turn.chain)
+    }
+  }
+
+  proof_only(delivered <= accepted and all_new)
 }
 
 // A ticket is good for one report. Any other with its number is refused, however late it comes.
@@ -185,11 +217,23 @@ fn mail_in(event: Event) -> (Int, Int)? {
   }
 }
 
+fn chain_in(event: Event) -> Chain? {
+  if event is :call(turn, _, _) { turn.chain } else { none }
+}
+
 fn mail_out(order: Order<Int, Int>?) -> (Int, Int)? {
   match try order {
     :run(turn, message) => (turn.address, message)
     :hand_back(mail) => (mail.to, mail.message)
     else => none
+  }
+}
+
+spec fn taken_from(order: Order<Int, Int>?) -> Place {
+  match order {
+    some(:run(turn, _)) => :mailbox(calling_chain(turn))
+    some(:hand_back(mail)) => :handed_back(mail.reason)
+    else => :anywhere
   }
 }
 
@@ -247,10 +291,21 @@ fn apply(edit directory: Directory<Int, Int>, event: Event) -> Order<Int, Int>? 
 
   claim every to: Int {
     every message: Int {
-      directory.copies_of(to, message)
-        == (old directory).copies_of(to, message)
-          + (if succeeds and mail_in(event) == (to, message) { 1 } else { 0 })
-          - (if succeeds and mail_out(result) == (to, message) { 1 } else { 0 })
+      every place: Place {
+        gained =
+          directory.copies_of(to, message, place) - (old directory).copies_of(to, message, place)
+        if fails {
+          gained == 0
+        } else if mail_in(event) == (to, message) {
+          gained == Int(place.covers((old directory).place_for(to, chain_in(event))))
+        } else if mail_out(result) == (to, message) {
+          gained == -Int(place.covers(taken_from(result)))
+        } else if event is :load_failed(load) and load.address == to and place is not :anywhere {
+          gained <= 0 or place is :handed_back(:load_failed)
+        } else {
+          gained == 0
+        }
+      }
     }
   } by {
     cases event

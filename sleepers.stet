@@ -8,7 +8,7 @@ pub module
 import ./agenda { Agenda, Booking, booked_for }
 import ./chains { Chains, grant_keeps_shares }
 import ./counters { next_number }
-import ./entity { Entity, Mail, Share, Status }
+import ./entity { Entity, Mail, Place, Share, Status, calling_chain }
 import ./lines { Lines }
 import ./options as settings
 import ./orders { Chain }
@@ -76,6 +76,9 @@ pub fn Directory.new(options: Options = Options {}) -> Directory<Address, Messag
 // Accepts a message, which a later order either delivers or hands back. It starts a new call chain,
 // even if a turn sends it, so it never reenters an entity.
 pub fn Directory.send(edit self, to: Address, take message: Message) {
+  claim every address: Address { @status(address) == (old self).status(address) }
+  claim @has_one_more_than(old self, to, message, (old self).place_for(to, none))
+
   mail = Mail<Address, Message> { message, caller: none }
   if @is_full(to) { @hand_back(to, mail, :mailbox_full) } else { @post(to, mail) }
 }
@@ -94,7 +97,7 @@ pub fn Directory.call(edit self, turn: Turn<Address>, to: Address, take message:
     if succeeds { was.after_call(turn.id) } else { was },
   )
   claim if succeeds {
-    @has_one_more_than(old self, to, message)
+    @has_one_more_than(old self, to, message, (old self).place_for(to, turn.chain))
   } else {
     @has_same_mail_as(old self)
   }
@@ -120,8 +123,10 @@ pub fn Directory.call(edit self, turn: Turn<Address>, to: Address, take message:
 pub fn Directory.next_order(edit self, now: MonotonicTime) -> Order<Address, Message>? {
   claim (result is not none) == ((old self).wait_time(now) == 0s)
   claim match result {
-    some(:run(turn, message)) => (old self).has_one_more_than(self, turn.address, message)
-    some(:hand_back(mail)) => (old self).has_one_more_than(self, mail.to, mail.message)
+    some(:run(turn, message)) =>
+      (old self).has_one_more_than(self, turn.address, message, :mailbox(calling_chain(turn)))
+    some(:hand_back(mail)) =>
+      (old self).has_one_more_than(self, mail.to, mail.message, :handed_back(mail.reason))
     else => @has_same_mail_as(old self)
   }
 
@@ -132,6 +137,10 @@ pub fn Directory.next_order(edit self, now: MonotonicTime) -> Order<Address, Mes
     some(:run(turn, _) | :resume(turn, _)) => old @tickets_given < turn.number <= @tickets_given
     else => true
   }
+
+  // A chain is named after the ticket that began it, so a new one has a name that's never been
+  // used.
+  claim if result is some(:run(turn, _) | :resume(turn, _)) { turn.chain <= turn.number }
 
   if @undelivered.pop_front() is some(mail) { return :hand_back(mail) }
   address = try @agenda.pop(now)
@@ -159,7 +168,7 @@ pub fn Directory.wait_time(self, now: MonotonicTime) -> Duration? {
   // Mail only waits for an entity that's busy, so what lands during a save is run after it.
   claim every to: Address {
     every message: Message {
-      @copies_of(to, message) == 0 or @status(to).is_busy() or result == 0s
+      @copies_of(to, message, :anywhere) == 0 or @status(to).is_busy() or result == 0s
     }
   }
 
@@ -195,17 +204,23 @@ pub fn Directory.load_failed(edit self, load: Load<Address>) fails StaleTicket {
 
   claim succeeds == (was.phase == :loading(load.number))
   claim @has_statuses_of(old self, load.address, if succeeds { Status {} } else { was })
-  claim @has_same_mail_as(old self)
+  claim if succeeds {
+    @has_stranded_mail_of(old self, load.address)
+  } else {
+    @has_same_mail_as(old self)
+  }
 
   while @pop_stranded(load) is some(mail) {
     decreases @mailbox_size(load.address)
     invariant every address: Address { @status(address) == (old self).status(address) }
-    invariant @has_same_mail_as(old self) and @chains.has_no_more_in_hand_than(old @chains)
+    invariant @has_stranded_mail_of(old self, load.address)
+    invariant was.phase == :loading(load.number) or @has_same_mail_as(old self)
+    invariant @chains.has_no_more_in_hand_than(old @chains)
 
     @hand_back(load.address, mail, :load_failed)
   }
 
-  prove @has_same_mail_as(old self)
+  prove @has_stranded_mail_of(old self, load.address)
   _ = @residents.swap_remove(load.address)
 }
 
@@ -229,6 +244,7 @@ pub fn Directory.finish(
     if succeeds { was.after_finish(outcome) } else { was },
   )
   claim @has_same_mail_as(old self)
+  claim if succeeds { result == (old @chains).stack(turn.chain).last_caller() }
 
   edit resident = @residents.get(turn.address) else fail StaleTicket {}
   caller = resident.entity.finish(turn, outcome, now, @options)
@@ -312,7 +328,7 @@ fn Directory.pop_stranded(edit self, load: Load<Address>) -> Mail<Address, Messa
   claim succeeds == ((old self).status(load.address).phase == :loading(load.number))
   claim every address: Address { @status(address) == (old self).status(address) }
   claim if succeeds and result is some(mail) {
-    (old self).has_one_more_than(self, load.address, mail.message)
+    (old self).has_one_more_than(self, load.address, mail.message, mail.place())
       and identical(@chains, (old @chains).with_call(mail.caller, :in_hand))
       and @chains.has_in_hand(mail.caller)
       and @mailbox_size(load.address) < (old self).mailbox_size(load.address)
@@ -341,7 +357,7 @@ fn Directory.post(edit self, to: Address, take mail: Mail<Address, Message>) {
 
   claim identical(@chains, (old @chains).with_call(mail.caller, :posted(to)))
   claim every address: Address { @status(address) == (old self).status(address) }
-  claim @has_one_more_than(old self, to, mail.message)
+  claim @has_one_more_than(old self, to, mail.message, mail.place())
 
   edit resident = @residents.get_or_insert_by(to, () => Resident {})
   @chains = proof_only(@chains.with_call(mail.caller, :posted(to)))
@@ -355,7 +371,7 @@ fn Directory.hand_back(edit self, to: Address, take mail: Mail<Address, Message>
   claim identical(@chains, (old @chains).with_call(mail.caller, :call_ended))
   claim @mailbox_size(to) == (old self).mailbox_size(to)
   claim every address: Address { @status(address) == (old self).status(address) }
-  claim @has_one_more_than(old self, to, mail.message)
+  claim @has_one_more_than(old self, to, mail.message, :handed_back(reason))
 
   Mail { message: returned, caller } = take mail
   @undelivered.push_back(Undelivered { to, message: returned, reason })
@@ -448,28 +464,73 @@ internal spec fn Directory.has_no_call_in_hand(self) -> Bool {
 }
 
 // How many such messages the directory holds, to deliver or to hand back.
-internal spec fn Directory.copies_of(self, to: Address, message: Message) -> Int {
-  @undelivered.items().count(mail => mail.to == to and identical(mail.message, message))
-    + if @residents.get(to) is some(resident) { resident.entity.copies_of(message) } else { 0 }
+internal spec fn Directory.copies_of(self, to: Address, message: Message, place: Place) -> Int {
+  handed_back = @undelivered.items().count(
+    mail => mail.to == to
+      and identical(mail.message, message)
+      and place.covers(:handed_back(mail.reason))
+  )
+
+  handed_back
+    + if @residents.get(to) is some(resident) {
+      resident.entity.copies_of(message, place)
+    } else {
+      0
+    }
 }
 
-spec fn Directory.has_one_more_than(
+internal spec fn Directory.has_one_more_than(
   self,
   other: Directory<Address, Message>,
   to: Address,
   added: Message,
+  at: Place,
 ) -> Bool {
   every address: Address {
     every message: Message {
-      @copies_of(address, message)
-        == other.copies_of(address, message)
-          + if address == to and identical(added, message) { 1 } else { 0 }
+      every place: Place {
+        @copies_of(address, message, place)
+          == other.copies_of(address, message, place)
+            + Int(address == to and identical(added, message) and place.covers(at))
+      }
     }
   }
 }
 
 spec fn Directory.has_same_mail_as(self, other: Directory<Address, Message>) -> Bool {
   every to: Address {
-    every message: Message { @copies_of(to, message) == other.copies_of(to, message) }
+    every message: Message {
+      every place: Place {
+        @copies_of(to, message, place) == other.copies_of(to, message, place)
+      }
+    }
   }
+}
+
+// Whether the two have the same mail, though some that was waiting for a load is now handed back.
+spec fn Directory.has_stranded_mail_of(
+  self,
+  other: Directory<Address, Message>,
+  loading: Address,
+) -> Bool {
+  every to: Address {
+    every message: Message {
+      every place: Place {
+        gained = @copies_of(to, message, place) - other.copies_of(to, message, place)
+        match place {
+          :mailbox(_) if to == loading => gained <= 0
+          :handed_back(:load_failed) if to == loading => gained >= 0
+          else => gained == 0
+        }
+      }
+    }
+  }
+}
+
+// Where new mail goes. `chain` is its caller's, if it's a call.
+internal spec fn Directory.place_for(self, to: Address, chain: Chain?) -> Place {
+  if chain is not none and @status(to).holder == chain { return :mailbox(chain) }
+  if chain is not none and @lines.head_of(to) == chain { return :handed_back(:deadlock) }
+  is_full = @options.mailbox_limit is some(limit) and @mailbox_size(to) >= limit
+  if is_full { :handed_back(:mailbox_full) } else { :mailbox(chain) }
 }
