@@ -2,9 +2,11 @@
 // any series of calls on a new directory, with any times and any tickets, stale or not.
 import ./counters { out_of_numbers }
 import ./entity { Place, Status, calling_chain }
-import ./orders { Chain }
+import ./lines { Lines }
+import ./orders { Chain, Reason }
 import ./sleepers {
-  Directory, Load, Options, Order, Outcome, Save, StaleTicket, Turn, is_empty_at_rest,
+  Directory, Load, Options, Order, Outcome, Save, StaleTicket, Turn, anywhere_counts_all,
+  is_empty_at_rest,
 }
 
 pub type Event =
@@ -61,6 +63,54 @@ pub fn mail_comes_out_once(
   }
 
   proof_only(given_out <= accepted and (given_out == accepted or not directory.is_empty()))
+}
+
+// A message is only handed back for a reason that has really come up.
+pub fn mail_is_handed_back_for_a_reason(
+  options: Options,
+  events: [Event],
+  to: Int,
+  message: Int,
+  reason: Reason,
+) -> ProofOnly<Bool> {
+  claim result
+
+  var directory = Directory<Int, Int>.new(options)
+  spec var has_come_up = false
+  spec var all_true = true
+  for event in events {
+    invariant all_true and directory.options.mailbox_limit == options.mailbox_limit
+    invariant has_come_up or directory.copies_of(to, message, :handed_back(reason)) == 0
+
+    spec is_new = mail_in(event) == (to, message)
+    spec comes_up = match reason {
+      :load_failed => event is :load_failed(load)
+        and load.address == to
+        and directory.copies_of(to, message, :anywhere) > 0
+      :deadlock => is_new and directory.would_deadlock(to, chain_in(event))
+      :mailbox_full =>
+        is_new and options.mailbox_limit is some(limit) and directory.mailbox_size(to) >= limit
+    }
+
+    order = apply(edit directory, event) catch StaleTicket { .. } { continue }
+    proof anywhere_counts_all(directory, to, message, :handed_back(reason))
+    spec has_come_up = has_come_up or comes_up
+    if order is some(:hand_back(mail))
+        and (mail.to, mail.message, mail.reason) == (to, message, reason) {
+      spec all_true = all_true and has_come_up
+    }
+  }
+
+  proof_only(all_true)
+}
+
+// The head that decides a deadlock is the chain that's reached by going from the entity to its
+// holder, from there to the entity where that one's call is queued, and so on.
+pub proof fn a_head_ends_its_line(lines: Lines<Int>, address: Int) {
+  claim lines.head_of(address) == match lines.holder(address) {
+    none => none
+    some(chain) => if lines.queued_at(chain) is some(to) { lines.head_of(to) } else { some(chain) }
+  }
 }
 
 // A call runs in its caller's chain, and a sent message begins a chain that no turn has been in.
@@ -270,6 +320,7 @@ fn number_in(event: Event) -> Int? {
 fn apply(edit directory: Directory<Int, Int>, event: Event) -> Order<Int, Int>? fails StaleTicket {
   claim if (old directory).has_no_call_in_hand() { directory.has_no_call_in_hand() }
   claim directory.tickets_given >= old directory.tickets_given
+  claim directory.options.mailbox_limit == old directory.options.mailbox_limit
 
   // A report is refused exactly when its ticket is stale.
   claim fails

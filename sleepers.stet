@@ -31,7 +31,7 @@ pub type Reason = orders.Reason
 pub type StaleTicket = orders.StaleTicket
 
 pub type Directory<Address: Key + Copy + Owned, Message: Owned> {
-  options: Options,
+  internal readonly options: Options,
   // An entity that's asleep and has no mail isn't here, so it costs nothing.
   residents: Map<Address, Resident<Address, Message>> = Map(),
   agenda: Agenda<Address> = Agenda.new(),
@@ -61,6 +61,7 @@ pub type Directory<Address: Key + Copy + Owned, Message: Owned> {
   claim every address: Address { is_booked_on_time(@residents, address, @options) }
   // So the alarms fit in their SortedMap, which would panic at 2^48.
   claim @agenda.alarm_count() == alarms_booked(@residents)
+  claim every pub method { @options.mailbox_limit == old @options.mailbox_limit }
   claim every pub method { @tickets_given >= old @tickets_given }
   claim every pub method { @chains.has_no_more_in_hand_than(old @chains) }
 
@@ -213,7 +214,7 @@ pub fn Directory.load_failed(edit self, load: Load<Address>) fails StaleTicket {
   while @pop_stranded(load) is some(mail) {
     decreases @mailbox_size(load.address)
     invariant every address: Address { @status(address) == (old self).status(address) }
-    invariant @has_stranded_mail_of(old self, load.address)
+    invariant @has_stranded_mail_of(old self, load.address) and @options == old @options
     invariant was.phase == :loading(load.number) or @has_same_mail_as(old self)
     invariant @chains.has_no_more_in_hand_than(old @chains)
 
@@ -527,10 +528,15 @@ spec fn Directory.has_stranded_mail_of(
   }
 }
 
+// Whether another chain holds the entity, and can't let go of it until this one has moved.
+internal spec fn Directory.would_deadlock(self, to: Address, chain: Chain?) -> Bool {
+  chain is not none and @status(to).holder != chain and @lines.head_of(to) == chain
+}
+
 // Where new mail goes. `chain` is its caller's, if it's a call.
 internal spec fn Directory.place_for(self, to: Address, chain: Chain?) -> Place {
   if chain is not none and @status(to).holder == chain { return :mailbox(chain) }
-  if chain is not none and @lines.head_of(to) == chain { return :handed_back(:deadlock) }
+  if @would_deadlock(to, chain) { return :handed_back(:deadlock) }
   is_full = @options.mailbox_limit is some(limit) and @mailbox_size(to) >= limit
   if is_full { :handed_back(:mailbox_full) } else { :mailbox(chain) }
 }

@@ -1,4 +1,4 @@
-// Why a directory is never stuck.
+// Lemmas for the laws in proved.stet. Most are about why a directory is never stuck.
 part of sleepers
 
 // The directory has no order to give at any time, and the caller has no report to make.
@@ -75,4 +75,13 @@ internal proof fn is_empty_at_rest<Address: Key + Copy + Owned, Message: Owned>(
   if directory.is_at_rest(now) and directory.residents.keys().first() is some(address) {
     nobody_is_awake_at_rest(directory, now, address)
   }
+}
+
+internal proof fn anywhere_counts_all<Address: Key + Copy + Owned, Message: Owned>(
+  directory: Directory<Address, Message>,
+  to: Address,
+  message: Message,
+  place: Place,
+) {
+  claim 0 <= directory.copies_of(to, message, place) <= directory.copies_of(to, message, :anywhere)
 }
