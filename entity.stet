@@ -186,6 +186,10 @@ internal fn Entity.pop_stranded(edit self, number: Int) -> Mail<Address, Message
 
 // Makes the running turn wait on a call.
 internal fn Entity.suspend(edit self, ticket: Turn<Address>) fails StaleTicket {
+  claim succeeds == (old self).status().is_running(ticket)
+  claim @status()
+    == if succeeds { (old self).status().after_call(ticket.id) } else { (old self).status() }
+
   @waiting.push(@take_running(ticket))
 }
 
@@ -340,9 +344,11 @@ internal spec fn Entity.share_of(self, chain: Chain) -> Share<Address> {
 }
 
 internal spec fn Entity.holds_nothing(self) -> Bool {
-  (every chain: Chain { @share_of(chain) == Share {} }) and every message: Message {
-    every place: Place { @copies_of(message, place) == 0 }
-  }
+  @holder() is none
+    and (every chain: Chain { @share_of(chain) == Share {} })
+    and every message: Message {
+      every place: Place { @copies_of(message, place) == 0 }
+    }
 }
 
 internal spec fn Entity.mailbox_size(self) -> Int { @mailbox.size }

@@ -20,8 +20,9 @@ pub type Event =
   | save_failed(Save<Int>, MonotonicTime)
   | shut_down
 
-// Every order for the watched entity is safe to carry out. `view` is what the caller knows of that
-// entity, from nothing but the orders that it has taken and the reports that it has made.
+// Every order for the watched entity is safe to carry out, and no save is needless. `view` is what
+// the caller knows of that entity, from nothing but the orders that it has taken and the reports
+// that it has made.
 pub fn orders_are_safe(options: Options, events: [Event], watched: Int) -> ProofOnly<Bool> {
   claim result
 
@@ -218,7 +219,7 @@ spec fn is_safe(view: Status, order: Order<Int, Int>) -> Bool {
     :load(_) => view.phase is :asleep
     :run(turn, _) => is_free and (view.waiting.is_empty() or view.holder == turn.chain)
     :resume(turn, _) => is_free and view.waiting.last() == turn.id and view.holder == turn.chain
-    :save(_) => is_free and view.waiting.is_empty()
+    :save(_) => is_free and view.waiting.is_empty() and view.has_unsaved_changes
     :unload(_) => is_free and view.waiting.is_empty() and not view.has_unsaved_changes
     :hand_back(_) => true
   }

@@ -59,6 +59,11 @@ pub type Directory<Address: Key + Copy + Owned, Message: Owned> {
     @agenda.has_booking(address, @residents.get(address)?.booking else :unbooked)
   }
   claim every address: Address { is_booked_on_time(@residents, address, @options) }
+  claim every address: Address {
+    not @residents.has(address)
+      or @status(address).phase is not :asleep
+      or @mailbox_size(address) > 0
+  }
   // So the alarms fit in their SortedMap, which would panic at 2^48.
   claim @agenda.alarm_count() == alarms_booked(@residents)
   claim every pub method { @options.mailbox_limit == old @options.mailbox_limit }
@@ -106,6 +111,8 @@ pub fn Directory.call(edit self, turn: Turn<Address>, to: Address, take message:
   edit resident = @residents.get(turn.address) else fail StaleTicket {}
   resident.entity.suspend(turn)
   @chains = proof_only(@chains.after_call(turn.chain))
+  prove @has_statuses_of(old self, turn.address, was.after_call(turn.id))
+  prove @has_same_mail_as(old self) and @mailbox_size(to) == (old self).mailbox_size(to)
 
   mail = Mail { message, caller: turn }
   if holder_of(@residents, to) == turn.chain {
@@ -130,6 +137,10 @@ pub fn Directory.next_order(edit self, now: MonotonicTime) -> Order<Address, Mes
       (old self).has_one_more_than(self, mail.to, mail.message, :handed_back(mail.reason))
     else => @has_same_mail_as(old self)
   }
+
+  // An entity doesn't go round being loaded and unloaded for nothing.
+  claim if result is some(:load(load)) { (old self).mailbox_size(load.address) > 0 }
+  claim if result is some(:unload(address)) { (old self).mailbox_size(address) == 0 }
 
   // No two tickets have the same number, so a stale one can't pass for a later one.
   claim match result {
