@@ -67,7 +67,7 @@ demo/main.stet goes further, with a call that loops back, a reply, and mail that
 
 Loads, turns and saves may take as long as they like, and end in any order. A ticket is good for one
 report, so a turn gets a new one when it's resumed. Keep a waiting turn's state under `turn.id`, a
-`TurnId` that stays the same. If a call started a turn, `finish` returns the turn that made the call,
+`TurnId` that stays the same. If a call started a turn, `finish` returns its `Caller`,
 so that you can leave a reply under its `id`.
 
 | Option | Default | Meaning |

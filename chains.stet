@@ -3,17 +3,20 @@
 // The directory keeps no list of chains: each is spread over the entities that it has passed
 // through. The directory's claims say that those shares always add up to a Stack.
 import ./entity { OpenTurn, Share }
-import ./orders { Chain, Turn }
+import ./orders { Caller, Chain, Turn }
 
 // A chain is a stack of turns that each wait for the next, with one thing going on at the top.
-internal spec data Stack<Address: Key + Owned> {
+internal spec data Stack<Address: Key + Copy + Owned> {
   waiting: List<Frame<Address>> = [],
   top: Top<Address> = :nothing,
 }
 
-internal spec data Frame<Address: Key + Owned> { ticket: Turn<Address>, caller: Turn<Address>? }
+internal spec data Frame<Address: Key + Copy + Owned> {
+  ticket: Turn<Address>,
+  caller: Caller<Address>?,
+}
 
-internal spec type Top<Address: Key + Owned> =
+internal spec type Top<Address: Key + Copy + Owned> =
   // The chain hasn't begun, or it's over.
   | nothing
   | running(Frame<Address>)
@@ -34,15 +37,17 @@ internal spec fn Stack.is_linked(self, chain: Chain) -> Bool {
 }
 
 spec fn Frame.is_above(self, below: [Frame<Address>], chain: Chain) -> Bool {
-  @ticket.chain == chain and @caller == below.last()?.ticket
+  @ticket.chain == chain
+    and @turn().chain() == chain
+    and @caller == below.last()?.ticket.as_caller()
 }
 
 spec fn Frame.turn(self) -> OpenTurn<Address> {
-  OpenTurn { id: @ticket.id, number: @ticket.number, chain: @ticket.chain, caller: @caller }
+  OpenTurn { id: @ticket.id, number: @ticket.number, caller: @caller }
 }
 
-// The ticket with which the chain's latest open call was made.
-internal spec fn Stack.last_caller(self) -> Turn<Address>? { @waiting.last()?.ticket }
+// The turn that made the chain's latest open call.
+internal spec fn Stack.last_caller(self) -> Caller<Address>? { @waiting.last()?.ticket.as_caller() }
 
 internal spec fn Stack.waiting_at(self, address: Address) -> [OpenTurn<Address>] {
   @waiting.filter(frame => frame.ticket.address == address).map(frame => frame.turn())
@@ -69,7 +74,7 @@ internal spec fn Stack.share_at(self, address: Address) -> Share<Address> {
   }
 }
 
-internal spec type Chains<Address: Key + Owned> {
+internal spec type Chains<Address: Key + Copy + Owned> {
   stacks: SpecMap<Chain, ProofOnly<Stack<Address>>>,
 }
 
@@ -94,7 +99,7 @@ spec fn Chains.with_stack(self, chain: Chain, stack: Stack<Address>) -> Chains<A
 }
 
 // Whether the caller's call, if there is one, is neither in a mailbox, nor running, nor over.
-internal spec fn Chains.has_in_hand(self, caller: Turn<Address>?) -> Bool {
+internal spec fn Chains.has_in_hand(self, caller: Caller<Address>?) -> Bool {
   chain = caller?.chain else return true
   stack = @stack(chain)
   stack.top is :in_hand and stack.last_caller() == caller
@@ -109,7 +114,7 @@ internal spec fn Chains.has_no_more_in_hand_than(self, other: Chains<Address>) -
 // The caller's call has moved on. Mail that has no caller belongs to no chain.
 internal spec fn Chains.with_call(
   self,
-  caller: Turn<Address>?,
+  caller: Caller<Address>?,
   top: Top<Address>,
 ) -> Chains<Address> {
   chain = caller?.chain else return self
@@ -118,9 +123,12 @@ internal spec fn Chains.with_call(
 
 // The chain's running turn has made a call.
 internal spec fn Chains.after_call(self, chain: Chain) -> Chains<Address> {
-  Stack { waiting, top } = @stack(chain)
-  :running(frame) = top else return self
-  @with_stack(chain, Stack { waiting: waiting + [frame], top: :in_hand })
+  @with_stack(chain, @stack(chain).after_call())
+}
+
+spec fn Stack.after_call(self) -> Stack<Address> {
+  :running(frame) = @top else return self
+  Stack { waiting: @waiting + [frame], top: :in_hand }
 }
 
 // The chain's running turn has ended.
@@ -137,12 +145,12 @@ internal spec fn Chains.after_grant(self, ticket: Turn<Address>) -> Chains<Addre
 spec fn Stack.after_grant(self, ticket: Turn<Address>) -> Stack<Address> {
   Stack { waiting, top } = self
   below = if top is :call_ended { waiting[..max(waiting.size - 1, 0)] } else { waiting }
-  frame = Frame { ticket, caller: below.last()?.ticket }
+  frame = Frame { ticket, caller: below.last()?.ticket.as_caller() }
   Stack { waiting: below, top: :running(frame) }
 }
 
 // The entity that's granted a turn ends up with the right share, and no other's share changes.
-internal proof fn grant_keeps_shares<Address: Key + Owned>(
+internal proof fn grant_keeps_shares<Address: Key + Copy + Owned>(
   stack: Stack<Address>,
   ticket: Turn<Address>,
   now: Share<Address>,
@@ -155,5 +163,22 @@ internal proof fn grant_keeps_shares<Address: Key + Owned>(
   claim stack.after_grant(ticket).share_at(ticket.address) == now
   claim every other: Address {
     other == ticket.address or stack.after_grant(ticket).share_at(other) == stack.share_at(other)
+  }
+}
+
+// A call only changes the share of the entity that makes it.
+internal proof fn call_keeps_shares<Address: Key + Copy + Owned>(
+  stack: Stack<Address>,
+  caller: Address,
+) {
+  claim if stack.share_at(caller).running is some(turn) {
+    every address: Address {
+      stack.after_call().share_at(address)
+        == if address == caller {
+          Share { waiting: stack.waiting_at(caller) + [turn] }
+        } else {
+          stack.share_at(address)
+        }
+    }
   }
 }

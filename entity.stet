@@ -1,7 +1,9 @@
 // The life of one entity. It knows nothing of the others.
 import ./agenda { Due }
 import ./options { Options }
-import ./orders { CallEnd, Chain, Load, Order, Outcome, Reason, Save, StaleTicket, Turn, TurnId }
+import ./orders {
+  CallEnd, Caller, Chain, Load, Order, Outcome, Reason, Save, StaleTicket, Turn, TurnId,
+}
 
 // A number is that of the ticket whose report the entity is waiting for.
 internal type Phase = asleep | loading(Int) | awake | saving(Int)
@@ -10,15 +12,13 @@ internal type Phase = asleep | loading(Int) | awake | saving(Int)
 type Changes = saved | unsaved(MonotonicTime) | save_failed(MonotonicTime)
 
 // `caller` is the turn that waits for the message to be handled, if it was sent by `call`.
-internal data Mail<Address: Owned, Message: Owned> { message: Message, caller: Turn<Address>? }
+internal data Mail<Address: Owned, Message: Owned> { message: Message, caller: Caller<Address>? }
 
 // The number is that of its latest ticket.
-internal data OpenTurn<Address: Owned> {
-  id: TurnId,
-  number: Int,
-  chain: Chain,
-  caller: Turn<Address>?,
-}
+internal data OpenTurn<Address: Owned> { id: TurnId, number: Int, caller: Caller<Address>? }
+
+// A turn that wasn't called begins a chain. This isn't stored, since every resident would grow.
+internal fn OpenTurn.chain(self) -> Chain { @caller?.chain else @id.first_ticket }
 
 internal type Entity<Address: Owned, Message: Owned> {
   phase: Phase = :asleep,
@@ -34,7 +34,7 @@ internal type Entity<Address: Owned, Message: Owned> {
   claim @phase is :awake or (@running is none and @waiting.is_empty())
   claim @phase is :awake | :saving(_) or @changes is :saved
   claim @phase is not :saving(_) or @changes is not :saved
-  claim every turn in @waiting { @holder() == turn.chain }
+  claim every turn in @waiting { @holder() == turn.chain() }
   claim @call_end is none or (@running is none and not @waiting.is_empty())
 
 internal fn Entity.new() -> Entity<Address, Message> { Entity {} }
@@ -44,7 +44,7 @@ internal fn Entity.is_full(self, options: Options) -> Bool {
 }
 
 // The chain that has a turn open here, if any. Until that ends, mail from all others has to wait.
-internal fn Entity.holder(self) -> Chain? { @running?.chain else @waiting.last()?.chain }
+internal fn Entity.holder(self) -> Chain? { @running?.chain() else @waiting.last()?.chain() }
 
 // Whether the mail is a call from the chain that this entity is waiting on.
 internal fn Entity.is_reentry(self, mail: Mail<Address, Message>) -> Bool {
@@ -135,14 +135,15 @@ internal fn Entity.give_order(
       Mail { message, caller } = take mail
       chain = caller?.chain else number
       id = TurnId.new(number)
-      @running = OpenTurn { id, number, chain, caller }
+      @running = OpenTurn { id, number, caller }
       :run(Turn.new(address, id, number, chain), message)
     }
     :resume => {
       turn = @waiting.pop() else panic("an entity that's due to resume has a waiting turn")
       end = @call_end.take() else panic("a turn is resumed when its call has ended")
-      OpenTurn { id, chain, caller, .. } = take turn
-      @running = OpenTurn { id, number, chain, caller }
+      chain = turn.chain()
+      OpenTurn { id, caller, .. } = take turn
+      @running = OpenTurn { id, number, caller }
       :resume(Turn.new(address, id, number, chain), end)
     }
     :save => {
@@ -194,8 +195,8 @@ internal fn Entity.suspend(edit self, ticket: Turn<Address>) fails StaleTicket {
 }
 
 // Lets the innermost waiting turn go on. No other's call can end, since calls are nested.
-internal fn Entity.end_call(edit self, number: Int, end: CallEnd) {
-  require @waiting.last()?.number == number and @running is none and @call_end is none
+internal fn Entity.end_call(edit self, turn: TurnId, end: CallEnd) {
+  require @waiting.last()?.id == turn and @running is none and @call_end is none
 
   @call_end = end
 }
@@ -207,7 +208,7 @@ internal fn Entity.finish(
   outcome: Outcome,
   now: MonotonicTime,
   options: Options,
-) -> Turn<Address>? fails StaleTicket {
+) -> Caller<Address>? fails StaleTicket {
   turn = @take_running(ticket)
   @last_turn_ended = now
   if outcome is :changed and @changes is :saved { @changes = :unsaved(now + options.save_after) }
@@ -218,7 +219,7 @@ internal fn Entity.finish(
 // would then put a call in the wrong chain.
 fn Entity.take_running(edit self, ticket: Turn<Address>) -> OpenTurn<Address> fails StaleTicket {
   is_current = @running is some(turn)
-    and (turn.id, turn.number, turn.chain) == (ticket.id, ticket.number, ticket.chain)
+    and (turn.id, turn.number, turn.chain()) == (ticket.id, ticket.number, ticket.chain)
 
   if not is_current { fail StaleTicket {} }
   @running.take() else panic("it was just found")
@@ -294,7 +295,7 @@ internal spec data Share<Address: Owned> {
   waiting: List<OpenTurn<Address>> = [],
   running: OpenTurn<Address>? = none,
   // The `caller` of each of the chain's calls in the mailbox.
-  callers: List<Turn<Address>?> = [],
+  callers: List<Caller<Address>?> = [],
   is_reentry_next: Bool = false,
   has_call_end: Bool = false,
 }
@@ -329,7 +330,7 @@ internal spec fn Share.is_after_resume(self, was: Share<Address>, ticket: Turn<A
 }
 
 spec fn OpenTurn.has_ticket(self, ticket: Turn<Address>) -> Bool {
-  (@id, @number, @chain) == (ticket.id, ticket.number, ticket.chain)
+  (@id, @number, @chain()) == (ticket.id, ticket.number, ticket.chain)
 }
 
 internal spec fn Entity.share_of(self, chain: Chain) -> Share<Address> {

@@ -34,6 +34,13 @@ pub type Turn<Address> {
 // The same on all of a turn's tickets, and on those of no other turn. It can be a Map's key.
 pub type TurnId { internal readonly first_ticket: Int }
 
+// A turn that's waiting on a call. This isn't a ticket, since the turn has none until it's resumed.
+pub type Caller<Address> {
+  pub readonly address: Address,
+  pub readonly id: TurnId,
+  internal readonly chain: Chain,
+}
+
 // A turn that `send` caused, and every turn that its calls lead to. It's known by the number of
 // that first turn. Since a caller waits, at most one turn of a chain is running.
 internal type Chain = Int
@@ -57,9 +64,14 @@ internal fn Turn.new(
 
 internal fn TurnId.new(first_ticket: Int) -> TurnId { TurnId { first_ticket } }
 
+internal fn Turn.as_caller<Address: Copy>(self) -> Caller<Address> {
+  Caller { address: @address, id: @id, chain: @chain }
+}
+
 Load is Equal
 Save is Equal
 TurnId is Equal
+Caller is Equal
 
 // Whether a turn changed anything that has to be saved.
 pub type Outcome = changed | unchanged

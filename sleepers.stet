@@ -6,7 +6,7 @@
 pub module
 
 import ./agenda { Agenda, Booking, booked_for }
-import ./chains { Chains, grant_keeps_shares }
+import ./chains { Chains, call_keeps_shares, grant_keeps_shares }
 import ./counters { next_number }
 import ./entity { Entity, Mail, Place, Share, Status, calling_chain }
 import ./lines { Lines }
@@ -24,6 +24,7 @@ pub type Load<Address> = orders.Load<Address>
 pub type Save<Address> = orders.Save<Address>
 pub type Turn<Address> = orders.Turn<Address>
 pub type TurnId = orders.TurnId
+pub type Caller<Address> = orders.Caller<Address>
 pub type Outcome = orders.Outcome
 pub type CallEnd = orders.CallEnd
 pub type Undelivered<Address, Message> = orders.Undelivered<Address, Message>
@@ -108,13 +109,8 @@ pub fn Directory.call(edit self, turn: Turn<Address>, to: Address, take message:
     @has_same_mail_as(old self)
   }
 
-  edit resident = @residents.get(turn.address) else fail StaleTicket {}
-  resident.entity.suspend(turn)
-  @chains = proof_only(@chains.after_call(turn.chain))
-  prove @has_statuses_of(old self, turn.address, was.after_call(turn.id))
-  prove @has_same_mail_as(old self) and @mailbox_size(to) == (old self).mailbox_size(to)
-
-  mail = Mail { message, caller: turn }
+  @suspend(turn)
+  mail = Mail { message, caller: turn.as_caller() }
   if holder_of(@residents, to) == turn.chain {
     @post(to, mail)
   } else if @lines.head(to, address => holder_of(@residents, address)) == turn.chain {
@@ -246,7 +242,7 @@ pub fn Directory.finish(
   turn: Turn<Address>,
   outcome: Outcome,
   now: MonotonicTime,
-) -> ignorable Turn<Address>? fails StaleTicket {
+) -> ignorable Caller<Address>? fails StaleTicket {
   spec was = (old self).status(turn.address)
 
   claim succeeds == was.is_running(turn)
@@ -334,6 +330,32 @@ fn Directory.is_full(self, address: Address) -> Bool {
   @residents.get(address) is some(resident) and resident.entity.is_full(@options)
 }
 
+// Makes the running turn wait on a call, which then has to be posted or handed back.
+fn Directory.suspend(edit self, turn: Turn<Address>) fails StaleTicket {
+  spec was = (old self).status(turn.address)
+
+  claim succeeds == was.is_running(turn)
+  claim @has_statuses_of(
+    old self,
+    turn.address,
+    if succeeds { was.after_call(turn.id) } else { was },
+  )
+  claim @has_same_mail_as(old self)
+  claim every address: Address { @mailbox_size(address) == (old self).mailbox_size(address) }
+  claim identical(
+    @chains,
+    if succeeds { (old @chains).after_call(turn.chain) } else { old @chains },
+  )
+  claim if succeeds {
+    @chains.has_in_hand(turn.as_caller()) and @lines.queued_at(turn.chain) is none
+  }
+
+  edit resident = @residents.get(turn.address) else fail StaleTicket {}
+  resident.entity.suspend(turn)
+  proof call_keeps_shares(@chains.stack(turn.chain), turn.address)
+  @chains = proof_only(@chains.after_call(turn.chain))
+}
+
 // Takes out the next message that was waiting for the load.
 fn Directory.pop_stranded(edit self, load: Load<Address>) -> Mail<Address, Message>?
     fails StaleTicket {
@@ -393,14 +415,14 @@ fn Directory.hand_back(edit self, to: Address, take mail: Mail<Address, Message>
   }
 }
 
-fn Directory.end_call(edit self, caller: Turn<Address>, end: CallEnd) {
+fn Directory.end_call(edit self, caller: Caller<Address>, end: CallEnd) {
   proved require @chains.has_in_hand(caller) and @lines.queued_at(caller.chain) is none
   claim identical(@chains, (old @chains).with_call(caller, :call_ended))
   claim every address: Address { @status(address) == (old self).status(address) }
   claim @has_same_mail_as(old self)
 
   edit resident = @residents.get(caller.address) else panic("an entity with an open call is loaded")
-  resident.entity.end_call(caller.number, end)
+  resident.entity.end_call(caller.id, end)
   @chains = proof_only(@chains.with_call(caller, :call_ended))
   rebook(edit @agenda, caller.address, edit resident, @options)
 }
