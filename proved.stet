@@ -200,6 +200,7 @@ pub fn is_never_stuck(options: Options, events: [Event], now: MonotonicTime) -> 
 
   var directory = Directory<Int, Int>.new(options)
   for event in events {
+    // A call that had been accepted and then put nowhere would leave its turn waiting forever.
     invariant directory.has_no_call_in_hand()
 
     _ = apply(edit directory, event) catch StaleTicket { .. } { continue }

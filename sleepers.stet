@@ -41,6 +41,7 @@ pub type Directory<Address: Key + Copy + Owned, Message: Owned> {
   internal readonly tickets_given: Int = 0,
   chains: ProofOnly<Chains<Address>> = proof_only(Chains.new()),
 }
+  // What the entities hold of each chain adds up to one stack of calls.
   claim every chain: Chain { @chains.stack(chain).is_linked(chain) }
   claim every chain: Chain {
     chain <= @tickets_given or @chains.stack(chain).top is :nothing
@@ -50,6 +51,7 @@ pub type Directory<Address: Key + Copy + Owned, Message: Owned> {
       share_of(@residents, address, chain) == @chains.stack(chain).share_at(address)
     }
   }
+  // The lines show who really holds each entity, and whose calls are really queued.
   claim every address: Address { @lines.holder(address) == holder_of(@residents, address) }
   claim every chain: Chain {
     @chains.stack(chain).top is :in_hand
@@ -60,6 +62,7 @@ pub type Directory<Address: Key + Copy + Owned, Message: Owned> {
     @agenda.has_booking(address, @residents.get(address)?.booking else :unbooked)
   }
   claim every address: Address { is_booked_on_time(@residents, address, @options) }
+  // A sleeping entity is only here for its mail.
   claim every address: Address {
     not @residents.has(address)
       or @status(address).phase is not :asleep
@@ -321,7 +324,13 @@ pub fn Directory.shut_down(edit self) {
 }
 
 // Whether every entity is asleep and all mail has been dealt with, so that stopping loses nothing.
-pub fn Directory.is_empty(self) -> Bool { @residents.is_empty() and @undelivered.is_empty() }
+pub fn Directory.is_empty(self) -> Bool {
+  claim if result {
+    every address: Address { @status(address) == Status {} }
+  }
+
+  @residents.is_empty() and @undelivered.is_empty()
+}
 
 // The number of entities that are loaded or have mail.
 pub fn Directory.size(self) -> Size { @residents.size }

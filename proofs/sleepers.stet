@@ -21,7 +21,6 @@ internal proof fn nobody_is_awake_at_rest<Address: Key + Copy + Owned, Message: 
     waits_in_line_at_rest(directory, now, address)
     if holder_of(directory.residents, address) is some(chain)
         and directory.lines.queued_at(chain) is some(to) {
-      prove directory.residents.has(to)
       nobody_is_awake_at_rest(directory, now, to)
     }
   }
