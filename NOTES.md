@@ -23,6 +23,8 @@ SPEC.md is silent on these. Each has the answer that the package gives today.
 5. An entity runs one turn at a time, and only the chain that it's waiting on may reenter it.
 6. Nothing waits forever: if the caller carries out its orders, all mail is dealt with and every
    idle entity leaves memory.
+7. A ticket is good for one report, so a late or repeated one never runs a message twice.
+8. No series of calls makes the package panic, which would lose its mail and unsaved changes.
 
 ## Other rules
 - An entity's mail runs in the order that it arrived. Entities that are ready take turns.

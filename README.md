@@ -67,8 +67,8 @@ demo/main.stet goes further, with a call that loops back, a reply, and mail that
 
 Loads, turns and saves may take as long as they like, and end in any order. A ticket is good for one
 report, so a turn gets a new one when it's resumed. Keep a waiting turn's state under `turn.id`, a
-`TurnId` that stays the same. If a call started a turn, `finish` returns its `Caller`,
-so that you can leave a reply under its `id`.
+`TurnId` that stays the same. If a call started a turn, `finish` returns its `Caller`, so that you can
+leave a reply under its `id`.
 
 | Option | Default | Meaning |
 |-|-|-|
@@ -87,25 +87,49 @@ so that you can leave a reply under its `id`.
   Waiting mail lives in memory, and doesn't survive a crash.
 
 ## What's proved
-For any series of calls, with any times and any stale reports (proved.stet):
+These hold for any series of calls, with any times and any stale reports (proved.stet).
+
+**Instances and turns**
 - An entity is never loaded while it has an instance, or while another load is under way.
 - It's never unloaded with a reported change that hasn't been saved, and never saved or unloaded
   while it has a running turn, an open call or a save under way.
 - It runs one turn at a time, and none while it's loading or being saved. While a turn waits on a
-  call, only turns of the same chain run there. Working out a turn's chain is only tested.
-- A message is never delivered or handed back more often than it was accepted, and when the
-  directory is empty, each has come out exactly once, under the address that it was sent to.
-- A report is refused exactly when its ticket isn't for the work that's under way.
+  call, only turns of the same chain run there.
+- A called turn is in its caller's chain, and a sent message starts a new one. `finish` returns the
+  turn that made the call.
+- A report is refused exactly when its ticket isn't for the work that's under way, and no ticket is
+  accepted twice. A refused report leaves all mail, turns, loads and saves as they were.
 
-The proofs are checked with Int addresses and messages, and cover the calls that return. The package
-panics if it finds its own records inconsistent, and that it never does is only tested.
+**Mail**
+- A message is never delivered or handed back more often than it was accepted. When the directory
+  is empty, each has come out exactly once, under the address that it was sent to, and no instance
+  is left.
+- It's only handed back for a true reason: its entity's load failed, the mailbox was at its limit,
+  or it's a call that would have closed a circle of waiting chains. One that loops back is let in.
+
+**Progress**
+- Once `next_order` returns none, mail is waiting only at entities that are loading, being saved or
+  in the middle of a turn. So mail that lands during a save gets an order when the save ends.
+- `wait_time` is never none while an idle entity is loaded, and an order comes when it says.
+- The directory is never stuck: until it's empty, an order is coming or you owe it a report. In
+  particular, chains never wait for each other in a circle.
+- An entity is loaded only for mail, saved only with a change, and unloaded only with no mail.
+- No call panics or runs forever, short of running out of memory or of a counter's 2^63 numbers.
+
+The laws are checked with Int addresses and messages. The code is the same for other types, which
+are only tested. The proofs know nothing of your instances and storage, so they rest on "Your part".
 
 ## What's only tested
-That orders do come, and on time: mail runs in order, a call that loops back gets in, deadlocks are
-found, callers are resumed, idle entities leave and failed saves are retried. Examples cover each,
-and random runs compare every order with a plain model, amid failures and repeated reports.
+- **When** a save, a retry or an unload comes, including each option's default and the effect of
+  `shut_down`. The proofs say that an order is coming, but not how soon.
+- **Whose turn it is.** An entity's mail runs in order, and under endless mail neither another
+  entity nor a save is put off forever.
+- That a resumed turn is told rightly whether its call was answered, and that `size()` is right.
+
+Examples cover these, and random runs compare every order with a plain model, amid failures and
+repeated reports. The model doesn't say which of several entities goes first.
 
 test/millions.stet runs five million entities through a directory, and a million each of loaded
 entities, waiting messages, nested calls and chains waiting in line. With Int addresses, each part
-took about two seconds at most, and the run peaked under 500 MB. A sleeping entity takes no memory, but a
-directory keeps the room that it needed at its busiest.
+took about two seconds at most, and the run peaked under 500 MB. A sleeping entity takes no memory,
+but a directory keeps the room that it needed at its busiest.
