@@ -29,3 +29,24 @@ test "a full mailbox turns away another chain's call, but not one that loops bac
   rooms.call(attic, "hall", "loop")
   _ = expect_run(edit rooms, "hall", "loop")
 }
+
+test "a caller that sends on what's handed back gets all of its mail delivered" {
+  var rooms = Rooms.new(Options { mailbox_limit: 1 }), delivered = List<Text>()
+  second_choice = each("hall", "dead letters")
+  for message in ["a", "b", "c"] { rooms.send("hall", message) }
+
+  for _ in 0..100 {
+    match rooms.next_order(now()) else break {
+      :load(load) => rooms.loaded(load)
+      :run(turn, message) => {
+        delivered.push(message)
+        rooms.finish(turn, :unchanged, now())
+      }
+      :hand_back(mail) => rooms.send(second_choice, mail.message)
+      else => panic("no turn here makes a call or a change")
+    }
+  }
+
+  expect delivered.sorted() == ["a", "b", "c"]
+  expect_nothing(edit rooms)
+}
