@@ -9,6 +9,9 @@ type Job = load(Load<Int>) | turn(Turn<Int>, Int) | save(Save<Int>)
 
 type OpenTurn { address: Int, message: Int }
 
+// Something that the caller could have been told to do: an entity's order, or a message's return.
+type Debt = order(Int, Owed) | hand_back(Int)
+
 type World {
   rng: random.Rng,
   directory: Directory<Int, Int>,
@@ -24,6 +27,10 @@ type World {
   changes_made: List<Int>,
   // For each message, how often it has been delivered or handed back.
   arrivals: List<Int> = [],
+  // For each debt that's due, how many more orders may go ahead of it.
+  patience: Map<Debt, Int> = Map(),
+  // Whether the caller answers each hand-back with more mail.
+  is_resending: Bool = false,
   seen: Set<Text> = Set(),
 }
 
@@ -50,11 +57,28 @@ fn World.new(seed: u64) -> World {
 fn World.take_order(edit self) -> Bool {
   wait = @expected_wait()
   expect @directory.wait_time(@now) == wait
+  @expect_nothing_put_off()
   order = @directory.next_order(@now)
   expect (order is not none) == (wait == 0s)
   if order is some(given) { @carry_out(given) }
   expect @directory.size() == @model.size()
   order is not none
+}
+
+// How long a debt waits may depend on the backlog that it found, but not on what came later. The
+// backlog has a load, turn or return in line and up to two orders to retire each entity, and the
+// two kinds may take turns.
+fn World.expect_nothing_put_off(edit self) {
+  var debts: List<Debt> = @model.returns.map(((letter, _)) => Debt.hand_back(letter.id))
+  for address in 0..@storage.size {
+    if @model.owed(address) is some((owed, time)) and time <= @now {
+      debts.push(:order(address, owed))
+    }
+  }
+
+  limit = 4 * @storage.size + 2 * @model.returns.size
+  @patience = Map.of(debts, debt => (debt, (@patience.get(debt) else limit) - 1))
+  expect @patience.all((_, orders_left) => orders_left >= 0)
 }
 
 fn World.expected_wait(self) -> Duration? {
@@ -104,15 +128,20 @@ fn World.carry_out(edit self, order: Order<Int, Int>) {
       expect (mail.to, mail.message, mail.reason) == (letter.to, letter.id, reason)
       @arrivals[letter.id] += 1
       @seen.add(reason.name)
+      if @is_resending { @send_letter() }
     }
   }
 }
 
 fn World.expect_owed(edit self, address: Int, order: Owed) {
-  expect @model.returns.is_empty()
+  if order is :resume(id, _) {
+    expect not @model.returns.any(((letter, _)) => letter.caller == id)
+  }
+
   expect @model.owed(address) is some((owed, time)) and owed == order and time <= @now
   expect not @jobs.any(job => address_of(job) == address)
   @model.give(address, order)
+  _ = @patience.swap_remove(:order(address, order))
 }
 
 fn address_of(job: Job) -> Int {
@@ -134,6 +163,11 @@ fn World.write_letter(edit self, caller: Int?) -> Letter {
   @arrivals.push(0)
   @model.post(letter)
   letter
+}
+
+fn World.send_letter(edit self) {
+  letter = @write_letter(none)
+  @directory.send(letter.to, letter.id)
 }
 
 // If all goes well, the job neither fails nor makes a call.
@@ -197,22 +231,21 @@ fn World.repeat_report(edit self) {
 // Each run has its own rate of mail, so that some are crowded and some are mostly asleep.
 fn World.run(edit self, steps: Int) {
   mail_rate = 1 + @rng.below(12)
+  @is_resending = @rng.below(2) == 0
   for _ in 0..steps {
     match @rng.below(90 + mail_rate) {
       0..=39 => _ = @take_order()
       40..=74 => if not @jobs.is_empty() { @end_job(all_goes_well: false) }
       75..=84 => @now += 1s * @rng.below(4)
       85..=89 => if not @ended_jobs.is_empty() { @repeat_report() }
-      else => {
-        letter = @write_letter(none)
-        @directory.send(letter.to, letter.id)
-      }
+      else => @send_letter()
     }
   }
 }
 
 // With no more mail and no more failures, everything has to come to rest with nothing lost.
 fn World.settle(edit self) {
+  @is_resending = false
   while not @directory.is_empty() {
     if @take_order() { continue }
     if @jobs.is_empty() {
@@ -233,6 +266,7 @@ test "a directory agrees with the model, and loses nothing" (seed: u64, shuts_do
   if shuts_down {
     world.directory.shut_down()
     world.model.is_shutting_down = true
+    world.patience.clear()  // Every idle entity is now due, which makes a new backlog.
   }
 
   world.run(200)
