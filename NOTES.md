@@ -27,7 +27,8 @@ SPEC.md is silent on these. Each has the answer that the package gives today.
 8. No series of calls makes the package panic, which would lose its mail and unsaved changes.
 
 ## Other rules
-- An entity's mail runs in the order that it arrived. Entities that are ready take turns.
+- An entity's mail runs in the order that it arrived. Entities that are ready take turns, and mail
+  that's to be handed back waits in the same line.
 - A failed load hands back all the mail that was waiting for it, and isn't retried until more comes.
 - An entity that no turn has changed is unloaded without a save.
 - While a store is down, at least one waiting message runs between two attempts to save.

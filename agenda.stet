@@ -1,4 +1,4 @@
-// Says which entity gives the next order, without looking at those that have nothing to do.
+// Says where the next order comes from, without looking at entities that have nothing to do.
 import sorted { SortedMap }
 import ./counters { next_number, out_of_numbers }
 
@@ -11,8 +11,11 @@ internal type Booking = unbooked | ready | alarm(Alarm)
 // A time, and a number that tells apart the alarms that are set for it.
 internal type Alarm = (MonotonicTime, Int)
 
+// One order to come: an entity's next, or the return of the oldest undelivered message.
+internal type Entry<Address> = entity(Address) | hand_back
+
 internal type Agenda<Address: Key + Owned> {
-  ready: Deque<Address> = Deque(),
+  ready: Deque<Entry<Address>> = Deque(),
   alarms: SortedMap<Alarm, Address> = SortedMap.new(),
   alarms_set: Int = 0,
   was_last_an_alarm: Bool = false,
@@ -22,6 +25,7 @@ internal type Agenda<Address: Key + Owned> {
 
 internal fn Agenda.new() -> Agenda<Address> {
   claim every address: Address { result.has_booking(address, :unbooked) }
+  claim result.hand_back_count() == 0
 
   Agenda {}
 }
@@ -40,6 +44,7 @@ internal fn Agenda.book<Address: Key + Owned + Copy>(
   claim never panics except [out_of_numbers]
   claim @has_booking(address, booking) and booked_for(booking) == due
   claim @keeps_bookings_of(old self, address)
+  claim @hand_back_count() == (old self).hand_back_count()
   claim @alarm_count() - Int(booking is :alarm(_))
     == (old self).alarm_count() - Int(old booking is :alarm(_))
 
@@ -51,7 +56,7 @@ internal fn Agenda.book<Address: Key + Owned + Copy>(
 
   match due {
     :now => {
-      @ready.push_back(address)
+      @ready.push_back(:entity(address))
       booking = :ready
     }
     :at(time) => {
@@ -63,14 +68,29 @@ internal fn Agenda.book<Address: Key + Owned + Copy>(
   }
 }
 
-// Takes an entity that's due out of the agenda. The caller has to reset its booking.
+// A hand-back waits in line like any other order. If it went first, a caller that answers each one
+// with more mail for a full mailbox would never be given the turn that makes room.
+internal fn Agenda.book_hand_back(edit self) {
+  claim @hand_back_count() == (old self).hand_back_count() + 1
+  claim @keeps_bookings_of(old self, none) and @alarm_count() == (old self).alarm_count()
+
+  @ready.push_back(:hand_back)
+}
+
+// Takes out an entry that's due. If it's an entity's, the caller has to reset its booking.
 //
 // The line and the alarms take turns, so that endless mail can't put off saves, and a million
 // entities that go idle together can't hold up the mail.
-internal fn Agenda.pop(edit self, now: MonotonicTime) -> Address? {
+internal fn Agenda.pop(edit self, now: MonotonicTime) -> Entry<Address>? {
   claim (result is not none) == ((old self).wait_time(now) == 0s)
-  claim @keeps_bookings_of(old self, result)
-  claim if result is some(address) {
+  claim @hand_back_count() == (old self).hand_back_count() - Int(result is some(:hand_back))
+  claim if result is some(:entity(address)) {
+    @keeps_bookings_of(old self, address)
+  } else {
+    @keeps_bookings_of(old self, none) and @alarm_count() == (old self).alarm_count()
+  }
+
+  claim if result is some(:entity(address)) {
     every booking: Booking {
       if (old self).has_booking(address, booking) {
         wait_for(booked_for(booking), now) == 0s
@@ -84,7 +104,7 @@ internal fn Agenda.pop(edit self, now: MonotonicTime) -> Address? {
   @was_last_an_alarm = is_alarm_due and (@ready.is_empty() or not @was_last_an_alarm)
   if not @was_last_an_alarm { return @ready.pop_front() }
   alarm = try @alarms.pop_first()
-  alarm.value
+  :entity(alarm.value)
 }
 
 // How long it is until `pop` has something to return, or none if the agenda is empty.
@@ -97,6 +117,8 @@ internal fn Agenda.wait_time(self, now: MonotonicTime) -> Duration? {
     }
   }
 
+  claim @hand_back_count() == 0 or result == 0s
+
   if @ready.is_empty() { max(try @next_alarm() - now, 0s) } else { 0s }
 }
 
@@ -107,7 +129,8 @@ fn Agenda.next_alarm(self) -> MonotonicTime? { @alarms.first()?.key.0 }
 // Whether the entity is in the agenda just where its booking says, and nowhere else.
 internal spec fn Agenda.has_booking(self, address: Address, booking: Booking) -> Bool {
   opaque
-  @ready.items().count(each => each == address) == (if booking is :ready { 1 } else { 0 })
+  @ready.items().count(entry => entry == :entity(address))
+      == (if booking is :ready { 1 } else { 0 })
     and (if booking is :alarm(alarm) { @alarms.get(alarm) == address } else { true })
     and every alarm in @alarms.entries() { alarm.value != address or booking == :alarm(alarm.key) }
 }
@@ -123,6 +146,10 @@ internal spec fn Agenda.keeps_bookings_of(self, other: Agenda<Address>, except: 
 }
 
 internal spec fn Agenda.alarm_count(self) -> Int { @alarms.size }
+
+internal spec fn Agenda.hand_back_count(self) -> Int {
+  @ready.items().count(entry => entry is :hand_back)
+}
 
 internal spec fn booked_for(booking: Booking) -> Due {
   match booking {

@@ -62,6 +62,8 @@ pub type Directory<Address: Key + Copy + Owned, Message: Owned> {
     @agenda.has_booking(address, @residents.get(address)?.booking else :unbooked)
   }
   claim every address: Address { is_booked_on_time(@residents, address, @options) }
+  // So is each message that has to be handed back.
+  claim @agenda.hand_back_count() == @undelivered.size
   // A sleeping entity is only here for its mail.
   claim every address: Address {
     not @residents.has(address)
@@ -153,8 +155,9 @@ pub fn Directory.next_order(edit self, now: MonotonicTime) -> Order<Address, Mes
   // used.
   claim if result is some(:run(turn, _) | :resume(turn, _)) { turn.chain <= turn.number }
 
-  if @undelivered.pop_front() is some(mail) { return :hand_back(mail) }
-  address = try @agenda.pop(now)
+  :entity(address) = try @agenda.pop(now)
+    else return :hand_back(@undelivered.pop_front() else panic("each hand-back has its message"))
+
   edit resident = @residents.get(address) else panic("the agenda holds only residents")
   resident.booking = :unbooked
   @tickets_given = next_number(@tickets_given)
@@ -188,7 +191,7 @@ pub fn Directory.wait_time(self, now: MonotonicTime) -> Duration? {
     @status(address).phase is :asleep or @status(address).is_busy() or result is not none
   }
 
-  if @undelivered.is_empty() { @agenda.wait_time(now) } else { 0s }
+  @agenda.wait_time(now)
 }
 
 // Reports that the entity's instance is ready to run.
@@ -418,6 +421,7 @@ fn Directory.hand_back(edit self, to: Address, take mail: Mail<Address, Message>
 
   Mail { message: returned, caller } = take mail
   @undelivered.push_back(Undelivered { to, message: returned, reason })
+  @agenda.book_hand_back()  // This comes first, so that it's ahead of the caller's resume.
   if caller is some(waiting) {
     @lines.leave(waiting.chain)
     @end_call(waiting, :undelivered(reason))
