@@ -38,3 +38,15 @@ test "with no delay, each change is saved before the next turn" {
   rooms.finish(expect_run(edit rooms, "hall", "look"), :unchanged, now())
   _ = expect_run(edit rooms, "hall", "leave")
 }
+
+// The caller read the clock before a slow turn, and reports the save's failure with that reading.
+test "a failed save makes way for mail, even if it's reported with an older time than the turn" {
+  var rooms = Rooms.new(Options { save_after: 0s, retry_after: 5s })
+  start = now()
+  turn = wake(edit rooms, "hall", "paint")
+  rooms.send("hall", "look")
+  pass(6s)
+  rooms.finish(turn, :changed, now())
+  rooms.save_failed(expect_save(edit rooms, "hall"), start)
+  _ = expect_run(edit rooms, "hall", "look")
+}
