@@ -30,12 +30,15 @@ internal type Entity<Address: Owned, Message: Owned> {
   call_end: CallEnd? = none,
   changes: Changes = :saved,
   last_turn_ended: MonotonicTime = MonotonicTime.distant_past(),
+  // Whether it has been given a message since it was last told to save.
+  has_run_since_save: ProofOnly<Bool> = proof_only(false),
 }
   claim @phase is :awake or (@running is none and @waiting.is_empty())
   claim @phase is :awake | :saving(_) or @changes is :saved
   claim @phase is not :saving(_) or @changes is not :saved
   claim every turn in @waiting { @holder() == turn.chain() }
   claim @call_end is none or (@running is none and not @waiting.is_empty())
+  claim every method except [give_order] { @has_run_since_save == old @has_run_since_save }
 
 internal fn Entity.new() -> Entity<Address, Message> { Entity {} }
 
@@ -124,6 +127,14 @@ internal fn Entity.give_order(
     identical(@mailbox, old @mailbox)
   }
 
+  // Saves can't keep mail waiting, whatever times are reported: a message runs between any two.
+  claim if result is :save(_) and not @mailbox.is_empty() { old @has_run_since_save }
+  claim @has_run_since_save == match result {
+    :run(_, _) => true
+    :save(_) => false
+    else => old @has_run_since_save
+  }
+
   step = @next_step() else panic("an entity that's waiting for a report isn't due")
   match step {
     :load => {
@@ -135,6 +146,7 @@ internal fn Entity.give_order(
       Mail { message, caller } = take mail
       chain = caller?.chain else number
       id = TurnId.new(number)
+      @has_run_since_save = proof_only(true)
       @running = OpenTurn { id, number, caller }
       :run(Turn.new(address, id, number, chain), message)
     }
@@ -148,6 +160,7 @@ internal fn Entity.give_order(
     }
     :save => {
       @phase = :saving(number)
+      @has_run_since_save = proof_only(false)
       :save(Save.new(address, number))
     }
     :unload => {
