@@ -8,8 +8,9 @@ import ./orders {
 // A number is that of the ticket whose report the entity is waiting for.
 internal type Phase = asleep | loading(Int) | awake | saving(Int)
 
-// How the instance compares with what's in storage. Each time is when the next save is due.
-type Changes = saved | unsaved(MonotonicTime) | save_failed(MonotonicTime)
+// How the instance compares with what's in storage. Each time is when the next save is due, and
+// the save is overdue once a turn has ended at or after that time.
+type Changes = saved | unsaved(MonotonicTime) | save_failed(MonotonicTime) | overdue
 
 // `caller` is the turn that waits for the message to be handled, if it was sent by `call`.
 internal data Mail<Address: Owned, Message: Owned> { message: Message, caller: Caller<Address>? }
@@ -38,6 +39,8 @@ internal type Entity<Address: Owned, Message: Owned> {
   claim @phase is not :saving(_) or @changes is not :saved
   claim every turn in @waiting { @holder() == turn.chain() }
   claim @call_end is none or (@running is none and not @waiting.is_empty())
+  claim @has_run_since_save or @holder() is none
+  claim @has_run_since_save or @changes is not :overdue or @phase is :saving(_)
   claim every method except [give_order] { @has_run_since_save == old @has_run_since_save }
 
 internal fn Entity.new() -> Entity<Address, Message> { Entity {} }
@@ -67,6 +70,7 @@ internal fn Entity.due(self, options: Options) -> Due {
     :saved => :at(idle_at)
     :unsaved(save_at) => :at(min(save_at, idle_at))
     :save_failed(retry_at) => :at(retry_at)
+    :overdue => :now
   }
 }
 
@@ -89,12 +93,13 @@ fn Entity.next_step_in_call(self) -> Step? {
   if @mailbox.first() is some(mail) and @is_reentry(mail) { :run } else { none }
 }
 
-// A save that's overdue goes ahead of the mail, or a busy entity would never be saved. It's judged
-// by the last turn and not by the clock, so that some mail runs between any two attempts.
+// A save that's overdue goes ahead of the mail, or a busy entity would never be saved. Only the end
+// of a turn makes it so, so that some mail runs between any two attempts.
 fn Entity.is_save_next(self) -> Bool {
   match @changes {
     :saved => false
-    :unsaved(save_at) | :save_failed(save_at) => @mailbox.is_empty() or save_at <= @last_turn_ended
+    :unsaved(_) | :save_failed(_) => @mailbox.is_empty()
+    :overdue => true
   }
 }
 
@@ -225,6 +230,10 @@ internal fn Entity.finish(
   turn = @take_running(ticket)
   @last_turn_ended = now
   if outcome is :changed and @changes is :saved { @changes = :unsaved(now + options.save_after) }
+  if @changes is :unsaved(save_at) | :save_failed(save_at) and save_at <= now {
+    @changes = :overdue
+  }
+
   turn.caller
 }
 
