@@ -45,6 +45,7 @@ internal fn Agenda.book<Address: Key + Owned + Copy>(
   claim @has_booking(address, booking) and booked_for(booking) == due
   claim @keeps_bookings_of(old self, address)
   claim @hand_back_count() == (old self).hand_back_count()
+  claim @keeps_line_of(old self)
   claim @alarm_count() - Int(booking is :alarm(_))
     == (old self).alarm_count() - Int(old booking is :alarm(_))
 
@@ -73,6 +74,7 @@ internal fn Agenda.book<Address: Key + Owned + Copy>(
 internal fn Agenda.book_hand_back(edit self) {
   claim @hand_back_count() == (old self).hand_back_count() + 1
   claim @keeps_bookings_of(old self, none) and @alarm_count() == (old self).alarm_count()
+  claim @keeps_line_of(old self)
 
   @ready.push_back(:hand_back)
 }
@@ -99,6 +101,8 @@ internal fn Agenda.pop(edit self, now: MonotonicTime) -> Entry<Address>? {
       }
     }
   }
+
+  claim @has_moved_up_from(old self, result)
 
   is_alarm_due = @next_alarm() is some(time) and time <= now
   @was_last_an_alarm = is_alarm_due and (@ready.is_empty() or not @was_last_an_alarm)
@@ -145,10 +149,44 @@ internal spec fn Agenda.keeps_bookings_of(self, other: Agenda<Address>, except: 
   }
 }
 
+// The most orders that can come before the entity's, if it's in line.
+internal spec fn Agenda.orders_ahead_of(self, address: Address) -> Int? {
+  opaque
+  2 * (try @ready.items().find(:entity(address))) + Int(not @was_last_an_alarm)
+}
+
+internal spec fn Agenda.keeps_line_of(self, other: Agenda<Address>) -> Bool {
+  every address: Address {
+    if other.orders_ahead_of(address) is some(ahead) { @orders_ahead_of(address) == ahead }
+  }
+}
+
+// Whether each entity that was in line is nearer to its order, apart from one that was taken out.
+internal spec fn Agenda.has_moved_up_from(
+  self,
+  other: Agenda<Address>,
+  taken: Entry<Address>?,
+) -> Bool {
+  every address: Address {
+    if other.orders_ahead_of(address) is some(ahead) and taken != :entity(address) {
+      @orders_ahead_of(address) is some(fewer) and 0 <= fewer < ahead
+    }
+  }
+}
+
+internal spec fn Agenda.line_size(self) -> Int { @ready.size }
 internal spec fn Agenda.alarm_count(self) -> Int { @alarms.size }
 
 internal spec fn Agenda.hand_back_count(self) -> Int {
   @ready.items().count(entry => entry is :hand_back)
+}
+
+internal proof fn the_ready_are_in_line<Address: Key + Owned>(
+  agenda: Agenda<Address>,
+  address: Address,
+) {
+  require agenda.has_booking(address, :ready)
+  claim agenda.orders_ahead_of(address) is some(ahead) and 0 <= ahead < 2 * agenda.line_size()
 }
 
 internal spec fn booked_for(booking: Booking) -> Due {

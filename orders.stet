@@ -98,3 +98,14 @@ StaleTicket is Shown {
     "the ticket isn't for a load, a running turn or a save that's under way"
   }
 }
+
+// Whether it's the entity's own order. This is only for claims.
+internal spec fn Order.is_for(self, address: Address) -> Bool {
+  match self {
+    :load(load) => load.address == address
+    :run(turn, _) | :resume(turn, _) => turn.address == address
+    :save(save) => save.address == address
+    :unload(unloaded) => unloaded == address
+    :hand_back(_) => false
+  }
+}

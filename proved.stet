@@ -6,7 +6,7 @@ import ./lines { Lines }
 import ./orders { Chain, Reason }
 import ./sleepers {
   Directory, Load, Options, Order, Outcome, Save, StaleTicket, Turn, anywhere_counts_all,
-  is_empty_at_rest,
+  is_empty_at_rest, mail_is_in_line,
 }
 
 pub type Event =
@@ -178,6 +178,33 @@ pub fn an_order_comes_after_the_wait(
 
   wait = directory.wait_time(now) else return true
   directory.next_order(now + wait) is not none
+}
+
+// An entity that has mail and isn't busy waits for the backlog that it found, and not for whatever
+// comes later. The events may be an endless flood of mail, and it gets its order all the same.
+pub fn mail_is_not_put_off(
+  edit directory: Directory<Int, Int>,
+  events: [Event],
+  watched: Int,
+) -> ProofOnly<Bool> {
+  proved require directory.mailbox_size(watched) > 0 and not directory.status(watched).is_busy()
+  claim result
+
+  proof mail_is_in_line(directory, watched)
+  spec limit = 2 * directory.backlog()
+  spec var tries = 0
+  for event in events {
+    invariant directory.orders_ahead_of(watched) is some(ahead) and 0 <= ahead < limit - tries
+
+    order = apply(edit directory, event) catch StaleTicket { .. } { continue }
+    if order is some(given) and given is not :hand_back(_) and address_of(given) == watched {
+      break
+    }
+
+    spec tries += Int(event is :next_order(_))
+  }
+
+  proof_only(tries < limit)
 }
 
 // A panic would lose all waiting mail and unsaved changes, and a hang would strand them.
@@ -359,6 +386,16 @@ fn apply(edit directory: Directory<Int, Int>, event: Event) -> Order<Int, Int>? 
           gained == 0
         }
       }
+    }
+  } by {
+    cases event
+  }
+
+  claim every address: Int {
+    if (old directory).orders_ahead_of(address) is some(ahead) {
+      (succeeds and result is some(order) and order.is_for(address))
+        or (directory.orders_ahead_of(address) is some(left)
+          and if event is :next_order(_) { 0 <= left < ahead } else { left == ahead })
     }
   } by {
     cases event

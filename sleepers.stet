@@ -5,7 +5,7 @@
 
 pub module
 
-import ./agenda { Agenda, Booking, booked_for }
+import ./agenda { Agenda, Booking, booked_for, the_ready_are_in_line }
 import ./chains { Chains, call_keeps_shares, grant_keeps_shares }
 import ./counters { next_number }
 import ./entity { Entity, Mail, Place, Share, Status, calling_chain }
@@ -74,6 +74,7 @@ pub type Directory<Address: Key + Copy + Owned, Message: Owned> {
   claim @agenda.alarm_count() == alarms_booked(@residents)
   claim every pub method { @options.mailbox_limit == old @options.mailbox_limit }
   claim every pub method { @tickets_given >= old @tickets_given }
+  claim every method except [next_order] { @agenda.keeps_line_of(old @agenda) }
   claim every pub method { @chains.has_no_more_in_hand_than(old @chains) }
 
 type Resident<Address: Owned, Message: Owned> {
@@ -155,6 +156,15 @@ pub fn Directory.next_order(edit self, now: MonotonicTime) -> Order<Address, Mes
   // used.
   claim if result is some(:run(turn, _) | :resume(turn, _)) { turn.chain <= turn.number }
 
+  // Nobody is overtaken: each order brings every other entity that's in line nearer to its own.
+  claim every address: Address {
+    if (old self).orders_ahead_of(address) is some(ahead) {
+      result is some(order)
+        and (order.is_for(address)
+          or (@orders_ahead_of(address) is some(fewer) and 0 <= fewer < ahead))
+    }
+  }
+
   :entity(address) = try @agenda.pop(now)
     else return :hand_back(@undelivered.pop_front() else panic("each hand-back has its message"))
 
@@ -230,6 +240,7 @@ pub fn Directory.load_failed(edit self, load: Load<Address>) fails StaleTicket {
     invariant @has_stranded_mail_of(old self, load.address) and @options == old @options
     invariant was.phase == :loading(load.number) or @has_same_mail_as(old self)
     invariant @chains.has_no_more_in_hand_than(old @chains)
+    invariant @agenda.keeps_line_of(old @agenda)
 
     @hand_back(load.address, mail, :load_failed)
   }
@@ -314,6 +325,7 @@ pub fn Directory.shut_down(edit self) {
   @options.idle_after = 0s
   for address, edit resident in @residents {
     invariant @agenda.alarm_count() == alarms_booked(@residents)
+    invariant @agenda.keeps_line_of(old @agenda)
     invariant every each: Address {
       @agenda.has_booking(each, @residents.get(each)?.booking else :unbooked)
     }
@@ -505,6 +517,13 @@ spec fn share_of<Address: Key + Owned, Message: Owned>(
 internal spec fn Directory.mailbox_size(self, address: Address) -> Int {
   if @residents.get(address) is some(resident) { resident.entity.mailbox_size() } else { 0 }
 }
+
+internal spec fn Directory.orders_ahead_of(self, address: Address) -> Int? {
+  @agenda.orders_ahead_of(address)
+}
+
+// How many entities are ready for an order, and how many messages are waiting to be handed back.
+internal spec fn Directory.backlog(self) -> Int { @agenda.line_size() }
 
 internal spec fn Directory.has_no_call_in_hand(self) -> Bool {
   every chain: Chain { @chains.stack(chain).top is not :in_hand }

@@ -84,3 +84,13 @@ internal proof fn anywhere_counts_all<Address: Key + Copy + Owned, Message: Owne
 ) {
   claim 0 <= directory.copies_of(to, message, place) <= directory.copies_of(to, message, :anywhere)
 }
+
+internal proof fn mail_is_in_line<Address: Key + Copy + Owned, Message: Owned>(
+  directory: Directory<Address, Message>,
+  address: Address,
+) {
+  require directory.mailbox_size(address) > 0 and not directory.status(address).is_busy()
+  claim directory.orders_ahead_of(address) is some(ahead) and 0 <= ahead < 2 * directory.backlog()
+
+  the_ready_are_in_line(directory.agenda, address)
+}
