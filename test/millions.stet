@@ -5,6 +5,8 @@ import sleepers { Directory, Options, StaleTicket, Turn }
 type Server {
   directory: Directory<Int, Int> = Directory.new(Options { idle_after: 10s }),
   now: MonotonicTime = MonotonicTime.distant_past(),
+  // Where mail that's handed back goes, if any is expected.
+  dead_letters: Int? = none,
   turns: Int = 0,
   saves: Int = 0,
   peak_size: Int = 0,
@@ -27,7 +29,10 @@ fn Server.carry_out_orders(edit self) {
         @directory.saved(save)
       }
       :unload(_) => {}
-      :hand_back(mail) => panic("mail for {mail.to} was handed back")
+      :hand_back(mail) => {
+        to = @dead_letters else panic("mail for {mail.to} was handed back")
+        @directory.send(to, mail.message)
+      }
     }
   }
 }
@@ -89,6 +94,16 @@ fn one_mailbox(count: Int) {
   check(server.turns == count and server.saves == 1, "all mail ran on one instance")
 }
 
+// The load fails, and the caller sends each message that's handed back to an entity that works.
+fn one_failed_load(count: Int) {
+  var server = Server { dead_letters: 1 }
+  for _ in 0..count { server.directory.send(0, 0) }
+  some(:load(load)) = server.directory.next_order(server.now) else panic("expected a load")
+  server.directory.load_failed(load)
+  server.stop()
+  check(server.turns == count and server.saves == 1, "all mail was handed back and then ran")
+}
+
 fn one_chain(count: Int) {
   var server = Server {}
   server.directory.send(0, count - 1)
@@ -131,6 +146,7 @@ fn main() {
   timed("entities that wake and sleep", 5_000_000, passing_through)
   timed("entities awake at once, with three messages each", 1_000_000, all_awake)
   timed("messages in one mailbox", 1_000_000, one_mailbox)
+  timed("messages handed back by one failed load", 1_000_000, one_failed_load)
   timed("calls in one chain", 1_000_000, one_chain)
   timed("chains waiting in one line", 1_000_000, one_line)
   timed("chains passing through a line", 1_000_000, moving_line)
