@@ -73,7 +73,7 @@ leave a reply under its `id`.
 | Option | Default | Meaning |
 |-|-|-|
 | `idle_after` | 5m | How long after its last turn an entity is retired. |
-| `save_after` | 1m | How long after its first unsaved change an entity is saved, even if it's busy. |
+| `save_after` | 1m | How long after its first unsaved change an entity is saved, even if it's busy. An open turn ends first. |
 | `retry_after` | 5s | How long after a failed save it's tried again. |
 | `mailbox_limit` | none | The most messages that may wait for one entity. |
 
@@ -83,8 +83,15 @@ leave a reply under its `id`.
 - **Stop the work before you report that it failed.** Drop an instance that arrives after
   `load_failed`, and make sure that an abandoned write can't land on top of a later one.
 - **Say `:changed` if any part of the turn changed the entity,** or that change may never be saved.
-- **Give an address to one directory only,** and a ticket only to the directory that it came from.
-  Waiting mail lives in memory, and doesn't survive a crash.
+- **Don't retry a hand-back at once.** A mailbox stays full until its entity gets on, a failed load
+  is ordered again with no delay, and a deadlock lasts until your turn ends. A loop that resends
+  would spin meanwhile.
+- **Keep the time moving.** Saves and unloads fall due only by the times that you pass, so in a long
+  run of orders, read the clock again.
+- **Give an address to one directory only,** and don't copy a directory. Tickets and `TurnId`s are
+  numbered by each directory, so one can pass for another directory's. Keep them apart.
+- **Don't count on waiting mail.** It lives in memory, and doesn't survive a crash. A `call` that
+  fails with `StaleTicket` drops its message.
 
 ## What's proved
 These hold for any series of calls, with any times and any stale reports (proved.stet).
@@ -110,6 +117,9 @@ These hold for any series of calls, with any times and any stale reports (proved
 **Progress**
 - Once `next_order` returns none, mail is waiting only at entities that are loading, being saved or
   in the middle of a turn. So mail that lands during a save gets an order when the save ends.
+- Later mail can't put off an entity that has mail and isn't busy. Its order comes within twice as
+  many orders as were ready then, counting hand-backs.
+- While it has mail, a message runs between any two of its saves, even if they keep failing.
 - `wait_time` is never none while an idle entity is loaded, and an order comes when it says.
 - The directory is never stuck: until it's empty, an order is coming or you owe it a report. In
   particular, chains never wait for each other in a circle.
@@ -122,14 +132,16 @@ are only tested. The proofs know nothing of your instances and storage, so they 
 ## What's only tested
 - **When** a save, a retry or an unload comes, including each option's default and the effect of
   `shut_down`. The proofs say that an order is coming, but not how soon.
-- **Whose turn it is.** An entity's mail runs in order, and under endless mail neither another
-  entity nor a save is put off forever.
-- That a resumed turn is told rightly whether its call was answered, and that `size()` is right.
+- **Whose turn it is.** An entity's mail runs in order, and endless mail doesn't put off a save, an
+  unload, a hand-back or the next step of a call chain forever.
+- That a resumed turn is told rightly whether its call was answered, and only after any hand-back,
+  and that `size()` is right.
 
 Examples cover these, and random runs compare every order with a plain model, amid failures and
-repeated reports. The model doesn't say which of several entities goes first.
+repeated reports. The model doesn't say which of several entities goes first, but each order has to
+come within a limit that later mail can't move.
 
 test/millions.stet runs five million entities through a directory, and a million each of loaded
-entities, waiting messages, nested calls and chains waiting in line. With Int addresses, each part
-took about two seconds at most, and the run peaked under 500 MB. A sleeping entity takes no memory,
-but a directory keeps the room that it needed at its busiest.
+entities, waiting messages, hand-backs, nested calls and chains waiting in line. With Int addresses,
+each part took about two seconds at most, and the run peaked at about 500 MB. A sleeping entity takes
+no memory, but a directory keeps the room that it needed at its busiest.

@@ -12,7 +12,8 @@ pub data Options {
   // How long after its last turn an entity is saved, if it has to be, and unloaded.
   idle_after: Delay = 5m,
   // How long after its first unsaved change an entity is saved, even if it never goes idle. An open
-  // turn puts that off until it ends. With 0s, every turn that changes it is followed by a save.
+  // turn puts that off until it ends. With 0s, every turn that changes it is followed by a save,
+  // unless one has failed and is waiting to be tried again.
   save_after: Delay = 1m,
   // How long after a failed save it's tried again.
   retry_after: RetryDelay = 5s,

@@ -31,7 +31,8 @@ pub type Turn<Address> {
   internal readonly chain: Chain,
 }
 
-// The same on all of a turn's tickets, and on those of no other turn. It can be a Map's key.
+// The same on all of a turn's tickets, and on those of no other turn in its directory. It can be a
+// Map's key.
 pub type TurnId { internal readonly first_ticket: Int }
 
 // A turn that's waiting on a call. This isn't a ticket, since the turn has none until it's resumed.

@@ -1,5 +1,5 @@
 // This file is only here for its proofs, and the package's users can't import it. Each law is about
-// any series of calls on a new directory, with any times and any tickets, stale or not.
+// any series of calls on a directory, with any times and any tickets, stale or not.
 import ./counters { out_of_numbers }
 import ./entity { Place, Status, calling_chain }
 import ./lines { Lines }
