@@ -181,14 +181,6 @@ internal spec fn Agenda.hand_back_count(self) -> Int {
   @ready.items().count(entry => entry is :hand_back)
 }
 
-internal proof fn the_ready_are_in_line<Address: Key + Owned>(
-  agenda: Agenda<Address>,
-  address: Address,
-) {
-  require agenda.has_booking(address, :ready)
-  claim agenda.orders_ahead_of(address) is some(ahead) and 0 <= ahead < 2 * agenda.line_size()
-}
-
 internal spec fn booked_for(booking: Booking) -> Due {
   match booking {
     :ready => :now

@@ -5,7 +5,7 @@
 
 pub module
 
-import ./agenda { Agenda, Booking, booked_for, the_ready_are_in_line }
+import ./agenda { Agenda, Booking, booked_for }
 import ./chains { Chains, call_keeps_shares, grant_keeps_shares }
 import ./counters { next_number }
 import ./entity { Entity, Mail, Place, Share, Status, calling_chain }

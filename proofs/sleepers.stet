@@ -91,6 +91,4 @@ internal proof fn mail_is_in_line<Address: Key + Copy + Owned, Message: Owned>(
 ) {
   require directory.mailbox_size(address) > 0 and not directory.status(address).is_busy()
   claim directory.orders_ahead_of(address) is some(ahead) and 0 <= ahead < 2 * directory.backlog()
-
-  the_ready_are_in_line(directory.agenda, address)
 }
