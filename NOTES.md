@@ -1,50 +1,63 @@
 # Notes
 
 ## Open questions
-SPEC.md is silent on these. Each has the answer that the package gives today.
+These are about `loaded_limit`. Each has the answer that the package gives today.
 
-- **What if two call chains wait for each other?** Neither is looping back, so neither may reenter,
-  and their mail would wait forever. The call that would close the circle is handed back.
-- **May a turn have several calls open at once?** No. A chain is a line and not a tree, so a turn
-  makes its calls one after another. It can send any number of one-way messages.
-- **What if an entity's save never succeeds?** It stays loaded and keeps serving mail, and the save
-  is retried without end. That holds up a shutdown too, since giving up would lose its changes.
-- **Is "mid-shutdown" about one entity or the whole server?** Mail is kept in both. A directory
-  that's shutting down still delivers it, so entities that never stop sending keep it from emptying.
-- **What if a load, a turn or a save never ends?** The package waits. Only the caller can stop that
-  work, and going on without it could make a second instance or let an old save land on a new one.
-- **What if a turn panics with its entity half changed?** It can only be reported as `:changed` or
-  `:unchanged`, and the instance stays. An outcome that dropped it would lose earlier unsaved changes.
-- **Should a save that's due stop a new turn from starting?** It doesn't, if mail gets there before
-  the save is ordered. That one turn runs first, and the save waits as long as it takes.
-- **Should a failed load be followed by a pause?** It isn't, so while a store is down each new
-  message asks it again. A pause would mean remembering entities that are asleep.
-- **Should a shutdown retry a failed save at once?** It waits out `retry_after`, however long that is.
-- **Should a refused `call` give its message back?** It drops it, as it was never accepted. Returning
-  it would add the message's type to `StaleTicket`.
-- **Should a directory refuse to be copied, and know another's tickets?** It does neither, so a copy
-  loads its entities a second time. That would take a `unique` type, and an id from the caller.
+- **Is an entity idle while an ordinary save is under way?** Yes, so it can be chosen to make room,
+  and that save then counts as its last. Passing it over would be quicker with a slow store, but
+  would unload an entity that was used more recently.
+- **When is an entity chosen to make room?** As soon as the need comes up, and not when its order is
+  taken. So mail that comes between the two is "later mail", and doesn't keep it in.
+- **If several are being saved to make room, and fewer places are needed now, which stay?** Those
+  whose saves end last, so that nobody waits for a slow save while a saved entity sits there.
+- **Does a failed save protect an entity if it wasn't a save to make room?** Yes. Retiring it early
+  would mean asking the store again before `retry_after`.
 
 ## Rules that must always hold
 1. An entity never has two live instances.
-2. An entity is never unloaded with unsaved changes.
+2. An entity is never unloaded with unsaved changes, even to make room.
 3. An entity is never saved or unloaded in the middle of a turn, or while it waits on a call.
 4. Every accepted message is delivered or handed back exactly once, even if it arrives while its
-   entity is being saved.
+   entity is being saved, or its entity is unloaded to make room.
 5. An entity runs one turn at a time, and only the chain that it's waiting on may reenter it.
 6. Nothing waits forever: if the caller carries out its orders, all mail is dealt with and every
-   idle entity leaves memory. No order is put off without end by those that come after it.
+   idle entity leaves memory. No order is put off without end by those that come after it. So long
+   as turns end and the store answers and saves, no mail waits for a place forever, whatever other
+   mail comes.
 7. A ticket is good for one report, so a late or repeated one never runs a message twice.
 8. No series of calls makes the package panic, which would lose its mail and unsaved changes.
+9. There are never more instances and loads under way, taken together, than `loaded_limit`.
 
 ## Other rules
-- An entity's mail runs in the order that it arrived. Entities that are ready take turns, and mail
-  that's to be handed back waits in the same line.
+- An entity's mail runs in the order that it arrived, even if it's unloaded in between. Entities
+  that are ready take turns, and mail that's to be handed back waits in the same line.
 - A failed load hands back all the mail that was waiting for it, and isn't retried until more comes.
 - An entity that no turn has changed is unloaded without a save.
+- A save that never succeeds is retried without end, and its entity stays loaded and serves its mail.
+  That holds up a shutdown, which waits out `retry_after` too.
 - While a store is down, at least one waiting message runs between two attempts to save.
-- A save goes ahead of waiting mail only once a turn has ended at or after its time. It's then
-  ready at once, whatever time `next_order` is given.
+- A save goes ahead of waiting mail only to make room, or once a turn has ended at or after its
+  time. It's then ready at once, whatever time `next_order` is given.
+- A turn has one call open at most. It can send any number of one-way messages.
+- A turn that panics is reported like any other, and its instance stays.
 - A call that loops back runs ahead of the entity's other mail. A one-way message never reenters.
+- A call that would close a circle of waiting chains is handed back as a deadlock.
 - A call that can't be delivered is handed back before its turn is resumed.
-- A call that would both deadlock and overfill a mailbox is handed back as a deadlock.
+- If a call could be handed back for several reasons, deadlock comes first, then a full mailbox, and
+  then no room.
+- A shutdown still delivers mail, so entities that never stop sending keep it from ending.
+
+### With a `loaded_limit`
+- An entity holds a place from its load order until its unload order, or until its load fails.
+- A free place goes to the entity that's first when the load is ordered. Those that a call is waiting
+  for go first, by when the calling chain began to run, and the others by when they began to wait.
+- Once as many places in a row as the limit have gone to calls while others waited, the next goes to
+  the first of the others.
+- While more entities wait than there are places free or being freed, one is retired early. It's the
+  idle one whose last turn was reported finished first, whatever times those reports gave.
+- If none is idle, it's one that's between turns and has run all the mail that it had when its load
+  was reported. It keeps its later mail, and begins to wait for a place when it's unloaded.
+- An entity whose save has failed isn't retired early until a retry succeeds.
+- An entity is only unloaded early while more are waiting than there are free places.
+- A call is handed back for no room exactly when every place is held by an entity with an open turn,
+  and accepting it would leave no chain able to go on. A call that loops back needs no place.
