@@ -12,6 +12,7 @@ import ./entity { Entity, Mail, Place, Share, Status, calling_chain }
 import ./lines { Lines }
 import ./options as settings
 import ./orders { Chain }
+import ./places { Places }
 
 part proofs/sleepers
 
@@ -38,6 +39,7 @@ pub type Directory<Address: Key + Copy + Owned, Message: Owned> {
   agenda: Agenda<Address> = Agenda.new(),
   undelivered: Deque<Undelivered<Address, Message>> = Deque(),
   lines: Lines<Address> = Lines.new(),
+  places: Places = Places.new(),
   internal readonly tickets_given: Int = 0,
   chains: ProofOnly<Chains<Address>> = proof_only(Chains.new()),
 }
@@ -182,7 +184,12 @@ pub fn Directory.next_order(edit self, now: MonotonicTime) -> Order<Address, Mes
     @chains = proof_only(@chains.after_grant(turn))
   }
 
-  if order is :unload(_) { _ = @residents.swap_remove(address) }
+  if order is :load(_) { @places.admit() }
+  if order is :unload(_) {
+    @places.release()
+    _ = @residents.swap_remove(address)
+  }
+
   order
 }
 
@@ -246,6 +253,7 @@ pub fn Directory.load_failed(edit self, load: Load<Address>) fails StaleTicket {
   }
 
   prove @has_stranded_mail_of(old self, load.address)
+  @places.release()
   _ = @residents.swap_remove(load.address)
 }
 
@@ -349,6 +357,12 @@ pub fn Directory.is_empty(self) -> Bool {
 
 // The number of entities that are loaded or have mail.
 pub fn Directory.size(self) -> Size { @residents.size }
+
+// The number of entities that are loaded or being loaded.
+pub fn Directory.places_held(self) -> Int { @places.held }
+
+// The number of entities that have mail, and whose load has yet to be ordered.
+pub fn Directory.waiting_for_place(self) -> Int { @residents.size - @places.held }
 
 fn Directory.is_full(self, address: Address) -> Bool {
   @residents.get(address) is some(resident) and resident.entity.is_full(@options)

@@ -121,6 +121,8 @@ pub fn Model.size(self) -> Int {
   size
 }
 
+pub fn Model.places_held(self) -> Int { @bodies.count(body => body.stage is not :asleep) }
+
 fn Model.refuse(edit self, letter: Letter, reason: Reason) {
   @returns.push((letter, reason))
   if letter.caller is some(caller) { @visit(caller).state = :called_back(:undelivered(reason)) }

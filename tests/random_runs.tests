@@ -62,6 +62,8 @@ fn World.take_order(edit self) -> Bool {
   expect (order is not none) == (wait == 0s)
   if order is some(given) { @carry_out(given) }
   expect @directory.size() == @model.size()
+  expect @directory.places_held() == @model.places_held()
+  expect @directory.waiting_for_place() == @model.size() - @model.places_held()
   order is not none
 }
 
