@@ -18,7 +18,8 @@ internal type Agenda<Address: Key + Owned> {
   ready: Deque<Entry<Address>> = Deque(),
   alarms: SortedMap<Alarm, Address> = SortedMap.new(),
   alarms_set: Int = 0,
-  was_last_an_alarm: Bool = false,
+  was_last_out_of_line: Bool = false,
+  has_just_given_way: Bool = false,
 }
   claim @alarms.is_valid()
   claim every alarm in @alarms.entries() { alarm.key.1 <= @alarms_set }
@@ -104,11 +105,20 @@ internal fn Agenda.pop(edit self, now: MonotonicTime) -> Entry<Address>? {
 
   claim @has_moved_up_from(old self, result)
 
-  is_alarm_due = @next_alarm() is some(time) and time <= now
-  @was_last_an_alarm = is_alarm_due and (@ready.is_empty() or not @was_last_an_alarm)
-  if not @was_last_an_alarm { return @ready.pop_front() }
+  @was_last_out_of_line = @is_alarm_due(now) and (@ready.is_empty() or not @was_last_out_of_line)
+  if not @was_last_out_of_line { return @ready.pop_front() }
   alarm = try @alarms.pop_first()
   :entity(alarm.value)
+}
+
+// Says whether an order that isn't in the agenda may go next. If not, `pop` has an entry.
+//
+// Such orders share the alarms' turns, so they don't slow the line, and nothing shuts them out.
+internal fn Agenda.gives_way(edit self, now: MonotonicTime) -> Bool {
+  if @was_last_out_of_line and not @ready.is_empty() { return false }
+  @has_just_given_way = not (@has_just_given_way and @is_alarm_due(now))
+  if @has_just_given_way { @was_last_out_of_line = true }
+  @has_just_given_way
 }
 
 // How long it is until `pop` has something to return, or none if the agenda is empty.
@@ -124,6 +134,10 @@ internal fn Agenda.wait_time(self, now: MonotonicTime) -> Duration? {
   claim @hand_back_count() == 0 or result == 0s
 
   if @ready.is_empty() { max(try @next_alarm() - now, 0s) } else { 0s }
+}
+
+fn Agenda.is_alarm_due(self, now: MonotonicTime) -> Bool {
+  @next_alarm() is some(time) and time <= now
 }
 
 fn Agenda.next_alarm(self) -> MonotonicTime? { @alarms.first()?.key.0 }
@@ -152,7 +166,7 @@ internal spec fn Agenda.keeps_bookings_of(self, other: Agenda<Address>, except: 
 // The most orders that can come before the entity's, if it's in line.
 internal spec fn Agenda.orders_ahead_of(self, address: Address) -> Int? {
   opaque
-  2 * (try @ready.items().find(:entity(address))) + Int(not @was_last_an_alarm)
+  2 * (try @ready.items().find(:entity(address))) + Int(not @was_last_out_of_line)
 }
 
 internal spec fn Agenda.keeps_line_of(self, other: Agenda<Address>) -> Bool {

@@ -45,6 +45,8 @@ internal type Entity<Address: Owned, Message: Owned> {
 
 internal fn Entity.new() -> Entity<Address, Message> { Entity {} }
 
+internal fn Entity.is_asleep(self) -> Bool { @phase is :asleep }
+
 internal fn Entity.is_full(self, options: Options) -> Bool {
   options.mailbox_limit is some(limit) and @mailbox.size >= limit
 }
@@ -62,8 +64,10 @@ internal fn Entity.post(edit self, take mail: Mail<Address, Message>) {
   if @is_reentry(mail) { @mailbox.push_front(mail) } else { @mailbox.push_back(mail) }
 }
 
+// Under a limit, it's for the places to say when an entity is loaded.
 internal fn Entity.due(self, options: Options) -> Due {
   if @next_step() is none { return :after_report }
+  if @is_asleep() and options.loaded_limit is not none { return :after_report }
   if not @mailbox.is_empty() or not @waiting.is_empty() { return :now }
   idle_at = @last_turn_ended + options.idle_after
   match @changes {

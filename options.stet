@@ -8,6 +8,9 @@ pub type RetryDelay = Duration where it > 0s
 // A sleeping entity's first message has to wait for the load.
 pub type MailboxLimit = Int where it >= 1
 
+// With no place at all, no mail could be delivered.
+pub type LoadedLimit = Int where it >= 1
+
 pub data Options {
   // How long after its last turn an entity is saved, if it has to be, and unloaded.
   idle_after: Delay = 5m,
@@ -20,4 +23,6 @@ pub data Options {
   // The most messages that may wait for one entity, or none for no limit. A call that loops back is
   // let in regardless, since it doesn't have to wait.
   mailbox_limit: MailboxLimit? = none,
+  // The most entities that may be loaded or being loaded, or none for no limit.
+  loaded_limit: LoadedLimit? = none,
 }

@@ -5,7 +5,7 @@
 
 pub module
 
-import ./agenda { Agenda, Booking, booked_for }
+import ./agenda { Agenda, Booking, Entry, booked_for }
 import ./chains { Chains, call_keeps_shares, grant_keeps_shares }
 import ./counters { next_number }
 import ./entity { Entity, Mail, Place, Share, Status, calling_chain }
@@ -20,6 +20,7 @@ pub type Options = settings.Options
 pub type Delay = settings.Delay
 pub type RetryDelay = settings.RetryDelay
 pub type MailboxLimit = settings.MailboxLimit
+pub type LoadedLimit = settings.LoadedLimit
 pub type Order<Address, Message> = orders.Order<Address, Message>
 pub type Load<Address> = orders.Load<Address>
 pub type Save<Address> = orders.Save<Address>
@@ -39,7 +40,7 @@ pub type Directory<Address: Key + Copy + Owned, Message: Owned> {
   agenda: Agenda<Address> = Agenda.new(),
   undelivered: Deque<Undelivered<Address, Message>> = Deque(),
   lines: Lines<Address> = Lines.new(),
-  places: Places = Places.new(),
+  places: Places<Address>,
   internal readonly tickets_given: Int = 0,
   chains: ProofOnly<Chains<Address>> = proof_only(Chains.new()),
 }
@@ -85,7 +86,7 @@ type Resident<Address: Owned, Message: Owned> {
 }
 
 pub fn Directory.new(options: Options = Options {}) -> Directory<Address, Message> {
-  Directory { options }
+  Directory { options, places: Places.new(options.loaded_limit) }
 }
 
 // Accepts a message, which a later order either delivers or hands back. It starts a new call chain,
@@ -167,10 +168,17 @@ pub fn Directory.next_order(edit self, now: MonotonicTime) -> Order<Address, Mes
     }
   }
 
-  :entity(address) = try @agenda.pop(now)
+  is_for_places = @places.next() is not none and @agenda.gives_way(now)
+  entry: Entry<Address> = if is_for_places {
+    :entity(@places.next() else panic("it was just found"))
+  } else {
+    try @agenda.pop(now)
+  }
+
+  :entity(address) = take entry
     else return :hand_back(@undelivered.pop_front() else panic("each hand-back has its message"))
 
-  edit resident = @residents.get(address) else panic("the agenda holds only residents")
+  edit resident = @residents.get(address) else panic("only residents are given orders")
   resident.booking = :unbooked
   @tickets_given = next_number(@tickets_given)
   order = resident.entity.give_order(address, @tickets_given)
@@ -184,7 +192,7 @@ pub fn Directory.next_order(edit self, now: MonotonicTime) -> Order<Address, Mes
     @chains = proof_only(@chains.after_grant(turn))
   }
 
-  if order is :load(_) { @places.admit() }
+  if order is :load(_) { @places.admit(address) }
   if order is :unload(_) {
     @places.release()
     _ = @residents.swap_remove(address)
@@ -208,7 +216,7 @@ pub fn Directory.wait_time(self, now: MonotonicTime) -> Duration? {
     @status(address).phase is :asleep or @status(address).is_busy() or result is not none
   }
 
-  @agenda.wait_time(now)
+  if @places.next() is none { @agenda.wait_time(now) } else { 0s }
 }
 
 // Reports that the entity's instance is ready to run.
@@ -433,6 +441,7 @@ fn Directory.post(edit self, to: Address, take mail: Mail<Address, Message>) {
 
   edit resident = @residents.get_or_insert_by(to, () => Resident {})
   @chains = proof_only(@chains.with_call(mail.caller, :posted(to)))
+  if resident.entity.is_asleep() { @places.wait(to) }
   resident.entity.post(mail)
   rebook(edit @agenda, to, edit resident, @options)
 }

@@ -32,3 +32,11 @@ test "by default, a mailbox has no limit" {
   rooms.finish(turn, :unchanged, now())
   _ = expect_run(edit rooms, "hall", "more")
 }
+
+test "by default, any number of entities may be loaded" {
+  expect Options {}.loaded_limit is none
+
+  var rooms = Rooms.new()
+  for i in 0..2000 { _ = wake(edit rooms, "room {i}", "look") }
+  expect rooms.places_held() == 2000
+}

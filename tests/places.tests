@@ -1,4 +1,7 @@
-import ./helpers { Rooms, expect_load, expect_run, expect_unload, now, pass }
+import sleepers { Options }
+import ./helpers {
+  Rooms, expect_hand_back, expect_load, expect_nothing, expect_run, expect_unload, now, pass, wake,
+}
 
 fn counts(rooms: Rooms) -> (Int, Int) { (rooms.places_held(), rooms.waiting_for_place()) }
 
@@ -19,4 +22,47 @@ test "a place is held from a load order until the unload order, or until the loa
   expect counts(rooms) == (1, 0)
   rooms.load_failed(b)
   expect counts(rooms) == (0, 0)
+}
+
+test "while every place is held, entities wait in the order that their mail began to" {
+  var rooms = Rooms.new(Options { loaded_limit: 1 })
+  for address in ["A", "B", "C", "B"] { rooms.send(address, "look") }
+  load = expect_load(edit rooms, "A")
+  expect_nothing(edit rooms)
+  expect counts(rooms) == (1, 2) and rooms.wait_time(now()) is none
+
+  rooms.load_failed(load)
+  _ = expect_load(edit rooms, "B")
+  expect_hand_back(edit rooms, "A", "look", :load_failed)
+  expect_nothing(edit rooms)
+}
+
+test "an entity that waits for a place is held to the mailbox limit" {
+  var rooms = Rooms.new(Options { loaded_limit: 1, mailbox_limit: 2 })
+  _ = wake(edit rooms, "A", "look")
+  for message in ["1", "2", "3"] { rooms.send("B", message) }
+  expect_hand_back(edit rooms, "B", "3", :mailbox_full)
+  expect_nothing(edit rooms)
+}
+
+test "endless loads don't put off a turn or a save" {
+  var rooms = Rooms.new(Options { loaded_limit: 100 })
+  rooms.finish(wake(edit rooms, "A", "paint"), :changed, now())
+  turn = wake(edit rooms, "B", "look")
+  rooms.send("B", "look")
+  rooms.finish(turn, :unchanged, now())
+  pass(1m)
+
+  var kinds = Set<Text>()
+  for i in 0..4 {
+    rooms.send("room {i}", "look")
+    kinds.add(match rooms.next_order(now()) {
+      some(:load(_)) => "load"
+      some(:run(_, _)) => "run"
+      some(:save(_)) => "save"
+      else => "other"
+    })
+  }
+
+  expect kinds == Set.of(["load", "run", "save"])
 }
