@@ -441,7 +441,7 @@ fn Directory.post(edit self, to: Address, take mail: Mail<Address, Message>) {
 
   edit resident = @residents.get_or_insert_by(to, () => Resident {})
   @chains = proof_only(@chains.with_call(mail.caller, :posted(to)))
-  if resident.entity.is_asleep() { @places.wait(to) }
+  if resident.entity.is_asleep() { @places.wait(to, mail.caller?.chain) }
   resident.entity.post(mail)
   rebook(edit @agenda, to, edit resident, @options)
 }

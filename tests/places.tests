@@ -1,4 +1,4 @@
-import sleepers { Options }
+import sleepers { Load, Options }
 import ./helpers {
   Rooms, expect_hand_back, expect_load, expect_nothing, expect_run, expect_unload, now, pass, wake,
 }
@@ -65,4 +65,61 @@ test "endless loads don't put off a turn or a save" {
   }
 
   expect kinds == Set.of(["load", "run", "save"])
+}
+
+// Returns whom the next few places go to. Each load fails, so that its place is free again.
+fn next_loads(edit rooms: Rooms, count: Int) -> List<Text> {
+  var addresses = List<Text>()
+  while addresses.size < count {
+    order = rooms.next_order(now()) else panic("expected a load")
+    if order is :load(load) {
+      addresses.push(load.address)
+      rooms.load_failed(load)
+    }
+  }
+
+  addresses
+}
+
+test "places go to calls first, and to the chain that began to run earliest" {
+  var rooms = Rooms.new(Options { loaded_limit: 4 })
+  turns = ["A", "B", "C"].map(address => wake(edit rooms, address, "start"))
+  for address in ["D", "Y", "E"] { rooms.send(address, "look") }
+  rooms.call(turns[2], "X", "ask")
+  rooms.call(turns[1], "Y", "ask")
+  rooms.call(turns[0], "X", "ask")
+  rooms.send("X", "look")
+  expect next_loads(edit rooms, 4) == ["X", "Y", "D", "E"]
+}
+
+// Takes orders until there are none, and returns the one load. A turn that's resumed calls again.
+fn keep_calling(edit rooms: Rooms) -> Load<Text> {
+  var loads = List<Load<Text>>()
+  while rooms.next_order(now()) is some(order) {
+    if order is :load(load) { loads.push(load) }
+    if order is :resume(turn, _) { rooms.call(turn, "called by {turn.address}", "ask") }
+  }
+
+  expect loads.size == 1
+  loads[0]
+}
+
+// Two chains share the last place, and every load fails, so a call is always waiting.
+test "calls get only as many places in a row as the limit, counting from when others wait" {
+  var rooms = Rooms.new(Options { loaded_limit: 3 })
+  for turn in ["A", "B"].map(address => wake(edit rooms, address, "start")) {
+    rooms.call(turn, "called by {turn.address}", "ask")
+  }
+
+  for _ in 0..each(0..5) { rooms.load_failed(keep_calling(edit rooms)) }
+  for address in ["C", "D"] { rooms.send(address, "look") }
+
+  var places = ""
+  for _ in 0..10 {
+    load = keep_calling(edit rooms)
+    places.add(if load.address.starts_with("called") { "-" } else { load.address[..] })
+    rooms.load_failed(load)
+  }
+
+  expect places == "---C---D--"
 }
