@@ -4,6 +4,7 @@ import ./options { Options }
 import ./orders {
   CallEnd, Caller, Chain, Load, Order, Outcome, Reason, Save, StaleTicket, Turn, TurnId,
 }
+import ./seats { Stage }
 
 // A number is that of the ticket whose report the entity is waiting for.
 internal type Phase = asleep | loading(Int) | awake | saving(Int)
@@ -75,6 +76,21 @@ internal fn Entity.due(self, options: Options) -> Due {
     :unsaved(save_at) => :at(min(save_at, idle_at))
     :save_failed(retry_at) => :at(retry_at)
     :overdue => :now
+  }
+}
+
+// What it's doing with its place, or none if it has none.
+internal fn Entity.stage(self) -> Stage? {
+  match @phase {
+    :asleep => none
+    :loading(_) => :loading
+    :awake if @running is not none => :going
+    :awake if not @waiting.is_empty() => if @next_step_in_call() is none {
+      :blocked
+    } else {
+      :going
+    }
+    :awake | :saving(_) => :between_turns
   }
 }
 

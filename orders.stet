@@ -90,6 +90,8 @@ pub type Reason =
   | deadlock
   // The entity already had `mailbox_limit` messages waiting.
   | mailbox_full
+  // It's a call, and would have left all `loaded_limit` places held by turns that can't go on.
+  | no_room
 
 // A report's ticket isn't for work that's under way, so the report changed nothing.
 pub data StaleTicket {}

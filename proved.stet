@@ -91,6 +91,7 @@ pub fn mail_is_handed_back_for_a_reason(
       :deadlock => is_new and directory.would_deadlock(to, chain_in(event))
       :mailbox_full =>
         is_new and options.mailbox_limit is some(limit) and directory.mailbox_size(to) >= limit
+      :no_room => is_new and event is :call(turn, _, _) and directory.would_jam(turn.address)
     }
 
     order = apply(edit directory, event) catch StaleTicket { .. } { continue }

@@ -13,6 +13,7 @@ import ./lines { Lines }
 import ./options as settings
 import ./orders { Chain }
 import ./places { Places }
+import ./seats { Stage }
 
 part proofs/sleepers
 
@@ -126,6 +127,8 @@ pub fn Directory.call(edit self, turn: Turn<Address>, to: Address, take message:
     @hand_back(to, mail, :deadlock)
   } else if @is_full(to) {
     @hand_back(to, mail, :mailbox_full)
+  } else if @places.is_jammed() {
+    @hand_back(to, mail, :no_room)
   } else {
     @lines.join(turn.chain, to)
     @post(to, mail)
@@ -193,8 +196,10 @@ pub fn Directory.next_order(edit self, now: MonotonicTime) -> Order<Address, Mes
   }
 
   if order is :load(_) { @places.admit(address) }
-  if order is :unload(_) {
-    @places.release()
+  if resident.entity.stage() is some(stage) {
+    @places.note(address, stage)
+  } else {
+    @places.release(address)
     _ = @residents.swap_remove(address)
   }
 
@@ -233,7 +238,7 @@ pub fn Directory.loaded(edit self, load: Load<Address>) fails StaleTicket {
 
   edit resident = @residents.get(load.address) else fail StaleTicket {}
   resident.entity.loaded(load.number)
-  rebook(edit @agenda, load.address, edit resident, @options)
+  rebook(edit @agenda, edit @places, load.address, edit resident, @options)
 }
 
 // Reports that no instance was made. The entity's mail is handed back, and its next message starts
@@ -261,7 +266,7 @@ pub fn Directory.load_failed(edit self, load: Load<Address>) fails StaleTicket {
   }
 
   prove @has_stranded_mail_of(old self, load.address)
-  @places.release()
+  @places.release(load.address)
   _ = @residents.swap_remove(load.address)
 }
 
@@ -289,7 +294,7 @@ pub fn Directory.finish(
 
   edit resident = @residents.get(turn.address) else fail StaleTicket {}
   caller = resident.entity.finish(turn, outcome, now, @options)
-  rebook(edit @agenda, turn.address, edit resident, @options)
+  rebook(edit @agenda, edit @places, turn.address, edit resident, @options)
   @chains = proof_only(@chains.after_finish(turn.chain))
   @lines.note_holder(proof_only(turn.address), proof_only(resident.entity.holder()))
   if caller is some(waiting) { @end_call(waiting, :answered) }
@@ -311,7 +316,7 @@ pub fn Directory.saved(edit self, save: Save<Address>) fails StaleTicket {
 
   edit resident = @residents.get(save.address) else fail StaleTicket {}
   resident.entity.saved(save.number)
-  rebook(edit @agenda, save.address, edit resident, @options)
+  rebook(edit @agenda, edit @places, save.address, edit resident, @options)
 }
 
 // Reports that the state may not be in storage. The entity stays loaded and goes on with its mail,
@@ -329,7 +334,7 @@ pub fn Directory.save_failed(edit self, save: Save<Address>, now: MonotonicTime)
 
   edit resident = @residents.get(save.address) else fail StaleTicket {}
   resident.entity.save_failed(save.number, now + @options.retry_after)
-  rebook(edit @agenda, save.address, edit resident, @options)
+  rebook(edit @agenda, edit @places, save.address, edit resident, @options)
 }
 
 // From now on, retires each entity as soon as it has no mail. Mail is still accepted, so that what
@@ -350,7 +355,7 @@ pub fn Directory.shut_down(edit self) {
       is_booked_on_time(@residents, each, if _rest.has(each) { old @options } else { @options })
     }
 
-    rebook(edit @agenda, address, edit resident, @options)
+    rebook(edit @agenda, edit @places, address, edit resident, @options)
   }
 }
 
@@ -398,6 +403,7 @@ fn Directory.suspend(edit self, turn: Turn<Address>) fails StaleTicket {
 
   edit resident = @residents.get(turn.address) else fail StaleTicket {}
   resident.entity.suspend(turn)
+  rebook(edit @agenda, edit @places, turn.address, edit resident, @options)
   proof call_keeps_shares(@chains.stack(turn.chain), turn.address)
   @chains = proof_only(@chains.after_call(turn.chain))
 }
@@ -443,7 +449,7 @@ fn Directory.post(edit self, to: Address, take mail: Mail<Address, Message>) {
   @chains = proof_only(@chains.with_call(mail.caller, :posted(to)))
   if resident.entity.is_asleep() { @places.wait(to, mail.caller?.chain) }
   resident.entity.post(mail)
-  rebook(edit @agenda, to, edit resident, @options)
+  rebook(edit @agenda, edit @places, to, edit resident, @options)
 }
 
 fn Directory.hand_back(edit self, to: Address, take mail: Mail<Address, Message>, reason: Reason) {
@@ -472,12 +478,13 @@ fn Directory.end_call(edit self, caller: Caller<Address>, end: CallEnd) {
   edit resident = @residents.get(caller.address) else panic("an entity with an open call is loaded")
   resident.entity.end_call(caller.id, end)
   @chains = proof_only(@chains.with_call(caller, :call_ended))
-  rebook(edit @agenda, caller.address, edit resident, @options)
+  rebook(edit @agenda, edit @places, caller.address, edit resident, @options)
 }
 
 // Has to follow any change that may give an entity an order, or that order would never be given.
 fn rebook<Address: Key + Copy + Owned, Message: Owned>(
   edit agenda: Agenda<Address>,
+  edit places: Places<Address>,
   address: Address,
   edit resident: Resident<Address, Message>,
   options: Options,
@@ -487,6 +494,7 @@ fn rebook<Address: Key + Copy + Owned, Message: Owned>(
   proved require agenda.alarm_count() < 1 << 32
 
   agenda.book(address, edit resident.booking, resident.entity.due(options))
+  if resident.entity.stage() is some(stage) { places.note(address, stage) }
 }
 
 fn holder_of<Address: Key + Owned, Message: Owned>(
@@ -619,6 +627,20 @@ spec fn Directory.has_stranded_mail_of(
 // Whether another chain holds the entity, and can't let go of it until this one has moved.
 internal spec fn Directory.would_deadlock(self, to: Address, chain: Chain?) -> Bool {
   chain is not none and @status(to).holder != chain and @lines.head_of(to) == chain
+}
+
+// Whether every place is held by an entity with an open turn, and only the caller's can go on.
+internal spec fn Directory.would_jam(self, caller: Address) -> Bool {
+  @options.loaded_limit == @places_held() and every address: Address {
+    address == caller or stage_of(@residents, address) is none | some(:blocked)
+  }
+}
+
+spec fn stage_of<Address: Key + Owned, Message: Owned>(
+  residents: Map<Address, Resident<Address, Message>>,
+  address: Address,
+) -> Stage? {
+  (try residents.get(address)).entity.stage()
 }
 
 // Where new mail goes. `chain` is its caller's, if it's a call.

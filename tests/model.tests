@@ -23,6 +23,12 @@ pub type Model {
   bodies: List<Body>,
   letters: List<Letter> = [],
   visits: List<Visit> = [],
+  // The sleeping entities that have mail, in the order that they began to wait.
+  waiters: List<Int> = [],
+  // For each place that has been given, whether it went to a call while others waited.
+  overtakings: List<Bool> = [],
+  // Every message that has begun to run, in that order.
+  begun: List<Int> = [],
   pub returns: List<(Letter, Reason)> = [],
   pub is_shutting_down: Bool = false,
 }
@@ -36,7 +42,7 @@ pub fn Model.owed(self, address: Int) -> (Owed, MonotonicTime)? {
   already = MonotonicTime.distant_past()
   body = @bodies[address]
   letters = @letters.filter(letter => letter.to == address)
-  if body.stage is :asleep and not letters.is_empty() { return (:load, already) }
+  if @waiters.has(address) and @may_load(address) { return (:load, already) }
   if body.stage is not :awake { return none }
 
   if @visits_at(address).last() is some(visit) {
@@ -62,12 +68,17 @@ pub fn Model.owed(self, address: Int) -> (Owed, MonotonicTime)? {
 
 pub fn Model.give(edit self, address: Int, owed: Owed) {
   match owed {
-    :load => @bodies[address].stage = :loading
+    :load => {
+      @overtakings.push(@is_called(address) and not @waiters.all(other => @is_called(other)))
+      @waiters.retain(other => other != address)
+      @bodies[address].stage = :loading
+    }
     :save => @bodies[address].stage = :saving
     :unload => @bodies[address] = Body {}
     :resume(id, _) => @visit(id).state = :running
     :run(id) => {
       at = @letters.find_where(letter => letter.id == id) else panic("no such letter")
+      @begun.push(id)
       @visits.push(Visit { letter: @letters.remove(at), state: :running })
     }
   }
@@ -82,8 +93,11 @@ pub fn Model.post(edit self, letter: Letter) {
     @refuse(letter, :deadlock)
   } else if @options.mailbox_limit is some(limit) and waiting >= limit {
     @refuse(letter, :mailbox_full)
+  } else if letter.caller is not none and @is_full_of_open_turns() and not @can_any_go_on() {
+    @refuse(letter, :no_room)
   } else {
     @letters.push(letter)
+    if @bodies[letter.to].stage is :asleep { @waiters.push_unique(letter.to) }
   }
 }
 
@@ -122,6 +136,35 @@ pub fn Model.size(self) -> Int {
 }
 
 pub fn Model.places_held(self) -> Int { @bodies.count(body => body.stage is not :asleep) }
+
+fn Model.may_load(self, address: Int) -> Bool {
+  limit = @options.loaded_limit else return true
+  if @places_held() >= limit { return false }
+  first_other = @waiters.find_where(waiter => not @is_called(waiter)).map(at => @waiters[at])
+  if first_other is not none and @overtakings.last_items(limit).count(it_did => it_did) == limit {
+    return address == first_other
+  }
+
+  calls = @letters.filter(letter => letter.caller is not none and @waiters.has(letter.to))
+  address == (calls.min_by(call => @when_chain_began(call))?.to else first_other)
+}
+
+fn Model.is_called(self, address: Int) -> Bool {
+  @letters.any(letter => letter.to == address and letter.caller is not none)
+}
+
+fn Model.when_chain_began(self, letter: Letter) -> Int {
+  if letter.caller is some(id) { return @when_chain_began(@visit(id).letter) }
+  @begun.find(letter.id) else panic("{letter.id} hasn't run")
+}
+
+fn Model.is_full_of_open_turns(self) -> Bool {
+  @options.loaded_limit == Set.of(@visits.map(visit => visit.letter.to)).size
+}
+
+fn Model.can_any_go_on(self) -> Bool {
+  @visits.any(visit => visit.state is not :waiting) or @letters.any(letter => @loops_back(letter))
+}
 
 fn Model.refuse(edit self, letter: Letter, reason: Reason) {
   @returns.push((letter, reason))

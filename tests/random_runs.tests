@@ -16,6 +16,7 @@ type World {
   rng: random.Rng,
   directory: Directory<Int, Int>,
   model: Model,
+  loaded_limit: Int?,
   now: MonotonicTime = MonotonicTime.distant_past() + 1h,
   jobs: List<Job> = [],
   ended_jobs: List<Job> = [],
@@ -34,7 +35,7 @@ type World {
   seen: Set<Text> = Set(),
 }
 
-fn World.new(seed: u64) -> World {
+fn World.new(seed: u64, has_limit: Bool) -> World {
   var rng = random.new(seed)
   entities = 1 + rng.below(10)
   options = Options {
@@ -42,12 +43,14 @@ fn World.new(seed: u64) -> World {
     save_after: 1s * rng.below(12),
     retry_after: 1s * (1 + rng.below(4)),
     mailbox_limit: if rng.below(3) == 0 { 1 + rng.below(3) } else { none },
+    loaded_limit: if has_limit { 1 + rng.below(entities) } else { none },
   }
 
   World {
     rng,
     directory: Directory.new(options),
     model: Model.new(options, entities),
+    loaded_limit: options.loaded_limit,
     storage: List.filled(entities, 0),
     changes_made: List.filled(entities, 0),
   }
@@ -99,6 +102,7 @@ fn World.carry_out(edit self, order: Order<Int, Int>) {
       @expect_owed(load.address, :load)
       expect not @instances.has(load.address)
       @instances[load.address] = @storage[load.address]
+      if @loaded_limit is some(limit) { expect @instances.size <= limit }
       @jobs.push(:load(load))
     }
     :run(turn, id) => {
@@ -263,7 +267,7 @@ fn World.settle(edit self) {
 }
 
 test "a directory agrees with the model, and loses nothing" (seed: u64, shuts_down: Bool) {
-  var world = World.new(seed)
+  var world = World.new(seed, has_limit: each(false, true))
   world.run(600)
   if shuts_down {
     world.directory.shut_down()
@@ -278,10 +282,12 @@ test "a directory agrees with the model, and loses nothing" (seed: u64, shuts_do
 test "such runs reach the hard cases" {
   var seen = Set<Text>()
   for seed in 0..30 {
-    var world = World.new(u64(seed))
-    world.run(800)
-    world.settle()
-    seen.add_all(world.seen)
+    for has_limit in [false, true] {
+      var world = World.new(u64(seed), has_limit)
+      world.run(800)
+      world.settle()
+      seen.add_all(world.seen)
+    }
   }
 
   expect seen == Set.of([
@@ -290,6 +296,7 @@ test "such runs reach the hard cases" {
     "load_failed",
     "deadlock",
     "mailbox_full",
+    "no_room",
     "repeat after a resume",
   ])
 }

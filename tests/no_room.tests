@@ -1,0 +1,63 @@
+import sleepers { Options }
+import ./helpers {
+  Rooms, call_and_wake, expect_hand_back, expect_load, expect_nothing, expect_resume, expect_run,
+  now, wake,
+}
+
+test "a chain can't hold more entities than the limit, but can always loop back" {
+  limit = each(1..4)
+  var rooms = Rooms.new(Options { loaded_limit: limit }), turn = wake(edit rooms, "room 0", "start")
+  for i in 1..limit { turn = call_and_wake(edit rooms, turn, "room {i}", "ask") }
+
+  rooms.call(turn, "one more", "ask")
+  expect_hand_back(edit rooms, "one more", "ask", :no_room)
+  expect rooms.size() == limit
+
+  rooms.call(expect_resume(edit rooms, turn, :undelivered(:no_room)), "room 0", "back")
+  _ = expect_run(edit rooms, "room 0", "back")
+}
+
+test "a sent message is never handed back for room" {
+  var rooms = Rooms.new(Options { loaded_limit: 1 })
+  _ = wake(edit rooms, "A", "start")
+  rooms.send("B", "look")
+  expect_nothing(edit rooms)
+  expect rooms.waiting_for_place() == 1
+}
+
+test "a call is accepted while some place has no open turn" {
+  var rooms = Rooms.new(Options { loaded_limit: 2 })
+  a = wake(edit rooms, "A", "start")
+  rooms.send("B", "start")
+  _ = expect_load(edit rooms, "B")
+  rooms.call(a, "X", "ask")
+  expect_nothing(edit rooms)
+}
+
+test "a chain that's about to be resumed or to loop back can go on" {
+  var rooms = Rooms.new(Options { loaded_limit: 2 })
+  a = wake(edit rooms, "A", "start")
+  b = wake(edit rooms, "B", "start")
+  rooms.call(a, "A", "back")
+  if each(false, true) {
+    rooms.finish(expect_run(edit rooms, "A", "back"), :unchanged, now())
+  }
+
+  rooms.call(b, "X", "ask")
+  expect rooms.next_order(now()) is some(:run(_, _) | :resume(_, _))
+  expect_nothing(edit rooms)
+}
+
+test "deadlock and a full mailbox come before no room" {
+  var rooms = Rooms.new(Options { loaded_limit: 2, mailbox_limit: 1 })
+  a = wake(edit rooms, "A", "start")
+  var b = wake(edit rooms, "B", "start")
+  rooms.send("X", "look")
+  rooms.call(a, "B", "ask")
+
+  rooms.call(b, "A", "ask")
+  expect_hand_back(edit rooms, "A", "ask", :deadlock)
+  b = expect_resume(edit rooms, b, :undelivered(:deadlock))
+  rooms.call(b, "X", "ask")
+  expect_hand_back(edit rooms, "X", "ask", :mailbox_full)
+}
