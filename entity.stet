@@ -11,7 +11,7 @@ internal type Phase = asleep | loading(Int) | awake | saving(Int)
 
 // How the instance compares with what's in storage. Each time is when the next save is due, and
 // the save is overdue once a turn has ended at or after that time.
-type Changes = saved | unsaved(MonotonicTime) | save_failed(MonotonicTime) | overdue
+type Changes = saved | unsaved(MonotonicTime) | save_failed(MonotonicTime) | overdue | retry_overdue
 
 // `caller` is the turn that waits for the message to be handled, if it was sent by `call`.
 internal data Mail<Address: Owned, Message: Owned> { message: Message, caller: Caller<Address>? }
@@ -41,12 +41,18 @@ internal type Entity<Address: Owned, Message: Owned> {
   claim every turn in @waiting { @holder() == turn.chain() }
   claim @call_end is none or (@running is none and not @waiting.is_empty())
   claim @has_run_since_save or @holder() is none
-  claim @has_run_since_save or @changes is not :overdue or @phase is :saving(_)
+  claim @has_run_since_save or @changes is :saved | :save_failed(_) or @phase is :saving(_)
   claim every method except [give_order] { @has_run_since_save == old @has_run_since_save }
 
 internal fn Entity.new() -> Entity<Address, Message> { Entity {} }
 
 internal fn Entity.is_asleep(self) -> Bool { @phase is :asleep }
+internal fn Entity.mailbox_size(self) -> Size { @mailbox.size }
+
+// Of the chains that have a call in the mailbox, the one that began to run first.
+internal fn Entity.earliest_caller(self) -> Chain? {
+  @mailbox.filter_map(mail => mail.caller?.chain).min()
+}
 
 internal fn Entity.is_full(self, options: Options) -> Bool {
   options.mailbox_limit is some(limit) and @mailbox.size >= limit
@@ -75,7 +81,7 @@ internal fn Entity.due(self, options: Options) -> Due {
     :saved => :at(idle_at)
     :unsaved(save_at) => :at(min(save_at, idle_at))
     :save_failed(retry_at) => :at(retry_at)
-    :overdue => :now
+    :overdue | :retry_overdue => :now
   }
 }
 
@@ -90,7 +96,9 @@ internal fn Entity.stage(self) -> Stage? {
     } else {
       :going
     }
-    :awake | :saving(_) => :between_turns
+    _ if @changes is :save_failed(_) | :retry_overdue => :retrying
+    :saving(_) => :saving
+    :awake => if @mailbox.is_empty() and @changes is not :overdue { :resting } else { :ready }
   }
 }
 
@@ -119,15 +127,21 @@ fn Entity.is_save_next(self) -> Bool {
   match @changes {
     :saved => false
     :unsaved(_) | :save_failed(_) => @mailbox.is_empty()
-    :overdue => true
+    :overdue | :retry_overdue => true
   }
 }
 
-// Gives the order that's due. Its ticket gets the number, which has to be new.
+fn Entity.step_to_leave(self) -> Step {
+  if @changes is :saved { :unload } else { :save }
+}
+
+// Gives the order that's due. Its ticket gets the number, which has to be new. An entity that's
+// leaving to make room is saved and unloaded whatever mail it has.
 internal fn Entity.give_order(
   edit self,
   take address: Address,
   number: Int,
+  is_leaving: Bool,
 ) -> Order<Address, Message> {
   claim every chain: Chain {
     was = (old self).share_of(chain)
@@ -161,7 +175,7 @@ internal fn Entity.give_order(
   }
 
   step = @next_step() else panic("an entity that's waiting for a report isn't due")
-  match step {
+  match if is_leaving { @step_to_leave() } else { step } {
     :load => {
       @phase = :loading(number)
       :load(Load.new(address, number))
@@ -250,10 +264,8 @@ internal fn Entity.finish(
   turn = @take_running(ticket)
   @last_turn_ended = now
   if outcome is :changed and @changes is :saved { @changes = :unsaved(now + options.save_after) }
-  if @changes is :unsaved(save_at) | :save_failed(save_at) and save_at <= now {
-    @changes = :overdue
-  }
-
+  if @changes is :unsaved(save_at) and save_at <= now { @changes = :overdue }
+  if @changes is :save_failed(retry_at) and retry_at <= now { @changes = :retry_overdue }
   turn.caller
 }
 
@@ -393,8 +405,6 @@ internal spec fn Entity.holds_nothing(self) -> Bool {
       every place: Place { @copies_of(message, place) == 0 }
     }
 }
-
-internal spec fn Entity.mailbox_size(self) -> Int { @mailbox.size }
 
 // Where a message is in the directory. One in a mailbox has its caller's chain, if it's a call.
 internal spec type Place = anywhere | mailbox(Chain?) | handed_back(Reason)

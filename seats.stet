@@ -1,4 +1,6 @@
-// What each entity that holds a place is doing.
+// What each entity that holds a place is doing, and which of them have to leave to make room.
+import ./counters { next_number }
+import ./queue { Queue }
 
 internal type Stage =
   | loading
@@ -6,22 +8,107 @@ internal type Stage =
   | going
   // It has an open turn, which can't go on until something happens at another entity.
   | blocked
-  | between_turns
+  // The rest are between turns. In this one its last save failed, and no retry has succeeded.
+  | retrying
+  | saving
+  // It's in the agenda's line, for its mail or for a save that's overdue.
+  | ready
+  // It has nothing to do until its alarm.
+  | resting
 
-type Seat { stage: Stage = :loading }
+fn Stage.has_open_turn(self) -> Bool { self is :going | :blocked }
+
+type Count = Int where it >= 0
+
+type Seat {
+  stage: Stage = :loading,
+  has_mail: Bool = true,
+  // How many of the messages that it had when its load was reported have yet to be run.
+  first_mail: Size = 0,
+  // The number of its last turn. Turns are numbered as they're reported finished.
+  last_turn: Count = 0,
+  is_leaving: Bool = false,
+}
+
+// If it could leave before its first mail had run, two entities might swap a place forever.
+fn Seat.can_leave(self) -> Bool { @stage is :saving | :ready | :resting and @first_mail == 0 }
+
+// Idle entities go ahead of all those with mail.
+fn Seat.candidate_rank(self) -> Int? {
+  if @is_leaving or not @can_leave() { return none }
+  if @has_mail { @last_turn } else { Int.min_value() + @last_turn }
+}
+
+// First come those whose order the agenda won't give, and last those that can't be called off.
+fn Seat.leaving_rank(self) -> Int? {
+  if not @is_leaving { return none }
+  match @stage {
+    :resting => 0
+    :saving => 2
+    else => 1
+  }
+}
 
 internal type Seats<Address: Key + Copy + Owned> {
   seats: Map<Address, Seat> = Map(),
+  // Those that could be retired early, in the order that they'd be chosen.
+  candidates: Queue<Address> = Queue.new(),
+  // Those that have been chosen, whose places are being freed.
+  leaving: Queue<Address> = Queue.new(),
   internal readonly blocked: Int = 0,
+  turns_ended: Count = 0,
 }
 
 internal fn Seats.new() -> Seats<Address> { Seats {} }
 
+internal fn Seats.size(self) -> Size { @seats.size }
+internal fn Seats.is_leaving(self, address: Address) -> Bool { @leaving.rank(address) is not none }
+
+// An entity that's leaving, and would otherwise wait for its alarm.
+internal fn Seats.next_to_leave(self) -> Address? {
+  address = try @leaving.first()
+  if @seat(address).stage is :resting { address } else { none }
+}
+
 internal fn Seats.add(edit self, address: Address) { @put(address, Seat {}) }
 internal fn Seats.remove(edit self, address: Address) { @put(address, none) }
-internal fn Seats.note(edit self, address: Address, stage: Stage) { @put(address, Seat { stage }) }
+
+// `mail` is how many messages are waiting for it.
+internal fn Seats.note(edit self, address: Address, stage: Stage, mail: Size) {
+  was = @seat(address)
+  var seat = Seat { ..was, stage, has_mail: mail > 0 }
+  if was.stage is :loading { seat.first_mail = mail }
+
+  // Calls that loop back come and go within one such turn, so they aren't counted.
+  if was.stage.has_open_turn() and not stage.has_open_turn() {
+    @turns_ended = next_number(@turns_ended)
+    seat.last_turn = @turns_ended
+    if seat.first_mail > 0 { seat.first_mail -= 1 }
+  }
+
+  seat.is_leaving = was.is_leaving and seat.can_leave()
+  @put(address, seat)
+}
+
+// `shortage` is how many more entities are waiting than there are free places. If there's none,
+// everyone stays, though for one that's being saved that's decided when the save ends.
+internal fn Seats.make_room(edit self, shortage: Int) {
+  while shortage <= 0
+      and @leaving.first() is some(address)
+      and @seat(address).stage is not :saving {
+    @put(address, Seat { ..@seat(address), is_leaving: false })
+  }
+
+  while @leaving.size() < shortage and @candidates.first() is some(address) {
+    @put(address, Seat { ..@seat(address), is_leaving: true })
+  }
+}
+
+fn Seats.seat(self, address: Address) -> Seat { @seats.get(address) else panic("it holds a place") }
 
 fn Seats.put(edit self, address: Address, seat: Seat?) {
   was = if seat is some(now) { @seats.put(address, now) } else { @seats.swap_remove(address) }
   @blocked += Int(seat?.stage == :blocked) - Int(was?.stage == :blocked)
+  @candidates.set(address, seat?.candidate_rank())
+  @leaving.set(address, seat?.leaving_rank())
 }

@@ -182,9 +182,10 @@ pub fn Directory.next_order(edit self, now: MonotonicTime) -> Order<Address, Mes
     else return :hand_back(@undelivered.pop_front() else panic("each hand-back has its message"))
 
   edit resident = @residents.get(address) else panic("only residents are given orders")
+  if is_for_places { @agenda.book(address, edit resident.booking, :after_report) }
   resident.booking = :unbooked
   @tickets_given = next_number(@tickets_given)
-  order = resident.entity.give_order(address, @tickets_given)
+  order = resident.entity.give_order(address, @tickets_given, @places.is_leaving(address))
   if order is :run(turn, _) {
     @lines.leave(turn.chain)
     @lines.note_holder(proof_only(address), proof_only(turn.chain))
@@ -197,7 +198,10 @@ pub fn Directory.next_order(edit self, now: MonotonicTime) -> Order<Address, Mes
 
   if order is :load(_) { @places.admit(address) }
   if resident.entity.stage() is some(stage) {
-    @places.note(address, stage)
+    @places.note(address, stage, resident.entity.mailbox_size())
+  } else if resident.entity.mailbox_size() > 0 {
+    @places.release(address)
+    @places.wait(address, resident.entity.earliest_caller())
   } else {
     @places.release(address)
     _ = @residents.swap_remove(address)
@@ -494,7 +498,9 @@ fn rebook<Address: Key + Copy + Owned, Message: Owned>(
   proved require agenda.alarm_count() < 1 << 32
 
   agenda.book(address, edit resident.booking, resident.entity.due(options))
-  if resident.entity.stage() is some(stage) { places.note(address, stage) }
+  if resident.entity.stage() is some(stage) {
+    places.note(address, stage, resident.entity.mailbox_size())
+  }
 }
 
 fn holder_of<Address: Key + Owned, Message: Owned>(

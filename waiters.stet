@@ -14,6 +14,8 @@ internal type Waiters<Address: Key + Copy + Owned> {
 
 internal fn Waiters.new() -> Waiters<Address> { Waiters {} }
 
+internal fn Waiters.size(self) -> Int { @called.size() + @others.size() }
+
 // `caller` is a chain whose call is waiting for the entity. One that's here already can only move
 // forward.
 internal fn Waiters.add(edit self, address: Address, caller: Chain?) {

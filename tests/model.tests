@@ -16,6 +16,10 @@ type Body {
   used_at: MonotonicTime = MonotonicTime.distant_past(),
   changed_at: MonotonicTime? = none,
   failed_at: MonotonicTime? = none,
+  // The messages that it had when its load was reported.
+  first_mail: List<Int> = [],
+  // Whether it has been chosen to make room.
+  is_leaving: Bool = false,
 }
 
 pub type Model {
@@ -29,6 +33,8 @@ pub type Model {
   overtakings: List<Bool> = [],
   // Every message that has begun to run, in that order.
   begun: List<Int> = [],
+  // The entity of each turn that has finished, in the order of the reports.
+  finishes: List<Int> = [],
   pub returns: List<(Letter, Reason)> = [],
   pub is_shutting_down: Bool = false,
 }
@@ -44,6 +50,9 @@ pub fn Model.owed(self, address: Int) -> (Owed, MonotonicTime)? {
   letters = @letters.filter(letter => letter.to == address)
   if @waiters.has(address) and @may_load(address) { return (:load, already) }
   if body.stage is not :awake { return none }
+  if body.is_leaving {
+    return (if body.changed_at is none { :unload } else { :save }, already)
+  }
 
   if @visits_at(address).last() is some(visit) {
     return match visit.state {
@@ -74,7 +83,11 @@ pub fn Model.give(edit self, address: Int, owed: Owed) {
       @bodies[address].stage = :loading
     }
     :save => @bodies[address].stage = :saving
-    :unload => @bodies[address] = Body {}
+    :unload => {
+      @bodies[address] = Body {}
+      @make_room()
+      if @has_mail(address) { @waiters.push(address) }
+    }
     :resume(id, _) => @visit(id).state = :running
     :run(id) => {
       at = @letters.find_where(letter => letter.id == id) else panic("no such letter")
@@ -82,6 +95,8 @@ pub fn Model.give(edit self, address: Int, owed: Owed) {
       @visits.push(Visit { letter: @letters.remove(at), state: :running })
     }
   }
+
+  @make_room()
 }
 
 pub fn Model.post(edit self, letter: Letter) {
@@ -99,20 +114,29 @@ pub fn Model.post(edit self, letter: Letter) {
     @letters.push(letter)
     if @bodies[letter.to].stage is :asleep { @waiters.push_unique(letter.to) }
   }
+
+  @make_room()
 }
 
 pub fn Model.end_load(edit self, address: Int, is_ok: Bool) {
   @bodies[address].stage = if is_ok { :awake } else { :asleep }
-  if is_ok { return }
-  for letter in @letters.filter(letter => letter.to == address) { @refuse(letter, :load_failed) }
-  @letters.retain(letter => letter.to != address)
+  letters = @letters.filter(letter => letter.to == address)
+  if is_ok {
+    @bodies[address].first_mail = letters.map(letter => letter.id)
+  } else {
+    for letter in letters { @refuse(letter, :load_failed) }
+    @letters.retain(letter => letter.to != address)
+  }
+
+  @make_room()
 }
 
 pub fn Model.end_save(edit self, address: Int, is_ok: Bool, now: MonotonicTime) {
   edit body = @bodies[address]
   body.stage = :awake
   body.failed_at = if is_ok { none } else { now }
-  if is_ok { body.changed_at = none }
+  if is_ok { body.changed_at = none } else { body.is_leaving = false }
+  @make_room()
 }
 
 // Returns the message whose turn was waiting for this one.
@@ -123,19 +147,51 @@ pub fn Model.finish(edit self, id: Int, outcome: Outcome, now: MonotonicTime) ->
   body.used_at = now
   if outcome is :changed { body.changed_at = body.changed_at else now }
   if letter.caller is some(caller) { @visit(caller).state = :called_back(:answered) }
+  @finishes.push(letter.to)
+  @make_room()
   letter.caller
 }
 
 pub fn Model.size(self) -> Int {
   var size = 0
   for address, body in @bodies {
-    if body.stage is not :asleep or @letters.any(letter => letter.to == address) { size += 1 }
+    if body.stage is not :asleep or @has_mail(address) { size += 1 }
   }
 
   size
 }
 
 pub fn Model.places_held(self) -> Int { @bodies.count(body => body.stage is not :asleep) }
+
+pub fn Model.has_mail(self, address: Int) -> Bool { @letters.any(letter => letter.to == address) }
+
+fn Model.make_room(edit self) {
+  free = (@options.loaded_limit else return) - @places_held()
+  for edit body in @bodies {
+    if @waiters.size <= free and body.stage is not :saving { body.is_leaving = false }
+  }
+
+  while @waiters.size > free + @bodies.count(body => body.is_leaving) {
+    @bodies[@choose_to_leave() else return].is_leaving = true
+  }
+}
+
+// If none is idle, the rules allow any. This takes the same one as the package, to stay in step.
+fn Model.choose_to_leave(self) -> Int? {
+  able = List.filled_by(@bodies.size, address => address).filter(address => @can_leave(address))
+  idle = able.filter(address => not @has_mail(address))
+  choices = if idle.is_empty() { able } else { idle }
+  choices.min_by(address => @finishes.find_last_where(finished => finished == address) else -1)
+}
+
+fn Model.can_leave(self, address: Int) -> Bool {
+  body = @bodies[address]
+  body.stage is :awake | :saving
+    and not body.is_leaving
+    and body.failed_at is none
+    and @visits_at(address).is_empty()
+    and body.first_mail.all(id => @begun.has(id))
+}
 
 fn Model.may_load(self, address: Int) -> Bool {
   limit = @options.loaded_limit else return true

@@ -125,6 +125,7 @@ fn World.carry_out(edit self, order: Order<Int, Int>) {
       @jobs.push(:save(save))
     }
     :unload(address) => {
+      if @model.has_mail(address) { @expect_place_needed() }
       @expect_owed(address, :unload)
       expect not @has_open_turn(address)
       expect @instances.swap_remove(address) == @storage[address]
@@ -148,6 +149,13 @@ fn World.expect_owed(edit self, address: Int, order: Owed) {
   expect not @jobs.any(job => address_of(job) == address)
   @model.give(address, order)
   _ = @patience.swap_remove(:order(address, order))
+}
+
+// This goes by the caller's own instances, and not by whom the model has chosen.
+fn World.expect_place_needed(edit self) {
+  @seen.add("unload with mail")
+  waiting = @model.size() - @instances.size
+  expect @loaded_limit is some(limit) and waiting > limit - @instances.size
 }
 
 fn address_of(job: Job) -> Int {
@@ -297,6 +305,7 @@ test "such runs reach the hard cases" {
     "deadlock",
     "mailbox_full",
     "no_room",
+    "unload with mail",
     "repeat after a resume",
   ])
 }
