@@ -196,15 +196,17 @@ pub fn Directory.next_order(edit self, now: MonotonicTime) -> Order<Address, Mes
     @chains = proof_only(@chains.after_grant(turn))
   }
 
-  if order is :load(_) { @places.admit(address) }
-  if resident.entity.stage() is some(stage) {
-    @places.note(address, stage, resident.entity.mailbox_size())
-  } else if resident.entity.mailbox_size() > 0 {
-    @places.release(address)
-    @places.wait(address, resident.entity.earliest_caller())
-  } else {
-    @places.release(address)
-    _ = @residents.swap_remove(address)
+  match order {
+    :load(_) => @places.admit(address)
+    :unload(_) => {
+      @places.release(address)
+      if resident.entity.mailbox_size() > 0 {
+        @places.wait(address, resident.entity.earliest_caller())
+      } else {
+        _ = @residents.swap_remove(address)
+      }
+    }
+    else => note_stage(edit @places, address, resident.entity)
   }
 
   order
@@ -407,7 +409,7 @@ fn Directory.suspend(edit self, turn: Turn<Address>) fails StaleTicket {
 
   edit resident = @residents.get(turn.address) else fail StaleTicket {}
   resident.entity.suspend(turn)
-  rebook(edit @agenda, edit @places, turn.address, edit resident, @options)
+  note_stage(edit @places, turn.address, resident.entity)
   proof call_keeps_shares(@chains.stack(turn.chain), turn.address)
   @chains = proof_only(@chains.after_call(turn.chain))
 }
@@ -498,8 +500,17 @@ fn rebook<Address: Key + Copy + Owned, Message: Owned>(
   proved require agenda.alarm_count() < 1 << 32
 
   agenda.book(address, edit resident.booking, resident.entity.due(options))
-  if resident.entity.stage() is some(stage) {
-    places.note(address, stage, resident.entity.mailbox_size())
+  note_stage(edit places, address, resident.entity)
+}
+
+// It's inline, so that a directory with no limit pays for just the one test.
+inline fn note_stage<Address: Key + Copy + Owned, Message: Owned>(
+  edit places: Places<Address>,
+  address: Address,
+  entity: Entity<Address, Message>,
+) {
+  if places.limit is not none and entity.stage() is some(stage) {
+    places.note(address, stage, entity.mailbox_size())
   }
 }
 
