@@ -1,5 +1,5 @@
 // Runs the directory at its real size, checks the totals, and prints how long each part took.
-import sleepers { Directory, Options, StaleTicket, Turn }
+import sleepers { Directory, Options, Order, StaleTicket, Turn }
 
 // A message with a number above 0 makes its entity call the next one, with that number less one.
 type Server {
@@ -10,6 +10,10 @@ type Server {
   turns: Int = 0,
   saves: Int = 0,
   peak_size: Int = 0,
+}
+
+fn Server.with_limit(loaded_limit: Int) -> Server {
+  Server { directory: Directory.new(Options { loaded_limit }) }
 }
 
 fn Server.carry_out_orders(edit self) {
@@ -136,6 +140,70 @@ fn moving_line(count: Int) {
   check(head.address == count - 100_000, "the line moved in order")
 }
 
+// The ticket's case 8. It counts the instances itself, and has a report pending for each place.
+fn burst(count: Int) {
+  var directory = Directory<Int, Int>.new(Options { loaded_limit: 1000 })
+  var pending = Deque<Order<Int, Int>>(), steps = List.filled(count, 0), loads = 0, unloads = 0
+  now = MonotonicTime.distant_past()
+  for address in 0..count { directory.send(address, 0) }
+  directory.shut_down()
+
+  while not directory.is_empty() {
+    while directory.next_order(now) is some(order) {
+      (address, step) = match order {
+        :load(load) => (load.address, 0)
+        :run(turn, _) => (turn.address, 1)
+        :save(save) => (save.address, 2)
+        :unload(unloaded) => (unloaded, 3)
+        :resume(_, _) | :hand_back(_) => panic("expected no call or hand-back")
+      }
+
+      check(steps[address] == step, "each entity is loaded, run, saved and unloaded, once")
+      steps[address] += 1
+      if order is :load(_) {
+        check(address == loads, "the loads are in the order of the sends")
+        loads += 1
+      }
+
+      if order is :unload(_) { unloads += 1 } else { pending.push_back(order) }
+      check(directory.places_held() == loads - unloads <= 1000, "the limit is kept")
+    }
+
+    match pending.pop_front() {
+      some(:load(load)) => directory.loaded(load)
+      some(:run(turn, _)) => directory.finish(turn, :changed, now)
+      some(:save(save)) => directory.saved(save)
+      else => check(directory.is_empty(), "a report is pending")
+    }
+  }
+
+  check(unloads == count, "all were unloaded")
+}
+
+// The idle entities have had their turns in a scattered order, when as many others come at once.
+fn all_replaced(count: Int) {
+  var server = Server.with_limit(count)
+  for message in 0..2 * count {
+    server.directory.send(message * (if message < count { 1 } else { 7919 }) % count, 0)
+    server.carry_out_orders()
+  }
+
+  for address in count..2 * count { server.directory.send(address, 0) }
+  server.carry_out_orders()
+  check(server.turns == 3 * count and server.saves == count, "each newcomer took one place")
+  check(server.directory.size() == count, "only the newcomers are left")
+}
+
+// Every place but one has a turn that calls a sleeping entity, with the youngest chain calling
+// first.
+fn all_calling(count: Int) {
+  var server = Server.with_limit(count + 1)
+  turns = List.filled_by(count, address => server.start_turn(address))
+  for turn in reverse turns { server.directory.call(turn, count + turn.address, 0) }
+  server.carry_out_orders()
+  check(server.turns == 2 * count, "every call was answered")
+}
+
 fn timed(what: Str, count: Int, work: fn(Int) fails StaleTicket) {
   start = Clock.monotonic()
   work(count)
@@ -150,4 +218,7 @@ fn main() {
   timed("calls in one chain", 1_000_000, one_chain)
   timed("chains waiting in one line", 1_000_000, one_line)
   timed("chains passing through a line", 1_000_000, moving_line)
+  timed("entities passing through 1,000 places", 1_000_000, burst)
+  timed("idle entities making room for as many others", 1_000_000, all_replaced)
+  timed("calls waiting for a place", 1_000_000, all_calling)
 }
