@@ -115,6 +115,11 @@ internal fn Agenda.pop(edit self, now: MonotonicTime) -> Entry<Address>? {
 //
 // Such orders share the alarms' turns, so they don't slow the line, and nothing shuts them out.
 internal fn Agenda.gives_way(edit self, now: MonotonicTime) -> Bool {
+  claim @wait_time(now) == (old self).wait_time(now) and (result or @wait_time(now) == 0s)
+  claim @keeps_bookings_of(old self, none) and @alarm_count() == (old self).alarm_count()
+  claim @hand_back_count() == (old self).hand_back_count()
+  claim if result { @has_moved_up_from(old self, none) } else { @keeps_line_of(old self) }
+
   if @was_last_out_of_line and not @ready.is_empty() { return false }
   @has_just_given_way = not (@has_just_given_way and @is_alarm_due(now))
   if @has_just_given_way { @was_last_out_of_line = true }

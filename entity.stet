@@ -68,6 +68,16 @@ internal fn Entity.is_reentry(self, mail: Mail<Address, Message>) -> Bool {
 
 // A call that loops back goes ahead of the other mail, which can't run until it has.
 internal fn Entity.post(edit self, take mail: Mail<Address, Message>) {
+  claim every chain: Chain {
+    was = (old self).share_of(chain)
+    if mail.caller?.chain != chain {
+      @share_of(chain) == was
+    } else if was.callers.is_empty() {
+      @share_of(chain)
+        == Share { ..was, callers: [mail.caller], is_reentry_next: @holder() == chain }
+    }
+  }
+
   if @is_reentry(mail) { @mailbox.push_front(mail) } else { @mailbox.push_back(mail) }
 }
 
@@ -87,6 +97,8 @@ internal fn Entity.due(self, options: Options) -> Due {
 
 // What it's doing with its place, or none if it has none.
 internal fn Entity.stage(self) -> Stage? {
+  claim (result is none) == @is_asleep() and (result == :blocked) == @is_held_up()
+
   match @phase {
     :asleep => none
     :loading(_) => :loading
@@ -143,13 +155,18 @@ internal fn Entity.give_order(
   number: Int,
   is_leaving: Bool,
 ) -> Order<Address, Message> {
+  proved require @next_step() is not none
+  proved require not is_leaving or @stage() is some(:ready | :resting)
+  claim (old self).status().allows(result) and @status() == (old self).status().after_order(result)
+  claim result.is_for(address) and result is not :hand_back(_)
   claim every chain: Chain {
     was = (old self).share_of(chain)
     now = @share_of(chain)
     match result {
       :run(turn, _) if turn.chain == chain => now.is_after_run(was, turn)
       :resume(turn, _) if turn.chain == chain => now.is_after_resume(was, turn)
-      :unload(_) => was == Share {}
+      :unload(_) if @mailbox.is_empty() => was == Share {}
+      :unload(_) => now == was and was == Share { callers: was.callers }
       else => now == was
     }
   }
@@ -165,6 +182,10 @@ internal fn Entity.give_order(
   } else {
     identical(@mailbox, old @mailbox)
   }
+
+  claim (result is :load(_)) == (old self).is_asleep() and (result is :unload(_)) == @is_asleep()
+  claim @stage() != :blocked and (result is :load(_)) == (@stage() == :loading)
+  claim if result is :unload(_) { is_leaving or @mailbox.is_empty() }
 
   // Saves can't keep mail waiting, whatever times are reported: a message runs between any two.
   claim if result is :save(_) and not @mailbox.is_empty() { old @has_run_since_save }
@@ -242,6 +263,16 @@ internal fn Entity.suspend(edit self, ticket: Turn<Address>) fails StaleTicket {
   claim succeeds == (old self).status().is_running(ticket)
   claim @status()
     == if succeeds { (old self).status().after_call(ticket.id) } else { (old self).status() }
+  claim if succeeds and not (old self).share_of(ticket.chain).is_reentry_next { @is_held_up() }
+  claim every chain: Chain {
+    was = (old self).share_of(chain)
+    @share_of(chain)
+      == if succeeds and chain == ticket.chain and was.running is some(turn) {
+        Share { ..was, waiting: was.waiting + [turn], running: none }
+      } else {
+        was
+      }
+  }
 
   @waiting.push(@take_running(ticket))
 }
@@ -319,6 +350,37 @@ internal spec fn Status.awaited(self) -> Int? {
 
 internal spec fn Status.is_running<Address>(self, ticket: Turn<Address>) -> Bool {
   @running == (ticket.id, ticket.number) and @holder == ticket.chain
+}
+
+// Whether the order is safe to carry out, and isn't a needless save.
+internal spec fn Status.allows<Address, Message>(self, order: Order<Address, Message>) -> Bool {
+  is_free = @phase is :awake and @running is none
+  match order {
+    :load(_) => @phase is :asleep
+    :run(turn, _) => is_free and (@waiting.is_empty() or @holder == turn.chain)
+    :resume(turn, _) => is_free and @waiting.last() == turn.id and @holder == turn.chain
+    :save(_) => is_free and @waiting.is_empty() and @has_unsaved_changes
+    :unload(_) => is_free and @waiting.is_empty() and not @has_unsaved_changes
+    :hand_back(_) => true
+  }
+}
+
+internal spec fn Status.after_order<Address, Message>(
+  self,
+  order: Order<Address, Message>,
+) -> Status {
+  match order {
+    :load(load) => Status { ..self, phase: :loading(load.number) }
+    :run(turn, _) => Status { ..self, running: (turn.id, turn.number), holder: turn.chain }
+    :resume(turn, _) => Status {
+      ..self,
+      running: (turn.id, turn.number),
+      waiting: @waiting[..max(@waiting.size - 1, 0)],
+    }
+    :save(save) => Status { ..self, phase: :saving(save.number) }
+    :unload(_) => Status { ..self, phase: :asleep }
+    :hand_back(_) => self
+  }
 }
 
 internal spec fn Status.after_call(self, turn: TurnId) -> Status {
@@ -404,6 +466,17 @@ internal spec fn Entity.holds_nothing(self) -> Bool {
     and every message: Message {
       every place: Place { @copies_of(message, place) == 0 }
     }
+}
+
+// Whether the turn is the innermost one, and its call has yet to end.
+internal spec fn Entity.is_waiting_in(self, turn: TurnId) -> Bool {
+  @waiting.last()?.id == turn and @running is none and @call_end is none
+}
+
+// Whether it has an open turn, and nothing here can run until its call gets further.
+internal spec fn Entity.is_held_up(self) -> Bool {
+  chain = @holder() else return false
+  @running is none and @call_end is none and @mailbox.first()?.caller?.chain != chain
 }
 
 // Where a message is in the directory. One in a mailbox has its caller's chain, if it's a call.

@@ -12,32 +12,76 @@ internal type Places<Address: Key + Copy + Owned> {
   waiters: Waiters<Address> = Waiters.new(),
   seats: Seats<Address> = Seats.new(),
 }
+  claim if @limit is some(limit) { @held == @seats.size() <= limit }
+  claim if @limit is some(limit) { @seats.has_made_room(shortage(@waiters, @seats, limit)) }
+  claim every address: Address { @seats.stage(address) is none or not @waiters.has(address) }
+  claim every method { @limit == old @limit }
 
-internal fn Places.new(limit: LoadedLimit?) -> Places<Address> { Places { limit } }
+internal fn Places.new(limit: LoadedLimit?) -> Places<Address> {
+  claim result.limit == limit and result.held == 0 and not result.is_jammed()
+  claim result.waiting() == 0
+  claim every address: Address { result.standing(address) is :absent }
+
+  Places { limit }
+}
 
 // An entity whose order is due for the sake of a place: it's leaving, or can be given one.
 internal fn Places.next(self) -> Address? {
+  claim if result is some(address) {
+    @limit is some(limit) and match @standing(address) {
+      :absent => false
+      :waiting => @held < limit and not @is_leaving(address)
+      :holding(stage) => stage is :resting and @is_leaving(address)
+    }
+  } else {
+    @limit is none
+      or @limit == @held
+      or every address: Address { @standing(address) is not :waiting }
+  }
+
   limit = try @limit
   @seats.next_to_leave() else if @held < limit { @waiters.first(limit) } else { none }
 }
 
 // Whether the entity is being retired early, so that it mustn't start another turn.
 internal fn Places.is_leaving(self, address: Address) -> Bool {
+  claim if result {
+    @limit is some(limit) and @standing(address) is :holding(stage) and match stage {
+      :ready | :resting => @waiting() > limit - @held
+      else => stage is :saving
+    }
+  }
+
   @limit is not none and @seats.is_leaving(address)
 }
 
 // Whether every place is held by an entity whose turn can't go on, so that none could ever be
 // freed.
-internal fn Places.is_jammed(self) -> Bool { @limit == @seats.blocked }
+internal fn Places.is_jammed(self) -> Bool {
+  claim result
+    == (@limit == @held and every address: Address {
+      @standing(address) is :absent | :waiting | :holding(:blocked)
+    })
+
+  @limit == @seats.blocked
+}
 
 // The entity has mail and no place. `caller` is a chain whose call is part of that mail.
 internal fn Places.wait(edit self, address: Address, caller: Chain?) {
+  proved require @limit is none or @standing(address) is not :holding(_)
+  claim @has_standings_of(old self, address, :waiting) and @held == old @held
+  claim @is_jammed() == (old self).is_jammed()
+
   limit = @limit else return
   @waiters.add(address, caller)
   @seats.make_room(shortage(@waiters, @seats, limit))
 }
 
 internal fn Places.admit(edit self, address: Address) {
+  proved require @can_admit(address)
+  claim @has_standings_of(old self, address, :holding(:loading)) and @held == old @held + 1
+  claim not @is_jammed()
+
   @held += 1
   if @limit is none { return }
   @waiters.remove(address)
@@ -46,12 +90,24 @@ internal fn Places.admit(edit self, address: Address) {
 
 // Has to follow any change to an entity that holds a place.
 internal fn Places.note(edit self, address: Address, stage: Stage, mail: Size) {
+  proved require @limit is none or @standing(address) is :holding(_)
+  claim @has_standings_of(old self, address, :holding(stage)) and @held == old @held
+  claim if stage is :blocked { @is_jammed() == (old self).is_jammed_but_for(address) }
+  claim if @is_jammed() {
+    stage is :blocked
+      and ((old self).is_jammed() or (old self).standing(address) != :holding(:blocked))
+  }
+
   limit = @limit else return
   @seats.note(address, stage, mail)
   @seats.make_room(shortage(@waiters, @seats, limit))
 }
 
 internal fn Places.release(edit self, address: Address) {
+  proved require @can_release(address)
+  claim @has_standings_of(old self, address, :absent) and @held == old @held - 1
+  claim not @is_jammed()
+
   @held -= 1
   limit = @limit else return
   @seats.remove(address)
@@ -65,4 +121,50 @@ fn shortage<Address: Key + Copy + Owned>(
   limit: LoadedLimit,
 ) -> Int {
   waiters.size() + seats.size() - limit
+}
+
+// The claims are written in these terms, which are never compiled.
+
+internal spec type Standing = absent | waiting | holding(Stage)
+
+// This only means something under a limit.
+internal spec fn Places.standing(self, address: Address) -> Standing {
+  opaque
+  if @seats.stage(address) is some(stage) { return :holding(stage) }
+  if @waiters.has(address) { :waiting } else { :absent }
+}
+
+// With no limit, there are still fewer places held than a Map has room for.
+internal spec fn Places.can_admit(self, address: Address) -> Bool {
+  limit = @limit else return @held < 1 << 32
+  @held < limit and @standing(address) is :waiting
+}
+
+internal spec fn Places.can_release(self, address: Address) -> Bool {
+  @held > 0 and (@limit is none or @standing(address) is :holding(_))
+}
+
+// Whether it would be jammed if this entity were blocked too.
+internal spec fn Places.is_jammed_but_for(self, last: Address) -> Bool {
+  opaque
+  @limit == @held and every address: Address {
+    address == last or @standing(address) is :absent | :waiting | :holding(:blocked)
+  }
+}
+
+internal spec fn Places.waiting(self) -> Int { @waiters.size() }
+
+// Whether the two have the same standings, apart from the one that's given.
+internal spec fn Places.has_standings_of(
+  self,
+  other: Places<Address>,
+  changed: Address,
+  standing: Standing,
+) -> Bool {
+  @limit is none
+    or (@waiting() - Int(standing is :waiting)
+        == other.waiting() - Int(other.standing(changed) is :waiting)
+      and every address: Address {
+        @standing(address) == if address == changed { standing } else { other.standing(address) }
+      })
 }

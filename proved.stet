@@ -5,7 +5,7 @@ import ./entity { Place, Status, calling_chain }
 import ./lines { Lines }
 import ./orders { Chain, Reason }
 import ./sleepers {
-  Directory, Load, Options, Order, Outcome, Save, StaleTicket, Turn, anywhere_counts_all,
+  Caller, Directory, Load, Options, Order, Outcome, Save, StaleTicket, Turn, anywhere_counts_all,
   is_empty_at_rest, mail_is_in_line,
 }
 
@@ -34,14 +34,35 @@ pub fn orders_are_safe(options: Options, events: [Event], watched: Int) -> Proof
 
     order = apply(edit directory, event) catch StaleTicket { .. } { continue }
     if order is some(given) and address_of(given) == watched {
-      spec all_safe = all_safe and is_safe(view, given)
-      spec view = after_order(view, given)
+      spec all_safe = all_safe and view.allows(given)
+      spec view = view.after_order(given)
     } else if reported_on(event) == watched {
       spec view = after_report(view, event)
     }
   }
 
   proof_only(all_safe)
+}
+
+// There are never more instances and loads under way than the limit. `in_memory` is what the caller
+// counts, from nothing but the orders that it has taken and the loads that it has said failed.
+pub fn the_limit_is_kept(options: Options, events: [Event]) -> ProofOnly<Bool> {
+  claim result
+
+  var directory = Directory<Int, Int>.new(options)
+  spec var in_memory = 0
+  for event in events {
+    invariant in_memory == directory.places_held()
+    invariant directory.options.loaded_limit == options.loaded_limit
+
+    order = apply(edit directory, event) catch StaleTicket { .. } { continue }
+    spec in_memory += places_gained(event, order)
+  }
+
+  proof_only(
+    in_memory == directory.places_held()
+      and if options.loaded_limit is some(limit) { in_memory <= limit } else { true }
+  )
 }
 
 // Mail never comes out more often than it went in, and an empty directory has given all of it out.
@@ -183,12 +204,14 @@ pub fn an_order_comes_after_the_wait(
 
 // An entity that has mail and isn't busy waits for the backlog that it found, and not for whatever
 // comes later. The events may be an endless flood of mail, and it gets its order all the same.
+// Under a limit, this leaves out an entity that's waiting for a place.
 pub fn mail_is_not_put_off(
   edit directory: Directory<Int, Int>,
   events: [Event],
   watched: Int,
 ) -> ProofOnly<Bool> {
   proved require directory.mailbox_size(watched) > 0 and not directory.status(watched).is_busy()
+  proved require directory.options.loaded_limit is none or directory.status(watched).phase is :awake
   claim result
 
   proof mail_is_in_line(directory, watched)
@@ -219,6 +242,7 @@ pub fn every_call_returns(options: Options, events: [Event], now: MonotonicTime)
   }
 
   _ = (directory.wait_time(now), directory.size(), directory.is_empty())
+  _ = (directory.places_held(), directory.waiting_for_place())
 }
 
 // Until the directory is empty, an order is coming or the caller owes a report. So no mail is
@@ -231,6 +255,9 @@ pub fn is_never_stuck(options: Options, events: [Event], now: MonotonicTime) -> 
     // A call that had been accepted and then put nowhere would leave its turn waiting forever.
     invariant directory.has_no_call_in_hand()
 
+    // Nor could anything move if turns that are waiting held every place.
+    invariant not directory.is_jammed()
+
     _ = apply(edit directory, event) catch StaleTicket { .. } { continue }
   }
 
@@ -242,18 +269,6 @@ pub fn is_never_stuck(options: Options, events: [Event], now: MonotonicTime) -> 
   )
 }
 
-spec fn is_safe(view: Status, order: Order<Int, Int>) -> Bool {
-  is_free = view.phase is :awake and view.running is none
-  match order {
-    :load(_) => view.phase is :asleep
-    :run(turn, _) => is_free and (view.waiting.is_empty() or view.holder == turn.chain)
-    :resume(turn, _) => is_free and view.waiting.last() == turn.id and view.holder == turn.chain
-    :save(_) => is_free and view.waiting.is_empty() and view.has_unsaved_changes
-    :unload(_) => is_free and view.waiting.is_empty() and not view.has_unsaved_changes
-    :hand_back(_) => true
-  }
-}
-
 // Whether the report's ticket is for the work that's under way.
 spec fn is_awaited(view: Status, report: Event) -> Bool {
   match report {
@@ -261,21 +276,6 @@ spec fn is_awaited(view: Status, report: Event) -> Bool {
     :saved(save) | :save_failed(save, _) => view.phase == :saving(save.number)
     :call(turn, _, _) | :finish(turn, _, _) => view.is_running(turn)
     :send(_, _) | :next_order(_) | :shut_down => true
-  }
-}
-
-spec fn after_order(view: Status, order: Order<Int, Int>) -> Status {
-  match order {
-    :load(load) => Status { ..view, phase: :loading(load.number) }
-    :run(turn, _) => Status { ..view, running: (turn.id, turn.number), holder: turn.chain }
-    :resume(turn, _) => Status {
-      ..view,
-      running: (turn.id, turn.number),
-      waiting: view.waiting[..max(view.waiting.size - 1, 0)],
-    }
-    :save(save) => Status { ..view, phase: :saving(save.number) }
-    :unload(_) => Status { ..view, phase: :asleep }
-    :hand_back(_) => view
   }
 }
 
@@ -297,8 +297,14 @@ fn mail_in(event: Event) -> (Int, Int)? {
   }
 }
 
-fn chain_in(event: Event) -> Chain? {
-  if event is :call(turn, _, _) { turn.chain } else { none }
+fn caller_in(event: Event) -> Caller<Int>? {
+  if event is :call(turn, _, _) { turn.as_caller() } else { none }
+}
+
+fn chain_in(event: Event) -> Chain? { caller_in(event)?.chain }
+
+spec fn places_gained(event: Event, order: Order<Int, Int>?) -> Int {
+  Int(order is some(:load(_))) - Int(order is some(:unload(_))) - Int(event is :load_failed(_))
 }
 
 fn mail_out(order: Order<Int, Int>?) -> (Int, Int)? {
@@ -351,6 +357,10 @@ fn apply(edit directory: Directory<Int, Int>, event: Event) -> Order<Int, Int>? 
   claim if (old directory).has_no_call_in_hand() { directory.has_no_call_in_hand() }
   claim directory.tickets_given >= old directory.tickets_given
   claim directory.options.mailbox_limit == old directory.options.mailbox_limit
+  claim directory.options.loaded_limit == old directory.options.loaded_limit
+  claim not directory.is_jammed() or (old directory).is_jammed()
+  claim directory.places_held()
+    == (old directory).places_held() + if succeeds { places_gained(event, result) } else { 0 }
 
   // A report is refused exactly when its ticket is stale.
   claim fails
@@ -359,8 +369,8 @@ fn apply(edit directory: Directory<Int, Int>, event: Event) -> Order<Int, Int>? 
 
   claim every address: Int {
     if succeeds and result is some(order) and address_of(order) == address {
-      is_safe((old directory).status(address), order)
-        and directory.status(address) == after_order((old directory).status(address), order)
+      (old directory).status(address).allows(order)
+        and directory.status(address) == (old directory).status(address).after_order(order)
     } else if succeeds and reported_on(event) == address {
       directory.status(address) == after_report((old directory).status(address), event)
     } else {
@@ -378,7 +388,7 @@ fn apply(edit directory: Directory<Int, Int>, event: Event) -> Order<Int, Int>? 
         if fails {
           gained == 0
         } else if mail_in(event) == (to, message) {
-          gained == Int(place.covers((old directory).place_for(to, chain_in(event))))
+          gained == Int(place.covers((old directory).place_for(to, caller_in(event))))
         } else if mail_out(result) == (to, message) {
           gained == -Int(place.covers(taken_from(result)))
         } else if event is :load_failed(load) and load.address == to and place is not :anywhere {

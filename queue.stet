@@ -1,6 +1,6 @@
 // Entities in order of a rank, any of which can be moved or taken out without a search.
 import sorted { SortedMap }
-import ./counters { next_number }
+import ./counters { next_number, out_of_numbers }
 
 // A rank, and a number that puts those of the same rank in the order that they were given it.
 type Position = (Int, Int)
@@ -40,6 +40,8 @@ internal fn Queue.first(self) -> Address? {
 
 // A rank of none takes the entity out. One whose rank doesn't change keeps its position.
 internal fn Queue.set(edit self, address: Address, rank: Int?) {
+  require @in_order.size < 1 << 32  // It's the size of a Map.
+  claim never panics except [out_of_numbers]
   claim every each: Address {
     @rank(each) == if each == address { rank } else { (old self).rank(each) }
   }

@@ -58,23 +58,56 @@ internal type Seats<Address: Key + Copy + Owned> {
   internal readonly blocked: Int = 0,
   turns_ended: Count = 0,
 }
+  claim every address: Address {
+    @candidates.rank(address) == @seats.get(address)?.candidate_rank()
+  }
+  claim every address: Address {
+    @leaving.rank(address) == @seats.get(address)?.leaving_rank()
+  }
+  claim every _, seat in @seats { seat.can_leave() or not seat.is_leaving }
+  claim @blocked == @seats.entry_list().count(entry => entry.value.stage is :blocked)
 
-internal fn Seats.new() -> Seats<Address> { Seats {} }
+internal fn Seats.new() -> Seats<Address> {
+  claim result.size() == 0 and result.blocked == 0
+  claim every address: Address { result.stage(address) is none }
+  claim every shortage: Int { result.has_made_room(shortage) }
+
+  Seats {}
+}
 
 internal fn Seats.size(self) -> Size { @seats.size }
-internal fn Seats.is_leaving(self, address: Address) -> Bool { @leaving.rank(address) is not none }
+
+internal fn Seats.is_leaving(self, address: Address) -> Bool {
+  claim if result { @stage(address) is some(:saving | :ready | :resting) }
+
+  @leaving.rank(address) is not none
+}
 
 // An entity that's leaving, and would otherwise wait for its alarm.
 internal fn Seats.next_to_leave(self) -> Address? {
+  claim if result is some(address) { @is_leaving(address) and @stage(address) == :resting }
+
   address = try @leaving.first()
   if @seat(address).stage is :resting { address } else { none }
 }
 
-internal fn Seats.add(edit self, address: Address) { @put(address, Seat {}) }
-internal fn Seats.remove(edit self, address: Address) { @put(address, none) }
+internal fn Seats.add(edit self, address: Address) {
+  claim @has_stages_of(old self, address, :loading)
+
+  @put(address, Seat {})
+}
+
+internal fn Seats.remove(edit self, address: Address) {
+  claim @has_stages_of(old self, address, none)
+
+  @put(address, none)
+}
 
 // `mail` is how many messages are waiting for it.
 internal fn Seats.note(edit self, address: Address, stage: Stage, mail: Size) {
+  proved require @stage(address) is not none
+  claim @has_stages_of(old self, address, stage)
+
   was = @seat(address)
   var seat = Seat { ..was, stage, has_mail: mail > 0 }
   if was.stage is :loading { seat.first_mail = mail }
@@ -93,22 +126,71 @@ internal fn Seats.note(edit self, address: Address, stage: Stage, mail: Size) {
 // `shortage` is how many more entities are waiting than there are free places. If there's none,
 // everyone stays, though for one that's being saved that's decided when the save ends.
 internal fn Seats.make_room(edit self, shortage: Int) {
+  claim @has_made_room(shortage) and @has_same_stages_as(old self)
+  claim terminates
+
   while shortage <= 0
       and @leaving.first() is some(address)
       and @seat(address).stage is not :saving {
+    decreases @leaving.size()
+    invariant @has_same_stages_as(old self)
+
     @put(address, Seat { ..@seat(address), is_leaving: false })
   }
 
   while @leaving.size() < shortage and @candidates.first() is some(address) {
+    decreases @candidates.size()
+    invariant @has_same_stages_as(old self) and @only_leave_for(shortage)
+
     @put(address, Seat { ..@seat(address), is_leaving: true })
   }
 }
 
-fn Seats.seat(self, address: Address) -> Seat { @seats.get(address) else panic("it holds a place") }
+fn Seats.seat(self, address: Address) -> Seat {
+  proved require @seats.has(address)
+
+  @seats[address]
+}
 
 fn Seats.put(edit self, address: Address, seat: Seat?) {
+  proved require if seat is some(now) { now.can_leave() or not now.is_leaving }
+
   was = if seat is some(now) { @seats.put(address, now) } else { @seats.swap_remove(address) }
   @blocked += Int(seat?.stage == :blocked) - Int(was?.stage == :blocked)
   @candidates.set(address, seat?.candidate_rank())
   @leaving.set(address, seat?.leaving_rank())
+}
+
+// The claims are written in these terms, which are never compiled.
+
+internal spec fn Seats.stage(self, address: Address) -> Stage? { @seats.get(address)?.stage }
+
+// Whether the two have the same stages, apart from the one that's given.
+internal spec fn Seats.has_stages_of(
+  self,
+  other: Seats<Address>,
+  changed: Address,
+  stage: Stage?,
+) -> Bool {
+  was = other.stage(changed)
+  @size() - Int(stage is not none) == other.size() - Int(was is not none)
+    and @blocked - Int(stage == :blocked) == other.blocked - Int(was == :blocked)
+    and every address: Address {
+      @stage(address) == if address == changed { stage } else { other.stage(address) }
+    }
+}
+
+internal spec fn Seats.has_same_stages_as(self, other: Seats<Address>) -> Bool {
+  @size() == other.size()
+    and @blocked == other.blocked
+    and every address: Address { @stage(address) == other.stage(address) }
+}
+
+// Whether enough entities are leaving, or else all that can.
+internal spec fn Seats.has_made_room(self, shortage: Int) -> Bool {
+  @only_leave_for(shortage) and (@leaving.size() >= shortage or @candidates.size() == 0)
+}
+
+spec fn Seats.only_leave_for(self, shortage: Int) -> Bool {
+  shortage > 0 or every address: Address { not @is_leaving(address) or @stage(address) == :saving }
 }

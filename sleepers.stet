@@ -12,8 +12,7 @@ import ./entity { Entity, Mail, Place, Share, Status, calling_chain }
 import ./lines { Lines }
 import ./options as settings
 import ./orders { Chain }
-import ./places { Places }
-import ./seats { Stage }
+import ./places { Places, Standing }
 
 part proofs/sleepers
 
@@ -76,7 +75,16 @@ pub type Directory<Address: Key + Copy + Owned, Message: Owned> {
   }
   // So the alarms fit in their SortedMap, which would panic at 2^48.
   claim @agenda.alarm_count() == alarms_booked(@residents)
+  // The places show what each entity is really doing.
+  claim @places.limit == @options.loaded_limit and @places.held == places_taken(@residents)
+  claim @places.limit is none or @places.waiting() == @residents.size - @places.held
+  claim every address: Address {
+    @places.limit is none or @places.standing(address) == standing_of(@residents, address)
+  }
   claim every pub method { @options.mailbox_limit == old @options.mailbox_limit }
+  claim every pub method { @options.loaded_limit == old @options.loaded_limit }
+  claim every method except [next_order, load_failed] { @places_held() == (old self).places_held() }
+  claim every method except [suspend] { not @is_jammed() or (old self).is_jammed() }
   claim every pub method { @tickets_given >= old @tickets_given }
   claim every method except [next_order] { @agenda.keeps_line_of(old @agenda) }
   claim every pub method { @chains.has_no_more_in_hand_than(old @chains) }
@@ -114,7 +122,7 @@ pub fn Directory.call(edit self, turn: Turn<Address>, to: Address, take message:
     if succeeds { was.after_call(turn.id) } else { was },
   )
   claim if succeeds {
-    @has_one_more_than(old self, to, message, (old self).place_for(to, turn.chain))
+    @has_one_more_than(old self, to, message, (old self).place_for(to, turn.as_caller()))
   } else {
     @has_same_mail_as(old self)
   }
@@ -138,6 +146,15 @@ pub fn Directory.call(edit self, turn: Turn<Address>, to: Address, take message:
 // Returns the next thing to do, or none if there's nothing for now.
 pub fn Directory.next_order(edit self, now: MonotonicTime) -> Order<Address, Message>? {
   claim (result is not none) == ((old self).wait_time(now) == 0s)
+  claim every address: Address {
+    was = (old self).status(address)
+    if result is some(order) and order.is_for(address) {
+      was.allows(order) and @status(address) == was.after_order(order)
+    } else {
+      @status(address) == was
+    }
+  }
+
   claim match result {
     some(:run(turn, message)) =>
       (old self).has_one_more_than(self, turn.address, message, :mailbox(calling_chain(turn)))
@@ -148,7 +165,12 @@ pub fn Directory.next_order(edit self, now: MonotonicTime) -> Order<Address, Mes
 
   // An entity doesn't go round being loaded and unloaded for nothing.
   claim if result is some(:load(load)) { (old self).mailbox_size(load.address) > 0 }
-  claim if result is some(:unload(address)) { (old self).mailbox_size(address) == 0 }
+  claim if result is some(:unload(address)) {
+    (old self).mailbox_size(address) == 0 or (old self).is_short_of_places()
+  }
+
+  claim @places_held()
+    == (old self).places_held() + Int(result is some(:load(_))) - Int(result is some(:unload(_)))
 
   // No two tickets have the same number, so a stale one can't pass for a later one.
   claim match result {
@@ -181,6 +203,14 @@ pub fn Directory.next_order(edit self, now: MonotonicTime) -> Order<Address, Mes
   :entity(address) = take entry
     else return :hand_back(@undelivered.pop_front() else panic("each hand-back has its message"))
 
+  prove @residents.has(address)
+  prove @status(address).phase is not :asleep or @places.held < @residents.size
+  prove if @status(address).phase is :asleep {
+    @places.can_admit(address)
+  } else {
+    @places.can_release(address)
+  }
+
   edit resident = @residents.get(address) else panic("only residents are given orders")
   if is_for_places { @agenda.book(address, edit resident.booking, :after_report) }
   resident.booking = :unbooked
@@ -196,17 +226,9 @@ pub fn Directory.next_order(edit self, now: MonotonicTime) -> Order<Address, Mes
     @chains = proof_only(@chains.after_grant(turn))
   }
 
-  match order {
-    :load(_) => @places.admit(address)
-    :unload(_) => {
-      @places.release(address)
-      if resident.entity.mailbox_size() > 0 {
-        @places.wait(address, resident.entity.earliest_caller())
-      } else {
-        _ = @residents.swap_remove(address)
-      }
-    }
-    else => note_stage(edit @places, address, resident.entity)
+  note_order(edit @places, address, resident.entity, order)
+  if order is :unload(_) and resident.entity.mailbox_size() == 0 {
+    _ = @residents.swap_remove(address)
   }
 
   order
@@ -215,10 +237,14 @@ pub fn Directory.next_order(edit self, now: MonotonicTime) -> Order<Address, Mes
 // How long the caller can sleep before `next_order` has something to return. None means that only a
 // message or a report can bring another order.
 pub fn Directory.wait_time(self, now: MonotonicTime) -> Duration? {
-  // Mail only waits for an entity that's busy, so what lands during a save is run after it.
+  // Mail only waits for an entity that's busy or can't have a place, so what lands during a save
+  // gets an order after it.
   claim every to: Address {
     every message: Message {
-      @copies_of(to, message, :anywhere) == 0 or @status(to).is_busy() or result == 0s
+      @copies_of(to, message, :anywhere) == 0
+        or @status(to).is_busy()
+        or result == 0s
+        or (@status(to).phase is :asleep and @options.loaded_limit == @places_held())
     }
   }
 
@@ -260,6 +286,8 @@ pub fn Directory.load_failed(edit self, load: Load<Address>) fails StaleTicket {
     @has_same_mail_as(old self)
   }
 
+  claim @places_held() == (old self).places_held() - Int(succeeds)
+
   while @pop_stranded(load) is some(mail) {
     decreases @mailbox_size(load.address)
     invariant every address: Address { @status(address) == (old self).status(address) }
@@ -267,6 +295,7 @@ pub fn Directory.load_failed(edit self, load: Load<Address>) fails StaleTicket {
     invariant was.phase == :loading(load.number) or @has_same_mail_as(old self)
     invariant @chains.has_no_more_in_hand_than(old @chains)
     invariant @agenda.keeps_line_of(old @agenda)
+    invariant @places.held == old @places.held and (not @is_jammed() or (old self).is_jammed())
 
     @hand_back(load.address, mail, :load_failed)
   }
@@ -361,7 +390,7 @@ pub fn Directory.shut_down(edit self) {
       is_booked_on_time(@residents, each, if _rest.has(each) { old @options } else { @options })
     }
 
-    rebook(edit @agenda, edit @places, address, edit resident, @options)
+    @agenda.book(address, edit resident.booking, resident.entity.due(@options))
   }
 }
 
@@ -407,8 +436,15 @@ fn Directory.suspend(edit self, turn: Turn<Address>) fails StaleTicket {
     @chains.has_in_hand(turn.as_caller()) and @lines.queued_at(turn.chain) is none
   }
 
+  claim @is_jammed()
+    == if succeeds { (old self).would_jam(turn.address) } else { (old self).is_jammed() }
+
+  prove @would_jam(turn.address) == @places.is_jammed_but_for(turn.address)
+  prove not was.is_running(turn)
+    or not share_of(@residents, turn.address, turn.chain).is_reentry_next
   edit resident = @residents.get(turn.address) else fail StaleTicket {}
   resident.entity.suspend(turn)
+  prove resident.entity.stage() == :blocked
   note_stage(edit @places, turn.address, resident.entity)
   proof call_keeps_shares(@chains.stack(turn.chain), turn.address)
   @chains = proof_only(@chains.after_call(turn.chain))
@@ -436,6 +472,7 @@ fn Directory.pop_stranded(edit self, load: Load<Address>) -> Mail<Address, Messa
 
   edit resident = @residents.get(load.address) else fail StaleTicket {}
   mail = try resident.entity.pop_stranded(load.number)
+  prove if mail.caller is some(caller) { @chains.stack(caller.chain).top == :posted(load.address) }
   @chains = proof_only(@chains.with_call(mail.caller, :in_hand))
   mail
 }
@@ -450,6 +487,9 @@ fn Directory.post(edit self, to: Address, take mail: Mail<Address, Message>) {
   claim identical(@chains, (old @chains).with_call(mail.caller, :posted(to)))
   claim every address: Address { @status(address) == (old self).status(address) }
   claim @has_one_more_than(old self, to, mail.message, mail.place())
+  claim if mail.caller is some(caller) and holder_of(old @residents, to) == caller.chain {
+    not @is_jammed()
+  }
 
   edit resident = @residents.get_or_insert_by(to, () => Resident {})
   @chains = proof_only(@chains.with_call(mail.caller, :posted(to)))
@@ -465,6 +505,7 @@ fn Directory.hand_back(edit self, to: Address, take mail: Mail<Address, Message>
   claim @mailbox_size(to) == (old self).mailbox_size(to)
   claim every address: Address { @status(address) == (old self).status(address) }
   claim @has_one_more_than(old self, to, mail.message, :handed_back(reason))
+  claim mail.caller is none or not @is_jammed()
 
   Mail { message: returned, caller } = take mail
   @undelivered.push_back(Undelivered { to, message: returned, reason })
@@ -480,7 +521,10 @@ fn Directory.end_call(edit self, caller: Caller<Address>, end: CallEnd) {
   claim identical(@chains, (old @chains).with_call(caller, :call_ended))
   claim every address: Address { @status(address) == (old self).status(address) }
   claim @has_same_mail_as(old self)
+  claim not @is_jammed()
 
+  prove share_of(@residents, caller.address, caller.chain).waiting.last()?.id == caller.id
+  prove @residents.get(caller.address) is some(found) and found.entity.is_waiting_in(caller.id)
   edit resident = @residents.get(caller.address) else panic("an entity with an open call is loaded")
   resident.entity.end_call(caller.id, end)
   @chains = proof_only(@chains.with_call(caller, :call_ended))
@@ -498,9 +542,50 @@ fn rebook<Address: Key + Copy + Owned, Message: Owned>(
   proved require agenda.has_booking(address, resident.booking)
   proved require resident.booking is not :ready or resident.entity.due(options) is :now
   proved require agenda.alarm_count() < 1 << 32
+  proved require places.limit is none
+    or resident.entity.is_asleep()
+    or places.standing(address) is :holding(_)
 
   agenda.book(address, edit resident.booking, resident.entity.due(options))
   note_stage(edit places, address, resident.entity)
+}
+
+// The entity has just been given the order. If that unloads it, any mail waits for a place again.
+fn note_order<Address: Key + Copy + Owned, Message: Owned>(
+  edit places: Places<Address>,
+  address: Address,
+  entity: Entity<Address, Message>,
+  order: Order<Address, Message>,
+) {
+  proved require (order is :unload(_)) == entity.is_asleep() and entity.stage() != :blocked
+  proved require if order is :load(_) {
+    entity.stage() == :loading and places.can_admit(address)
+  } else {
+    places.can_release(address)
+  }
+
+  claim places.has_standings_of(
+    old places,
+    address,
+    if entity.stage() is some(stage) {
+      :holding(stage)
+    } else if entity.mailbox_size() > 0 {
+      :waiting
+    } else {
+      :absent
+    },
+  )
+  claim places.held == old places.held + Int(order is :load(_)) - Int(order is :unload(_))
+  claim places.limit == old places.limit and not places.is_jammed()
+
+  match order {
+    :load(_) => places.admit(address)
+    :unload(_) => {
+      places.release(address)
+      if entity.mailbox_size() > 0 { places.wait(address, entity.earliest_caller()) }
+    }
+    else => note_stage(edit places, address, entity)
+  }
 }
 
 // It's inline, so that a directory with no limit pays for just the one test.
@@ -543,6 +628,20 @@ spec fn alarms_booked<Address: Key + Owned, Message: Owned>(
   residents: Map<Address, Resident<Address, Message>>,
 ) -> Int {
   residents.entry_list().count(entry => entry.value.booking is :alarm(_))
+}
+
+spec fn places_taken<Address: Key + Owned, Message: Owned>(
+  residents: Map<Address, Resident<Address, Message>>,
+) -> Int {
+  residents.entry_list().count(entry => not entry.value.entity.is_asleep())
+}
+
+spec fn standing_of<Address: Key + Owned, Message: Owned>(
+  residents: Map<Address, Resident<Address, Message>>,
+  address: Address,
+) -> Standing {
+  resident = residents.get(address) else return :absent
+  if resident.entity.stage() is some(stage) { :holding(stage) } else { :waiting }
 }
 
 spec fn is_booked_on_time<Address: Key + Owned, Message: Owned>(
@@ -648,22 +747,33 @@ internal spec fn Directory.would_deadlock(self, to: Address, chain: Chain?) -> B
 
 // Whether every place is held by an entity with an open turn, and only the caller's can go on.
 internal spec fn Directory.would_jam(self, caller: Address) -> Bool {
+  opaque
   @options.loaded_limit == @places_held() and every address: Address {
-    address == caller or stage_of(@residents, address) is none | some(:blocked)
+    if address != caller and @residents.get(address) is some(resident) {
+      resident.entity.is_asleep() or resident.entity.is_held_up()
+    }
   }
 }
 
-spec fn stage_of<Address: Key + Owned, Message: Owned>(
-  residents: Map<Address, Resident<Address, Message>>,
-  address: Address,
-) -> Stage? {
-  (try residents.get(address)).entity.stage()
+internal spec fn Directory.is_jammed(self) -> Bool { @places.is_jammed() }
+
+// Whether more entities are waiting for a place than there are free ones.
+spec fn Directory.is_short_of_places(self) -> Bool {
+  @options.loaded_limit is some(limit) and @waiting_for_place() > limit - @places_held()
 }
 
-// Where new mail goes. `chain` is its caller's, if it's a call.
-internal spec fn Directory.place_for(self, to: Address, chain: Chain?) -> Place {
+// Where new mail goes.
+internal spec fn Directory.place_for(self, to: Address, caller: Caller<Address>?) -> Place {
+  chain = caller?.chain
   if chain is not none and @status(to).holder == chain { return :mailbox(chain) }
   if @would_deadlock(to, chain) { return :handed_back(:deadlock) }
-  is_full = @options.mailbox_limit is some(limit) and @mailbox_size(to) >= limit
-  if is_full { :handed_back(:mailbox_full) } else { :mailbox(chain) }
+  if @options.mailbox_limit is some(limit) and @mailbox_size(to) >= limit {
+    return :handed_back(:mailbox_full)
+  }
+
+  if caller is some(turn) and @would_jam(turn.address) {
+    :handed_back(:no_room)
+  } else {
+    :mailbox(chain)
+  }
 }

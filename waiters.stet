@@ -11,14 +11,24 @@ internal type Waiters<Address: Key + Copy + Owned> {
   // How many places in a row have gone to calls while others waited.
   streak: Int = 0,
 }
+  claim every address: Address {
+    @called.rank(address) is none or @others.rank(address) is none
+  }
 
-internal fn Waiters.new() -> Waiters<Address> { Waiters {} }
+internal fn Waiters.new() -> Waiters<Address> {
+  claim result.size() == 0 and every address: Address { not result.has(address) }
+
+  Waiters {}
+}
 
 internal fn Waiters.size(self) -> Int { @called.size() + @others.size() }
 
 // `caller` is a chain whose call is waiting for the entity. One that's here already can only move
 // forward.
 internal fn Waiters.add(edit self, address: Address, caller: Chain?) {
+  claim every each: Address { @has(each) == (each == address or (old self).has(each)) }
+  claim @size() == (old self).size() + Int(not (old self).has(address))
+
   earlier = @called.rank(address)
   if caller is some(chain) {
     @others.set(address, none)
@@ -30,6 +40,12 @@ internal fn Waiters.add(edit self, address: Address, caller: Chain?) {
 
 // Calls go first, since each keeps a place or more from being used. But they can't shut others out.
 internal fn Waiters.first(self, limit: LoadedLimit) -> Address? {
+  claim if result is some(first) {
+    @has(first)
+  } else {
+    every address: Address { not @has(address) }
+  }
+
   if @streak >= limit {
     @others.first() else @called.first()
   } else {
@@ -39,8 +55,16 @@ internal fn Waiters.first(self, limit: LoadedLimit) -> Address? {
 
 // The entity has been given a place.
 internal fn Waiters.remove(edit self, address: Address) {
+  claim every each: Address { @has(each) == (each != address and (old self).has(each)) }
+  claim @size() == (old self).size() - Int((old self).has(address))
+
   has_overtaken = @called.rank(address) is not none and @others.size() > 0
   @streak = if has_overtaken { next_number(@streak) } else { 0 }
   @called.set(address, none)
   @others.set(address, none)
+}
+
+internal spec fn Waiters.has(self, address: Address) -> Bool {
+  opaque
+  @called.rank(address) is not none or @others.rank(address) is not none
 }

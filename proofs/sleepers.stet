@@ -14,6 +14,7 @@ internal proof fn nobody_is_awake_at_rest<Address: Key + Copy + Owned, Message: 
   address: Address,
 ) {
   require directory.has_no_call_in_hand() and directory.is_at_rest(now)
+  require not directory.is_jammed()
   decreases directory.lines.length_from(holder_of(directory.residents, address))
   claim not directory.residents.has(address)
 
@@ -32,6 +33,7 @@ proof fn waits_in_line_at_rest<Address: Key + Copy + Owned, Message: Owned>(
   address: Address,
 ) {
   require directory.has_no_call_in_hand() and directory.is_at_rest(now)
+  require not directory.is_jammed()
   require directory.residents.has(address)
   claim holder_of(directory.residents, address) is some(chain)
     and directory.lines.queued_at(chain) is some(to)
@@ -44,6 +46,12 @@ proof fn waits_in_line_at_rest<Address: Key + Copy + Owned, Message: Owned>(
     }
   }
 
+  // An entity could only be waiting for a place if every place were held, by a turn that's blocked.
+  prove every each: Address {
+    standing_of(directory.residents, each) is :absent | :waiting | :holding(:blocked)
+  }
+
+  prove standing_of(directory.residents, address) is not :waiting
   prove holder_of(directory.residents, address) is not none
 
   if holder_of(directory.residents, address) is some(chain) {
@@ -68,7 +76,7 @@ internal proof fn is_empty_at_rest<Address: Key + Copy + Owned, Message: Owned>(
   directory: Directory<Address, Message>,
   now: MonotonicTime,
 ) {
-  require directory.has_no_call_in_hand()
+  require directory.has_no_call_in_hand() and not directory.is_jammed()
   claim if directory.is_at_rest(now) { directory.is_empty() }
 
   if directory.is_at_rest(now) and directory.residents.keys().first() is some(address) {
@@ -90,5 +98,6 @@ internal proof fn mail_is_in_line<Address: Key + Copy + Owned, Message: Owned>(
   address: Address,
 ) {
   require directory.mailbox_size(address) > 0 and not directory.status(address).is_busy()
+  require directory.options.loaded_limit is none or directory.status(address).phase is :awake
   claim directory.orders_ahead_of(address) is some(ahead) and 0 <= ahead < 2 * directory.backlog()
 }
