@@ -52,6 +52,7 @@ pub fn the_limit_is_kept(options: Options, events: [Event]) -> ProofOnly<Bool> {
   var directory = Directory<Int, Int>.new(options)
   spec var in_memory = 0
   for event in events {
+    // The directory's own count is right, and its type keeps that within the limit.
     invariant in_memory == directory.places_held()
     invariant directory.options.loaded_limit == options.loaded_limit
 
@@ -376,8 +377,6 @@ fn apply(edit directory: Directory<Int, Int>, event: Event) -> Order<Int, Int>? 
     } else {
       directory.status(address) == (old directory).status(address)
     }
-  } by {
-    cases event
   }
 
   claim every to: Int {
@@ -398,8 +397,6 @@ fn apply(edit directory: Directory<Int, Int>, event: Event) -> Order<Int, Int>? 
         }
       }
     }
-  } by {
-    cases event
   }
 
   claim every address: Int {
@@ -408,8 +405,6 @@ fn apply(edit directory: Directory<Int, Int>, event: Event) -> Order<Int, Int>? 
         or (directory.orders_ahead_of(address) is some(left)
           and if event is :next_order(_) { 0 <= left < ahead } else { left == ahead })
     }
-  } by {
-    cases event
   }
 
   match event {
