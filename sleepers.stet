@@ -193,13 +193,14 @@ pub fn Directory.next_order(edit self, now: MonotonicTime) -> Order<Address, Mes
     }
   }
 
-  is_for_places = @places.next() is not none and @agenda.gives_way(now)
-  entry: Entry<Address> = if is_for_places {
-    :entity(@places.next() else panic("it was just found"))
+  // Under a limit, the places order loads and early retirements, in turns with the agenda.
+  for_place: Address? = if @places.next() is some(next) and @agenda.gives_way(now) {
+    next
   } else {
-    try @agenda.pop(now)
+    none
   }
 
+  entry: Entry<Address> = if for_place is some(next) { :entity(next) } else { try @agenda.pop(now) }
   :entity(address) = take entry
     else return :hand_back(@undelivered.pop_front() else panic("each hand-back has its message"))
 
@@ -212,7 +213,9 @@ pub fn Directory.next_order(edit self, now: MonotonicTime) -> Order<Address, Mes
   }
 
   edit resident = @residents.get(address) else panic("only residents are given orders")
-  if is_for_places { @agenda.book(address, edit resident.booking, :after_report) }
+
+  // An entity that's retired early still has its alarm.
+  if for_place is not none { @agenda.book(address, edit resident.booking, :after_report) }
   resident.booking = :unbooked
   @tickets_given = next_number(@tickets_given)
   order = resident.entity.give_order(address, @tickets_given, @places.is_leaving(address))
