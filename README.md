@@ -55,6 +55,8 @@ demo/main.stet goes further, with a call that loops back, a reply, and mail that
 | `wait_time(now)` | Says how long you can then sleep, unless a message or a result comes. |
 | `shut_down()` | Retires each entity as soon as its mail is done. Go on until `is_empty()`. |
 | `size()` | Counts the entities that are loaded or have mail. |
+| `places_held()` | Counts those that are loaded or being loaded. |
+| `waiting_for_place()` | Counts those that have mail, and whose load has yet to be ordered. |
 
 | Order | What you do | What you report |
 |-|-|-|
@@ -63,7 +65,7 @@ demo/main.stet goes further, with a call that loops back, a reply, and mail that
 | `:resume(turn, end)` | Go on after the turn's call, which is `:answered` or `:undelivered(reason)`. | The same, with this new ticket |
 | `:save(save)` | Store the instance's state. | `saved(save)` or `save_failed(save, now)` |
 | `:unload(address)` | Drop the instance, before you take another order. | Nothing |
-| `:hand_back(mail)` | Deal with a message that met `:load_failed`, `:deadlock` or `:mailbox_full`. | Nothing |
+| `:hand_back(mail)` | Deal with a message that met `:load_failed`, `:deadlock`, `:mailbox_full` or `:no_room`. | Nothing |
 
 Loads, turns and saves may take as long as they like, and end in any order. A ticket is good for one
 report, so a turn gets a new one when it's resumed. Keep a waiting turn's state under `turn.id`, a
@@ -76,6 +78,35 @@ leave a reply under its `id`.
 | `save_after` | 1m | How long after its first unsaved change an entity is saved, even if it's busy. An open turn ends first. |
 | `retry_after` | 5s | How long after a failed save it's tried again. |
 | `mailbox_limit` | none | The most messages that may wait for one entity. |
+| `loaded_limit` | none | The most entities that may be loaded or being loaded. |
+
+### Limiting what's loaded
+With `Options { loaded_limit: 1000 }` there are 1,000 places. An entity holds one from its load order
+until it's unloaded or the load fails. When all are held, mail for a sleeping entity is still
+accepted, and the entity waits. Those that a call is waiting for go first, but can't shut others out.
+
+To make room, the entity that has been idle longest is saved and unloaded early. If none is idle, one
+that has run the mail that it was loaded for gives way between turns, and waits with the rest of its
+mail. An entity whose save has failed stays until a retry succeeds, so mail may wait while your store
+is down. NOTES.md has the exact rules.
+
+A turn that's waiting on a call keeps its place. So if open turns hold every place, and a call would
+leave no chain able to go on, it's handed back with `:no_room`. A sent message never is.
+
+**To pick a limit,** start from how many instances fit in memory, and then check it against the
+*depth* of your calls: the most entities that one chain needs at once. A cart that calls a stock room
+that calls a supplier has a depth of 3. A call that loops back adds nothing.
+
+| Limit | What happens to calls |
+|-|-|
+| Less than `depth` | The deepest chains always get `:no_room`. |
+| At least `chains * (depth - 1) + 1`, with at most `chains` under way at once | None gets `:no_room`. For 100 chains of depth 3, that's 201. |
+| In between | Some get `:no_room` when many chains run together. |
+
+Any sent message can start a chain, so a burst of them can fill any limit. Either bound how many
+messages that lead to calls you have under way, or be ready for `:no_room`. The limit doesn't bound
+waiting mail either, which takes memory of its own. And if more entities are busy than there are
+places, they take turns, at the cost of a save and a load each time.
 
 ### Your part
 - **Report on every ticket,** even if the work timed out or panicked, since its entity waits till then.
@@ -84,8 +115,8 @@ leave a reply under its `id`.
   `load_failed`, and make sure that an abandoned write can't land on top of a later one.
 - **Say `:changed` if any part of the turn changed the entity,** or that change may never be saved.
 - **Don't retry a hand-back at once.** A mailbox stays full until its entity gets on, a failed load
-  is ordered again with no delay, and a deadlock lasts until your turn ends. A loop that resends
-  would spin meanwhile.
+  is ordered again with no delay, and a deadlock or a lack of room lasts until your chain lets go of
+  an entity. A loop that resends would spin meanwhile.
 - **Keep the time moving.** Saves and unloads fall due only by the times that you pass, so in a long
   run of orders, read the clock again.
 - **Give an address to one directory only,** and don't copy a directory. Tickets and `TurnId`s are
@@ -98,8 +129,10 @@ These hold for any series of calls, with any times and any stale reports (proved
 
 **Instances and turns**
 - An entity is never loaded while it has an instance, or while another load is under way.
-- It's never unloaded with a reported change that hasn't been saved, and never saved or unloaded
-  while it has a running turn, an open call or a save under way.
+- Instances and loads under way never add up to more than `loaded_limit`, and `places_held()` is
+  their number.
+- An entity is never unloaded with a reported change that hasn't been saved, and never saved or
+  unloaded while it has a running turn, an open call or a save under way.
 - It runs one turn at a time, and none while it's loading or being saved. While a turn waits on a
   call, only turns of the same chain run there.
 - A called turn is in its caller's chain, and a sent message starts a new one. `finish` returns the
@@ -112,18 +145,24 @@ These hold for any series of calls, with any times and any stale reports (proved
   is empty, each has come out exactly once, under the address that it was sent to, and no instance
   is left.
 - It's only handed back for a true reason: its entity's load failed, the mailbox was at its limit,
-  or it's a call that would have closed a circle of waiting chains. One that loops back is let in.
+  or it's a call that would have closed a circle of waiting chains or found no room. One that loops
+  back is let in.
+- A call that meets no deadlock or full mailbox, and doesn't loop back, finds no room exactly when
+  every place is held by an entity with an open turn, and none but the caller's can go on.
 
 **Progress**
 - Once `next_order` returns none, mail is waiting only at entities that are loading, being saved or
-  in the middle of a turn. So mail that lands during a save gets an order when the save ends.
-- Later mail can't put off an entity that has mail and isn't busy. Its order comes within twice as
-  many orders as were ready then, counting hand-backs.
+  in the middle of a turn, or that are asleep while every place is held. So an entity whose mail
+  lands during a save gets an order when the save ends.
+- Later mail can't put off an entity that has mail and isn't busy or waiting for a place. Its order
+  comes within twice as many orders as were ready then, counting hand-backs. Under a limit, that
+  order may be to make room.
 - While it has mail, a message runs between any two of its saves, even if they keep failing.
 - `wait_time` is never none while an idle entity is loaded, and an order comes when it says.
 - The directory is never stuck: until it's empty, an order is coming or you owe it a report. In
-  particular, chains never wait for each other in a circle.
-- An entity is loaded only for mail, saved only with a change, and unloaded only with no mail.
+  particular, chains never wait for each other in a circle, and waiting turns never jam every place.
+- An entity is loaded only for mail, and saved only with a change. It's unloaded only with no mail,
+  unless more entities are waiting for a place than there are free ones.
 - No call panics or runs forever, short of running out of memory or of a counter's 2^63 numbers.
 
 The laws are checked with Int addresses and messages. The code is the same for other types, which
@@ -134,14 +173,20 @@ are only tested. The proofs know nothing of your instances and storage, so they 
   `shut_down`. The proofs say that an order is coming, but not how soon.
 - **Whose turn it is.** An entity's mail runs in order, and endless mail doesn't put off a save, an
   unload, a hand-back or the next step of a call chain forever.
+- **Who gets a place, and who makes room.** That covers the rules in NOTES.md on both, that an idle
+  entity isn't unloaded early for nothing, and that endless mail can't keep a place from others.
+- The table for picking a limit.
 - That a resumed turn is told rightly whether its call was answered, and only after any hand-back,
-  and that `size()` is right.
+  and that `size()` and `waiting_for_place()` are right.
 
 Examples cover these, and random runs compare every order with a plain model, amid failures and
-repeated reports. The model doesn't say which of several entities goes first, but each order has to
-come within a limit that later mail can't move.
+repeated reports. The model says who gets a place and who makes room. Otherwise it doesn't say which
+of several entities goes first, but each order has to come within a limit that later mail can't move.
 
 test/millions.stet runs five million entities through a directory, and a million each of loaded
 entities, waiting messages, hand-backs, nested calls and chains waiting in line. With Int addresses,
-each part took about two seconds at most, and the run peaked at about 500 MB. A sleeping entity takes
-no memory, but a directory keeps the room that it needed at its busiest.
+each of those took about two seconds at most, and they peaked at about 500 MB. Under a limit, a
+million entities passed through 1,000 places in two seconds, and a million calls got their places in
+three. Filling a million places and then replacing them all took eight, and the run peaked at about
+1 GB. A sleeping entity with no mail takes no memory, but a directory keeps the room that it needed at
+its busiest.

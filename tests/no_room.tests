@@ -1,4 +1,4 @@
-import sleepers { Options }
+import sleepers { Directory, Options, Turn }
 import ./helpers {
   Rooms, call_and_wake, expect_hand_back, expect_load, expect_nothing, expect_resume, expect_run,
   now, wake,
@@ -60,4 +60,35 @@ test "deadlock and a full mailbox come before no room" {
   b = expect_resume(edit rooms, b, :undelivered(:deadlock))
   rooms.call(b, "X", "ask")
   expect_hand_back(edit rooms, "X", "ask", :mailbox_full)
+}
+
+// Runs chains that each go through `depth` entities of their own, a turn at a time from each.
+fn is_any_handed_back(chains: Int, depth: Int, limit: Int) -> Bool {
+  var directory = Directory<Int, Int>.new(Options { loaded_limit: limit })
+  var running = Deque<(Turn<Int>, Int)>()
+  for chain in 0..chains { directory.send(chain * depth, depth - 1) }
+  loop {
+    match directory.next_order(now()) {
+      some(:load(load)) => directory.loaded(load)
+      some(:run(turn, calls_left)) => running.push_back((turn, calls_left))
+      some(:resume(turn, _)) => running.push_back((turn, 0))
+      some(:hand_back(_)) => return true
+      some(:save(_) | :unload(_)) => {}
+      none => {
+        (turn, calls_left) = running.pop_front() else return false
+        if calls_left > 0 {
+          directory.call(turn, turn.address + 1, calls_left - 1)
+        } else {
+          directory.finish(turn, :unchanged, now())
+        }
+      }
+    }
+  }
+}
+
+test "README.md's limit for a number of chains and a depth is enough, and one less may not be" {
+  chains = each(1..5)
+  depth = each(2..5)
+  expect not is_any_handed_back(chains, depth, chains * (depth - 1) + 1)
+  expect is_any_handed_back(chains, depth, chains * (depth - 1))
 }
