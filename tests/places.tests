@@ -67,6 +67,18 @@ test "endless loads don't put off a turn or a save" {
   expect kinds == Set.of(["load", "run", "save"])
 }
 
+test "many saves that fall due together don't put off a load" {
+  var rooms = Rooms.new(Options { loaded_limit: 100 })
+  for i in 0..50 {
+    rooms.finish(wake(edit rooms, "room {i}", "paint"), :changed, now())
+  }
+
+  pass(1m)
+  rooms.send("A", "look")
+  orders = List.filled_by(2, _ => rooms.next_order(now()))
+  expect orders.any(order => order is some(:load(_)))
+}
+
 // Returns whom the next few places go to. Each load fails, so that its place is free again.
 fn next_loads(edit rooms: Rooms, count: Int) -> List<Text> {
   var addresses = List<Text>()
@@ -85,9 +97,10 @@ test "places go to calls first, and to the chain that began to run earliest" {
   var rooms = Rooms.new(Options { loaded_limit: 4 })
   turns = ["A", "B", "C"].map(address => wake(edit rooms, address, "start"))
   for address in ["D", "Y", "E"] { rooms.send(address, "look") }
-  rooms.call(turns[2], "X", "ask")
+  (first, last) = each((2, 0), (0, 2))
+  rooms.call(turns[first], "X", "ask")
   rooms.call(turns[1], "Y", "ask")
-  rooms.call(turns[0], "X", "ask")
+  rooms.call(turns[last], "X", "ask")
   rooms.send("X", "look")
   expect next_loads(edit rooms, 4) == ["X", "Y", "D", "E"]
 }
