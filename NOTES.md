@@ -1,17 +1,15 @@
 # Notes
 
 ## Open questions
-These are about `loaded_limit`. Each has the answer that the package gives today.
+These are about pins. Each has the answer that the package gives today.
 
-- **Is an entity idle while an ordinary save is under way?** Yes, so it can be chosen to make room,
-  and that save then counts as its last. Passing it over would be quicker with a slow store, but
-  would unload an entity that was used more recently.
-- **When is an entity chosen to make room?** As soon as the need comes up, and not when its order is
-  taken. So mail that comes between the two is "later mail", and doesn't keep it in.
-- **If several are being saved to make room, and fewer places are needed now, which stay?** Those
-  whose saves end last, so that nobody waits for a slow save while a saved entity sits there.
-- **Does a failed save protect an entity if it wasn't a save to make room?** Yes. Retiring it early
-  would mean asking the store again before `retry_after`.
+- **What if pins leave no place that could ever be freed?** With a limit of 2 and two pinned entities
+  loaded, mail for a third would wait forever, as would a call from the only unpinned one. The ticket
+  says that a pinned entity stays loaded, but rule 6 outranks it. So then, and only then, one pinned
+  entity gives way (see "With pins"). Handing the mail back would keep the pin, but would refuse
+  sends and calls that are delivered today.
+- **Does a pin call off a save to make room that has yet to be ordered?** Yes. The entity is no longer
+  making room, so its changes are saved at their usual time.
 
 ## Rules that must always hold
 1. An entity never has two live instances.
@@ -21,12 +19,14 @@ These are about `loaded_limit`. Each has the answer that the package gives today
    entity is being saved, or its entity is unloaded to make room.
 5. An entity runs one turn at a time, and only the chain that it's waiting on may reenter it.
 6. Nothing waits forever: if the caller carries out its orders, all mail is dealt with and every
-   idle entity leaves memory. No order is put off without end by those that come after it. So long
-   as turns end and the store answers and saves, no mail waits for a place forever, whatever other
-   mail comes.
+   idle entity that isn't pinned leaves memory. No order is put off without end by those that come
+   after it. So long as turns end and the store answers and saves, no mail waits for a place forever,
+   whatever other mail comes and whatever is pinned.
 7. A ticket is good for one report, so a late or repeated one never runs a message twice.
 8. No series of calls makes the package panic, which would lose its mail and unsaved changes.
 9. There are never more instances and loads under way, taken together, than `loaded_limit`.
+10. A pin never puts off a save that's due.
+11. While nothing has been pinned, pins have no effect on any order.
 
 ## Other rules
 - An entity's mail runs in the order that it arrived, even if it's unloaded in between. Entities
@@ -55,9 +55,24 @@ These are about `loaded_limit`. Each has the answer that the package gives today
   the first of the others.
 - While more entities wait than there are places free or being freed, one is retired early. It's the
   idle one whose last turn was reported finished first, whatever times those reports gave.
+- An entity is idle even while an ordinary save is under way, and that save then counts as its last.
+- An entity is chosen as soon as the need comes up, so mail that comes before its order is taken
+  doesn't keep it in.
+- If several are being saved to make room, and fewer places are needed now, those whose saves end
+  last stay.
 - If none is idle, it's one that's between turns and has run all the mail that it had when its load
   was reported. It keeps its later mail, and begins to wait for a place when it's unloaded.
-- An entity whose save has failed isn't retired early until a retry succeeds.
+- An entity whose save has failed, whatever it was for, isn't retired early until a retry succeeds.
 - An entity is only unloaded early while more are waiting than there are free places.
 - A call is handed back for no room exactly when every place is held by an entity with an open turn,
   and accepting it would leave no chain able to go on. A call that loops back needs no place.
+
+### With pins
+- A pinned entity that goes idle is still saved then, if that's sooner than `save_after`.
+- Pinning an entity that's being retired keeps it in, unless its unload has been ordered. A save under
+  way goes on, and if it was making room, another is chosen.
+- An unpinned entity's idle time, and its rank for making room, go by its last turn.
+- A pinned entity gives way only while an entity is waiting, no place is free, and each is held by a
+  pinned entity or by a turn whose call can't end until a sleeping entity gets a place.
+- One gives way at a time. It's chosen among the pinned ones by the rules above, stays after all if
+  the need passes before its unload is ordered, and keeps its pin.
