@@ -81,14 +81,15 @@ internal fn Entity.post(edit self, take mail: Mail<Address, Message>) {
   if @is_reentry(mail) { @mailbox.push_front(mail) } else { @mailbox.push_back(mail) }
 }
 
-// Under a limit, it's for the places to say when an entity is loaded.
-internal fn Entity.due(self, options: Options) -> Due {
+// Under a limit, it's for the places to say when an entity is loaded. One that's pinned is saved
+// like any other, even for being idle, and only the unload is left out.
+internal fn Entity.due(self, options: Options, is_pinned: Bool) -> Due {
   if @next_step() is none { return :after_report }
   if @is_asleep() and options.loaded_limit is not none { return :after_report }
   if not @mailbox.is_empty() or not @waiting.is_empty() { return :now }
   idle_at = @last_turn_ended + options.idle_after
   match @changes {
-    :saved => :at(idle_at)
+    :saved => if is_pinned { :after_report } else { :at(idle_at) }
     :unsaved(save_at) => :at(min(save_at, idle_at))
     :save_failed(retry_at) => :at(retry_at)
     :overdue | :retry_overdue => :now

@@ -9,6 +9,8 @@ import ./waiters { Waiters }
 internal type Places<Address: Key + Copy + Owned> {
   internal readonly limit: LoadedLimit?,
   internal readonly held: Int = 0,
+  // A pin belongs to the address, whether or not its entity has a place.
+  internal readonly pins: Set<Address> = Set(),
   waiters: Waiters<Address> = Waiters.new(),
   seats: Seats<Address> = Seats.new(),
 }
@@ -113,6 +115,12 @@ internal fn Places.release(edit self, address: Address) {
   @seats.remove(address)
   @seats.make_room(shortage(@waiters, @seats, limit))
 }
+
+internal fn Places.set_pinned(edit self, address: Address, is_pinned: Bool) {
+  if is_pinned { @pins.add(address) } else { @pins.swap_remove(address) }
+}
+
+internal fn Places.unpin_all(edit self) { @pins.clear() }
 
 // How many more entities are waiting than there are free places.
 fn shortage<Address: Key + Copy + Owned>(

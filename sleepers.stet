@@ -35,12 +35,13 @@ pub type StaleTicket = orders.StaleTicket
 
 pub type Directory<Address: Key + Copy + Owned, Message: Owned> {
   internal readonly options: Options,
-  // An entity that's asleep and has no mail isn't here, so it costs nothing.
+  // An entity that's asleep and has no mail isn't here, so it costs nothing but any pin.
   residents: Map<Address, Resident<Address, Message>> = Map(),
   agenda: Agenda<Address> = Agenda.new(),
   undelivered: Deque<Undelivered<Address, Message>> = Deque(),
   lines: Lines<Address> = Lines.new(),
   places: Places<Address>,
+  internal readonly is_shutting_down: Bool = false,
   internal readonly tickets_given: Int = 0,
   chains: ProofOnly<Chains<Address>> = proof_only(Chains.new()),
 }
@@ -64,7 +65,9 @@ pub type Directory<Address: Key + Copy + Owned, Message: Owned> {
   claim every address: Address {
     @agenda.has_booking(address, @residents.get(address)?.booking else :unbooked)
   }
-  claim every address: Address { is_booked_on_time(@residents, address, @options) }
+  claim every address: Address {
+    is_booked_on_time(@residents, address, @options, @places.pins)
+  }
   // So is each message that has to be handed back.
   claim @agenda.hand_back_count() == @undelivered.size
   // A sleeping entity is only here for its mail.
@@ -375,12 +378,24 @@ pub fn Directory.save_failed(edit self, save: Save<Address>, now: MonotonicTime)
   rebook(edit @agenda, edit @places, save.address, edit resident, @options)
 }
 
-// From now on, retires each entity as soon as it has no mail. Mail is still accepted, so that what
-// entities send each other isn't lost. Stop taking work from outside, and go on until `is_empty`.
+// Keeps the entity in memory from whenever it's next loaded, or from now if it is. It's still saved
+// as usual. This loads nothing, and does nothing once a shutdown has begun.
+pub fn Directory.pin(edit self, address: Address) {
+  if not @is_shutting_down { @set_pinned(address, true) }
+}
+
+// Lets the entity be retired again, going by its last turn. One call undoes any number of pins.
+pub fn Directory.unpin(edit self, address: Address) { @set_pinned(address, false) }
+
+// From now on, retires each entity as soon as it has no mail, even if it's pinned. Mail is still
+// accepted, so that what entities send each other isn't lost. Stop taking work from outside, and go
+// on until `is_empty`.
 pub fn Directory.shut_down(edit self) {
   claim every address: Address { @status(address) == (old self).status(address) }
   claim @has_same_mail_as(old self)
 
+  @is_shutting_down = true
+  @places.unpin_all()
   @options.idle_after = 0s
   for address, edit resident in @residents {
     invariant @agenda.alarm_count() == alarms_booked(@residents)
@@ -390,10 +405,14 @@ pub fn Directory.shut_down(edit self) {
     }
 
     invariant every each: Address {
-      is_booked_on_time(@residents, each, if _rest.has(each) { old @options } else { @options })
+      if _rest.has(each) {
+        is_booked_on_time(@residents, each, old @options, old @places.pins)
+      } else {
+        is_booked_on_time(@residents, each, @options, @places.pins)
+      }
     }
 
-    @agenda.book(address, edit resident.booking, resident.entity.due(@options))
+    @agenda.book(address, edit resident.booking, resident.entity.due(@options, is_pinned: false))
   }
 }
 
@@ -417,6 +436,18 @@ pub fn Directory.waiting_for_place(self) -> Int { @residents.size - @places.held
 
 fn Directory.is_full(self, address: Address) -> Bool {
   @residents.get(address) is some(resident) and resident.entity.is_full(@options)
+}
+
+fn Directory.set_pinned(edit self, address: Address, is_pinned: Bool) {
+  if @places.pins.has(address) == is_pinned { return }
+  @places.set_pinned(address, is_pinned)
+  edit resident = @residents.get(address) else return
+
+  // An alarm that's set again goes behind the others for its time, which would put off a save.
+  due = resident.entity.due(@options, is_pinned)
+  if due != resident.entity.due(@options, not is_pinned) {
+    @agenda.book(address, edit resident.booking, due)
+  }
 }
 
 // Makes the running turn wait on a call, which then has to be posted or handed back.
@@ -543,13 +574,18 @@ fn rebook<Address: Key + Copy + Owned, Message: Owned>(
   options: Options,
 ) {
   proved require agenda.has_booking(address, resident.booking)
-  proved require resident.booking is not :ready or resident.entity.due(options) is :now
+  proved require resident.booking is not :ready
+    or resident.entity.due(options, places.pins.has(address)) is :now
   proved require agenda.alarm_count() < 1 << 32
   proved require places.limit is none
     or resident.entity.is_asleep()
     or places.standing(address) is :holding(_)
 
-  agenda.book(address, edit resident.booking, resident.entity.due(options))
+  agenda.book(
+    address,
+    edit resident.booking,
+    resident.entity.due(options, places.pins.has(address)),
+  )
   note_stage(edit places, address, resident.entity)
 }
 
@@ -651,9 +687,10 @@ spec fn is_booked_on_time<Address: Key + Owned, Message: Owned>(
   residents: Map<Address, Resident<Address, Message>>,
   address: Address,
   options: Options,
+  pins: Set<Address>,
 ) -> Bool {
   resident = residents.get(address) else return true
-  booked_for(resident.booking) == resident.entity.due(options)
+  booked_for(resident.booking) == resident.entity.due(options, pins.has(address))
 }
 
 spec fn share_of<Address: Key + Owned, Message: Owned>(

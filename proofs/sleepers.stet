@@ -41,7 +41,7 @@ proof fn waits_in_line_at_rest<Address: Key + Copy + Owned, Message: Owned>(
 
   prove every each: Address {
     if directory.residents.get(each) is some(resident) {
-      resident.entity.due(directory.options) is :after_report
+      resident.entity.due(directory.options, directory.places.pins.has(each)) is :after_report
         and directory.status(each).awaited() is none
     }
   }

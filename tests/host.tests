@@ -80,6 +80,21 @@ pub fn Host.fail_save(edit self, address: Str) -> ignorable Text {
   @take_orders()
 }
 
+pub fn Host.pin(edit self, address: Str) -> ignorable Text {
+  @rooms.pin(address)
+  @take_orders()
+}
+
+pub fn Host.unpin(edit self, address: Str) -> ignorable Text {
+  @rooms.unpin(address)
+  @take_orders()
+}
+
+pub fn Host.shut_down(edit self) -> ignorable Text {
+  @rooms.shut_down()
+  @take_orders()
+}
+
 pub fn Host.wait(edit self, time: Duration) -> ignorable Text {
   @now += time
   @take_orders()
