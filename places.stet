@@ -87,7 +87,7 @@ internal fn Places.admit(edit self, address: Address) {
   @held += 1
   if @limit is none { return }
   @waiters.remove(address)
-  @seats.add(address)
+  @seats.add(address, @pins.has(address))
 }
 
 // Has to follow any change to an entity that holds a place.
@@ -118,9 +118,17 @@ internal fn Places.release(edit self, address: Address) {
 
 internal fn Places.set_pinned(edit self, address: Address, is_pinned: Bool) {
   if is_pinned { @pins.add(address) } else { @pins.swap_remove(address) }
+  limit = @limit else return
+  @seats.set_pinned(address, is_pinned)
+  @seats.make_room(shortage(@waiters, @seats, limit))
 }
 
-internal fn Places.unpin_all(edit self) { @pins.clear() }
+// Room is only made at the end, so that it goes by rank and not by the order of the pins.
+internal fn Places.unpin_all(edit self) {
+  for address in @pins { @seats.set_pinned(address, false) }
+  @pins.clear()
+  if @limit is some(limit) { @seats.make_room(shortage(@waiters, @seats, limit)) }
+}
 
 // How many more entities are waiting than there are free places.
 fn shortage<Address: Key + Copy + Owned>(

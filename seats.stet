@@ -28,6 +28,7 @@ type Seat {
   // The number of its last turn. Turns are numbered as they're reported finished.
   last_turn: Count = 0,
   is_leaving: Bool = false,
+  is_pinned: Bool = false,
 }
 
 // If it could leave before its first mail had run, two entities might swap a place forever.
@@ -35,7 +36,7 @@ fn Seat.can_leave(self) -> Bool { @stage is :saving | :ready | :resting and @fir
 
 // Idle entities go ahead of all those with mail.
 fn Seat.candidate_rank(self) -> Int? {
-  if @is_leaving or not @can_leave() { return none }
+  if @is_leaving or @is_pinned or not @can_leave() { return none }
   if @has_mail { @last_turn } else { Int.min_value() + @last_turn }
 }
 
@@ -91,10 +92,10 @@ internal fn Seats.next_to_leave(self) -> Address? {
   if @seat(address).stage is :resting { address } else { none }
 }
 
-internal fn Seats.add(edit self, address: Address) {
+internal fn Seats.add(edit self, address: Address, is_pinned: Bool) {
   claim @has_stages_of(old self, address, :loading)
 
-  @put(address, Seat {})
+  @put(address, Seat { is_pinned })
 }
 
 internal fn Seats.remove(edit self, address: Address) {
@@ -121,6 +122,14 @@ internal fn Seats.note(edit self, address: Address, stage: Stage, mail: Size) {
 
   seat.is_leaving = was.is_leaving and seat.can_leave()
   @put(address, seat)
+}
+
+// Calls off any early retirement. It does nothing if the entity has no place.
+internal fn Seats.set_pinned(edit self, address: Address, is_pinned: Bool) {
+  claim @has_same_stages_as(old self)
+
+  was = @seats.get(address) else return
+  @put(address, Seat { ..was, is_pinned, is_leaving: false })
 }
 
 // `shortage` is how many more entities are waiting than there are free places. If there's none,
