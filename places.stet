@@ -42,6 +42,7 @@ internal fn Places.next(self) -> Address? {
   }
 
   limit = try @limit
+  if @giving_way() is some(pinned) and @seats.is_resting(pinned) { return pinned }
   @seats.next_to_leave() else if @held < limit { @waiters.first(limit) } else { none }
 }
 
@@ -54,7 +55,7 @@ internal fn Places.is_leaving(self, address: Address) -> Bool {
     }
   }
 
-  @limit is not none and @seats.is_leaving(address)
+  @limit is not none and (@seats.is_leaving(address) or @giving_way() == address)
 }
 
 // Whether every place is held by an entity whose turn can't go on, so that none could ever be
@@ -128,6 +129,27 @@ internal fn Places.unpin_all(edit self) {
   for address in @pins { @seats.set_pinned(address, false) }
   @pins.clear()
   if @limit is some(limit) { @seats.make_room(shortage(@waiters, @seats, limit)) }
+}
+
+// No mail may wait for a place forever, so a pinned entity gives way if no other ever could.
+// `end_of_line` returns the entity that a blocked one is waiting for in the end, if nobody holds
+// it.
+internal fn Places.review_pins(edit self, end_of_line: fn(Address) -> Address?) {
+  is_needed = @may_need_pinned_place()
+    and @seats.are_pinned_or_stuck(
+      address => end_of_line(address) is some(end) and @waiters.is_called(end)
+    )
+
+  @seats.choose_reserve(is_needed)
+}
+
+// Whether an entity is waiting, and every place is held by one that's pinned or blocked.
+fn Places.may_need_pinned_place(self) -> Bool {
+  @seats.movable == 0 and @limit == @held and @waiters.size() > 0
+}
+
+fn Places.giving_way(self) -> Address? {
+  if @may_need_pinned_place() { @seats.giving_way() } else { none }
 }
 
 // How many more entities are waiting than there are free places.

@@ -32,12 +32,27 @@ type Seat {
 }
 
 // If it could leave before its first mail had run, two entities might swap a place forever.
-fn Seat.can_leave(self) -> Bool { @stage is :saving | :ready | :resting and @first_mail == 0 }
+fn Seat.can_leave(self) -> Bool {
+  @stage is :resting or (@stage is :saving | :ready and @first_mail == 0)
+}
+
+// Whether it will get to where it can make room, with no help from another entity.
+fn Seat.is_movable(self) -> Bool { not @is_pinned and @stage is not :blocked }
+
+fn Seat.is_active(self) -> Bool { @stage is not :blocked | :resting }
 
 // Idle entities go ahead of all those with mail.
-fn Seat.candidate_rank(self) -> Int? {
-  if @is_leaving or @is_pinned or not @can_leave() { return none }
+fn Seat.rank(self) -> Int? {
+  if @is_leaving or not @can_leave() { return none }
   if @has_mail { @last_turn } else { Int.min_value() + @last_turn }
+}
+
+fn Seat.candidate_rank(self) -> Int? {
+  if @is_pinned { none } else { @rank() }
+}
+
+fn Seat.reserve_rank(self) -> Int? {
+  if @is_pinned { @rank() } else { none }
 }
 
 // First come those whose order the agenda won't give, and last those that can't be called off.
@@ -56,7 +71,15 @@ internal type Seats<Address: Key + Copy + Owned> {
   candidates: Queue<Address> = Queue.new(),
   // Those that have been chosen, whose places are being freed.
   leaving: Queue<Address> = Queue.new(),
+  // The pinned ones that could be retired if nothing else would free a place, and which was chosen.
+  reserves: Queue<Address> = Queue.new(),
+  chosen_reserve: Address? = none,
   internal readonly blocked: Int = 0,
+  internal readonly movable: Int = 0,
+  active: Int = 0,
+  // How many seats, from the last one back, are known to be pinned or stuck. One that's stuck stays
+  // so until a place is given.
+  known_held: Count = 0,
   turns_ended: Count = 0,
 }
   claim every address: Address {
@@ -89,13 +112,18 @@ internal fn Seats.next_to_leave(self) -> Address? {
   claim if result is some(address) { @is_leaving(address) and @stage(address) == :resting }
 
   address = try @leaving.first()
-  if @seat(address).stage is :resting { address } else { none }
+  if @is_resting(address) { address } else { none }
+}
+
+internal fn Seats.is_resting(self, address: Address) -> Bool {
+  @seats.get(address)?.stage == :resting
 }
 
 internal fn Seats.add(edit self, address: Address, is_pinned: Bool) {
   claim @has_stages_of(old self, address, :loading)
 
   @put(address, Seat { is_pinned })
+  @known_held = 0
 }
 
 internal fn Seats.remove(edit self, address: Address) {
@@ -130,6 +158,33 @@ internal fn Seats.set_pinned(edit self, address: Address, is_pinned: Bool) {
 
   was = @seats.get(address) else return
   @put(address, Seat { ..was, is_pinned, is_leaving: false })
+  if not is_pinned { @known_held = 0 }
+}
+
+// Whether every entity that isn't pinned is stuck: its call can't end until a place is given.
+internal fn Seats.are_pinned_or_stuck(edit self, is_stuck: fn(Address) -> Bool) -> Bool {
+  proved require @movable == 0
+
+  if @blocked == 0 or @active == 0 { return true }
+  while @known_held < @seats.size {
+    decreases @seats.size - @known_held
+
+    at = @seats.size - 1 - @known_held
+    if not @seats.value_at(at).is_pinned and not is_stuck(@seats.key_at(at)) { return false }
+    @known_held += 1
+  }
+
+  true
+}
+
+// The entity that was chosen keeps to it, unless it can no longer leave or isn't needed.
+internal fn Seats.choose_reserve(edit self, is_needed: Bool) {
+  @chosen_reserve = if is_needed { @giving_way() else @reserves.first() } else { none }
+}
+
+internal fn Seats.giving_way(self) -> Address? {
+  address = try @chosen_reserve
+  if @reserves.rank(address) is none { none } else { address }
 }
 
 // `shortage` is how many more entities are waiting than there are free places. If there's none,
@@ -166,7 +221,10 @@ fn Seats.put(edit self, address: Address, seat: Seat?) {
 
   was = if seat is some(now) { @seats.put(address, now) } else { @seats.swap_remove(address) }
   @blocked += Int(seat?.stage == :blocked) - Int(was?.stage == :blocked)
+  @movable += Int(seat?.is_movable() == true) - Int(was?.is_movable() == true)
+  @active += Int(seat?.is_active() == true) - Int(was?.is_active() == true)
   @candidates.set(address, seat?.candidate_rank())
+  @reserves.set(address, seat?.reserve_rank())
   @leaving.set(address, seat?.leaving_rank())
 }
 

@@ -109,6 +109,7 @@ pub fn Directory.send(edit self, to: Address, take message: Message) {
 
   mail = Mail<Address, Message> { message, caller: none }
   if @is_full(to) { @hand_back(to, mail, :mailbox_full) } else { @post(to, mail) }
+  @review_pins()
 }
 
 // Accepts a message from a running turn, which then waits until an order resumes it with a new
@@ -144,6 +145,8 @@ pub fn Directory.call(edit self, turn: Turn<Address>, to: Address, take message:
     @lines.join(turn.chain, to)
     @post(to, mail)
   }
+
+  @review_pins()
 }
 
 // Returns the next thing to do, or none if there's nothing for now.
@@ -237,6 +240,7 @@ pub fn Directory.next_order(edit self, now: MonotonicTime) -> Order<Address, Mes
     _ = @residents.swap_remove(address)
   }
 
+  @review_pins()
   order
 }
 
@@ -277,6 +281,7 @@ pub fn Directory.loaded(edit self, load: Load<Address>) fails StaleTicket {
   edit resident = @residents.get(load.address) else fail StaleTicket {}
   resident.entity.loaded(load.number)
   rebook(edit @agenda, edit @places, load.address, edit resident, @options)
+  @review_pins()
 }
 
 // Reports that no instance was made. The entity's mail is handed back, and its next message starts
@@ -309,6 +314,7 @@ pub fn Directory.load_failed(edit self, load: Load<Address>) fails StaleTicket {
   prove @has_stranded_mail_of(old self, load.address)
   @places.release(load.address)
   _ = @residents.swap_remove(load.address)
+  @review_pins()
 }
 
 // Reports that a turn has ended. `outcome` covers all of it, including what it did before its
@@ -339,6 +345,7 @@ pub fn Directory.finish(
   @chains = proof_only(@chains.after_finish(turn.chain))
   @lines.note_holder(proof_only(turn.address), proof_only(resident.entity.holder()))
   if caller is some(waiting) { @end_call(waiting, :answered) }
+  @review_pins()
   caller
 }
 
@@ -358,6 +365,7 @@ pub fn Directory.saved(edit self, save: Save<Address>) fails StaleTicket {
   edit resident = @residents.get(save.address) else fail StaleTicket {}
   resident.entity.saved(save.number)
   rebook(edit @agenda, edit @places, save.address, edit resident, @options)
+  @review_pins()
 }
 
 // Reports that the state may not be in storage. The entity stays loaded and goes on with its mail,
@@ -376,10 +384,13 @@ pub fn Directory.save_failed(edit self, save: Save<Address>, now: MonotonicTime)
   edit resident = @residents.get(save.address) else fail StaleTicket {}
   resident.entity.save_failed(save.number, now + @options.retry_after)
   rebook(edit @agenda, edit @places, save.address, edit resident, @options)
+  @review_pins()
 }
 
 // Keeps the entity in memory from whenever it's next loaded, or from now if it is. It's still saved
 // as usual. This loads nothing, and does nothing once a shutdown has begun.
+//
+// Under a limit, a pinned entity does give way if mail would otherwise wait for a place forever.
 pub fn Directory.pin(edit self, address: Address) {
   if not @is_shutting_down { @set_pinned(address, true) }
 }
@@ -441,13 +452,21 @@ fn Directory.is_full(self, address: Address) -> Bool {
 fn Directory.set_pinned(edit self, address: Address, is_pinned: Bool) {
   if @places.pins.has(address) == is_pinned { return }
   @places.set_pinned(address, is_pinned)
-  edit resident = @residents.get(address) else return
-
-  // An alarm that's set again goes behind the others for its time, which would put off a save.
-  due = resident.entity.due(@options, is_pinned)
-  if due != resident.entity.due(@options, not is_pinned) {
-    @agenda.book(address, edit resident.booking, due)
+  if edit @residents.get(address) is some(resident) {
+    // An alarm that's set again goes behind the others for its time, which would put off a save.
+    due = resident.entity.due(@options, is_pinned)
+    if due != resident.entity.due(@options, not is_pinned) {
+      @agenda.book(address, edit resident.booking, due)
+    }
   }
+
+  @review_pins()
+}
+
+// Has to end any call that changes the directory, since it goes by what every entity is doing.
+fn Directory.review_pins(edit self) {
+  if @places.limit is none or @places.pins.is_empty() { return }
+  @places.review_pins(address => @lines.end(address, held => holder_of(@residents, held)))
 }
 
 // Makes the running turn wait on a call, which then has to be posted or handed back.

@@ -23,6 +23,8 @@ internal fn Waiters.new() -> Waiters<Address> {
 
 internal fn Waiters.size(self) -> Int { @called.size() + @others.size() }
 
+internal fn Waiters.is_called(self, address: Address) -> Bool { @called.rank(address) is not none }
+
 // `caller` is a chain whose call is waiting for the entity. One that's here already can only move
 // forward.
 internal fn Waiters.add(edit self, address: Address, caller: Chain?) {
@@ -58,7 +60,7 @@ internal fn Waiters.remove(edit self, address: Address) {
   claim every each: Address { @has(each) == (each != address and (old self).has(each)) }
   claim @size() == (old self).size() - Int((old self).has(address))
 
-  has_overtaken = @called.rank(address) is not none and @others.size() > 0
+  has_overtaken = @is_called(address) and @others.size() > 0
   @streak = if has_overtaken { next_number(@streak) } else { 0 }
   @called.set(address, none)
   @others.set(address, none)
