@@ -35,8 +35,9 @@ pub type Model {
   begun: List<Int> = [],
   // The entity of each turn that has finished, in the order of the reports.
   finishes: List<Int> = [],
+  pins: Set<Int> = Set(),
+  is_shutting_down: Bool = false,
   pub returns: List<(Letter, Reason)> = [],
-  pub is_shutting_down: Bool = false,
 }
 
 pub fn Model.new(options: Options, entities: Size) -> Model {
@@ -71,6 +72,7 @@ pub fn Model.owed(self, address: Int) -> (Owed, MonotonicTime)? {
   }
 
   idle_at = body.used_at + if @is_shutting_down { 0s } else { @options.idle_after }
+  if save_at is none and @is_pinned(address) { return none }
   time = save_at else return (:unload, idle_at)
   (:save, if body.failed_at is none { min(time, idle_at) } else { time })
 }
@@ -152,6 +154,27 @@ pub fn Model.finish(edit self, id: Int, outcome: Outcome, now: MonotonicTime) ->
   letter.caller
 }
 
+pub fn Model.pin(edit self, address: Int) {
+  was_pinned = @is_pinned(address)
+  @pins.add(address)
+  if @is_pinned(address) and not was_pinned { @bodies[address].is_leaving = false }
+  @make_room()
+}
+
+pub fn Model.unpin(edit self, address: Int) {
+  if @is_pinned(address) { @bodies[address].is_leaving = false }
+  @pins.swap_remove(address)
+  @make_room()
+}
+
+pub fn Model.shut_down(edit self) {
+  @keep_pinned_in()
+  @is_shutting_down = true
+  @make_room()
+}
+
+pub fn Model.is_pinned(self, address: Int) -> Bool { @pins.has(address) and not @is_shutting_down }
+
 pub fn Model.size(self) -> Int {
   var size = 0
   for address, body in @bodies {
@@ -171,14 +194,49 @@ fn Model.make_room(edit self) {
     if @waiters.size <= free and body.stage is not :saving { body.is_leaving = false }
   }
 
+  if @would_mail_wait_forever() {
+    if @bodies.any(body => body.is_leaving) { return }
+    @bodies[@choose_to_leave(is_pinned: true) else return].is_leaving = true
+    return
+  }
+
+  @keep_pinned_in()
   while @waiters.size > free + @bodies.count(body => body.is_leaving) {
-    @bodies[@choose_to_leave() else return].is_leaving = true
+    @bodies[@choose_to_leave(is_pinned: false) else return].is_leaving = true
   }
 }
 
+fn Model.keep_pinned_in(edit self) {
+  for address in 0..@bodies.size {
+    if @is_pinned(address) { @bodies[address].is_leaving = false }
+  }
+}
+
+// Whether it would if every pinned entity stayed.
+fn Model.would_mail_wait_forever(self) -> Bool {
+  for address, body in @bodies {
+    if body.stage is not :asleep and not @is_pinned(address) and not @needs_place(address) {
+      return false
+    }
+  }
+
+  not @waiters.is_empty() and @options.loaded_limit == @places_held()
+}
+
+// Whether the entity can't be free until one that's asleep has run a call.
+fn Model.needs_place(self, address: Int) -> Bool {
+  @letters.any(
+    letter => letter.caller is some(caller)
+      and @waiters.has(letter.to)
+      and @is_held_up_by(address, caller)
+  )
+}
+
 // If none is idle, the rules allow any. This takes the same one as the package, to stay in step.
-fn Model.choose_to_leave(self) -> Int? {
-  able = List.filled_by(@bodies.size, address => address).filter(address => @can_leave(address))
+fn Model.choose_to_leave(self, is_pinned: Bool) -> Int? {
+  able = List
+    .filled_by(@bodies.size, address => address)
+    .filter(address => @can_leave(address) and @is_pinned(address) == is_pinned)
   idle = able.filter(address => not @has_mail(address))
   choices = if idle.is_empty() { able } else { idle }
   choices.min_by(address => @finishes.find_last_where(finished => finished == address) else -1)

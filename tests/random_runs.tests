@@ -17,6 +17,9 @@ type World {
   directory: Directory<Int, Int>,
   model: Model,
   loaded_limit: Int?,
+  // How often the caller pins or unpins, and how many in four of those are pins.
+  pin_rate: Int,
+  pin_share: Int,
   now: MonotonicTime = MonotonicTime.distant_past() + 1h,
   jobs: List<Job> = [],
   ended_jobs: List<Job> = [],
@@ -35,7 +38,7 @@ type World {
   seen: Set<Text> = Set(),
 }
 
-fn World.new(seed: u64, has_limit: Bool) -> World {
+fn World.new(seed: u64, has_limit: Bool, has_pins: Bool) -> World {
   var rng = random.new(seed)
   entities = 1 + rng.below(10)
   options = Options {
@@ -46,8 +49,11 @@ fn World.new(seed: u64, has_limit: Bool) -> World {
     loaded_limit: if has_limit { 1 + rng.below(entities) } else { none },
   }
 
+  (pin_rate, pin_share) = if has_pins { (1 + rng.below(6), 1 + rng.below(3)) } else { (0, 0) }
   World {
     rng,
+    pin_rate,
+    pin_share,
     directory: Directory.new(options),
     model: Model.new(options, entities),
     loaded_limit: options.loaded_limit,
@@ -126,6 +132,7 @@ fn World.carry_out(edit self, order: Order<Int, Int>) {
     }
     :unload(address) => {
       if @model.has_mail(address) { @expect_place_needed() }
+      if @model.is_pinned(address) { @expect_pinned_place_needed() }
       @expect_owed(address, :unload)
       expect not @has_open_turn(address)
       expect @instances.swap_remove(address) == @storage[address]
@@ -158,6 +165,18 @@ fn World.expect_place_needed(edit self) {
   expect @loaded_limit is some(limit) and waiting > limit - @instances.size
 }
 
+fn World.expect_pinned_place_needed(edit self) {
+  @seen.add(
+    if @instances.all((address, _) => @model.is_pinned(address)) {
+      "all pinned"
+    } else {
+      "pinned or stuck"
+    }
+  )
+  expect @loaded_limit == @instances.size and @model.size() > @instances.size
+  expect @instances.all((address, _) => @model.is_pinned(address) or @has_open_turn(address))
+}
+
 fn address_of(job: Job) -> Int {
   match job {
     :load(load) => load.address
@@ -182,6 +201,17 @@ fn World.write_letter(edit self, caller: Int?) -> Letter {
 fn World.send_letter(edit self) {
   letter = @write_letter(none)
   @directory.send(letter.to, letter.id)
+}
+
+fn World.change_pin(edit self) {
+  address = @rng.below(@storage.size)
+  if @rng.below(4) < @pin_share {
+    @directory.pin(address)
+    @model.pin(address)
+  } else {
+    @directory.unpin(address)
+    @model.unpin(address)
+  }
 }
 
 // If all goes well, the job neither fails nor makes a call.
@@ -247,23 +277,25 @@ fn World.run(edit self, steps: Int) {
   mail_rate = 1 + @rng.below(12)
   @is_resending = @rng.below(2) == 0
   for _ in 0..steps {
-    match @rng.below(90 + mail_rate) {
+    match @rng.below(90 + mail_rate + @pin_rate) {
       0..=39 => _ = @take_order()
       40..=74 => if not @jobs.is_empty() { @end_job(all_goes_well: false) }
       75..=84 => @now += 1s * @rng.below(4)
       85..=89 => if not @ended_jobs.is_empty() { @repeat_report() }
-      else => @send_letter()
+      roll if roll < 90 + mail_rate => @send_letter()
+      else => @change_pin()
     }
   }
 }
 
-// With no more mail and no more failures, everything has to come to rest with nothing lost.
+// With no more mail and no more failures, everything has to come to rest with nothing lost, and
+// with only pinned entities left in memory.
 fn World.settle(edit self) {
   @is_resending = false
-  while not @directory.is_empty() {
+  loop {
     if @take_order() { continue }
     if @jobs.is_empty() {
-      @now += @directory.wait_time(@now) else panic("the directory is stuck")
+      @now += @directory.wait_time(@now) else break
     } else {
       @end_job(all_goes_well: true)
     }
@@ -271,15 +303,17 @@ fn World.settle(edit self) {
 
   expect @arrivals.all(count => count == 1)
   expect @storage == @changes_made
-  expect @instances.is_empty() and @open_turns.is_empty() and @jobs.is_empty()
+  expect @open_turns.is_empty() and @jobs.is_empty()
+  expect @instances.all((address, _) => @model.is_pinned(address))
+  expect @directory.is_empty() == @instances.is_empty()
 }
 
 test "a directory agrees with the model, and loses nothing" (seed: u64, shuts_down: Bool) {
-  var world = World.new(seed, has_limit: each(false, true))
+  var world = World.new(seed, has_limit: each(false, true), has_pins: each(false, true))
   world.run(600)
   if shuts_down {
     world.directory.shut_down()
-    world.model.is_shutting_down = true
+    world.model.shut_down()
     world.patience.clear()  // Every idle entity is now due, which makes a new backlog.
   }
 
@@ -290,8 +324,8 @@ test "a directory agrees with the model, and loses nothing" (seed: u64, shuts_do
 test "such runs reach the hard cases" {
   var seen = Set<Text>()
   for seed in 0..30 {
-    for has_limit in [false, true] {
-      var world = World.new(u64(seed), has_limit)
+    for (has_limit, has_pins) in [(false, false), (true, false), (true, true)] {
+      var world = World.new(u64(seed), has_limit, has_pins)
       world.run(800)
       world.settle()
       seen.add_all(world.seen)
@@ -307,5 +341,7 @@ test "such runs reach the hard cases" {
     "no_room",
     "unload with mail",
     "repeat after a resume",
+    "all pinned",
+    "pinned or stuck",
   ])
 }
