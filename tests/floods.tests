@@ -6,7 +6,9 @@ import sleepers { Directory, Options, Turn }
 // The number is how many more calls deep a turn may go.
 type Message = noise(Int) | probe
 
-test "no mail waits for a place forever, whatever other mail comes" (seed: u64) {
+test "no mail waits for a place forever, whatever other mail comes and whatever is pinned" (
+  seed: u64,
+) {
   var rng = random.new(seed)
   limit = 1 + rng.below(4)
   crowd = limit + rng.below(4)
@@ -14,6 +16,9 @@ test "no mail waits for a place forever, whatever other mail comes" (seed: u64) 
   var directory = Directory<Int, Message>.new(Options { loaded_limit: limit })
   var running = List<(Turn<Int>, Message)>(), probes_run = 0
   for address in 0..crowd { directory.send(address, :noise(3)) }
+
+  // Pins may take none of the places, some or all.
+  for address in 0..each(0..=crowd) { directory.pin(address) }
 
   // One probe is under way at a time, to an entity that nothing else is sent to.
   directory.send(crowd, :probe)

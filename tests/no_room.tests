@@ -63,9 +63,15 @@ test "deadlock and a full mailbox come before no room" {
 }
 
 // Runs chains that each go through `depth` entities of their own, a turn at a time from each.
-fn is_any_handed_back(chains: Int, depth: Int, limit: Int) -> Bool {
+// Pinned entities, which have negative addresses, are loaded first.
+fn is_short_of_room(chains: Int, depth: Int, limit: Int, pins: Int = 0) -> Bool {
   var directory = Directory<Int, Int>.new(Options { loaded_limit: limit })
   var running = Deque<(Turn<Int>, Int)>()
+  for address in -pins..0 {
+    directory.pin(address)
+    directory.send(address, 0)
+  }
+
   for chain in 0..chains { directory.send(chain * depth, depth - 1) }
   loop {
     match directory.next_order(now()) {
@@ -73,6 +79,7 @@ fn is_any_handed_back(chains: Int, depth: Int, limit: Int) -> Bool {
       some(:run(turn, calls_left)) => running.push_back((turn, calls_left))
       some(:resume(turn, _)) => running.push_back((turn, 0))
       some(:hand_back(_)) => return true
+      some(:unload(address)) if address < 0 => return true
       some(:save(_) | :unload(_)) => {}
       none => {
         (turn, calls_left) = running.pop_front() else return false
@@ -89,6 +96,12 @@ fn is_any_handed_back(chains: Int, depth: Int, limit: Int) -> Bool {
 test "README.md's limit for a number of chains and a depth is enough, and one less may not be" {
   chains = each(1..5)
   depth = each(2..5)
-  expect not is_any_handed_back(chains, depth, chains * (depth - 1) + 1)
-  expect is_any_handed_back(chains, depth, chains * (depth - 1))
+  expect not is_short_of_room(chains, depth, chains * (depth - 1) + 1)
+  expect is_short_of_room(chains, depth, chains * (depth - 1))
+}
+
+test "with a place more for each pin, none gives way, and with one less, one may" {
+  (chains, depth, pins) = (each(1..5), each(1..5), each(1..4))
+  expect not is_short_of_room(chains, depth, pins + chains * (depth - 1) + 1, pins)
+  expect is_short_of_room(chains, depth, pins + chains * (depth - 1), pins)
 }
