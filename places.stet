@@ -46,6 +46,11 @@ internal fn Places.next(self) -> Address? {
   @seats.next_to_leave() else if @held < limit { @waiters.first(limit) } else { none }
 }
 
+// It's inline, so that a directory with no pins doesn't hash the address.
+internal inline fn Places.is_pinned(self, address: Address) -> Bool {
+  not @pins.is_empty() and @pins.has(address)
+}
+
 // Whether the entity is being retired early, so that it mustn't start another turn.
 internal fn Places.is_leaving(self, address: Address) -> Bool {
   claim if result {
@@ -88,7 +93,7 @@ internal fn Places.admit(edit self, address: Address) {
   @held += 1
   if @limit is none { return }
   @waiters.remove(address)
-  @seats.add(address, @pins.has(address))
+  @seats.add(address, @is_pinned(address))
 }
 
 // Has to follow any change to an entity that holds a place.
@@ -145,7 +150,7 @@ internal fn Places.review_pins(edit self, end_of_line: fn(Address) -> Address?) 
 
 // Whether an entity is waiting, and every place is held by one that's pinned or blocked.
 fn Places.may_need_pinned_place(self) -> Bool {
-  @seats.movable == 0 and @limit == @held and @waiters.size() > 0
+  @seats.are_pinned_or_blocked() and @limit == @held and @waiters.size() > 0
 }
 
 fn Places.giving_way(self) -> Address? {

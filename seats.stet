@@ -36,11 +36,6 @@ fn Seat.can_leave(self) -> Bool {
   @stage is :resting or (@stage is :saving | :ready and @first_mail == 0)
 }
 
-// Whether it will get to where it can make room, with no help from another entity.
-fn Seat.is_movable(self) -> Bool { not @is_pinned and @stage is not :blocked }
-
-fn Seat.is_active(self) -> Bool { @stage is not :blocked | :resting }
-
 // Idle entities go ahead of all those with mail.
 fn Seat.rank(self) -> Int? {
   if @is_leaving or not @can_leave() { return none }
@@ -49,10 +44,6 @@ fn Seat.rank(self) -> Int? {
 
 fn Seat.candidate_rank(self) -> Int? {
   if @is_pinned { none } else { @rank() }
-}
-
-fn Seat.reserve_rank(self) -> Int? {
-  if @is_pinned { @rank() } else { none }
 }
 
 // First come those whose order the agenda won't give, and last those that can't be called off.
@@ -75,8 +66,8 @@ internal type Seats<Address: Key + Copy + Owned> {
   reserves: Queue<Address> = Queue.new(),
   chosen_reserve: Address? = none,
   internal readonly blocked: Int = 0,
-  internal readonly movable: Int = 0,
-  active: Int = 0,
+  pinned_unblocked: Int = 0,
+  pinned_resting: Int = 0,
   // How many seats, from the last one back, are known to be pinned or stuck. One that's stuck stays
   // so until a place is given.
   known_held: Count = 0,
@@ -161,11 +152,16 @@ internal fn Seats.set_pinned(edit self, address: Address, is_pinned: Bool) {
   if not is_pinned { @known_held = 0 }
 }
 
+internal fn Seats.are_pinned_or_blocked(self) -> Bool {
+  @blocked + @pinned_unblocked == @seats.size
+}
+
 // Whether every entity that isn't pinned is stuck: its call can't end until a place is given.
 internal fn Seats.are_pinned_or_stuck(edit self, is_stuck: fn(Address) -> Bool) -> Bool {
-  proved require @movable == 0
+  proved require @are_pinned_or_blocked()
 
-  if @blocked == 0 or @active == 0 { return true }
+  // With no call open, or no entity at work that could answer one, there's nothing to search for.
+  if @blocked == 0 or @blocked + @pinned_resting == @seats.size { return true }
   while @known_held < @seats.size {
     decreases @seats.size - @known_held
 
@@ -221,11 +217,19 @@ fn Seats.put(edit self, address: Address, seat: Seat?) {
 
   was = if seat is some(now) { @seats.put(address, now) } else { @seats.swap_remove(address) }
   @blocked += Int(seat?.stage == :blocked) - Int(was?.stage == :blocked)
-  @movable += Int(seat?.is_movable() == true) - Int(was?.is_movable() == true)
-  @active += Int(seat?.is_active() == true) - Int(was?.is_active() == true)
   @candidates.set(address, seat?.candidate_rank())
-  @reserves.set(address, seat?.reserve_rank())
   @leaving.set(address, seat?.leaving_rank())
+  if was is some(before) and before.is_pinned {
+    @pinned_unblocked -= Int(before.stage is not :blocked)
+    @pinned_resting -= Int(before.stage is :resting)
+    if seat?.is_pinned != true { @reserves.set(address, none) }
+  }
+
+  if seat is some(now) and now.is_pinned {
+    @pinned_unblocked += Int(now.stage is not :blocked)
+    @pinned_resting += Int(now.stage is :resting)
+    @reserves.set(address, now.rank())
+  }
 }
 
 // The claims are written in these terms, which are never compiled.

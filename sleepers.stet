@@ -464,9 +464,10 @@ fn Directory.set_pinned(edit self, address: Address, is_pinned: Bool) {
 }
 
 // Has to end any call that changes the directory, since it goes by what every entity is doing.
-fn Directory.review_pins(edit self) {
-  if @places.limit is none or @places.pins.is_empty() { return }
-  @places.review_pins(address => @lines.end(address, held => holder_of(@residents, held)))
+inline fn Directory.review_pins(edit self) {
+  if @places.limit is not none and not @places.pins.is_empty() {
+    @places.review_pins(address => @lines.end(address, held => holder_of(@residents, held)))
+  }
 }
 
 // Makes the running turn wait on a call, which then has to be posted or handed back.
@@ -603,7 +604,7 @@ fn rebook<Address: Key + Copy + Owned, Message: Owned>(
   agenda.book(
     address,
     edit resident.booking,
-    resident.entity.due(options, places.pins.has(address)),
+    resident.entity.due(options, places.is_pinned(address)),
   )
   note_stage(edit places, address, resident.entity)
 }
