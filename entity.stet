@@ -293,6 +293,11 @@ internal fn Entity.finish(
   now: MonotonicTime,
   options: Options,
 ) -> Caller<Address>? fails StaleTicket {
+  claim succeeds == (old self).status().is_running(ticket)
+  claim @status()
+    == if succeeds { (old self).status().after_finish(outcome) } else { (old self).status() }
+  claim identical(@mailbox, old @mailbox) and (succeeds or identical(self, old self))
+
   turn = @take_running(ticket)
   @last_turn_ended = now
   if outcome is :changed and @changes is :saved { @changes = :unsaved(now + options.save_after) }

@@ -1,4 +1,5 @@
 // Keeps the entities that are in memory within the limit, if there is one.
+import ./lines { Lines }
 import ./options { LoadedLimit }
 import ./orders { Chain }
 import ./seats { Seats, Stage }
@@ -13,15 +14,21 @@ internal type Places<Address: Key + Copy + Owned> {
   internal readonly pins: Set<Address> = Set(),
   waiters: Waiters<Address> = Waiters.new(),
   seats: Seats<Address> = Seats.new(),
+  // How many seats, from the newest back, are known to be pinned or stuck.
+  seats_checked: Size = 0,
 }
   claim if @limit is some(limit) { @held == @seats.size() <= limit }
   claim if @limit is some(limit) { @seats.has_made_room(shortage(@waiters, @seats, limit)) }
   claim every address: Address { @seats.stage(address) is none or not @waiters.has(address) }
+  claim every address: Address {
+    @seats.is_pinned(address) == (@seats.stage(address) is not none and @pins.has(address))
+  }
+  claim @limit is not none or @seats.size() == 0
   claim every method { @limit == old @limit }
 
 internal fn Places.new(limit: LoadedLimit?) -> Places<Address> {
   claim result.limit == limit and result.held == 0 and not result.is_jammed()
-  claim result.waiting() == 0
+  claim result.waiting() == 0 and result.pins.is_empty()
   claim every address: Address { result.standing(address) is :absent }
 
   Places { limit }
@@ -46,8 +53,10 @@ internal fn Places.next(self) -> Address? {
   @seats.next_to_leave() else if @held < limit { @waiters.first(limit) } else { none }
 }
 
-// It's inline, so that a directory with no pins doesn't hash the address.
-internal inline fn Places.is_pinned(self, address: Address) -> Bool {
+// A directory with no pins doesn't hash the address.
+internal fn Places.is_pinned(self, address: Address) -> Bool {
+  claim result == @pins.has(address)
+
   not @pins.is_empty() and @pins.has(address)
 }
 
@@ -59,6 +68,8 @@ internal fn Places.is_leaving(self, address: Address) -> Bool {
       else => stage is :saving
     }
   }
+
+  claim if result and @pins.has(address) { @is_full_of_pinned_or_blocked() }
 
   @limit is not none and (@seats.is_leaving(address) or @giving_way() == address)
 }
@@ -93,7 +104,8 @@ internal fn Places.admit(edit self, address: Address) {
   @held += 1
   if @limit is none { return }
   @waiters.remove(address)
-  @seats.add(address, @is_pinned(address))
+  @seats.add(address, @pins.has(address))
+  @seats_checked = 0
 }
 
 // Has to follow any change to an entity that holds a place.
@@ -123,29 +135,75 @@ internal fn Places.release(edit self, address: Address) {
 }
 
 internal fn Places.set_pinned(edit self, address: Address, is_pinned: Bool) {
+  claim @has_same_standings_as(old self)
+  claim every each: Address {
+    @pins.has(each) == if each == address { is_pinned } else { (old @pins).has(each) }
+  }
+
   if is_pinned { @pins.add(address) } else { @pins.swap_remove(address) }
   limit = @limit else return
+  if not is_pinned { @seats_checked = 0 }
   @seats.set_pinned(address, is_pinned)
   @seats.make_room(shortage(@waiters, @seats, limit))
 }
 
 // Room is only made at the end, so that it goes by rank and not by the order of the pins.
 internal fn Places.unpin_all(edit self) {
-  for address in @pins { @seats.set_pinned(address, false) }
+  claim @has_same_standings_as(old self) and @pins.is_empty()
+
+  for address in @pins {
+    invariant @seats.has_same_stages_as(old @seats)
+    invariant every each: Address { not @seats.is_pinned(each) or _rest.has(each) }
+
+    @seats.set_pinned(address, false)
+  }
+
   @pins.clear()
   if @limit is some(limit) { @seats.make_room(shortage(@waiters, @seats, limit)) }
 }
 
 // No mail may wait for a place forever, so a pinned entity gives way if no other ever could.
-// `end_of_line` returns the entity that a blocked one is waiting for in the end, if nobody holds
-// it.
-internal fn Places.review_pins(edit self, end_of_line: fn(Address) -> Address?) {
-  is_needed = @may_need_pinned_place()
-    and @seats.are_pinned_or_stuck(
-      address => end_of_line(address) is some(end) and @waiters.is_called(end)
-    )
+internal fn Places.review_pins(
+  edit self,
+  edit lines: Lines<Address>,
+  holder_of: fn(Address) -> Chain?,
+) {
+  proved require every each: Address { holder_of(each) == lines.holder(each) }
+  claim lines.keeps_calls_of(old lines, none) and lines.has_holders_of(old lines)
+  claim @has_same_standings_as(old self) and not @overlooks_pins()
 
+  is_needed = @may_need_pinned_place() and @are_unpinned_stuck(edit lines, holder_of)
   @seats.choose_reserve(is_needed)
+}
+
+// An entity is stuck if its call can't end until a sleeping one gets a place. It then stays so
+// until a place is given, so each is looked at just once till then.
+fn Places.are_unpinned_stuck(
+  edit self,
+  edit lines: Lines<Address>,
+  holder_of: fn(Address) -> Chain?,
+) -> Bool {
+  proved require every each: Address { holder_of(each) == lines.holder(each) }
+  claim lines.keeps_calls_of(old lines, none) and lines.has_holders_of(old lines)
+  claim identical(self, Places { ..old self, seats_checked: @seats_checked })
+  claim result or not @seats.are_still()
+
+  // With no call open, or no entity at work that could answer one, there's nothing to search for.
+  if @seats.blocked == 0 or @seats.are_still() { return true }
+  while @seats_checked < @seats.size() {
+    decreases @seats.size() - @seats_checked
+    invariant lines.keeps_calls_of(old lines, none) and lines.has_holders_of(old lines)
+
+    address = @seats.nth_last(@seats_checked)
+    if not @pins.has(address) {
+      end = lines.end(address, holder_of) else return false
+      if not @waiters.is_called(end) { return false }
+    }
+
+    @seats_checked += 1
+  }
+
+  true
 }
 
 // Whether an entity is waiting, and every place is held by one that's pinned or blocked.
@@ -193,6 +251,47 @@ internal spec fn Places.is_jammed_but_for(self, last: Address) -> Bool {
   @limit == @held and every address: Address {
     address == last or @standing(address) is :absent | :waiting | :holding(:blocked)
   }
+}
+
+// Whether an entity is waiting, and every place is held by one that's pinned or blocked.
+internal spec fn Places.is_full_of_pinned_or_blocked(self) -> Bool {
+  opaque
+  @limit == @held and @waiting() > 0 and every address: Address {
+    @standing(address) is :absent | :waiting | :holding(:blocked) or @pins.has(address)
+  }
+}
+
+// Whether only a pinned entity could free a place for one that's waiting, and none has been chosen.
+internal spec fn Places.overlooks_pins(self) -> Bool {
+  opaque
+
+  claim if result { @limit is not none and not @pins.is_empty() }
+
+  not @pins.is_empty()
+    and @may_need_pinned_place()
+    and @seats.are_still()
+    and @seats.overlooks_reserves()
+}
+
+// If nothing is at work and no order is due for a place, then pins aren't what's in the way.
+internal proof fn pins_never_jam<Address: Key + Copy + Owned>(
+  places: Places<Address>,
+  waiter: Address,
+) {
+  require places.limit is not none and places.next() is none and not places.overlooks_pins()
+  require every address: Address {
+    places.standing(address) is :absent | :waiting | :holding(:blocked)
+      or (places.standing(address) is :holding(:resting) and places.pins.has(address))
+  }
+
+  claim places.standing(waiter) is not :waiting or places.is_jammed()
+}
+
+internal spec fn Places.has_same_standings_as(self, other: Places<Address>) -> Bool {
+  @held == other.held
+    and @waiting() == other.waiting()
+    and @is_jammed() == other.is_jammed()
+    and every address: Address { @standing(address) == other.standing(address) }
 }
 
 internal spec fn Places.waiting(self) -> Int { @waiters.size() }

@@ -1,12 +1,12 @@
 // This file is only here for its proofs, and the package's users can't import it. Each law is about
 // any series of calls on a directory, with any times and any tickets, stale or not.
 import ./counters { out_of_numbers }
-import ./entity { Place, Status, calling_chain }
+import ./entity { Entity, Place, Status, calling_chain }
 import ./lines { Lines }
 import ./orders { Chain, Reason }
 import ./sleepers {
   Caller, Directory, Load, Options, Order, Outcome, Save, StaleTicket, Turn, anywhere_counts_all,
-  is_empty_at_rest, mail_is_in_line,
+  is_done_at_rest, mail_is_in_line,
 }
 
 pub type Event =
@@ -18,6 +18,8 @@ pub type Event =
   | finish(Turn<Int>, Outcome, MonotonicTime)
   | saved(Save<Int>)
   | save_failed(Save<Int>, MonotonicTime)
+  | pin(Int)
+  | unpin(Int)
   | shut_down
 
 // Every order for the watched entity is safe to carry out, and no save is needless. `view` is what
@@ -66,7 +68,41 @@ pub fn the_limit_is_kept(options: Options, events: [Event]) -> ProofOnly<Bool> {
   )
 }
 
-// Mail never comes out more often than it went in, and an empty directory has given all of it out.
+// A pinned entity is only unloaded when another is waiting, and every place is held by one that's
+// pinned or can't go on. So with no limit it never is. `is_pinned` is what the caller knows, from
+// nothing but its own calls.
+pub fn a_pinned_entity_stays(options: Options, events: [Event], watched: Int) -> ProofOnly<Bool> {
+  claim result
+
+  var directory = Directory<Int, Int>.new(options)
+  spec var is_pinned = false
+  spec var has_shut_down = false
+  spec var all_needed = true
+  for event in events {
+    invariant all_needed and is_pinned == directory.is_pinned(watched)
+    invariant has_shut_down == directory.is_shutting_down
+    invariant directory.options.loaded_limit == options.loaded_limit
+
+    spec may_leave = not is_pinned
+      or (options.loaded_limit is not none and directory.is_full_of_pinned_or_held_up())
+    order = apply(edit directory, event) catch StaleTicket { .. } { continue }
+    spec all_needed = all_needed and (may_leave or order != :unload(watched))
+    spec has_shut_down = has_shut_down or event is :shut_down
+    spec is_pinned = not has_shut_down and is_pinned_after(event, watched, is_pinned)
+  }
+
+  proof_only(all_needed and is_pinned == directory.is_pinned(watched))
+}
+
+// An entity that has a change to save is due at the same time, whether or not it's pinned.
+pub proof fn a_pin_moves_no_save(entity: Entity<Int, Int>, options: Options) {
+  claim if entity.status().has_unsaved_changes {
+    entity.due(options, is_pinned: true) == entity.due(options, is_pinned: false)
+  }
+}
+
+// Mail never comes out more often than it went in, and a directory that's empty, or would be but
+// for its pins, has given all of it out.
 // Equal messages are counted together, so one that's sent once comes out once.
 pub fn mail_comes_out_once(
   options: Options,
@@ -85,7 +121,10 @@ pub fn mail_comes_out_once(
     if mail_out(order) == (to, message) { given_out += 1 }
   }
 
-  proof_only(given_out <= accepted and (given_out == accepted or not directory.is_empty()))
+  proof_only(
+    given_out <= accepted
+      and (given_out == accepted or not (directory.is_empty() or directory.is_done()))
+  )
 }
 
 // A message is only handed back for a reason that has really come up.
@@ -247,7 +286,8 @@ pub fn every_call_returns(options: Options, events: [Event], now: MonotonicTime)
 }
 
 // Until the directory is empty, an order is coming or the caller owes a report. So no mail is
-// stranded, no turn waits on a call that can't end, and no entity is left in memory.
+// stranded, no turn waits on a call that can't end, and no entity is left in memory. The exception
+// is one that's pinned and has nothing to do, and a shutdown leaves none of those.
 pub fn is_never_stuck(options: Options, events: [Event], now: MonotonicTime) -> ProofOnly<Bool> {
   claim result
 
@@ -259,12 +299,18 @@ pub fn is_never_stuck(options: Options, events: [Event], now: MonotonicTime) -> 
     // Nor could anything move if turns that are waiting held every place.
     invariant not directory.is_jammed()
 
+    // Or if pinned entities held the rest, and none gave way.
+    invariant not directory.overlooks_pins()
+
     _ = apply(edit directory, event) catch StaleTicket { .. } { continue }
   }
 
-  proof is_empty_at_rest(directory, now)
+  proof is_done_at_rest(directory, now)
   proof_only(
     directory.is_empty()
+      or (directory.is_done()
+        and not directory.is_shutting_down
+        and any address: Int { directory.is_pinned(address) })
       or directory.wait_time(now) is not none
       or any address: Int { directory.status(address).awaited() is not none }
   )
@@ -276,7 +322,7 @@ spec fn is_awaited(view: Status, report: Event) -> Bool {
     :loaded(load) | :load_failed(load) => view.phase == :loading(load.number)
     :saved(save) | :save_failed(save, _) => view.phase == :saving(save.number)
     :call(turn, _, _) | :finish(turn, _, _) => view.is_running(turn)
-    :send(_, _) | :next_order(_) | :shut_down => true
+    :send(_, _) | :next_order(_) | :pin(_) | :unpin(_) | :shut_down => true
   }
 }
 
@@ -287,7 +333,15 @@ spec fn after_report(view: Status, report: Event) -> Status {
     :saved(_) => Status { ..view, phase: :awake, has_unsaved_changes: false }
     :call(turn, _, _) => view.after_call(turn.id)
     :finish(_, outcome, _) => view.after_finish(outcome)
-    :send(_, _) | :next_order(_) | :shut_down => view
+    :send(_, _) | :next_order(_) | :pin(_) | :unpin(_) | :shut_down => view
+  }
+}
+
+spec fn is_pinned_after(event: Event, address: Int, was_pinned: Bool) -> Bool {
+  match event {
+    :pin(pinned) if pinned == address => true
+    :unpin(unpinned) if unpinned == address => false
+    else => was_pinned
   }
 }
 
@@ -340,7 +394,7 @@ fn reported_on(event: Event) -> Int? {
     :loaded(load) | :load_failed(load) => load.address
     :saved(save) | :save_failed(save, _) => save.address
     :call(turn, _, _) | :finish(turn, _, _) => turn.address
-    :send(_, _) | :next_order(_) | :shut_down => none
+    :send(_, _) | :next_order(_) | :pin(_) | :unpin(_) | :shut_down => none
   }
 }
 
@@ -349,7 +403,7 @@ fn number_in(event: Event) -> Int? {
     :loaded(load) | :load_failed(load) => load.number
     :saved(save) | :save_failed(save, _) => save.number
     :call(turn, _, _) | :finish(turn, _, _) => turn.number
-    :send(_, _) | :next_order(_) | :shut_down => none
+    :send(_, _) | :next_order(_) | :pin(_) | :unpin(_) | :shut_down => none
   }
 }
 
@@ -360,6 +414,18 @@ fn apply(edit directory: Directory<Int, Int>, event: Event) -> Order<Int, Int>? 
   claim directory.options.mailbox_limit == old directory.options.mailbox_limit
   claim directory.options.loaded_limit == old directory.options.loaded_limit
   claim not directory.is_jammed() or (old directory).is_jammed()
+  claim not directory.overlooks_pins() or (old directory).overlooks_pins()
+  claim directory.is_shutting_down == (old directory.is_shutting_down or event is :shut_down)
+  claim every address: Int {
+    directory.is_pinned(address)
+      == (not directory.is_shutting_down
+        and is_pinned_after(event, address, (old directory).is_pinned(address)))
+  }
+
+  claim if succeeds and result is some(:unload(address)) and (old directory).is_pinned(address) {
+    (old directory).is_full_of_pinned_or_held_up()
+  }
+
   claim directory.places_held()
     == (old directory).places_held() + if succeeds { places_gained(event, result) } else { 0 }
 
@@ -416,6 +482,8 @@ fn apply(edit directory: Directory<Int, Int>, event: Event) -> Order<Int, Int>? 
     :finish(turn, outcome, now) => directory.finish(turn, outcome, now)
     :saved(save) => directory.saved(save)
     :save_failed(save, now) => directory.save_failed(save, now)
+    :pin(address) => directory.pin(address)
+    :unpin(address) => directory.unpin(address)
     :shut_down => directory.shut_down()
   }
 

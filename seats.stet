@@ -68,9 +68,6 @@ internal type Seats<Address: Key + Copy + Owned> {
   internal readonly blocked: Int = 0,
   pinned_unblocked: Int = 0,
   pinned_resting: Int = 0,
-  // How many seats, from the last one back, are known to be pinned or stuck. One that's stuck stays
-  // so until a place is given.
-  known_held: Count = 0,
   turns_ended: Count = 0,
 }
   claim every address: Address {
@@ -79,8 +76,16 @@ internal type Seats<Address: Key + Copy + Owned> {
   claim every address: Address {
     @leaving.rank(address) == @seats.get(address)?.leaving_rank()
   }
-  claim every _, seat in @seats { seat.can_leave() or not seat.is_leaving }
+  claim every address: Address {
+    @reserves.rank(address) == if @is_pinned(address) { @seats.get(address)?.rank() } else { none }
+  }
+  claim every _, seat in @seats { seat.is_sound() }
   claim @blocked == @seats.entry_list().count(entry => entry.value.stage is :blocked)
+  claim @pinned_unblocked == @seats.entry_list()
+    .count(entry => entry.value.is_pinned and entry.value.stage is not :blocked)
+  claim @pinned_resting
+    == @seats.entry_list().count(entry => entry.value.is_pinned and entry.value.stage is :resting)
+  claim every method except [add, remove, set_pinned, put] { @keeps_pins_of(old self, none) }
 
 internal fn Seats.new() -> Seats<Address> {
   claim result.size() == 0 and result.blocked == 0
@@ -93,7 +98,9 @@ internal fn Seats.new() -> Seats<Address> {
 internal fn Seats.size(self) -> Size { @seats.size }
 
 internal fn Seats.is_leaving(self, address: Address) -> Bool {
-  claim if result { @stage(address) is some(:saving | :ready | :resting) }
+  claim if result {
+    @stage(address) is some(:saving | :ready | :resting) and not @is_pinned(address)
+  }
 
   @leaving.rank(address) is not none
 }
@@ -112,13 +119,13 @@ internal fn Seats.is_resting(self, address: Address) -> Bool {
 
 internal fn Seats.add(edit self, address: Address, is_pinned: Bool) {
   claim @has_stages_of(old self, address, :loading)
+  claim @keeps_pins_of(old self, address) and @is_pinned(address) == is_pinned
 
   @put(address, Seat { is_pinned })
-  @known_held = 0
 }
 
 internal fn Seats.remove(edit self, address: Address) {
-  claim @has_stages_of(old self, address, none)
+  claim @has_stages_of(old self, address, none) and @keeps_pins_of(old self, address)
 
   @put(address, none)
 }
@@ -145,40 +152,51 @@ internal fn Seats.note(edit self, address: Address, stage: Stage, mail: Size) {
 
 // Calls off any early retirement. It does nothing if the entity has no place.
 internal fn Seats.set_pinned(edit self, address: Address, is_pinned: Bool) {
-  claim @has_same_stages_as(old self)
+  claim @has_same_stages_as(old self) and @keeps_pins_of(old self, address)
+  claim @is_pinned(address) == (is_pinned and @stage(address) is not none)
 
   was = @seats.get(address) else return
   @put(address, Seat { ..was, is_pinned, is_leaving: false })
-  if not is_pinned { @known_held = 0 }
 }
 
 internal fn Seats.are_pinned_or_blocked(self) -> Bool {
+  claim result == every address: Address {
+    @stage(address) is none | some(:blocked) or @is_pinned(address)
+  }
+
   @blocked + @pinned_unblocked == @seats.size
 }
 
-// Whether every entity that isn't pinned is stuck: its call can't end until a place is given.
-internal fn Seats.are_pinned_or_stuck(edit self, is_stuck: fn(Address) -> Bool) -> Bool {
-  proved require @are_pinned_or_blocked()
-
-  // With no call open, or no entity at work that could answer one, there's nothing to search for.
-  if @blocked == 0 or @blocked + @pinned_resting == @seats.size { return true }
-  while @known_held < @seats.size {
-    decreases @seats.size - @known_held
-
-    at = @seats.size - 1 - @known_held
-    if not @seats.value_at(at).is_pinned and not is_stuck(@seats.key_at(at)) { return false }
-    @known_held += 1
+// Whether every entity is blocked, or is pinned and has nothing to do.
+internal fn Seats.are_still(self) -> Bool {
+  claim result == every address: Address {
+    @stage(address) is none | some(:blocked)
+      or (@stage(address) == :resting and @is_pinned(address))
   }
 
-  true
+  @blocked + @pinned_resting == @seats.size
+}
+
+// Counts back from the newest seat. Only `add` and `remove` change the order.
+internal fn Seats.nth_last(self, n: Int) -> read Address {
+  proved require 0 <= n < @size()
+
+  @seats.key_at(@seats.size - 1 - n)
 }
 
 // The entity that was chosen keeps to it, unless it can no longer leave or isn't needed.
 internal fn Seats.choose_reserve(edit self, is_needed: Bool) {
+  claim identical(self, Seats { ..old self, chosen_reserve: @chosen_reserve })
+  claim not is_needed or not @overlooks_reserves()
+
   @chosen_reserve = if is_needed { @giving_way() else @reserves.first() } else { none }
 }
 
 internal fn Seats.giving_way(self) -> Address? {
+  claim if result is some(address) {
+    @is_pinned(address) and @stage(address) is some(:saving | :ready | :resting)
+  }
+
   address = try @chosen_reserve
   if @reserves.rank(address) is none { none } else { address }
 }
@@ -193,7 +211,7 @@ internal fn Seats.make_room(edit self, shortage: Int) {
       and @leaving.first() is some(address)
       and @seat(address).stage is not :saving {
     decreases @leaving.size()
-    invariant @has_same_stages_as(old self)
+    invariant @has_same_stages_as(old self) and @keeps_pins_of(old self, none)
 
     @put(address, Seat { ..@seat(address), is_leaving: false })
   }
@@ -201,6 +219,7 @@ internal fn Seats.make_room(edit self, shortage: Int) {
   while @leaving.size() < shortage and @candidates.first() is some(address) {
     decreases @candidates.size()
     invariant @has_same_stages_as(old self) and @only_leave_for(shortage)
+    invariant @keeps_pins_of(old self, none)
 
     @put(address, Seat { ..@seat(address), is_leaving: true })
   }
@@ -213,7 +232,7 @@ fn Seats.seat(self, address: Address) -> Seat {
 }
 
 fn Seats.put(edit self, address: Address, seat: Seat?) {
-  proved require if seat is some(now) { now.can_leave() or not now.is_leaving }
+  proved require if seat is some(now) { now.is_sound() }
 
   was = if seat is some(now) { @seats.put(address, now) } else { @seats.swap_remove(address) }
   @blocked += Int(seat?.stage == :blocked) - Int(was?.stage == :blocked)
@@ -235,6 +254,27 @@ fn Seats.put(edit self, address: Address, seat: Seat?) {
 // The claims are written in these terms, which are never compiled.
 
 internal spec fn Seats.stage(self, address: Address) -> Stage? { @seats.get(address)?.stage }
+
+spec fn Seat.is_sound(self) -> Bool { not @is_leaving or (@can_leave() and not @is_pinned) }
+
+internal spec fn Seats.is_pinned(self, address: Address) -> Bool {
+  @seats.get(address) is some(seat) and seat.is_pinned
+}
+
+internal spec fn Seats.keeps_pins_of(self, other: Seats<Address>, except: Address?) -> Bool {
+  every address: Address {
+    except == address or @is_pinned(address) == other.is_pinned(address)
+  }
+}
+
+// Whether a pinned entity could give way, and none is doing so.
+internal spec fn Seats.overlooks_reserves(self) -> Bool {
+  claim result
+    or @giving_way() is not none
+    or every address: Address { @stage(address) != :resting or not @is_pinned(address) }
+
+  @giving_way() is none and @reserves.size() > 0
+}
 
 // Whether the two have the same stages, apart from the one that's given.
 internal spec fn Seats.has_stages_of(

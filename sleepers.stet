@@ -12,7 +12,7 @@ import ./entity { Entity, Mail, Place, Share, Status, calling_chain }
 import ./lines { Lines }
 import ./options as settings
 import ./orders { Chain }
-import ./places { Places, Standing }
+import ./places { Places, Standing, pins_never_jam }
 
 part proofs/sleepers
 
@@ -84,6 +84,12 @@ pub type Directory<Address: Key + Copy + Owned, Message: Owned> {
   claim every address: Address {
     @places.limit is none or @places.standing(address) == standing_of(@residents, address)
   }
+  claim not @is_shutting_down or @places.pins.is_empty()
+  claim every pub method except [pin, unpin, shut_down] {
+    identical(@places.pins, old @places.pins)
+  }
+  claim every pub method except [shut_down] { @is_shutting_down == old @is_shutting_down }
+  claim every pub method { not @overlooks_pins() or (old self).overlooks_pins() }
   claim every pub method { @options.mailbox_limit == old @options.mailbox_limit }
   claim every pub method { @options.loaded_limit == old @options.loaded_limit }
   claim every method except [next_order, load_failed] { @places_held() == (old self).places_held() }
@@ -175,6 +181,10 @@ pub fn Directory.next_order(edit self, now: MonotonicTime) -> Order<Address, Mes
     (old self).mailbox_size(address) == 0 or (old self).is_short_of_places()
   }
 
+  claim if result is some(:unload(address)) and (old self).is_pinned(address) {
+    (old self).is_full_of_pinned_or_held_up()
+  }
+
   claim @places_held()
     == (old self).places_held() + Int(result is some(:load(_))) - Int(result is some(:unload(_)))
 
@@ -218,13 +228,26 @@ pub fn Directory.next_order(edit self, now: MonotonicTime) -> Order<Address, Mes
     @places.can_release(address)
   }
 
+  prove if @is_pinned(address) and @places.is_leaving(address) {
+    (old self).is_full_of_pinned_or_held_up()
+  }
+
+  prove if @is_kept_by_pin(address) { @places.is_leaving(address) }
+  prove if @places.is_leaving(address) and @status(address).phase is :awake {
+    (old self).is_short_of_places()
+  }
+
+  spec other_alarms = alarms_booked(@residents) - Int(@residents[address].booking is :alarm(_))
+
   edit resident = @residents.get(address) else panic("only residents are given orders")
 
   // An entity that's retired early still has its alarm.
   if for_place is not none { @agenda.book(address, edit resident.booking, :after_report) }
   resident.booking = :unbooked
+  prove @agenda.alarm_count() == other_alarms
   @tickets_given = next_number(@tickets_given)
   order = resident.entity.give_order(address, @tickets_given, @places.is_leaving(address))
+  prove if order is :unload(_) and @places.pins.has(address) { @places.is_leaving(address) }
   if order is :run(turn, _) {
     @lines.leave(turn.chain)
     @lines.note_holder(proof_only(address), proof_only(turn.chain))
@@ -240,6 +263,7 @@ pub fn Directory.next_order(edit self, now: MonotonicTime) -> Order<Address, Mes
     _ = @residents.swap_remove(address)
   }
 
+  prove alarms_booked(@residents) == other_alarms
   @review_pins()
   order
 }
@@ -258,9 +282,12 @@ pub fn Directory.wait_time(self, now: MonotonicTime) -> Duration? {
     }
   }
 
-  // An idle entity is never forgotten in memory.
+  // An idle entity is never forgotten in memory, and nor are the changes of one that's pinned.
   claim every address: Address {
-    @status(address).phase is :asleep or @status(address).is_busy() or result is not none
+    @status(address).phase is :asleep
+      or @status(address).is_busy()
+      or result is not none
+      or @is_kept_by_pin(address)
   }
 
   if @places.next() is none { @agenda.wait_time(now) } else { 0s }
@@ -305,6 +332,8 @@ pub fn Directory.load_failed(edit self, load: Load<Address>) fails StaleTicket {
     invariant @has_stranded_mail_of(old self, load.address) and @options == old @options
     invariant was.phase == :loading(load.number) or @has_same_mail_as(old self)
     invariant @chains.has_no_more_in_hand_than(old @chains)
+    invariant was.phase == :loading(load.number) or identical(@places, old @places)
+    invariant identical(@places.pins, old @places.pins)
     invariant @agenda.keeps_line_of(old @agenda)
     invariant @places.held == old @places.held and (not @is_jammed() or (old self).is_jammed())
 
@@ -341,9 +370,15 @@ pub fn Directory.finish(
 
   edit resident = @residents.get(turn.address) else fail StaleTicket {}
   caller = resident.entity.finish(turn, outcome, now, @options)
+  prove share_of(old @residents, turn.address, turn.chain).running is some(ended)
+    and ended.caller == caller
+  prove caller == @chains.stack(turn.chain).last_caller()
   rebook(edit @agenda, edit @places, turn.address, edit resident, @options)
   @chains = proof_only(@chains.after_finish(turn.chain))
   @lines.note_holder(proof_only(turn.address), proof_only(resident.entity.holder()))
+  prove not @places.is_jammed() or caller is not none
+  prove @has_statuses_of(old self, turn.address, was.after_finish(outcome))
+  prove @has_same_mail_as(old self)
   if caller is some(waiting) { @end_call(waiting, :answered) }
   @review_pins()
   caller
@@ -392,18 +427,24 @@ pub fn Directory.save_failed(edit self, save: Save<Address>, now: MonotonicTime)
 //
 // Under a limit, a pinned entity does give way if mail would otherwise wait for a place forever.
 pub fn Directory.pin(edit self, address: Address) {
+  claim @has_pin_set(old self, address, not @is_shutting_down)
+
   if not @is_shutting_down { @set_pinned(address, true) }
 }
 
 // Lets the entity be retired again, going by its last turn. One call undoes any number of pins.
-pub fn Directory.unpin(edit self, address: Address) { @set_pinned(address, false) }
+pub fn Directory.unpin(edit self, address: Address) {
+  claim @has_pin_set(old self, address, false)
+
+  @set_pinned(address, false)
+}
 
 // From now on, retires each entity as soon as it has no mail, even if it's pinned. Mail is still
 // accepted, so that what entities send each other isn't lost. Stop taking work from outside, and go
 // on until `is_empty`.
 pub fn Directory.shut_down(edit self) {
   claim every address: Address { @status(address) == (old self).status(address) }
-  claim @has_same_mail_as(old self)
+  claim @has_same_mail_as(old self) and @is_shutting_down
 
   @is_shutting_down = true
   @places.unpin_all()
@@ -450,6 +491,10 @@ fn Directory.is_full(self, address: Address) -> Bool {
 }
 
 fn Directory.set_pinned(edit self, address: Address, is_pinned: Bool) {
+  proved require not is_pinned or not @is_shutting_down
+  claim @has_pin_set(old self, address, is_pinned)
+  claim not @overlooks_pins() or (old self).overlooks_pins()
+
   if @places.pins.has(address) == is_pinned { return }
   @places.set_pinned(address, is_pinned)
   if edit @residents.get(address) is some(resident) {
@@ -464,9 +509,13 @@ fn Directory.set_pinned(edit self, address: Address, is_pinned: Bool) {
 }
 
 // Has to end any call that changes the directory, since it goes by what every entity is doing.
-inline fn Directory.review_pins(edit self) {
+fn Directory.review_pins(edit self) {
+  claim not @overlooks_pins() and identical(@places.pins, old @places.pins)
+  claim every address: Address { @status(address) == (old self).status(address) }
+  claim @has_same_mail_as(old self)
+
   if @places.limit is not none and not @places.pins.is_empty() {
-    @places.review_pins(address => @lines.end(address, held => holder_of(@residents, held)))
+    @places.review_pins(edit @lines, address => holder_of(@residents, address))
   }
 }
 
@@ -492,6 +541,8 @@ fn Directory.suspend(edit self, turn: Turn<Address>) fails StaleTicket {
 
   claim @is_jammed()
     == if succeeds { (old self).would_jam(turn.address) } else { (old self).is_jammed() }
+
+  claim succeeds or identical(@places, old @places)
 
   prove @would_jam(turn.address) == @places.is_jammed_but_for(turn.address)
   prove not was.is_running(turn)
@@ -600,6 +651,15 @@ fn rebook<Address: Key + Copy + Owned, Message: Owned>(
   proved require places.limit is none
     or resident.entity.is_asleep()
     or places.standing(address) is :holding(_)
+
+  claim identical(resident.entity, old resident.entity) and identical(places.pins, old places.pins)
+  claim agenda.has_booking(address, resident.booking)
+    and agenda.keeps_bookings_of(old agenda, address)
+  claim agenda.keeps_line_of(old agenda)
+    and agenda.hand_back_count() == (old agenda).hand_back_count()
+  claim booked_for(resident.booking) == resident.entity.due(options, places.pins.has(address))
+  claim agenda.alarm_count() - Int(resident.booking is :alarm(_))
+    == (old agenda).alarm_count() - Int(old resident.booking is :alarm(_))
 
   agenda.book(
     address,
@@ -816,6 +876,52 @@ internal spec fn Directory.would_jam(self, caller: Address) -> Bool {
 }
 
 internal spec fn Directory.is_jammed(self) -> Bool { @places.is_jammed() }
+
+internal spec fn Directory.overlooks_pins(self) -> Bool { @places.overlooks_pins() }
+internal spec fn Directory.is_pinned(self, address: Address) -> Bool { @places.pins.has(address) }
+
+// Whether the two differ only in that one pin. If its entity has a change to save, then every order
+// is due just when it was.
+spec fn Directory.has_pin_set(
+  self,
+  other: Directory<Address, Message>,
+  changed: Address,
+  is_pinned: Bool,
+) -> Bool {
+  @has_same_mail_as(other)
+    and (not other.status(changed).has_unsaved_changes or identical(@agenda, other.agenda))
+    and every address: Address {
+      @status(address) == other.status(address)
+        and @is_pinned(address)
+          == if address == changed { is_pinned } else { other.is_pinned(address) }
+    }
+}
+
+// Whether it's pinned and loaded, and has no mail, no open turn and nothing to save.
+internal spec fn Directory.is_kept_by_pin(self, address: Address) -> Bool {
+  @is_pinned(address)
+    and @status(address) == Status { phase: :awake }
+    and @mailbox_size(address) == 0
+}
+
+// Whether the directory would be empty but for its pins.
+internal spec fn Directory.is_done(self) -> Bool {
+  @undelivered.is_empty()
+    and every address: Address { not @residents.has(address) or @is_kept_by_pin(address) }
+}
+
+// Whether an entity is waiting for a place, and each is held by one that's pinned or can't go on.
+internal spec fn Directory.is_full_of_pinned_or_held_up(self) -> Bool {
+  opaque
+
+  claim result == @places.is_full_of_pinned_or_blocked()
+
+  @options.loaded_limit == @places_held() and @waiting_for_place() > 0 and every address: Address {
+    if @residents.get(address) is some(resident) {
+      resident.entity.is_asleep() or resident.entity.is_held_up() or @is_pinned(address)
+    }
+  }
+}
 
 // Whether more entities are waiting for a place than there are free ones.
 spec fn Directory.is_short_of_places(self) -> Bool {

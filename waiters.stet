@@ -68,5 +68,8 @@ internal fn Waiters.remove(edit self, address: Address) {
 
 internal spec fn Waiters.has(self, address: Address) -> Bool {
   opaque
+
+  claim not result or @size() > 0
+
   @called.rank(address) is not none or @others.rank(address) is not none
 }

@@ -6,19 +6,19 @@ internal spec fn Directory.is_at_rest(self, now: MonotonicTime) -> Bool {
   @wait_time(now) is none and every address: Address { @status(address).awaited() is none }
 }
 
-// An entity at rest could only be waiting on a call that's queued at another one, and so on without
-// end. But every line has an end.
+// Unless a pin keeps it, an entity at rest could only be waiting on a call that's queued at another
+// one, and so on without end. But every line has an end.
 internal proof fn nobody_is_awake_at_rest<Address: Key + Copy + Owned, Message: Owned>(
   directory: Directory<Address, Message>,
   now: MonotonicTime,
   address: Address,
 ) {
   require directory.has_no_call_in_hand() and directory.is_at_rest(now)
-  require not directory.is_jammed()
+  require not directory.is_jammed() and not directory.overlooks_pins()
   decreases directory.lines.length_from(holder_of(directory.residents, address))
-  claim not directory.residents.has(address)
+  claim not directory.residents.has(address) or directory.is_kept_by_pin(address)
 
-  if directory.residents.has(address) {
+  if directory.residents.has(address) and not directory.is_kept_by_pin(address) {
     waits_in_line_at_rest(directory, now, address)
     if holder_of(directory.residents, address) is some(chain)
         and directory.lines.queued_at(chain) is some(to) {
@@ -33,11 +33,12 @@ proof fn waits_in_line_at_rest<Address: Key + Copy + Owned, Message: Owned>(
   address: Address,
 ) {
   require directory.has_no_call_in_hand() and directory.is_at_rest(now)
-  require not directory.is_jammed()
-  require directory.residents.has(address)
+  require not directory.is_jammed() and not directory.overlooks_pins()
+  require directory.residents.has(address) and not directory.is_kept_by_pin(address)
   claim holder_of(directory.residents, address) is some(chain)
     and directory.lines.queued_at(chain) is some(to)
     and directory.residents.has(to)
+    and not directory.is_kept_by_pin(to)
 
   prove every each: Address {
     if directory.residents.get(each) is some(resident) {
@@ -49,7 +50,11 @@ proof fn waits_in_line_at_rest<Address: Key + Copy + Owned, Message: Owned>(
   // An entity could only be waiting for a place if every place were held, by a turn that's blocked.
   prove every each: Address {
     standing_of(directory.residents, each) is :absent | :waiting | :holding(:blocked)
+      or (standing_of(directory.residents, each) is :holding(:resting)
+        and directory.is_pinned(each))
   }
+
+  if directory.options.loaded_limit is not none { pins_never_jam(directory.places, address) }
 
   prove standing_of(directory.residents, address) is not :waiting
   prove holder_of(directory.residents, address) is not none
@@ -72,15 +77,26 @@ proof fn waits_in_line_at_rest<Address: Key + Copy + Owned, Message: Owned>(
   }
 }
 
-internal proof fn is_empty_at_rest<Address: Key + Copy + Owned, Message: Owned>(
+internal proof fn is_done_at_rest<Address: Key + Copy + Owned, Message: Owned>(
   directory: Directory<Address, Message>,
   now: MonotonicTime,
 ) {
   require directory.has_no_call_in_hand() and not directory.is_jammed()
-  claim if directory.is_at_rest(now) { directory.is_empty() }
+  require not directory.overlooks_pins()
+  claim if directory.is_at_rest(now) { directory.is_done() }
+  claim if directory.is_at_rest(now)
+      and every address: Address { not directory.is_pinned(address) } {
+    directory.is_empty()
+  }
 
-  if directory.is_at_rest(now) and directory.residents.keys().first() is some(address) {
-    nobody_is_awake_at_rest(directory, now, address)
+  if directory.is_at_rest(now) {
+    prove every address: Address {
+      not directory.residents.has(address) or directory.is_kept_by_pin(address)
+    } by {
+      nobody_is_awake_at_rest(directory, now, address)
+    }
+
+    if directory.residents.keys().first() is some(first) { prove directory.is_pinned(first) }
   }
 }
 
