@@ -53,7 +53,8 @@ demo/main.stet goes further, with a call that loops back, a reply, and mail that
 | `call(turn, to, message)` | Accepts a message from a running turn, which waits until it's resumed. |
 | `next_order(now)` | Returns the next thing to do. After any other call, take orders until it's none. |
 | `wait_time(now)` | Says how long you can then sleep, unless a message or a result comes. |
-| `shut_down()` | Retires each entity as soon as its mail is done. Go on until `is_empty()`. |
+| `pin(address)`, `unpin(address)` | Keeps an entity in memory once it's loaded, or stops doing so. |
+| `shut_down()` | Retires each entity, pinned or not, as soon as its mail is done. Go on until `is_empty()`. |
 | `size()` | Counts the entities that are loaded or have mail. |
 | `places_held()` | Counts those that are loaded or being loaded. |
 | `waiting_for_place()` | Counts those that have mail, and whose load has yet to be ordered. |
@@ -108,6 +109,23 @@ messages that lead to calls you have under way, or be ready for `:no_room`. The 
 waiting mail either, which takes memory of its own. And if more entities are busy than there are
 places, they take turns, at the cost of a save and a load each time.
 
+### Pinning
+A pin is worth using for the few entities that must answer quickly, in two cases. Under a limit, a
+burst of mail for others can unload a busy entity, which then waits at the back of the line. And with
+or without one, an entity that's slow to load may get mail too seldom to stay loaded. If most of your
+entities need one, raise `loaded_limit` or `idle_after` instead.
+
+Once it's loaded, a pinned entity isn't retired for being idle or chosen to make room. It holds a place,
+and it's saved at the usual times. Pinning loads nothing, so send it a message before the rush, or its
+first one will wait for a place like any other. The pin belongs to the address, and lasts until one
+`unpin` or a shutdown. Until then, a loaded entity keeps the directory from being empty.
+
+**Add a place to your limit for each pin,** on top of what the table above gives. No mail may wait
+forever, so if an entity is waiting, and every place is held by a pinned entity or by a turn whose call
+needs a place too, one pinned entity is unloaded after all. It keeps its pin. That happens if you pin
+as many entities as there are places, or if a burst of calls to sleeping entities fills the rest. With
+a limit of at least `pins + chains * (depth - 1) + 1` it never does.
+
 ### Your part
 - **Report on every ticket,** even if the work timed out or panicked, since its entity waits till then.
   A late second report fails with `StaleTicket`, and changes nothing.
@@ -140,10 +158,18 @@ These hold for any series of calls, with any times and any stale reports (proved
 - A report is refused exactly when its ticket isn't for the work that's under way, and no ticket is
   accepted twice. A refused report leaves all mail, turns, loads and saves as they were.
 
+**Pins**
+- With no limit, a pinned entity is never unloaded. Under one, it's only unloaded while an entity is
+  waiting for a place, and each is held by one that's pinned or is waiting on a call.
+- An address is pinned from a `pin` until the next `unpin`, whatever happens to its entity. None is
+  pinned once a shutdown has begun.
+- The time that a save or a retry is set for doesn't depend on a pin, and pinning or unpinning an entity
+  with unsaved changes leaves that save's place in line as it was. A save to make room isn't covered.
+
 **Mail**
 - A message is never delivered or handed back more often than it was accepted. When the directory
   is empty, each has come out exactly once, under the address that it was sent to, and no instance
-  is left.
+  is left. Each has also come out once if only pinned entities with nothing to do are left.
 - It's only handed back for a true reason: its entity's load failed, the mailbox was at its limit,
   or it's a call that would have closed a circle of waiting chains or found no room. One that loops
   back is let in.
@@ -158,9 +184,11 @@ These hold for any series of calls, with any times and any stale reports (proved
   comes within twice as many orders as were ready then, counting hand-backs. Under a limit, that
   order may be to make room.
 - While it has mail, a message runs between any two of its saves, even if they keep failing.
-- `wait_time` is never none while an idle entity is loaded, and an order comes when it says.
-- The directory is never stuck: until it's empty, an order is coming or you owe it a report. In
-  particular, chains never wait for each other in a circle, and waiting turns never jam every place.
+- `wait_time` is never none while an idle entity is loaded, unless that one is pinned and has nothing
+  to save, and an order comes when it says.
+- The directory is never stuck: until it's empty, or has only pinned entities with nothing to do, an
+  order is coming or you owe it a report. In particular, chains never wait for each other in a circle,
+  and waiting turns and pins never jam every place.
 - An entity is loaded only for mail, and saved only with a change. It's unloaded only with no mail,
   unless more entities are waiting for a place than there are free ones.
 - No call panics or runs forever, short of running out of memory or of a counter's 2^63 numbers.
@@ -175,12 +203,14 @@ are only tested. The proofs know nothing of your instances and storage, so they 
   unload, a hand-back or the next step of a call chain forever.
 - **Who gets a place, and who makes room.** That covers the rules in NOTES.md on both, that an idle
   entity isn't unloaded early for nothing, and that endless mail can't keep a place from others.
-- The table for picking a limit.
+- **Exactly when a pinned entity gives way,** and which one. That covers that pins hold while an
+  unpinned entity's call can still end, and that busy pinned entities can't keep a place from others.
+- The table for picking a limit, and the rule for adding pins to it.
 - That a resumed turn is told rightly whether its call was answered, and only after any hand-back,
   and that `size()` and `waiting_for_place()` are right.
 
-Examples cover these, and random runs compare every order with a plain model, amid failures and
-repeated reports. The model says who gets a place and who makes room. Otherwise it doesn't say which
+Examples cover these, and random runs compare every order with a plain model, amid failures, pins
+and repeated reports. The model says who gets a place and who makes room. Otherwise it doesn't say which
 of several entities goes first, but each order has to come within a limit that later mail can't move.
 
 test/millions.stet runs five million entities through a directory, and a million each of loaded
@@ -188,5 +218,5 @@ entities, waiting messages, hand-backs, nested calls and chains waiting in line.
 each of those took about two seconds at most, and they peaked at about 500 MB. Under a limit, a
 million entities passed through 1,000 places in two seconds, and a million calls got their places in
 three. Filling a million places and then replacing them all took eight, and the run peaked at about
-1 GB. A sleeping entity with no mail takes no memory, but a directory keeps the room that it needed at
-its busiest.
+1 GB. A million pinned entities gave way to as many others in about five seconds. A sleeping entity
+with no mail and no pin takes no memory, but a directory keeps the room that it needed at its busiest.
