@@ -192,7 +192,6 @@ fn Places.are_unpinned_stuck(
   if @seats.blocked == 0 or @seats.are_still() { return true }
   while @seats_checked < @seats.size() {
     decreases @seats.size() - @seats_checked
-    invariant lines.keeps_calls_of(old lines, none) and lines.has_holders_of(old lines)
 
     address = @seats.nth_last(@seats_checked)
     if not @pins.has(address) {

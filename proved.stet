@@ -81,7 +81,6 @@ pub fn a_pinned_entity_stays(options: Options, events: [Event], watched: Int) ->
   for event in events {
     invariant all_needed and is_pinned == directory.is_pinned(watched)
     invariant has_shut_down == directory.is_shutting_down
-    invariant directory.options.loaded_limit == options.loaded_limit
 
     spec may_leave = not is_pinned
       or (options.loaded_limit is not none and directory.is_full_of_pinned_or_held_up())

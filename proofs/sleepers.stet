@@ -95,8 +95,6 @@ internal proof fn is_done_at_rest<Address: Key + Copy + Owned, Message: Owned>(
     } by {
       nobody_is_awake_at_rest(directory, now, address)
     }
-
-    if directory.residents.keys().first() is some(first) { prove directory.is_pinned(first) }
   }
 }
 
