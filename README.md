@@ -218,5 +218,6 @@ entities, waiting messages, hand-backs, nested calls and chains waiting in line.
 each of those took about two seconds at most, and they peaked at about 500 MB. Under a limit, a
 million entities passed through 1,000 places in two seconds, and a million calls got their places in
 three. Filling a million places and then replacing them all took eight, and the run peaked at about
-1 GB. A million pinned entities gave way to as many others in about five seconds. A sleeping entity
-with no mail and no pin takes no memory, but a directory keeps the room that it needed at its busiest.
+1 GB. In test/millions_pinned.stet, a million pinned entities gave way to as many others in about five
+seconds. A sleeping entity with no mail and no pin takes no memory, but a directory keeps the room that
+it needed at its busiest.

@@ -2,7 +2,7 @@
 import sleepers { Directory, Options, Order, StaleTicket, Turn }
 
 // A message with a number above 0 makes its entity call the next one, with that number less one.
-type Server {
+pub data Server {
   directory: Directory<Int, Int> = Directory.new(Options { idle_after: 10s }),
   now: MonotonicTime = MonotonicTime.distant_past(),
   // Where mail that's handed back goes, if any is expected.
@@ -12,11 +12,11 @@ type Server {
   peak_size: Int = 0,
 }
 
-fn Server.with_limit(loaded_limit: Int) -> Server {
+pub fn Server.with_limit(loaded_limit: Int) -> Server {
   Server { directory: Directory.new(Options { loaded_limit }) }
 }
 
-fn Server.carry_out_orders(edit self) {
+pub fn Server.carry_out_orders(edit self) {
   while @directory.next_order(@now) is some(order) {
     @peak_size = max(@peak_size, @directory.size())
     match order {
@@ -41,7 +41,7 @@ fn Server.carry_out_orders(edit self) {
   }
 }
 
-fn Server.start_turn(edit self, address: Int) -> Turn<Int> {
+pub fn Server.start_turn(edit self, address: Int) -> Turn<Int> {
   @directory.send(address, 0)
   some(:load(load)) = @directory.next_order(@now) else panic("expected a load")
   @directory.loaded(load)
@@ -55,13 +55,13 @@ fn Server.next_turn(edit self) -> Turn<Int> {
   }
 }
 
-fn Server.stop(edit self) {
+pub fn Server.stop(edit self) {
   @directory.shut_down()
   @carry_out_orders()
   check(@directory.is_empty(), "every entity is unloaded")
 }
 
-fn check(is_true: Bool, what: Str) {
+pub fn check(is_true: Bool, what: Str) {
   if not is_true { panic("expected that {what}") }
 }
 
@@ -204,42 +204,7 @@ fn all_calling(count: Int) {
   check(server.turns == 2 * count, "every call was answered")
 }
 
-// Every place is pinned, and so is each of as many others that then need one.
-fn all_pinned(count: Int) {
-  var server = Server.with_limit(count)
-  for address in 0..2 * count {
-    server.directory.pin(address)
-    server.directory.send(address, 0)
-    server.carry_out_orders()
-  }
-
-  check(server.turns == 2 * count and server.saves == count, "each newcomer took one place")
-  server.stop()
-}
-
-// Every unpinned place has a turn whose call needs a place, but for the first, which is waiting on
-// a pinned entity. So the pins have to hold, while another pinned entity runs as many messages.
-fn all_but_one_stuck(count: Int) {
-  var server = Server.with_limit(count + 2)
-  (slow, busy) = (-1, -2)
-  for address in [slow, busy] { server.directory.pin(address) }
-  server.directory.finish(server.start_turn(busy), :changed, server.now)
-  slow_turn = server.start_turn(slow)
-  turns = List.filled_by(count, address => server.start_turn(address))
-  server.directory.call(turns[0], slow, 0)
-  for turn in turns[1..] { server.directory.call(turn, count + turn.address, 0) }
-  for _ in 0..count {
-    server.directory.send(busy, 0)
-    server.carry_out_orders()
-  }
-
-  check(server.turns == count and server.saves == 0, "the busy entity never gave way")
-  server.directory.finish(slow_turn, :changed, server.now)
-  server.carry_out_orders()
-  check(server.turns == 3 * count, "every call was answered")
-}
-
-fn timed(what: Str, count: Int, work: fn(Int) fails StaleTicket) {
+pub fn timed(what: Str, count: Int, work: fn(Int) fails StaleTicket) {
   start = Clock.monotonic()
   work(count)
   Console.print("{count.with_commas()} {what}: {(Clock.monotonic() - start).ms()} ms")
@@ -256,6 +221,4 @@ fn main() {
   timed("entities passing through 1,000 places", 1_000_000, burst)
   timed("idle entities making room for as many others", 1_000_000, all_replaced)
   timed("calls waiting for a place", 1_000_000, all_calling)
-  timed("pinned entities giving way to as many others", 1_000_000, all_pinned)
-  timed("stuck calls beside a busy pinned entity", 1_000_000, all_but_one_stuck)
 }
