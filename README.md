@@ -143,7 +143,7 @@ a limit of at least `pins + chains * (depth - 1) + 1` it never does.
   fails with `StaleTicket` drops its message.
 
 ## What's proved
-These hold for any series of calls, with any times and any stale reports (proved.stet).
+These hold for any series of method calls, with any times and any stale reports (proved.stet).
 
 **Instances and turns**
 - An entity is never loaded while it has an instance, or while another load is under way.
@@ -159,39 +159,42 @@ These hold for any series of calls, with any times and any stale reports (proved
   accepted twice. A refused report leaves all mail, turns, loads and saves as they were.
 
 **Pins**
-- With no limit, a pinned entity is never unloaded. Under one, it's only unloaded while an entity is
-  waiting for a place, and each is held by one that's pinned or is waiting on a call.
+- With no limit, a pinned entity is never unloaded. Under a limit, it's only unloaded while another
+  needs a place, and every place is held by an entity that's pinned or is waiting on a call.
 - An address is pinned from a `pin` until the next `unpin`, whatever happens to its entity. None is
   pinned once a shutdown has begun.
-- The time that a save or a retry is set for doesn't depend on a pin, and pinning or unpinning an entity
-  with unsaved changes leaves that save's place in line as it was. A save to make room isn't covered.
+- Pinning or unpinning an entity doesn't change when its save or retry is due, or that save's place in
+  line. That leaves out an early save to make room, which a pin can call off.
 
 **Mail**
 - A message is never delivered or handed back more often than it was accepted. When the directory
   is empty, each has come out exactly once, under the address that it was sent to, and no instance
-  is left. Each has also come out once if only pinned entities with nothing to do are left.
-- It's only handed back for a true reason: its entity's load failed, the mailbox was at its limit,
-  or it's a call that would have closed a circle of waiting chains or found no room. One that loops
-  back is let in.
-- A call that meets no deadlock or full mailbox, and doesn't loop back, finds no room exactly when
-  every place is held by an entity with an open turn, and none but the caller's can go on.
+  is left. All mail has come out, too, when only pinned entities with nothing to do remain.
+- A message is only handed back for a true reason: its entity's load failed, the mailbox was at its
+  limit, or it's a call that would have closed a circle of waiting chains or found no room.
+- A call that loops back is always let in. Any other, unless it meets a deadlock or a full mailbox,
+  finds no room exactly when every place is held by an entity with an open turn, and none but the
+  caller can go on.
 
 **Progress**
 - Once `next_order` returns none, mail is waiting only at entities that are loading, being saved or
   in the middle of a turn, or that are asleep while every place is held. So an entity whose mail
   lands during a save gets an order when the save ends.
-- Later mail can't put off an entity that has mail and isn't busy or waiting for a place. Its order
-  comes within twice as many orders as were ready then, counting hand-backs. Under a limit, that
-  order may be to make room.
-- While it has mail, a message runs between any two of its saves, even if they keep failing.
+- Later mail can't put off an entity that has mail, unless it's waiting for a place, a load, a save or
+  the end of a turn. If n orders are in line, counting hand-backs, it gets one of the next 2n. That
+  order may be a save, or an unload to make room.
+- While an entity has mail, a message runs between any two of its saves, even if they keep failing.
 - `wait_time` is never none while an idle entity is loaded, unless that one is pinned and has nothing
   to save, and an order comes when it says.
 - The directory is never stuck: until it's empty, or has only pinned entities with nothing to do, an
   order is coming or you owe it a report. In particular, chains never wait for each other in a circle,
-  and waiting turns and pins never jam every place.
-- An entity is loaded only for mail, and saved only with a change. It's unloaded only with no mail,
-  unless more entities are waiting for a place than there are free ones.
-- No call panics or runs forever, short of running out of memory or of a counter's 2^63 numbers.
+  and waiting turns and pinned entities with nothing to do never jam every place.
+- An entity is loaded only for mail, and saved only with a change. It's only unloaded with mail
+  waiting if more entities need a place than there are free ones.
+- No method panics or runs forever, short of running out of memory or of a counter's 2^63 numbers.
+
+The proofs show that the directory keeps moving, but not that a given entity ever gets a place. That
+busy entities, pinned or not, can't keep it waiting forever is only tested.
 
 The laws are checked with Int addresses and messages. The code is the same for other types, which
 are only tested. The proofs know nothing of your instances and storage, so they rest on "Your part".
