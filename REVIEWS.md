@@ -62,3 +62,67 @@ Each of these follows README.md or NOTES.md, but could hurt a user. I saw each h
   a second.
 - Each rule that README.md calls proved, against its claims. One said too much: that pins never jam
   every place is only proved for when the pinned entities have nothing to do.
+
+## 2027-01-07, a second review, at commit e38948d
+I looked at traffic that never stops, with a moving clock and a store that takes time. I found one more
+bug, in which mail is never delivered. The code hasn't changed since the review above.
+
+### Bug: if pins come and go, mail can wait for a place forever
+The caller pins an entity while it has a request to answer, and unpins it afterwards. The ticket allows
+both "at any time". In these inputs no turn makes a call, every turn finishes `:changed`, every load and
+save succeeds, and all orders are taken after each step.
+
+**1. The smallest case, with one pin at a time.** Set the limit to 2. A and then B run a message. Send
+to C, which orders A's save. Then every 10 ms, take A and B by turns, starting with A:
+1. Pin it, and send it a message.
+2. Report its save, and finish the turn that follows.
+3. Unpin it.
+
+C should be loaded and run. NOTES.md's rule 6 says that so long as turns end and the store saves, no
+mail waits for a place forever, "whatever other mail comes and whatever is pinned". Its first open
+question puts that rule above a pin, and README.md says "No mail may wait forever".
+
+After a million rounds, C hadn't been loaded or handed back, nothing had been unloaded, and each round
+had ordered a save. Without the pins, C is loaded in the first round.
+
+**2. Devices that report once a second.** There are as many devices as places, with their reports spread
+evenly over the second. Each is pinned when a report is sent, and unpinned once it has run all its
+reports. Loads and turns take 1 ms. After 5 s, send one message to a new address.
+
+| Devices | A save takes | Time between reports | Run for | That message's wait, with no pins | With pins | Saves, with no pins | With pins |
+|-|-|-|-|-|-|-|-|
+| 100 | 20 ms | 1 s | 1 hour | 21 ms | never ran | 5,901 | 359,500 |
+| 1,000 | 50 ms | 1 s ± 10 ms, at random | 10 minutes | 51 ms | never ran | 9,023 | 151,174 |
+| 1,000 | 50 ms | 1 s ± 50 ms, at random | 10 minutes | 51 ms | 56 s | 9,023 | 15,351 |
+
+In the first row, only about two of the 100 were pinned at once.
+
+### For the owner to decide
+Each of these follows NOTES.md or README.md, and needs no pins. I saw each happen. Steps take 1 ms
+unless it says otherwise.
+
+1. **One message can unload and reload the whole directory.** With a limit of 1,000, each of 1,000
+   loaded rooms has 200 messages waiting, whose turns finish `:unchanged`. Loads and saves take 20 ms.
+   One message to a sleeping entity then led to 1,001 unloads and 1,001 loads, where two of each would
+   do. If the rooms' turns finish `:changed`, it's four of each.
+2. **A shutdown can make work that's under way 25 times slower.** With no limit, one turn makes 10,000
+   calls to a ledger, which each change it. Loads and saves take 50 ms. That takes 20 s and two saves.
+   If `shut_down` comes just after the send, it takes 510 s and 10,001 saves. A server that's killed
+   when its grace period ends would lose the waiting mail.
+3. **A long job can hold up another chain's call until the job ends.** With a limit of 3, which is what
+   README.md gives for two chains of depth 2, one turn calls 10,000 sleeping entities in a row, with no
+   work in between. A later turn's single call to a sleeping entity waited 30 s, for the whole job. A
+   `send` to that entity waits 2 ms, and so does the call if the limit is 4.
+
+### What else I tried
+- 100,000 random runs of steady traffic with calls, pins that stay put, limits of 1 to 6, full mailboxes,
+  and in half of them a store that fails 30% of saves. In each, a newcomer's turn ended, and a shutdown
+  then emptied the directory. The slowest newcomer took 163 simulated seconds, amid heavy overload.
+- At 50,000 and 200,000: an entity that calls itself that deep, that many callers of one sleeping entity,
+  a line of chains that others join anywhere as it drains, a shutdown while the store is down, and
+  repeated shutdowns. Time grew about in step with size. Limits near powers of two were no slower.
+- 200,000 addresses each of pairs, byte arrays, variants and Texts with a long shared prefix. All gave as
+  many orders as Ints do, in three seconds at most.
+- 21 million orders through 100 places, with moving pins, failed loads and hand-backs. Memory stayed at
+  14 MB.
+- README.md says that a message is any value that you own, but the compiler refuses a `must finish` type.
