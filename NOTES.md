@@ -1,15 +1,7 @@
 # Notes
 
 ## Open questions
-These are about pins. Each has the answer that the package gives today.
-
-- **What if pins leave no place that could ever be freed?** With a limit of 2 and two pinned entities
-  loaded, mail for a third would wait forever, as would a call from the only unpinned one. The ticket
-  says that a pinned entity stays loaded, but rule 6 outranks it. So then, and only then, one pinned
-  entity gives way (see "With pins"). Handing the mail back would keep the pin, but would refuse
-  sends and calls that are delivered today.
-- **Does a pin call off a save to make room that has yet to be ordered?** Yes. The entity is no longer
-  making room, so its changes are saved at their usual time.
+None.
 
 ## Rules that must always hold
 1. An entity never has two live instances.
@@ -21,12 +13,14 @@ These are about pins. Each has the answer that the package gives today.
 6. Nothing waits forever: if the caller carries out its orders, all mail is dealt with and every
    idle entity that isn't pinned leaves memory. No order is put off without end by those that come
    after it. So long as turns end and the store answers and saves, no mail waits for a place forever,
-   whatever other mail comes and whatever is pinned.
+   whatever other mail comes, and whenever addresses are pinned and unpinned. That outranks a pin.
 7. A ticket is good for one report, so a late or repeated one never runs a message twice.
 8. No series of calls makes the package panic, which would lose its mail and unsaved changes.
 9. There are never more instances and loads under way, taken together, than `loaded_limit`.
 10. A pin never puts off a save that's due.
 11. While nothing has been pinned, pins have no effect on any order.
+12. With pins, as without them, a run's computing time grows about in step with its messages, pins and
+    unpins, however large the limit is.
 
 ## Other rules
 - An entity's mail runs in the order that it arrived, even if it's unloaded in between. Entities
@@ -70,7 +64,8 @@ These are about pins. Each has the answer that the package gives today.
 ### With pins
 - A pinned entity that goes idle is still saved then, if that's sooner than `save_after`.
 - Pinning an entity that's being retired keeps it in, unless its unload has been ordered. A save under
-  way goes on, and if it was making room, another is chosen.
+  way goes on, and if it was making room, another is chosen. A save to make room that has yet to be
+  ordered is called off, so the changes are saved at their usual time.
 - An unpinned entity's idle time, and its rank for making room, go by its last turn.
 - A pinned entity gives way only while an entity is waiting, no place is free, and each is held by a
   pinned entity or by a turn whose call can't end until a sleeping entity gets a place.
