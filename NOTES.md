@@ -63,9 +63,11 @@ None.
 
 ### With pins
 - A pinned entity that goes idle is still saved then, if that's sooner than `save_after`.
-- Pinning an entity that's being retired keeps it in, unless its unload has been ordered. A save under
-  way goes on, and if it was making room, another is chosen. A save to make room that has yet to be
-  ordered is called off, so the changes are saved at their usual time.
+- Pinning an entity that's being retired keeps it in, unless its unload has been ordered or the pin is
+  too late (README.md). A save under way goes on, and if it was making room, another is chosen. A save
+  to make room that has yet to be ordered is called off, so the changes are saved at their usual time.
+- An entity whose pin is too late counts as unpinned in the rules on making room and giving way. It
+  still isn't retired for being idle.
 - An unpinned entity's idle time, and its rank for making room, go by its last turn.
 - A pinned entity gives way only while an entity is waiting, no place is free, and each is held by a
   pinned entity or by a turn whose call can't end until a sleeping entity gets a place.

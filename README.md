@@ -120,6 +120,11 @@ and it's saved at the usual times. Pinning loads nothing, so send it a message b
 first one will wait for a place like any other. The pin belongs to the address, and lasts until one
 `unpin` or a shutdown. Until then, a loaded entity keeps the directory from being empty.
 
+**A pin can come too late.** Places are *short* while more entities wait than there are free places. If
+you unpin an entity then, pinning it again doesn't stop it from making room, until places are no longer
+short or it has been unloaded. So pins that come and go can't keep mail waiting, and a first pin is
+never too late.
+
 **Add a place to your limit for each pin,** on top of what the table above gives. No mail may wait
 forever, so if an entity is waiting, and every place is held by a pinned entity or by a turn whose call
 needs a place too, one pinned entity is unloaded after all. It keeps its pin. That happens if you pin

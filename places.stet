@@ -194,7 +194,7 @@ fn Places.are_unpinned_stuck(
     decreases @seats.size() - @seats_checked
 
     address = @seats.nth_last(@seats_checked)
-    if not @pins.has(address) {
+    if not @seats.is_kept(address) {
       end = lines.end(address, holder_of) else return false
       if not @waiters.is_called(end) { return false }
     }
@@ -207,7 +207,7 @@ fn Places.are_unpinned_stuck(
 
 // Whether an entity is waiting, and every place is held by one that's pinned or blocked.
 fn Places.may_need_pinned_place(self) -> Bool {
-  @seats.are_pinned_or_blocked() and @limit == @held and @waiters.size() > 0
+  @seats.are_kept_or_blocked() and @limit == @held and @waiters.size() > 0
 }
 
 fn Places.giving_way(self) -> Address? {

@@ -29,6 +29,16 @@ type Seat {
   last_turn: Count = 0,
   is_leaving: Bool = false,
   is_pinned: Bool = false,
+  // Whether it has been unpinned since places last became short.
+  was_unpinned: Bool = false,
+}
+
+// If any pin held, entities that were pinned by turns could keep every place forever.
+fn Seat.is_kept(self) -> Bool { @is_pinned and not @was_unpinned }
+
+fn Seat.with_pin(self, is_pinned: Bool, was_unpinned: Bool) -> Seat {
+  seat = Seat { ..self, is_pinned, was_unpinned }
+  Seat { ..seat, is_leaving: @is_leaving and not seat.is_kept() }
 }
 
 // If it could leave before its first mail had run, two entities might swap a place forever.
@@ -43,7 +53,7 @@ fn Seat.rank(self) -> Int? {
 }
 
 fn Seat.candidate_rank(self) -> Int? {
-  if @is_pinned { none } else { @rank() }
+  if @is_kept() { none } else { @rank() }
 }
 
 // First come those whose order the agenda won't give, and last those that can't be called off.
@@ -62,12 +72,14 @@ internal type Seats<Address: Key + Copy + Owned> {
   candidates: Queue<Address> = Queue.new(),
   // Those that have been chosen, whose places are being freed.
   leaving: Queue<Address> = Queue.new(),
-  // The pinned ones that could be retired if nothing else would free a place, and which was chosen.
+  // The kept ones that could be retired if nothing else would free a place, and which was chosen.
   reserves: Queue<Address> = Queue.new(),
   chosen_reserve: Address? = none,
+  // Those that a pin would come too late for.
+  unpinned: Set<Address> = Set(),
   internal readonly blocked: Int = 0,
-  pinned_unblocked: Int = 0,
-  pinned_resting: Int = 0,
+  kept_unblocked: Int = 0,
+  kept_resting: Int = 0,
   turns_ended: Count = 0,
 }
   claim every address: Address {
@@ -77,14 +89,15 @@ internal type Seats<Address: Key + Copy + Owned> {
     @leaving.rank(address) == @seats.get(address)?.leaving_rank()
   }
   claim every address: Address {
-    @reserves.rank(address) == if @is_pinned(address) { @seats.get(address)?.rank() } else { none }
+    @reserves.rank(address) == if @is_kept(address) { @seats.get(address)?.rank() } else { none }
   }
+  claim every address: Address { @unpinned.has(address) == @was_unpinned(address) }
   claim every _, seat in @seats { seat.is_sound() }
   claim @blocked == @seats.entry_list().count(entry => entry.value.stage is :blocked)
-  claim @pinned_unblocked == @seats.entry_list()
-    .count(entry => entry.value.is_pinned and entry.value.stage is not :blocked)
-  claim @pinned_resting
-    == @seats.entry_list().count(entry => entry.value.is_pinned and entry.value.stage is :resting)
+  claim @kept_unblocked == @seats.entry_list()
+    .count(entry => entry.value.is_kept() and entry.value.stage is not :blocked)
+  claim @kept_resting
+    == @seats.entry_list().count(entry => entry.value.is_kept() and entry.value.stage is :resting)
   claim every method except [add, remove, set_pinned, put] { @keeps_pins_of(old self, none) }
 
 internal fn Seats.new() -> Seats<Address> {
@@ -99,7 +112,7 @@ internal fn Seats.size(self) -> Size { @seats.size }
 
 internal fn Seats.is_leaving(self, address: Address) -> Bool {
   claim if result {
-    @stage(address) is some(:saving | :ready | :resting) and not @is_pinned(address)
+    @stage(address) is some(:saving | :ready | :resting) and not @is_kept(address)
   }
 
   @leaving.rank(address) is not none
@@ -111,6 +124,11 @@ internal fn Seats.next_to_leave(self) -> Address? {
 
   address = try @leaving.first()
   if @is_resting(address) { address } else { none }
+}
+
+// Whether it has a pin that holds.
+internal fn Seats.is_kept(self, address: Address) -> Bool {
+  @seats.get(address) is some(seat) and seat.is_kept()
 }
 
 internal fn Seats.is_resting(self, address: Address) -> Bool {
@@ -150,31 +168,30 @@ internal fn Seats.note(edit self, address: Address, stage: Stage, mail: Size) {
   @put(address, seat)
 }
 
-// Calls off any early retirement. It does nothing if the entity has no place.
+// A pin that holds calls off any early retirement. This does nothing if the entity has no place.
 internal fn Seats.set_pinned(edit self, address: Address, is_pinned: Bool) {
   claim @has_same_stages_as(old self) and @keeps_pins_of(old self, address)
   claim @is_pinned(address) == (is_pinned and @stage(address) is not none)
 
   was = @seats.get(address) else return
-  @put(address, Seat { ..was, is_pinned, is_leaving: false })
+  @put(address, was.with_pin(is_pinned, was_unpinned: was.was_unpinned or not is_pinned))
 }
 
-internal fn Seats.are_pinned_or_blocked(self) -> Bool {
+internal fn Seats.are_kept_or_blocked(self) -> Bool {
   claim result == every address: Address {
-    @stage(address) is none | some(:blocked) or @is_pinned(address)
+    @stage(address) is none | some(:blocked) or @is_kept(address)
   }
 
-  @blocked + @pinned_unblocked == @seats.size
+  @blocked + @kept_unblocked == @seats.size
 }
 
-// Whether every entity is blocked, or is pinned and has nothing to do.
+// Whether every entity is blocked, or is kept and has nothing to do.
 internal fn Seats.are_still(self) -> Bool {
   claim result == every address: Address {
-    @stage(address) is none | some(:blocked)
-      or (@stage(address) == :resting and @is_pinned(address))
+    @stage(address) is none | some(:blocked) or (@stage(address) == :resting and @is_kept(address))
   }
 
-  @blocked + @pinned_resting == @seats.size
+  @blocked + @kept_resting == @seats.size
 }
 
 // Counts back from the newest seat. Only `add` and `remove` change the order.
@@ -194,7 +211,7 @@ internal fn Seats.choose_reserve(edit self, is_needed: Bool) {
 
 internal fn Seats.giving_way(self) -> Address? {
   claim if result is some(address) {
-    @is_pinned(address) and @stage(address) is some(:saving | :ready | :resting)
+    @is_kept(address) and @stage(address) is some(:saving | :ready | :resting)
   }
 
   address = try @chosen_reserve
@@ -206,6 +223,15 @@ internal fn Seats.giving_way(self) -> Address? {
 internal fn Seats.make_room(edit self, shortage: Int) {
   claim @has_made_room(shortage) and @has_same_stages_as(old self)
   claim terminates
+
+  while shortage <= 0 and not @unpinned.is_empty() {
+    decreases @unpinned.size
+    invariant @has_same_stages_as(old self) and @keeps_pins_of(old self, none)
+
+    address = copy @unpinned.key_at(0)
+    seat = @seat(address)
+    @put(address, seat.with_pin(seat.is_pinned, was_unpinned: false))
+  }
 
   while shortage <= 0
       and @leaving.first() is some(address)
@@ -238,15 +264,21 @@ fn Seats.put(edit self, address: Address, seat: Seat?) {
   @blocked += Int(seat?.stage == :blocked) - Int(was?.stage == :blocked)
   @candidates.set(address, seat?.candidate_rank())
   @leaving.set(address, seat?.leaving_rank())
-  if was is some(before) and before.is_pinned {
-    @pinned_unblocked -= Int(before.stage is not :blocked)
-    @pinned_resting -= Int(before.stage is :resting)
-    if seat?.is_pinned != true { @reserves.set(address, none) }
+  if seat?.was_unpinned == true {
+    @unpinned.add(address)
+  } else if was?.was_unpinned == true {
+    @unpinned.swap_remove(address)
   }
 
-  if seat is some(now) and now.is_pinned {
-    @pinned_unblocked += Int(now.stage is not :blocked)
-    @pinned_resting += Int(now.stage is :resting)
+  if was is some(before) and before.is_kept() {
+    @kept_unblocked -= Int(before.stage is not :blocked)
+    @kept_resting -= Int(before.stage is :resting)
+    if seat?.is_kept() != true { @reserves.set(address, none) }
+  }
+
+  if seat is some(now) and now.is_kept() {
+    @kept_unblocked += Int(now.stage is not :blocked)
+    @kept_resting += Int(now.stage is :resting)
     @reserves.set(address, now.rank())
   }
 }
@@ -255,10 +287,14 @@ fn Seats.put(edit self, address: Address, seat: Seat?) {
 
 internal spec fn Seats.stage(self, address: Address) -> Stage? { @seats.get(address)?.stage }
 
-spec fn Seat.is_sound(self) -> Bool { not @is_leaving or (@can_leave() and not @is_pinned) }
+spec fn Seat.is_sound(self) -> Bool { not @is_leaving or (@can_leave() and not @is_kept()) }
 
 internal spec fn Seats.is_pinned(self, address: Address) -> Bool {
   @seats.get(address) is some(seat) and seat.is_pinned
+}
+
+internal spec fn Seats.was_unpinned(self, address: Address) -> Bool {
+  @seats.get(address) is some(seat) and seat.was_unpinned
 }
 
 internal spec fn Seats.keeps_pins_of(self, other: Seats<Address>, except: Address?) -> Bool {
@@ -271,7 +307,7 @@ internal spec fn Seats.keeps_pins_of(self, other: Seats<Address>, except: Addres
 internal spec fn Seats.overlooks_reserves(self) -> Bool {
   claim result
     or @giving_way() is not none
-    or every address: Address { @stage(address) != :resting or not @is_pinned(address) }
+    or every address: Address { @stage(address) != :resting or not @is_kept(address) }
 
   @giving_way() is none and @reserves.size() > 0
 }

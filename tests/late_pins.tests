@@ -14,12 +14,12 @@ test "case 1: mail gets a place though each entity is pinned while it's being sa
     host.wait(10ms)
     host.pin(address)
     host.send(address, "report")
-    if host.end_save(address).contains("run c") { return }
+    if host.end_save(address).contains("run c") { break }
     host.finish(address, :changed)
     host.unpin(address)
   }
 
-  panic("C never ran")
+  expect host.turns.has("C")
 }
 
 test "case 2: mail gets a place though each entity is pinned whenever it's between turns" {
@@ -29,11 +29,11 @@ test "case 2: mail gets a place though each entity is pinned whenever it's betwe
     address = if round % 2 == 0 { "A" } else { "B" }
     host.send(address, "report")
     host.pin(address)
-    if host.finish(address).contains("run c") { return }
+    if host.finish(address).contains("run c") { break }
     host.unpin(address)
   }
 
-  panic("C never ran")
+  expect host.turns.has("C")
 }
 
 test "case 3: a newcomer runs among devices that are pinned for each report" {
@@ -52,4 +52,46 @@ test "case 3: a newcomer runs among devices that are pinned for each report" {
   traffic.run_all_mail()
   expect traffic.longest_wait[newcomer] <= 3000
   expect traffic.hand_backs == 0 and traffic.saves < 2000
+}
+
+// A and B are running, and C is waiting for a place. A has been unpinned meanwhile, and pinned
+// again.
+fn with_late_pin() -> Host {
+  var host = Host.new(2)
+  host.pin("A")
+  host.send_each("A B C")
+  expect host.unpin("A") == "" and host.pin("A") == ""
+  host
+}
+
+test "a pin comes too late after an unpin while places are short, and holds from the next load" {
+  var host = with_late_pin()
+  expect host.finish("A") == "unload A, load C, run c"
+  expect host.send_each("A D") == ""
+  expect host.finish("C") == "unload C, load A, run a"
+  expect host.finish("A") == ""
+}
+
+test "a pin that came too late holds once places are no longer short" {
+  var host = with_late_pin()
+  expect host.finish("B") == "unload B, load C, run c"
+  expect host.send_each("D") == "" and host.finish("A") == ""
+}
+
+test "a pin that came too late neither calls off nor repeats a save to make room" {
+  var host = with_late_pin()
+  host.slow.add("A")
+  expect host.finish("A", :changed) == "save A" and host.finish("B") == ""
+  expect host.send("A", "1") == "" and host.unpin("A") == "" and host.pin("A") == ""
+  expect host.end_save("A").starts_with("unload A")
+}
+
+test "a pin isn't too late after an unpin while there was room, or one that did nothing" {
+  var host = Host.new(2)
+  host.send_each("A B")
+  host.pin("A")
+  host.unpin("A")
+  host.send_each("C")
+  host.unpin("A")
+  expect host.pin("A") == "" and host.finish("A") == ""
 }

@@ -20,6 +20,8 @@ type Body {
   first_mail: List<Int> = [],
   // Whether it has been chosen to make room.
   is_leaving: Bool = false,
+  // Whether it has been unpinned, and places have been short ever since.
+  was_unpinned: Bool = false,
 }
 
 pub type Model {
@@ -126,6 +128,7 @@ pub fn Model.end_load(edit self, address: Int, is_ok: Bool) {
   if is_ok {
     @bodies[address].first_mail = letters.map(letter => letter.id)
   } else {
+    @bodies[address] = Body {}
     for letter in letters { @refuse(letter, :load_failed) }
     @letters.retain(letter => letter.to != address)
   }
@@ -155,14 +158,18 @@ pub fn Model.finish(edit self, id: Int, outcome: Outcome, now: MonotonicTime) ->
 }
 
 pub fn Model.pin(edit self, address: Int) {
-  was_pinned = @is_pinned(address)
+  was_kept = @is_kept(address)
   @pins.add(address)
-  if @is_pinned(address) and not was_pinned { @bodies[address].is_leaving = false }
+  if @is_kept(address) and not was_kept { @bodies[address].is_leaving = false }
   @make_room()
 }
 
 pub fn Model.unpin(edit self, address: Int) {
-  if @is_pinned(address) { @bodies[address].is_leaving = false }
+  if @is_kept(address) { @bodies[address].is_leaving = false }
+  if @is_pinned(address) and @bodies[address].stage is not :asleep {
+    @bodies[address].was_unpinned = true
+  }
+
   @pins.swap_remove(address)
   @make_room()
 }
@@ -174,6 +181,11 @@ pub fn Model.shut_down(edit self) {
 }
 
 pub fn Model.is_pinned(self, address: Int) -> Bool { @pins.has(address) and not @is_shutting_down }
+
+// Whether it has a pin that didn't come too late.
+pub fn Model.is_kept(self, address: Int) -> Bool {
+  @is_pinned(address) and not @bodies[address].was_unpinned
+}
 
 pub fn Model.size(self) -> Int {
   var size = 0
@@ -191,31 +203,32 @@ pub fn Model.has_mail(self, address: Int) -> Bool { @letters.any(letter => lette
 fn Model.make_room(edit self) {
   free = (@options.loaded_limit else return) - @places_held()
   for edit body in @bodies {
+    if @waiters.size <= free { body.was_unpinned = false }
     if @waiters.size <= free and body.stage is not :saving { body.is_leaving = false }
   }
 
   if @would_mail_wait_forever() {
     if @bodies.any(body => body.is_leaving) { return }
-    @bodies[@choose_to_leave(is_pinned: true) else return].is_leaving = true
+    @bodies[@choose_to_leave(is_kept: true) else return].is_leaving = true
     return
   }
 
   @keep_pinned_in()
   while @waiters.size > free + @bodies.count(body => body.is_leaving) {
-    @bodies[@choose_to_leave(is_pinned: false) else return].is_leaving = true
+    @bodies[@choose_to_leave(is_kept: false) else return].is_leaving = true
   }
 }
 
 fn Model.keep_pinned_in(edit self) {
   for address in 0..@bodies.size {
-    if @is_pinned(address) { @bodies[address].is_leaving = false }
+    if @is_kept(address) { @bodies[address].is_leaving = false }
   }
 }
 
 // Whether it would if every pinned entity stayed.
 fn Model.would_mail_wait_forever(self) -> Bool {
   for address, body in @bodies {
-    if body.stage is not :asleep and not @is_pinned(address) and not @needs_place(address) {
+    if body.stage is not :asleep and not @is_kept(address) and not @needs_place(address) {
       return false
     }
   }
@@ -233,10 +246,10 @@ fn Model.needs_place(self, address: Int) -> Bool {
 }
 
 // If none is idle, the rules allow any. This takes the same one as the package, to stay in step.
-fn Model.choose_to_leave(self, is_pinned: Bool) -> Int? {
+fn Model.choose_to_leave(self, is_kept: Bool) -> Int? {
   able = List
     .filled_by(@bodies.size, address => address)
-    .filter(address => @can_leave(address) and @is_pinned(address) == is_pinned)
+    .filter(address => @can_leave(address) and @is_kept(address) == is_kept)
   idle = able.filter(address => not @has_mail(address))
   choices = if idle.is_empty() { able } else { idle }
   choices.min_by(address => @finishes.find_last_where(finished => finished == address) else -1)
