@@ -1,0 +1,49 @@
+// A pinned entity that has no place gets one soon, but can't keep others from theirs.
+import /test/traffic { Stop, Traffic }
+import ./host { Host }
+
+test "case 5: a pinned entity that gave way is loaded ahead of those that no call is waiting for" {
+  var host = Host.new(2)
+  host.pin("P")
+  host.send_each("P")
+  host.finish("P")
+  expect host.send_each("B C D") == "load B, run b"
+  expect host.call("B", "X") == "unload P, load X, run B to X"
+  expect host.send_each("P") == ""
+  expect host.finish("X") == "unload X, resume B answered, load P, run p"
+  expect host.finish("P") == ""
+  expect host.finish("B") == "unload B, load C, run c"
+  expect host.finish("C") == "unload C, load D, run d"
+}
+
+test "case 6: pinned rooms answer soon during a burst of carts that make calls" {
+  var traffic = Traffic.new(100)
+  for room in -10..0 { traffic.pin(room) }
+  while traffic.now < 2000 {
+    for room in -10..0 { traffic.send(room) }
+    if traffic.now == 500 {
+      for cart in 0..10_000 {
+        traffic.send_along([Stop { address: cart }, Stop { address: 10_000 + cart }])
+      }
+    }
+
+    traffic.pass(10)
+  }
+
+  traffic.run_all_mail()
+  for room in -10..0 { expect traffic.longest_wait[room] <= 200 }
+  for cart in 0..10_000 { expect traffic.longest_wait.has(cart) }
+}
+
+test "case 7: pinned entities that always have mail don't shut others out" {
+  var traffic = Traffic { ..Traffic.new(2), outcome: :unchanged, busy: Set.of([-1, -2]) }
+  for room in [-1, -2] {
+    traffic.pin(room)
+    traffic.send(room)
+  }
+
+  traffic.pass(10)
+  for cart in [0, 1] { traffic.send(cart) }
+  traffic.pass(100)
+  expect traffic.longest_wait.has(0) and traffic.longest_wait.has(1)
+}
