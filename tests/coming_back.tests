@@ -1,4 +1,6 @@
 // A pinned entity that has no place gets one soon, but can't keep others from theirs.
+import random
+import sleepers { Outcome }
 import /test/traffic { Stop, Traffic }
 import ./host { Host }
 
@@ -46,4 +48,36 @@ test "case 7: pinned entities that always have mail don't shut others out" {
   for cart in [0, 1] { traffic.send(cart) }
   traffic.pass(100)
   expect traffic.longest_wait.has(0) and traffic.longest_wait.has(1)
+}
+
+// There may be more pins than places, and the burst lasts far longer than a room may wait.
+test "pinned entities never wait out a burst, and never hold it up for good" (seed: u64) {
+  var rng = random.new(seed)
+  limit = 1 + rng.below(6)
+  (rooms, calls, period) = (1 + rng.below(limit + 1), rng.below(3), 5 + rng.below(30))
+  var traffic = Traffic { ..Traffic.new(limit), outcome: Outcome.all[rng.below(2)] }
+  for room in -rooms..0 {
+    traffic.pin(room)
+    if rng.below(2) == 0 { traffic.send(room) }
+    if rng.below(4) == 0 { traffic.busy.add(room) }
+  }
+
+  traffic.pass(50)
+  carts = 500
+  for cart in 0..carts {
+    traffic.send_along(List.filled_by(calls + 1, depth => Stop { address: cart + depth * carts }))
+  }
+
+  while not traffic.longest_wait.has(carts - 1) {
+    expect traffic.now < 200 * carts
+    for room in -rooms..0 {
+      if not traffic.unfinished.has(room) { traffic.send(room) }
+    }
+
+    traffic.pass(period)
+  }
+
+  traffic.busy.clear()
+  traffic.run_all_mail()
+  for room in -rooms..0 { expect traffic.longest_wait[room] <= 200 }
 }
