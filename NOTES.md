@@ -46,7 +46,7 @@ None.
 - A free place goes to the entity that's first when the load is ordered. Those that a call is waiting
   for go first, by when the calling chain began to run, and the others by when they began to wait.
 - Once as many places in a row as the limit have gone to calls while others waited, the next goes to
-  the first of the others.
+  one of the others.
 - While more entities wait than there are places free or being freed, one is retired early. It's the
   idle one whose last turn was reported finished first, whatever times those reports gave.
 - An entity is idle even while an ordinary save is under way, and that save then counts as its last.
@@ -68,6 +68,8 @@ None.
   to make room that has yet to be ordered is called off, so the changes are saved at their usual time.
 - An entity whose pin is too late counts as unpinned in the rules on making room and giving way. It
   still isn't retired for being idle.
+- Pinned entities that go ahead of the others (README.md) do so in the order that they came to be both
+  pinned and waiting. An unpinned one is back where it stood among the others.
 - An unpinned entity's idle time, and its rank for making room, go by its last turn.
 - A pinned entity gives way only while an entity is waiting, no place is free, and each is held by a
   pinned entity or by a turn whose call can't end until a sleeping entity gets a place.

@@ -117,7 +117,7 @@ entities need one, raise `loaded_limit` or `idle_after` instead.
 
 Once it's loaded, a pinned entity isn't retired for being idle or chosen to make room. It holds a place,
 and it's saved at the usual times. Pinning loads nothing, so send it a message before the rush, or its
-first one will wait for a place like any other. The pin belongs to the address, and lasts until one
+first one will have to wait for a place. The pin belongs to the address, and lasts until one
 `unpin` or a shutdown. Until then, a loaded entity keeps the directory from being empty.
 
 **A pin can come too late.** Places are *short* while more entities wait than there are free places. If
@@ -130,6 +130,11 @@ forever, so if an entity is waiting, and every place is held by a pinned entity 
 needs a place too, one pinned entity is unloaded after all. It keeps its pin. That happens if you pin
 as many entities as there are places, or if a burst of calls to sleeping entities fills the rest. With
 a limit of at least `pins + chains * (depth - 1) + 1` it never does.
+
+**A pinned entity that's waiting for a place goes ahead** of those that no call is waiting for, whether
+it gave way or was never loaded. But it can't take back the place that it has just given up, and after
+one has gone ahead, the one that has waited longest is next. So the others get at least every second
+place that calls leave.
 
 ### Your part
 - **Report on every ticket,** even if the work timed out or panicked, since its entity waits till then.

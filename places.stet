@@ -92,7 +92,7 @@ internal fn Places.wait(edit self, address: Address, caller: Chain?) {
   claim @is_jammed() == (old self).is_jammed()
 
   limit = @limit else return
-  @waiters.add(address, caller)
+  @waiters.add(address, caller, @is_pinned(address))
   @seats.make_room(shortage(@waiters, @seats, limit))
 }
 
@@ -130,6 +130,7 @@ internal fn Places.release(edit self, address: Address) {
 
   @held -= 1
   limit = @limit else return
+  if @is_pinned(address) { @waiters.note_pinned_left(address) }
   @seats.remove(address)
   @seats.make_room(shortage(@waiters, @seats, limit))
 }
@@ -143,6 +144,7 @@ internal fn Places.set_pinned(edit self, address: Address, is_pinned: Bool) {
   if is_pinned { @pins.add(address) } else { @pins.swap_remove(address) }
   limit = @limit else return
   if not is_pinned { @seats_checked = 0 }
+  @waiters.set_pinned(address, is_pinned)
   @seats.set_pinned(address, is_pinned)
   @seats.make_room(shortage(@waiters, @seats, limit))
 }
@@ -152,9 +154,10 @@ internal fn Places.unpin_all(edit self) {
   claim @has_same_standings_as(old self) and @pins.is_empty()
 
   for address in @pins {
-    invariant @seats.has_same_stages_as(old @seats)
+    invariant @seats.has_same_stages_as(old @seats) and @waiters.has_same_as(old @waiters)
     invariant every each: Address { not @seats.is_pinned(each) or _rest.has(each) }
 
+    @waiters.set_pinned(address, false)
     @seats.set_pinned(address, false)
   }
 

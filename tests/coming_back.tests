@@ -81,3 +81,34 @@ test "pinned entities never wait out a burst, and never hold it up for good" (se
   traffic.run_all_mail()
   for room in -rooms..0 { expect traffic.longest_wait[room] <= 200 }
 }
+
+test "pinned entities take turns with those that have waited longer" {
+  var host = Host.new(1)
+  host.send_each("A B C P Q R")
+  for address in ["P", "Q", "R"] { host.pin(address) }
+  host.unpin("Q")
+
+  var last = "A"
+  for next in ["P", "B", "R", "C", "Q"] {
+    expect host.finish(last) == "unload {last}, load {next}, run {next.lower_ascii()}"
+    last = next
+  }
+}
+
+test "calls that never let up don't make a pinned entity wait behind the others" {
+  var host = Host.new(2)
+  host.send_each("A B C D P")
+  host.pin("P")
+  host.call("A", "X")
+  expect host.finish("B") == "unload B, load X, run A to X"
+
+  // A makes its next call before the free place is given. The third place in a row isn't for a
+  // call.
+  for (answering, called, loaded) in [("X", "Y", "Y"), ("Y", "Z", "P")] {
+    host.rooms.finish(host.turns[answering], :unchanged, host.now)
+    some(:unload(_)) = host.rooms.next_order(host.now) else panic("expected an unload")
+    some(:resume(turn, _)) = host.rooms.next_order(host.now) else panic("expected a resume")
+    host.rooms.call(turn, called, "ask")
+    expect host.take_orders().starts_with("load {loaded}")
+  }
+}

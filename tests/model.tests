@@ -33,6 +33,12 @@ pub type Model {
   waiters: List<Int> = [],
   // For each place that has been given, whether it went to a call while others waited.
   overtakings: List<Bool> = [],
+  // Those that are pinned and waiting, in the order that they came to be both.
+  pinned_waiters: List<Int> = [],
+  // For each place that has gone to one of the others, whether that had waited longest.
+  went_in_turn: List<Bool> = [],
+  // The last entity to let go of a place while it was pinned, if none has been given since.
+  just_left: Int? = none,
   // Every message that has begun to run, in that order.
   begun: List<Int> = [],
   // The entity of each turn that has finished, in the order of the reports.
@@ -83,12 +89,14 @@ pub fn Model.give(edit self, address: Int, owed: Owed) {
   match owed {
     :load => {
       @overtakings.push(@is_called(address) and not @waiters.all(other => @is_called(other)))
+      if not @is_called(address) { @went_in_turn.push(@others()[0] == address) }
+      @just_left = none
       @waiters.retain(other => other != address)
       @bodies[address].stage = :loading
     }
     :save => @bodies[address].stage = :saving
     :unload => {
-      @bodies[address] = Body {}
+      @let_go(address)
       @make_room()
       if @has_mail(address) { @waiters.push(address) }
     }
@@ -128,7 +136,7 @@ pub fn Model.end_load(edit self, address: Int, is_ok: Bool) {
   if is_ok {
     @bodies[address].first_mail = letters.map(letter => letter.id)
   } else {
-    @bodies[address] = Body {}
+    @let_go(address)
     for letter in letters { @refuse(letter, :load_failed) }
     @letters.retain(letter => letter.to != address)
   }
@@ -200,7 +208,16 @@ pub fn Model.places_held(self) -> Int { @bodies.count(body => body.stage is not 
 
 pub fn Model.has_mail(self, address: Int) -> Bool { @letters.any(letter => letter.to == address) }
 
+fn Model.let_go(edit self, address: Int) {
+  @bodies[address] = Body {}
+  if @is_pinned(address) { @just_left = address }
+}
+
 fn Model.make_room(edit self) {
+  pinned = @waiters.filter(waiter => @is_pinned(waiter))
+  @pinned_waiters.retain(waiter => pinned.has(waiter))
+  for waiter in pinned { @pinned_waiters.push_unique(waiter) }
+
   free = (@options.loaded_limit else return) - @places_held()
   for edit body in @bodies {
     if @waiters.size <= free { body.was_unpinned = false }
@@ -267,13 +284,22 @@ fn Model.can_leave(self, address: Int) -> Bool {
 fn Model.may_load(self, address: Int) -> Bool {
   limit = @options.loaded_limit else return true
   if @places_held() >= limit { return false }
-  first_other = @waiters.find_where(waiter => not @is_called(waiter)).map(at => @waiters[at])
+  first_other = @next_other()
   if first_other is not none and @overtakings.last_items(limit).count(it_did => it_did) == limit {
     return address == first_other
   }
 
   calls = @letters.filter(letter => letter.caller is not none and @waiters.has(letter.to))
   address == (calls.min_by(call => @when_chain_began(call))?.to else first_other)
+}
+
+// Those that no call is waiting for.
+fn Model.others(self) -> List<Int> { @waiters.filter(waiter => not @is_called(waiter)) }
+
+fn Model.next_other(self) -> Int? {
+  pinned = @pinned_waiters.filter(waiter => not @is_called(waiter))
+  may_go_ahead = not pinned.is_empty() and @went_in_turn.last() != false and @just_left != pinned[0]
+  if may_go_ahead { pinned[0] } else if @others().is_empty() { none } else { @others()[0] }
 }
 
 fn Model.is_called(self, address: Int) -> Bool {

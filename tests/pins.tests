@@ -156,12 +156,12 @@ test "a pin keeps in an entity that has been chosen, at any step before its unlo
   expect host.finish("B") == "unload B, load C, run c"
 }
 
-test "a pinned entity that's asleep waits for a place like any other" {
+test "a pinned entity that's asleep waits for a place, ahead of the others" {
   var host = Host.new(2)
   host.pin("P")
-  expect host.send_each("A B C P") == "load A, run a, load B, run b"
-  expect host.finish("A") == "unload A, load C, run c"
-  expect host.finish("B") == "unload B, load P, run p"
+  expect host.send_each("A B") == "load A, run a, load B, run b" and host.send_each("C P") == ""
+  expect host.finish("A") == "unload A, load P, run p"
+  expect host.finish("B") == "unload B, load C, run c"
   expect host.finish("P") == "" and host.send_each("D") == ""
 }
 
