@@ -56,6 +56,13 @@ None.
   last stay.
 - If none is idle, it's one that's between turns and has run all the mail that it had when its load
   was reported. It keeps its later mail, and begins to wait for a place when it's unloaded.
+- An entity that's unloaded with mail, none of it a call, *lends* its place. Loans end as needed, so
+  that they never outnumber the places that are short, or the waiting entities that no call is waiting
+  for. So a call never waits on account of one.
+- An entity that's loaded while there's a loan is a *borrower*, until it has finished the mail that it
+  was loaded for, or a later load finds no loan.
+- When an entity with mail would be chosen, pinned or not, each loan counts as a place being freed, so
+  long as there's a borrower or a free place for each. Idle entities make room regardless.
 - An entity whose save has failed, whatever it was for, isn't retired early until a retry succeeds.
 - An entity is only unloaded early while more are waiting than there are free places.
 - A call is handed back for no room exactly when every place is held by an entity with an open turn,

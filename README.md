@@ -88,8 +88,10 @@ accepted, and the entity waits. Those that a call is waiting for go first, but c
 
 To make room, the entity that has been idle longest is saved and unloaded early. If none is idle, one
 that has run the mail that it was loaded for gives way between turns, and waits with the rest of its
-mail. An entity whose save has failed stays until a retry succeeds, so mail may wait while your store
-is down. NOTES.md has the exact rules.
+mail. No other busy entity gives way for it until the newcomer has run the mail that it was loaded for,
+so one message unloads only a few, but a slow newcomer can hold up the mail of one that it displaced.
+An entity whose save has failed stays until a retry succeeds, so mail may wait while your store is
+down. NOTES.md has the exact rules.
 
 A turn that's waiting on a call keeps its place. So if open turns hold every place, and a call would
 leave no chain able to go on, it's handed back with `:no_room`. A sent message never is.

@@ -1,5 +1,6 @@
 // Keeps the entities that are in memory within the limit, if there is one.
 import ./lines { Lines }
+import ./loans { Loans }
 import ./options { LoadedLimit }
 import ./orders { Chain }
 import ./seats { Seats, Stage }
@@ -14,6 +15,7 @@ internal type Places<Address: Key + Copy + Owned> {
   internal readonly pins: Set<Address> = Set(),
   waiters: Waiters<Address> = Waiters.new(),
   seats: Seats<Address> = Seats.new(),
+  loans: Loans<Address> = Loans.new(),
   // How many seats, from the newest back, are known to be pinned or stuck.
   seats_checked: Size = 0,
 }
@@ -93,7 +95,14 @@ internal fn Places.wait(edit self, address: Address, caller: Chain?) {
 
   limit = @limit else return
   @waiters.add(address, caller, @is_pinned(address))
-  @seats.make_room(shortage(@waiters, @seats, limit))
+  make_room(@waiters, edit @seats, edit @loans, limit)
+}
+
+// An entity has been unloaded with mail, and is about to wait.
+internal fn Places.lend(edit self) {
+  claim identical(self, Places { ..old self, loans: @loans })
+
+  @loans.add()
 }
 
 internal fn Places.admit(edit self, address: Address) {
@@ -102,10 +111,12 @@ internal fn Places.admit(edit self, address: Address) {
   claim not @is_jammed()
 
   @held += 1
-  if @limit is none { return }
+  limit = @limit else return
   @waiters.remove(address)
   @seats.add(address, @pins.has(address))
   @seats_checked = 0
+  @loans.admit(address)
+  make_room(@waiters, edit @seats, edit @loans, limit)
 }
 
 // Has to follow any change to an entity that holds a place.
@@ -120,7 +131,11 @@ internal fn Places.note(edit self, address: Address, stage: Stage, mail: Size) {
 
   limit = @limit else return
   @seats.note(address, stage, mail)
-  @seats.make_room(shortage(@waiters, @seats, limit))
+  if @loans.is_borrower(address) and @seats.has_run_first_mail(address) {
+    @loans.remove_borrower(address)
+  }
+
+  make_room(@waiters, edit @seats, edit @loans, limit)
 }
 
 internal fn Places.release(edit self, address: Address) {
@@ -132,7 +147,8 @@ internal fn Places.release(edit self, address: Address) {
   limit = @limit else return
   if @is_pinned(address) { @waiters.note_pinned_left(address) }
   @seats.remove(address)
-  @seats.make_room(shortage(@waiters, @seats, limit))
+  @loans.remove_borrower(address)
+  make_room(@waiters, edit @seats, edit @loans, limit)
 }
 
 internal fn Places.set_pinned(edit self, address: Address, is_pinned: Bool) {
@@ -146,7 +162,7 @@ internal fn Places.set_pinned(edit self, address: Address, is_pinned: Bool) {
   if not is_pinned { @seats_checked = 0 }
   @waiters.set_pinned(address, is_pinned)
   @seats.set_pinned(address, is_pinned)
-  @seats.make_room(shortage(@waiters, @seats, limit))
+  make_room(@waiters, edit @seats, edit @loans, limit)
 }
 
 // Room is only made at the end, so that it goes by rank and not by the order of the pins.
@@ -162,7 +178,7 @@ internal fn Places.unpin_all(edit self) {
   }
 
   @pins.clear()
-  if @limit is some(limit) { @seats.make_room(shortage(@waiters, @seats, limit)) }
+  if @limit is some(limit) { make_room(@waiters, edit @seats, edit @loans, limit) }
 }
 
 // No mail may wait for a place forever, so a pinned entity gives way if no other ever could.
@@ -176,7 +192,7 @@ internal fn Places.review_pins(
   claim @has_same_standings_as(old self) and not @overlooks_pins()
 
   is_needed = @may_need_pinned_place() and @are_unpinned_stuck(edit lines, holder_of)
-  @seats.choose_reserve(is_needed)
+  @seats.choose_reserve(is_needed, may_have_mail: @waiters.size() > @loans.coming_back(free: 0))
 }
 
 // An entity is stuck if its call can't end until a sleeping one gets a place. It then stays so
@@ -215,6 +231,18 @@ fn Places.may_need_pinned_place(self) -> Bool {
 
 fn Places.giving_way(self) -> Address? {
   if @may_need_pinned_place() { @seats.giving_way() } else { none }
+}
+
+// A call never waits for a loan to end, since the borrower may be waiting for that call.
+fn make_room<Address: Key + Copy + Owned>(
+  waiters: Waiters<Address>,
+  edit seats: Seats<Address>,
+  edit loans: Loans<Address>,
+  limit: LoadedLimit,
+) {
+  needed = shortage(waiters, seats, limit)
+  loans.keep_at_most(min(max(needed, 0), waiters.uncalled()))
+  seats.make_room(needed, loans.coming_back(free: limit - seats.size()))
 }
 
 // How many more entities are waiting than there are free places.

@@ -131,6 +131,10 @@ internal fn Seats.is_kept(self, address: Address) -> Bool {
   @seats.get(address) is some(seat) and seat.is_kept()
 }
 
+internal fn Seats.has_run_first_mail(self, address: Address) -> Bool {
+  @seats.get(address) is some(seat) and seat.stage is not :loading and seat.first_mail == 0
+}
+
 internal fn Seats.is_resting(self, address: Address) -> Bool {
   @seats.get(address)?.stage == :resting
 }
@@ -202,11 +206,16 @@ internal fn Seats.nth_last(self, n: Int) -> read Address {
 }
 
 // The entity that was chosen keeps to it, unless it can no longer leave or isn't needed.
-internal fn Seats.choose_reserve(edit self, is_needed: Bool) {
+internal fn Seats.choose_reserve(edit self, is_needed: Bool, may_have_mail: Bool) {
   claim identical(self, Seats { ..old self, chosen_reserve: @chosen_reserve })
   claim not is_needed or not @overlooks_reserves()
 
-  @chosen_reserve = if is_needed { @giving_way() else @reserves.first() } else { none }
+  @chosen_reserve = if is_needed { @giving_way() else @next_reserve(may_have_mail) } else { none }
+}
+
+fn Seats.next_reserve(self, may_have_mail: Bool) -> Address? {
+  address = try @reserves.first()
+  if may_have_mail or not @seat(address).has_mail { address } else { none }
 }
 
 internal fn Seats.giving_way(self) -> Address? {
@@ -219,8 +228,9 @@ internal fn Seats.giving_way(self) -> Address? {
 }
 
 // `shortage` is how many more entities are waiting than there are free places. If there's none,
-// everyone stays, though for one that's being saved that's decided when the save ends.
-internal fn Seats.make_room(edit self, shortage: Int) {
+// everyone stays, though for one that's being saved that's decided when the save ends. For
+// each of the `lent` places, one fewer entity with mail is chosen.
+internal fn Seats.make_room(edit self, shortage: Int, lent: Int) {
   claim @has_made_room(shortage) and @has_same_stages_as(old self)
   claim terminates
 
@@ -242,7 +252,9 @@ internal fn Seats.make_room(edit self, shortage: Int) {
     @put(address, Seat { ..@seat(address), is_leaving: false })
   }
 
-  while @leaving.size() < shortage and @candidates.first() is some(address) {
+  while @leaving.size() < shortage
+      and @candidates.first() is some(address)
+      and (not @seat(address).has_mail or @leaving.size() + lent < shortage) {
     decreases @candidates.size()
     invariant @has_same_stages_as(old self) and @only_leave_for(shortage)
     invariant @keeps_pins_of(old self, none)

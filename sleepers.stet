@@ -701,7 +701,11 @@ fn note_order<Address: Key + Copy + Owned, Message: Owned>(
     :load(_) => places.admit(address)
     :unload(_) => {
       places.release(address)
-      if entity.mailbox_size() > 0 { places.wait(address, entity.earliest_caller()) }
+      if entity.mailbox_size() > 0 {
+        caller = entity.earliest_caller()
+        if caller is none { places.lend() }
+        places.wait(address, caller)
+      }
     }
     else => note_stage(edit places, address, entity)
   }

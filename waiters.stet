@@ -32,6 +32,9 @@ internal fn Waiters.new() -> Waiters<Address> {
 
 internal fn Waiters.size(self) -> Int { @called.size() + @others.size() }
 
+// How many of them no call is waiting for.
+internal fn Waiters.uncalled(self) -> Size { @others.size() }
+
 internal fn Waiters.is_called(self, address: Address) -> Bool { @called.rank(address) is not none }
 
 // `caller` is a chain whose call is waiting for the entity. One that's here already can only move

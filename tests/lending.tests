@@ -2,6 +2,7 @@
 import random
 import sleepers { Outcome }
 import /test/traffic { Stop, Traffic }
+import ./host { Host }
 
 // Every place is held by a room that has run a message. The rooms have negative addresses.
 fn full_of_rooms(limit: Int, load_time: Int = 20) -> Traffic {
@@ -67,4 +68,49 @@ test "each sleeping entity that's needed costs a few loads in a busy directory" 
   traffic.pass(1000)
   expect traffic.unfinished.size == limit and traffic.directory.waiting_for_place() == 0
   expect traffic.loads <= 5 * needed and traffic.unloads == traffic.loads
+}
+
+// A has given way to C with mail left, and B has more mail too. B and C are running.
+fn with_loan() -> Host {
+  var host = Host.new(2)
+  host.send_each("A B")
+  for address in ["A", "B"] { host.send(address, "more") }
+  host.send_each("C")
+  expect host.finish("A") == "unload A, load C, run c"
+  host
+}
+
+test "no busy entity gives way for one that was displaced, until the newcomer has run its mail" {
+  var host = with_loan()
+  expect host.finish("B") == "run more" and host.send("C", "2") == ""
+  expect host.finish("C") == "unload C, load A, run more"
+}
+
+test "an idle entity makes room for one that was displaced, which ends the loan" {
+  var host = with_loan()
+  host.finish("B")
+  expect host.finish("B") == "unload B, load A, run more"
+  expect host.send("A", "2") == "" and host.send_each("D") == ""
+  expect host.finish("A") == "unload A, load D, run d"
+}
+
+test "a call doesn't wait for a loan to end" {
+  var host = with_loan()
+  called = each("A", "X")
+  expect host.call("C", called) == ""
+  expect host.finish("B").starts_with("unload B, load {called}")
+}
+
+test "a slow newcomer that got an idle entity's place doesn't set the rooms taking turns" {
+  var traffic = full_of_rooms(10, load_time: 0)
+  for room in -10..0 {
+    traffic.busy.add(room)
+    traffic.send(room)
+  }
+
+  traffic.send_along([Stop { address: 0, work: 19 }])
+  traffic.pass(each(15..25))
+  traffic.send_along([Stop { address: 1, work: 500 }])
+  traffic.pass(1000)
+  expect traffic.loads <= 6 and traffic.directory.waiting_for_place() == 0
 }

@@ -39,6 +39,9 @@ pub type Model {
   went_in_turn: List<Bool> = [],
   // The last entity to let go of a place while it was pinned, if none has been given since.
   just_left: Int? = none,
+  loans: Int = 0,
+  // Those that have been loaded since the last load that found no loan.
+  borrowers: Set<Int> = Set(),
   // Every message that has begun to run, in that order.
   begun: List<Int> = [],
   // The entity of each turn that has finished, in the order of the reports.
@@ -91,6 +94,7 @@ pub fn Model.give(edit self, address: Int, owed: Owed) {
       @overtakings.push(@is_called(address) and not @waiters.all(other => @is_called(other)))
       if not @is_called(address) { @went_in_turn.push(@others()[0] == address) }
       @just_left = none
+      if @loans > 0 { @borrowers.add(address) } else { @borrowers.clear() }
       @waiters.retain(other => other != address)
       @bodies[address].stage = :loading
     }
@@ -99,6 +103,7 @@ pub fn Model.give(edit self, address: Int, owed: Owed) {
       @let_go(address)
       @make_room()
       if @has_mail(address) { @waiters.push(address) }
+      if @has_mail(address) and not @is_called(address) { @loans += 1 }
     }
     :resume(id, _) => @visit(id).state = :running
     :run(id) => {
@@ -224,16 +229,25 @@ fn Model.make_room(edit self) {
     if @waiters.size <= free and body.stage is not :saving { body.is_leaving = false }
   }
 
-  if @would_mail_wait_forever() {
-    if @bodies.any(body => body.is_leaving) { return }
-    @bodies[@choose_to_leave(is_kept: true) else return].is_leaving = true
-    return
-  }
+  @loans = min(@loans, min(max(@waiters.size - free, 0), @others().size))
+  coming_back = min(@loans, free + @borrowers.count(borrower => @is_new(borrower)))
 
-  @keep_pinned_in()
-  while @waiters.size > free + @bodies.count(body => body.is_leaving) {
-    @bodies[@choose_to_leave(is_kept: false) else return].is_leaving = true
+  is_last_resort = @would_mail_wait_forever()
+  if not is_last_resort { @keep_pinned_in() }
+  loop {
+    leaving = @bodies.count(body => body.is_leaving)
+    if @waiters.size <= free + leaving or (is_last_resort and leaving > 0) { return }
+    address = @choose_to_leave(is_kept: is_last_resort) else return
+    if @has_mail(address) and @waiters.size <= free + leaving + coming_back { return }
+    @bodies[address].is_leaving = true
   }
+}
+
+// Whether it's loading, or has yet to finish the mail that it was loaded for.
+fn Model.is_new(self, address: Int) -> Bool {
+  body = @bodies[address]
+  body.stage is :loading
+    or body.first_mail.any(id => not @begun.has(id) or @visits.any(visit => visit.letter.id == id))
 }
 
 fn Model.keep_pinned_in(edit self) {
