@@ -114,3 +114,39 @@ test "a slow newcomer that got an idle entity's place doesn't set the rooms taki
   traffic.pass(1000)
   expect traffic.loads <= 6 and traffic.directory.waiting_for_place() == 0
 }
+
+test "one message unloads only a few busy rooms, though a call is waiting at each" {
+  var traffic = full_of_rooms(1000)
+  for room in -500..0 {
+    for _ in 0..200 { traffic.send(room) }
+    traffic.send_along([Stop { address: room - 500 }, Stop { address: room }])
+  }
+
+  traffic.pass(5)
+  traffic.send(0)
+  traffic.run_all_mail()
+  expect traffic.loads <= 3 and traffic.longest_wait[0] <= 250
+}
+
+test "calls that are waiting at busy rooms don't add to what a newcomer costs" (seed: u64) {
+  var rng = random.new(seed)
+  (rooms, callers) = (20 + rng.below(20), 1 + rng.below(2))
+  limit = rooms + rooms * callers
+  var traffic = full_of_rooms(limit, load_time: [0, 1, 20][rng.below(3)])
+  traffic.outcome = Outcome.all[rng.below(2)]
+  if rng.below(3) == 0 {
+    for address in -limit..0 { traffic.pin(address) }
+  }
+
+  for room in -rooms..0 {
+    for _ in 0..20 + rng.below(40) { traffic.send(room) }
+    for caller in 1..=callers {
+      traffic.send_along([Stop { address: room - rooms * caller }, Stop { address: room }])
+    }
+  }
+
+  traffic.pass(2 + rng.below(5))
+  traffic.send(0)
+  traffic.run_all_mail()
+  expect traffic.loads <= 5
+}
