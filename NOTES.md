@@ -63,6 +63,8 @@ None.
   was loaded for, or a later load finds no loan.
 - When an entity with mail would be chosen, pinned or not, each loan counts as a place being freed, so
   long as there's a borrower or a free place for each. Idle entities make room regardless.
+- When an entity is unloaded with a call in its mailbox, each that has yet to be chosen stays until it
+  has run the calls that it has by then, as if it had been loaded for them.
 - An entity whose save has failed, whatever it was for, isn't retired early until a retry succeeds.
 - An entity is only unloaded early while more are waiting than there are free places.
 - A call is handed back for no room exactly when every place is held by an entity with an open turn,

@@ -49,6 +49,12 @@ internal fn Entity.new() -> Entity<Address, Message> { Entity {} }
 internal fn Entity.is_asleep(self) -> Bool { @phase is :asleep }
 internal fn Entity.mailbox_size(self) -> Size { @mailbox.size }
 
+// How many turns have to end for its mail to be done, leaving out those that loop back.
+internal fn Entity.turns_to_go(self) -> Int {
+  is_reentry_next = @mailbox.first() is some(mail) and @is_reentry(mail)
+  @mailbox.size + Int(@holder() is not none) - Int(is_reentry_next)
+}
+
 // Of the chains that have a call in the mailbox, the one that began to run first.
 internal fn Entity.earliest_caller(self) -> Chain? {
   @mailbox.filter_map(mail => mail.caller?.chain).min()

@@ -98,11 +98,23 @@ internal fn Places.wait(edit self, address: Address, caller: Chain?) {
   make_room(@waiters, edit @seats, edit @loans, limit)
 }
 
-// An entity has been unloaded with mail, and is about to wait.
-internal fn Places.lend(edit self) {
-  claim identical(self, Places { ..old self, loans: @loans })
+// The entity has just been unloaded, and still has mail. That mustn't set off one unload after
+// another. If it has a call, it will take the next place, as would any other that left with one.
+internal fn Places.wait_again(edit self, address: Address, caller: Chain?) {
+  proved require @limit is none or @standing(address) is not :holding(_)
+  claim @has_standings_of(old self, address, :waiting) and @held == old @held
+  claim @is_jammed() == (old self).is_jammed()
 
-  @loans.add()
+  limit = @limit else return
+  if caller is none { @loans.add() } else { @seats.keep_for_calls() }
+  @waiters.add(address, caller, @is_pinned(address))
+  make_room(@waiters, edit @seats, edit @loans, limit)
+}
+
+internal fn Places.note_call(edit self, address: Address, turns: Size) {
+  claim @has_same_standings_as(old self)
+
+  if @limit is not none { @seats.note_call(address, turns) }
 }
 
 internal fn Places.admit(edit self, address: Address) {

@@ -23,7 +23,8 @@ type Count = Int where it >= 0
 type Seat {
   stage: Stage = :loading,
   has_mail: Bool = true,
-  // How many of the messages that it had when its load was reported have yet to be run.
+  // How many messages it has to finish before it can leave. At first, that's all that it had when
+  // its load was reported.
   first_mail: Size = 0,
   // The number of its last turn. Turns are numbered as they're reported finished.
   last_turn: Count = 0,
@@ -77,6 +78,8 @@ internal type Seats<Address: Key + Copy + Owned> {
   chosen_reserve: Address? = none,
   // Those that a pin would come too late for.
   unpinned: Set<Address> = Set(),
+  // For those with calls that `keep_for_calls` has yet to see, how many turns it takes to run them.
+  turns_to_call: Map<Address, Size> = Map(),
   internal readonly blocked: Int = 0,
   kept_unblocked: Int = 0,
   kept_resting: Int = 0,
@@ -149,7 +152,28 @@ internal fn Seats.add(edit self, address: Address, is_pinned: Bool) {
 internal fn Seats.remove(edit self, address: Address) {
   claim @has_stages_of(old self, address, none) and @keeps_pins_of(old self, address)
 
+  @turns_to_call.swap_remove(address)
   @put(address, none)
+}
+
+// A call is last in the entity's mailbox, and will have run once this many turns have ended.
+internal fn Seats.note_call(edit self, address: Address, turns: Size) {
+  claim identical(self, Seats { ..old self, turns_to_call: @turns_to_call })
+
+  @turns_to_call[address] = turns
+}
+
+// Each entity that has yet to be chosen now stays until it has run the calls in its mailbox.
+internal fn Seats.keep_for_calls(edit self) {
+  claim @has_same_stages_as(old self)
+
+  for address, turns in replace(edit @turns_to_call, Map()) {
+    invariant @has_same_stages_as(old self) and @keeps_pins_of(old self, none)
+
+    if @seats.get(address) is some(seat) and not seat.is_leaving {
+      @put(address, Seat { ..seat, first_mail: max(seat.first_mail, turns) })
+    }
+  }
 }
 
 // `mail` is how many messages are waiting for it.
@@ -166,6 +190,13 @@ internal fn Seats.note(edit self, address: Address, stage: Stage, mail: Size) {
     @turns_ended = next_number(@turns_ended)
     seat.last_turn = @turns_ended
     if seat.first_mail > 0 { seat.first_mail -= 1 }
+    if @turns_to_call.get(address) is some(turns) {
+      if turns > 1 {
+        @turns_to_call[address] = turns - 1
+      } else {
+        @turns_to_call.swap_remove(address)
+      }
+    }
   }
 
   seat.is_leaving = was.is_leaving and seat.can_leave()

@@ -598,7 +598,12 @@ fn Directory.post(edit self, to: Address, take mail: Mail<Address, Message>) {
 
   edit resident = @residents.get_or_insert_by(to, () => Resident {})
   @chains = proof_only(@chains.with_call(mail.caller, :posted(to)))
-  if resident.entity.is_asleep() { @places.wait(to, mail.caller?.chain) }
+  if resident.entity.is_asleep() {
+    @places.wait(to, mail.caller?.chain)
+  } else if mail.caller is not none and not resident.entity.is_reentry(mail) {
+    @places.note_call(to, resident.entity.turns_to_go() + 1)
+  }
+
   resident.entity.post(mail)
   rebook(edit @agenda, edit @places, to, edit resident, @options)
 }
@@ -701,11 +706,7 @@ fn note_order<Address: Key + Copy + Owned, Message: Owned>(
     :load(_) => places.admit(address)
     :unload(_) => {
       places.release(address)
-      if entity.mailbox_size() > 0 {
-        caller = entity.earliest_caller()
-        if caller is none { places.lend() }
-        places.wait(address, caller)
-      }
+      if entity.mailbox_size() > 0 { places.wait_again(address, entity.earliest_caller()) }
     }
     else => note_stage(edit places, address, entity)
   }

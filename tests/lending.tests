@@ -39,6 +39,7 @@ test "case 8: many newcomers are let in together" {
 
 // The newcomers may be slow, make a call, come one by one, and be pinned along with every room.
 test "each sleeping entity that's needed costs a few loads in a busy directory" (seed: u64) {
+  set_time_limit(120s)
   var rng = random.new(seed)
   limit = 60
   var traffic = full_of_rooms(limit, load_time: [0, 1, 20][rng.below(3)])

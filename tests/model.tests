@@ -16,7 +16,7 @@ type Body {
   used_at: MonotonicTime = MonotonicTime.distant_past(),
   changed_at: MonotonicTime? = none,
   failed_at: MonotonicTime? = none,
-  // The messages that it had when its load was reported.
+  // The messages that it had when its load was reported, and the calls that it's being kept for.
   first_mail: List<Int> = [],
   // Whether it has been chosen to make room.
   is_leaving: Bool = false,
@@ -104,6 +104,7 @@ pub fn Model.give(edit self, address: Int, owed: Owed) {
       @make_room()
       if @has_mail(address) { @waiters.push(address) }
       if @has_mail(address) and not @is_called(address) { @loans += 1 }
+      if @is_called(address) { @keep_in_for_calls() }
     }
     :resume(id, _) => @visit(id).state = :running
     :run(id) => {
@@ -213,6 +214,13 @@ pub fn Model.places_held(self) -> Int { @bodies.count(body => body.stage is not 
 
 pub fn Model.has_mail(self, address: Int) -> Bool { @letters.any(letter => letter.to == address) }
 
+fn Model.keep_in_for_calls(edit self) {
+  for call in @letters.filter(letter => letter.caller is not none and not @loops_back(letter)) {
+    edit body = @bodies[call.to]
+    if body.stage is not :asleep and not body.is_leaving { body.first_mail.push(call.id) }
+  }
+}
+
 fn Model.let_go(edit self, address: Int) {
   @bodies[address] = Body {}
   if @is_pinned(address) { @just_left = address }
@@ -230,7 +238,8 @@ fn Model.make_room(edit self) {
   }
 
   @loans = min(@loans, min(max(@waiters.size - free, 0), @others().size))
-  coming_back = min(@loans, free + @borrowers.count(borrower => @is_new(borrower)))
+  @borrowers = @borrowers.filter(borrower => @is_new(borrower))
+  coming_back = min(@loans, free + @borrowers.size)
 
   is_last_resort = @would_mail_wait_forever()
   if not is_last_resort { @keep_pinned_in() }
