@@ -82,5 +82,7 @@ None.
 - An unpinned entity's idle time, and its rank for making room, go by its last turn.
 - A pinned entity gives way only while an entity is waiting, no place is free, and each is held by a
   pinned entity or by a turn whose call can't end until a sleeping entity gets a place.
+- One then does, unless an entity was pinned while it waited on a call, and that call can still end.
+  Pins hold until it has, so long as any place is held by an unpinned entity.
 - One gives way at a time. It's chosen among the pinned ones by the rules above, stays after all if
   the need passes before its unload is ordered, and keeps its pin.

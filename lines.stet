@@ -74,36 +74,12 @@ internal fn Lines.note_holder(edit self, address: ProofOnly<Address>, holder: Pr
 
 // Returns the chain that has to move before the entity can be free: its holder, or the one that the
 // holder is queued behind, and so on. None if that line ends at an entity that nobody holds.
-internal fn Lines.head(edit self, address: Address, holder_of: fn(Address) -> Chain?) -> Chain? {
-  proved require every each: Address { holder_of(each) == @holder(each) }
-  claim result == @head_of(address) and result == (old self).head_of(address)
-  claim @keeps_calls_of(old self, none) and @has_holders_of(old self)
-
-  chain = try @front(address, holder_of)
-  if @calls.has(chain) { none } else { chain }
-}
-
-// If the entity's line ends with a call to one that nobody holds, this returns that one.
-internal fn Lines.end<Address: Key + Owned + Copy>(
-  edit self,
-  address: Address,
-  holder_of: fn(Address) -> Chain?,
-) -> Address? {
-  proved require every each: Address { holder_of(each) == @holder(each) }
-  claim @keeps_calls_of(old self, none) and @has_holders_of(old self)
-
-  chain = try @front(address, holder_of)
-  @calls.get(chain)?.to
-}
-
-// The last chain in the entity's line, which isn't queued behind another.
 //
 // It leaves shortcuts that halve the way for the next search, as a union-find does. Without them,
 // entities that each call their neighbor would take quadratic time.
-fn Lines.front(edit self, address: Address, holder_of: fn(Address) -> Chain?) -> Chain? {
+internal fn Lines.head(edit self, address: Address, holder_of: fn(Address) -> Chain?) -> Chain? {
   proved require every each: Address { holder_of(each) == @holder(each) }
-  claim @head_of(address) == if @is_queued(result) { none } else { result }
-  claim @head_of(address) == (old self).head_of(address)
+  claim result == @head_of(address) and result == (old self).head_of(address)
   claim @keeps_calls_of(old self, none) and @has_holders_of(old self)
 
   var chain = try holder_of(address), one_back: Chain? = none, two_back: Chain? = none
@@ -121,11 +97,13 @@ fn Lines.front(edit self, address: Address, holder_of: fn(Address) -> Chain?) ->
 
     call = @calls[chain]
     proof line_goes_on(self, chain)
-    chain = @shortcut_from(call) else holder_of(call.to) else return chain
+    chain = @shortcut_from(call) else try holder_of(call.to)
   }
 
   panic("chains never wait in a circle")
 }
+
+internal fn Lines.queued_at(self, chain: Chain) -> read Address? { @calls.get(chain)?.to }
 
 fn Lines.shortcut_from(self, call: QueuedCall<Address>) -> Chain? {
   shortcut = try call.shortcut
@@ -135,7 +113,6 @@ fn Lines.shortcut_from(self, call: QueuedCall<Address>) -> Chain? {
 // The claims are written in these terms, which are never compiled.
 
 internal spec fn Lines.holder(self, address: Address) -> Chain? { @holders.get(address) }
-internal spec fn Lines.queued_at(self, chain: Chain) -> Address? { @calls.get(chain)?.to }
 
 spec fn Lines.is_queued(self, chain: Chain?) -> Bool {
   chain is some(some_chain) and @calls.has(some_chain)

@@ -7,11 +7,6 @@ fn plain_head(holders: Map<Int, Chain>, queued: Map<Chain, Int>, address: Int) -
   plain_head(holders, queued, next)
 }
 
-fn plain_end(holders: Map<Int, Chain>, queued: Map<Chain, Int>, address: Int) -> Int? {
-  next = try queued.get(try holders.get(address))
-  if holders.has(next) { plain_end(holders, queued, next) } else { next }
-}
-
 // A chain that isn't queued calls an entity or lets one go, and a queued one gets its entity when
 // that's free. So lines grow, break up and form again, and leave old shortcuts behind.
 test "shortcuts never change who is at the head of a line" (seed: u64) {
@@ -22,7 +17,6 @@ test "shortcuts never change who is at the head of a line" (seed: u64) {
     address = rng.below(16)
     head = lines.head(address, held => holders.get(held))
     expect head == plain_head(holders, queued, address)
-    expect lines.end(address, held => holders.get(held)) == plain_end(holders, queued, address)
 
     if queued.get(chain) is some(wanted) {
       if holders.has(wanted) { continue }

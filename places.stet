@@ -1,4 +1,5 @@
 // Keeps the entities that are in memory within the limit, if there is one.
+import ./holdups { Holdups }
 import ./lines { Lines }
 import ./loans { Loans }
 import ./options { LoadedLimit }
@@ -16,8 +17,9 @@ internal type Places<Address: Key + Copy + Owned> {
   waiters: Waiters<Address> = Waiters.new(),
   seats: Seats<Address> = Seats.new(),
   loans: Loans<Address> = Loans.new(),
-  // How many seats, from the newest back, are known to be pinned or stuck.
-  seats_checked: Size = 0,
+  // It has each blocked entity that has been without a pin that holds since it was blocked. If a
+  // pin took one out, a long line might have to be followed again for every pin and unpin.
+  holdups: Holdups<Address> = Holdups.new(),
 }
   claim if @limit is some(limit) { @held == @seats.size() <= limit }
   claim if @limit is some(limit) { @seats.has_made_room(shortage(@waiters, @seats, limit)) }
@@ -126,13 +128,13 @@ internal fn Places.admit(edit self, address: Address) {
   limit = @limit else return
   @waiters.remove(address)
   @seats.add(address, @pins.has(address))
-  @seats_checked = 0
+  @holdups.go_on(address, none)
   @loans.admit(address)
   make_room(@waiters, edit @seats, edit @loans, limit)
 }
 
 // Has to follow any change to an entity that holds a place.
-internal fn Places.note(edit self, address: Address, stage: Stage, mail: Size) {
+internal fn Places.note(edit self, address: Address, stage: Stage, mail: Size, holder: Chain?) {
   proved require @limit is none or @standing(address) is :holding(_)
   claim @has_standings_of(old self, address, :holding(stage)) and @held == old @held
   claim if stage is :blocked { @is_jammed() == (old self).is_jammed_but_for(address) }
@@ -143,6 +145,12 @@ internal fn Places.note(edit self, address: Address, stage: Stage, mail: Size) {
 
   limit = @limit else return
   @seats.note(address, stage, mail)
+  if stage is not :blocked {
+    @holdups.go_on(address, holder)
+  } else if not @seats.is_kept(address) {
+    @holdups.add(address)
+  }
+
   if @loans.is_borrower(address) and @seats.has_run_first_mail(address) {
     @loans.remove_borrower(address)
   }
@@ -171,7 +179,7 @@ internal fn Places.set_pinned(edit self, address: Address, is_pinned: Bool) {
 
   if is_pinned { @pins.add(address) } else { @pins.swap_remove(address) }
   limit = @limit else return
-  if not is_pinned { @seats_checked = 0 }
+  if not is_pinned and @seats.is_blocked(address) { @holdups.add(address) }
   @waiters.set_pinned(address, is_pinned)
   @seats.set_pinned(address, is_pinned)
   make_room(@waiters, edit @seats, edit @loans, limit)
@@ -194,46 +202,21 @@ internal fn Places.unpin_all(edit self) {
 }
 
 // No mail may wait for a place forever, so a pinned entity gives way if no other ever could.
-internal fn Places.review_pins(
-  edit self,
-  edit lines: Lines<Address>,
-  holder_of: fn(Address) -> Chain?,
-) {
-  proved require every each: Address { holder_of(each) == lines.holder(each) }
-  claim lines.keeps_calls_of(old lines, none) and lines.has_holders_of(old lines)
+internal fn Places.review_pins(edit self, lines: Lines<Address>, holder_of: fn(Address) -> Chain?) {
   claim @has_same_standings_as(old self) and not @overlooks_pins()
 
-  is_needed = @may_need_pinned_place() and @are_unpinned_stuck(edit lines, holder_of)
+  // An entity is stuck if its call can't end until a sleeping one gets a place. There's no need to
+  // ask if all are pinned, or if none is at work that could answer a call.
+  is_needed = @may_need_pinned_place()
+    and (@seats.are_all_kept()
+      or @seats.are_still()
+      or @holdups.all_need_a_place(node => match node {
+        :entity(address) if not @waiters.is_called(address) => :chain(try holder_of(address))
+        :chain(chain) => :entity(try lines.queued_at(chain))
+        else => :place
+      }))
+
   @seats.choose_reserve(is_needed, may_have_mail: @waiters.size() > @loans.coming_back(free: 0))
-}
-
-// An entity is stuck if its call can't end until a sleeping one gets a place. It then stays so
-// until a place is given, so each is looked at just once till then.
-fn Places.are_unpinned_stuck(
-  edit self,
-  edit lines: Lines<Address>,
-  holder_of: fn(Address) -> Chain?,
-) -> Bool {
-  proved require every each: Address { holder_of(each) == lines.holder(each) }
-  claim lines.keeps_calls_of(old lines, none) and lines.has_holders_of(old lines)
-  claim identical(self, Places { ..old self, seats_checked: @seats_checked })
-  claim result or not @seats.are_still()
-
-  // With no call open, or no entity at work that could answer one, there's nothing to search for.
-  if @seats.blocked == 0 or @seats.are_still() { return true }
-  while @seats_checked < @seats.size() {
-    decreases @seats.size() - @seats_checked
-
-    address = @seats.nth_last(@seats_checked)
-    if not @seats.is_kept(address) {
-      end = lines.end(address, holder_of) else return false
-      if not @waiters.is_called(end) { return false }
-    }
-
-    @seats_checked += 1
-  }
-
-  true
 }
 
 // Whether an entity is waiting, and every place is held by one that's pinned or blocked.

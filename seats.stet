@@ -81,6 +81,7 @@ internal type Seats<Address: Key + Copy + Owned> {
   // For those with calls that `keep_for_calls` has yet to see, how many turns it takes to run them.
   turns_to_call: Map<Address, Size> = Map(),
   internal readonly blocked: Int = 0,
+  kept: Int = 0,
   kept_unblocked: Int = 0,
   kept_resting: Int = 0,
   turns_ended: Count = 0,
@@ -97,6 +98,7 @@ internal type Seats<Address: Key + Copy + Owned> {
   claim every address: Address { @unpinned.has(address) == @was_unpinned(address) }
   claim every _, seat in @seats { seat.is_sound() }
   claim @blocked == @seats.entry_list().count(entry => entry.value.stage is :blocked)
+  claim @kept == @seats.entry_list().count(entry => entry.value.is_kept())
   claim @kept_unblocked == @seats.entry_list()
     .count(entry => entry.value.is_kept() and entry.value.stage is not :blocked)
   claim @kept_resting
@@ -136,6 +138,10 @@ internal fn Seats.is_kept(self, address: Address) -> Bool {
 
 internal fn Seats.has_run_first_mail(self, address: Address) -> Bool {
   @seats.get(address) is some(seat) and seat.stage is not :loading and seat.first_mail == 0
+}
+
+internal fn Seats.is_blocked(self, address: Address) -> Bool {
+  @seats.get(address)?.stage == :blocked
 }
 
 internal fn Seats.is_resting(self, address: Address) -> Bool {
@@ -212,6 +218,8 @@ internal fn Seats.set_pinned(edit self, address: Address, is_pinned: Bool) {
   @put(address, was.with_pin(is_pinned, was_unpinned: was.was_unpinned or not is_pinned))
 }
 
+internal fn Seats.are_all_kept(self) -> Bool { @kept == @seats.size }
+
 internal fn Seats.are_kept_or_blocked(self) -> Bool {
   claim result == every address: Address {
     @stage(address) is none | some(:blocked) or @is_kept(address)
@@ -227,13 +235,6 @@ internal fn Seats.are_still(self) -> Bool {
   }
 
   @blocked + @kept_resting == @seats.size
-}
-
-// Counts back from the newest seat. Only `add` and `remove` change the order.
-internal fn Seats.nth_last(self, n: Int) -> read Address {
-  proved require 0 <= n < @size()
-
-  @seats.key_at(@seats.size - 1 - n)
 }
 
 // The entity that was chosen keeps to it, unless it can no longer leave or isn't needed.
@@ -314,12 +315,14 @@ fn Seats.put(edit self, address: Address, seat: Seat?) {
   }
 
   if was is some(before) and before.is_kept() {
+    @kept -= 1
     @kept_unblocked -= Int(before.stage is not :blocked)
     @kept_resting -= Int(before.stage is :resting)
     if seat?.is_kept() != true { @reserves.set(address, none) }
   }
 
   if seat is some(now) and now.is_kept() {
+    @kept += 1
     @kept_unblocked += Int(now.stage is not :blocked)
     @kept_resting += Int(now.stage is :resting)
     @reserves.set(address, now.rank())

@@ -515,7 +515,7 @@ fn Directory.review_pins(edit self) {
   claim @has_same_mail_as(old self)
 
   if @places.limit is not none and not @places.pins.is_empty() {
-    @places.review_pins(edit @lines, address => holder_of(@residents, address))
+    @places.review_pins(@lines, address => holder_of(@residents, address))
   }
 }
 
@@ -719,7 +719,7 @@ inline fn note_stage<Address: Key + Copy + Owned, Message: Owned>(
   entity: Entity<Address, Message>,
 ) {
   if places.limit is not none and entity.stage() is some(stage) {
-    places.note(address, stage, entity.mailbox_size())
+    places.note(address, stage, entity.mailbox_size(), entity.holder())
   }
 }
 

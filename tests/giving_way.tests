@@ -103,3 +103,14 @@ test "a pinned entity stays after all if a failed load frees a place" {
   expect host.fail_load("Q") == "load A, hand back q load_failed, run a"
   expect host.end_save("P") == ""
 }
+
+test "pins hold until the call ends of an entity that was pinned during it, unless all are pinned" {
+  var host = with_pins(4, "P Q")
+  host.send_each("A B")
+  expect host.call("A", "Q") == "run A to Q" and host.call("B", "X") == "" and host.pin("A") == ""
+  if each(false, true) {
+    expect host.pin("B") == "save P, unload P, load X, run B to X"
+  } else {
+    expect host.finish("Q") == "save P, resume A answered, unload P, load X, run B to X"
+  }
+}

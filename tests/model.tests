@@ -22,6 +22,8 @@ type Body {
   is_leaving: Bool = false,
   // Whether it has been unpinned, and places have been short ever since.
   was_unpinned: Bool = false,
+  // Whether it's waiting on a call, and has been without a pin that holds since it last ran.
+  has_waited_unpinned: Bool = false,
 }
 
 pub type Model {
@@ -232,6 +234,11 @@ fn Model.make_room(edit self) {
   for waiter in pinned { @pinned_waiters.push_unique(waiter) }
 
   free = (@options.loaded_limit else return) - @places_held()
+  for address in 0..@bodies.size {
+    @bodies[address].has_waited_unpinned =
+      @is_blocked(address) and (@bodies[address].has_waited_unpinned or not @is_kept(address))
+  }
+
   for edit body in @bodies {
     if @waiters.size <= free { body.was_unpinned = false }
     if @waiters.size <= free and body.stage is not :saving { body.is_leaving = false }
@@ -267,13 +274,21 @@ fn Model.keep_pinned_in(edit self) {
 
 // Whether it would if every pinned entity stayed.
 fn Model.would_mail_wait_forever(self) -> Bool {
-  for address, body in @bodies {
-    if body.stage is not :asleep and not @is_kept(address) and not @needs_place(address) {
-      return false
-    }
-  }
+  loaded = List
+    .filled_by(@bodies.size, address => address)
+    .filter(address => @bodies[address].stage is not :asleep)
+  is_loose = loaded.any(
+    address => (not @is_kept(address) or @bodies[address].has_waited_unpinned)
+      and not @needs_place(address)
+  )
 
+  if is_loose and not loaded.all(address => @is_kept(address)) { return false }
   not @waiters.is_empty() and @options.loaded_limit == @places_held()
+}
+
+fn Model.is_blocked(self, address: Int) -> Bool {
+  @visits_at(address).last()?.state == :waiting
+    and not @letters.any(letter => letter.to == address and @loops_back(letter))
 }
 
 // Whether the entity can't be free until one that's asleep has run a call.
