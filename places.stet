@@ -20,6 +20,8 @@ internal type Places<Address: Key + Copy + Owned> {
   // It has each blocked entity that has been without a pin that holds since it was blocked. If a
   // pin took one out, a long line might have to be followed again for every pin and unpin.
   holdups: Holdups<Address> = Holdups.new(),
+  // Until then, calls don't pay for the holdups.
+  has_had_pins: Bool = false,
 }
   claim if @limit is some(limit) { @held == @seats.size() <= limit }
   claim if @limit is some(limit) { @seats.has_made_room(shortage(@waiters, @seats, limit)) }
@@ -147,7 +149,7 @@ internal fn Places.note(edit self, address: Address, stage: Stage, mail: Size, h
   @seats.note(address, stage, mail)
   if stage is not :blocked {
     @holdups.go_on(address, holder)
-  } else if not @seats.is_kept(address) {
+  } else if @has_had_pins and not @seats.is_kept(address) {
     @holdups.add(address)
   }
 
@@ -179,6 +181,10 @@ internal fn Places.set_pinned(edit self, address: Address, is_pinned: Bool) {
 
   if is_pinned { @pins.add(address) } else { @pins.swap_remove(address) }
   limit = @limit else return
+  if not replace(edit @has_had_pins, true) {
+    for blocked in @seats.all_blocked() { @holdups.add(blocked) }
+  }
+
   if not is_pinned and @seats.is_blocked(address) { @holdups.add(address) }
   @waiters.set_pinned(address, is_pinned)
   @seats.set_pinned(address, is_pinned)

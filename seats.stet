@@ -144,6 +144,10 @@ internal fn Seats.is_blocked(self, address: Address) -> Bool {
   @seats.get(address)?.stage == :blocked
 }
 
+internal fn Seats.all_blocked(self) -> List<Address> {
+  @seats.filter_map((address, seat) => if seat.stage is :blocked { address } else { none })
+}
+
 internal fn Seats.is_resting(self, address: Address) -> Bool {
   @seats.get(address)?.stage == :resting
 }
