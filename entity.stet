@@ -105,6 +105,7 @@ internal fn Entity.due(self, options: Options, is_pinned: Bool) -> Due {
 // What it's doing with its place, or none if it has none.
 internal fn Entity.stage(self) -> Stage? {
   claim (result is none) == @is_asleep() and (result == :blocked) == @is_held_up()
+  claim result != :resting or @mailbox.is_empty()
 
   match @phase {
     :asleep => none

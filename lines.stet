@@ -103,7 +103,12 @@ internal fn Lines.head(edit self, address: Address, holder_of: fn(Address) -> Ch
   panic("chains never wait in a circle")
 }
 
-internal fn Lines.queued_at(self, chain: Chain) -> read Address? { @calls.get(chain)?.to }
+// The entity that the chain's call is waiting for, if it's queued.
+internal fn Lines.callee<Address: Key + Copy + Owned>(self, chain: Chain) -> Address? {
+  claim result == @queued_at(chain)
+
+  @calls.get(chain)?.to
+}
 
 fn Lines.shortcut_from(self, call: QueuedCall<Address>) -> Chain? {
   shortcut = try call.shortcut
@@ -113,6 +118,7 @@ fn Lines.shortcut_from(self, call: QueuedCall<Address>) -> Chain? {
 // The claims are written in these terms, which are never compiled.
 
 internal spec fn Lines.holder(self, address: Address) -> Chain? { @holders.get(address) }
+internal spec fn Lines.queued_at(self, chain: Chain) -> Address? { @calls.get(chain)?.to }
 
 spec fn Lines.is_queued(self, chain: Chain?) -> Bool {
   chain is some(some_chain) and @calls.has(some_chain)

@@ -10,15 +10,21 @@ internal type Loans<Address: Key + Copy + Owned> {
   // Any of them stands for any loan, since a lent place may go to an earlier lender.
   borrowers: Set<Address> = Set(),
 }
+  claim @count >= 0
 
 internal fn Loans.new() -> Loans<Address> { Loans {} }
 
 // How many places count as being freed. One that's `free` is about to have a borrower.
-internal fn Loans.coming_back(self, free: Int) -> Int { min(@count, @borrowers.size + free) }
+internal fn Loans.coming_back(self, free: Int) -> Int {
+  proved require free >= 0
+  claim result == min(@count, free + @borrowers.size)
+
+  free + min(@count - free, @borrowers.size)
+}
 
 internal fn Loans.add(edit self) { @count = next_number(@count) }
 
-internal fn Loans.keep_at_most(edit self, most: Int) { @count = min(@count, most) }
+internal fn Loans.keep_at_most(edit self, most: Size) { @count = min(@count, most) }
 
 // The entity has been given a place.
 internal fn Loans.admit(edit self, address: Address) {

@@ -24,13 +24,16 @@ internal type Places<Address: Key + Copy + Owned> {
   has_had_pins: Bool = false,
 }
   claim if @limit is some(limit) { @held == @seats.size() <= limit }
-  claim if @limit is some(limit) { @seats.has_made_room(shortage(@waiters, @seats, limit)) }
+  claim if @limit is some(limit) {
+    @seats.has_made_room(shortage(@waiters, @seats, limit), @loans.coming_back(limit - @held))
+  }
   claim every address: Address { @seats.stage(address) is none or not @waiters.has(address) }
   claim every address: Address {
     @seats.is_pinned(address) == (@seats.stage(address) is not none and @pins.has(address))
   }
   claim @limit is not none or @seats.size() == 0
   claim every method { @limit == old @limit }
+  claim every method except [set_pinned, unpin_all] { @has_no_more_unpinned_than(old self, none) }
 
 internal fn Places.new(limit: LoadedLimit?) -> Places<Address> {
   claim result.limit == limit and result.held == 0 and not result.is_jammed()
@@ -75,7 +78,9 @@ internal fn Places.is_leaving(self, address: Address) -> Bool {
     }
   }
 
-  claim if result and @pins.has(address) { @is_full_of_pinned_or_blocked() }
+  claim if result and @pins.has(address) {
+    @was_unpinned(address) or @is_full_of_pinned_or_blocked()
+  }
 
   @limit is not none and (@seats.is_leaving(address) or @giving_way() == address)
 }
@@ -111,7 +116,7 @@ internal fn Places.wait_again(edit self, address: Address, caller: Chain?) {
 
   limit = @limit else return
   if caller is none { @loans.add() } else { @seats.keep_for_calls() }
-  @waiters.add(address, caller, @is_pinned(address))
+  @waiters.add(address, caller, @pins.has(address))
   make_room(@waiters, edit @seats, edit @loans, limit)
 }
 
@@ -138,6 +143,7 @@ internal fn Places.admit(edit self, address: Address) {
 // Has to follow any change to an entity that holds a place.
 internal fn Places.note(edit self, address: Address, stage: Stage, mail: Size, holder: Chain?) {
   proved require @limit is none or @standing(address) is :holding(_)
+  proved require stage is not :resting or mail == 0
   claim @has_standings_of(old self, address, :holding(stage)) and @held == old @held
   claim if stage is :blocked { @is_jammed() == (old self).is_jammed_but_for(address) }
   claim if @is_jammed() {
@@ -167,7 +173,7 @@ internal fn Places.release(edit self, address: Address) {
 
   @held -= 1
   limit = @limit else return
-  if @is_pinned(address) { @waiters.note_pinned_left(address) }
+  if @pins.has(address) { @waiters.note_pinned_left(address) }
   @seats.remove(address)
   @loans.remove_borrower(address)
   make_room(@waiters, edit @seats, edit @loans, limit)
@@ -175,6 +181,7 @@ internal fn Places.release(edit self, address: Address) {
 
 internal fn Places.set_pinned(edit self, address: Address, is_pinned: Bool) {
   claim @has_same_standings_as(old self)
+  claim @has_no_more_unpinned_than(old self, if is_pinned { none } else { address })
   claim every each: Address {
     @pins.has(each) == if each == address { is_pinned } else { (old @pins).has(each) }
   }
@@ -218,7 +225,7 @@ internal fn Places.review_pins(edit self, lines: Lines<Address>, holder_of: fn(A
       or @seats.are_still()
       or @holdups.all_need_a_place(node => match node {
         :entity(address) if not @waiters.is_called(address) => :chain(try holder_of(address))
-        :chain(chain) => :entity(try lines.queued_at(chain))
+        :chain(chain) => :entity(try lines.callee(chain))
         else => :place
       }))
 
@@ -241,6 +248,14 @@ fn make_room<Address: Key + Copy + Owned>(
   edit loans: Loans<Address>,
   limit: LoadedLimit,
 ) {
+  proved require seats.size() <= limit
+  claim seats.has_made_room(
+    shortage(waiters, seats, limit),
+    loans.coming_back(limit - seats.size()),
+  )
+  claim seats.has_same_stages_as(old seats) and seats.keeps_pins_of(old seats, none)
+  claim seats.has_no_more_unpinned_than(old seats, none)
+
   needed = shortage(waiters, seats, limit)
   loans.keep_at_most(min(max(needed, 0), waiters.uncalled()))
   seats.make_room(needed, loans.coming_back(free: limit - seats.size()))
@@ -323,6 +338,27 @@ internal spec fn Places.has_same_standings_as(self, other: Places<Address>) -> B
     and @waiting() == other.waiting()
     and @is_jammed() == other.is_jammed()
     and every address: Address { @standing(address) == other.standing(address) }
+}
+
+// Whether a pin would come too late for the entity.
+internal spec fn Places.was_unpinned(self, address: Address) -> Bool {
+  opaque
+
+  claim if result {
+    @limit is some(limit) and @waiting() > limit - @held and @standing(address) is :holding(_)
+  }
+
+  @seats.was_unpinned(address)
+}
+
+internal spec fn Places.has_no_more_unpinned_than(
+  self,
+  other: Places<Address>,
+  except: Address?,
+) -> Bool {
+  every address: Address {
+    except == address or not @was_unpinned(address) or other.was_unpinned(address)
+  }
 }
 
 internal spec fn Places.waiting(self) -> Int { @waiters.size() }

@@ -69,22 +69,30 @@ pub fn the_limit_is_kept(options: Options, events: [Event]) -> ProofOnly<Bool> {
 }
 
 // A pinned entity is only unloaded when another is waiting, and every place is held by one that's
-// pinned or can't go on. So with no limit it never is. `is_pinned` is what the caller knows, from
-// nothing but its own calls.
+// pinned or can't go on. So with no limit it never is. The exception is a pin that came too late,
+// after an unpin, with places short ever since. `is_pinned` is what the caller knows, from nothing
+// but its own calls.
 pub fn a_pinned_entity_stays(options: Options, events: [Event], watched: Int) -> ProofOnly<Bool> {
   claim result
 
   var directory = Directory<Int, Int>.new(options)
   spec var is_pinned = false
+  spec var is_late = false
   spec var has_shut_down = false
   spec var all_needed = true
   for event in events {
     invariant all_needed and is_pinned == directory.is_pinned(watched)
     invariant has_shut_down == directory.is_shutting_down
+    invariant has_shut_down or is_late or not directory.was_unpinned(watched)
 
     spec may_leave = not is_pinned
+      or is_late
       or (options.loaded_limit is not none and directory.is_full_of_pinned_or_held_up())
     order = apply(edit directory, event) catch StaleTicket { .. } { continue }
+    spec is_unpin = is_pinned and not is_pinned_after(event, watched, is_pinned)
+    spec is_late = (is_late or is_unpin)
+      and directory.is_short_of_places()
+      and directory.status(watched).phase is not :asleep
     spec all_needed = all_needed and (may_leave or order != :unload(watched))
     spec has_shut_down = has_shut_down or event is :shut_down
     spec is_pinned = not has_shut_down and is_pinned_after(event, watched, is_pinned)
@@ -422,7 +430,14 @@ fn apply(edit directory: Directory<Int, Int>, event: Event) -> Order<Int, Int>? 
   }
 
   claim if succeeds and result is some(:unload(address)) and (old directory).is_pinned(address) {
-    (old directory).is_full_of_pinned_or_held_up()
+    (old directory).was_unpinned(address) or (old directory).is_full_of_pinned_or_held_up()
+  }
+
+  claim every address: Int {
+    if directory.was_unpinned(address) and not directory.is_shutting_down {
+      (old directory).was_unpinned(address)
+        or ((old directory).is_pinned(address) and not directory.is_pinned(address))
+    }
   }
 
   claim directory.places_held()

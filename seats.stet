@@ -104,11 +104,12 @@ internal type Seats<Address: Key + Copy + Owned> {
   claim @kept_resting
     == @seats.entry_list().count(entry => entry.value.is_kept() and entry.value.stage is :resting)
   claim every method except [add, remove, set_pinned, put] { @keeps_pins_of(old self, none) }
+  claim every method except [set_pinned, put] { @has_no_more_unpinned_than(old self, none) }
 
 internal fn Seats.new() -> Seats<Address> {
   claim result.size() == 0 and result.blocked == 0
   claim every address: Address { result.stage(address) is none }
-  claim every shortage: Int { result.has_made_room(shortage) }
+  claim every shortage: Int { result.has_made_room(shortage, lent: 0) }
 
   Seats {}
 }
@@ -179,6 +180,7 @@ internal fn Seats.keep_for_calls(edit self) {
 
   for address, turns in replace(edit @turns_to_call, Map()) {
     invariant @has_same_stages_as(old self) and @keeps_pins_of(old self, none)
+    invariant @has_no_more_unpinned_than(old self, none)
 
     if @seats.get(address) is some(seat) and not seat.is_leaving {
       @put(address, Seat { ..seat, first_mail: max(seat.first_mail, turns) })
@@ -188,7 +190,7 @@ internal fn Seats.keep_for_calls(edit self) {
 
 // `mail` is how many messages are waiting for it.
 internal fn Seats.note(edit self, address: Address, stage: Stage, mail: Size) {
-  proved require @stage(address) is not none
+  proved require @stage(address) is not none and (stage is not :resting or mail == 0)
   claim @has_stages_of(old self, address, stage)
 
   was = @seat(address)
@@ -217,6 +219,7 @@ internal fn Seats.note(edit self, address: Address, stage: Stage, mail: Size) {
 internal fn Seats.set_pinned(edit self, address: Address, is_pinned: Bool) {
   claim @has_same_stages_as(old self) and @keeps_pins_of(old self, address)
   claim @is_pinned(address) == (is_pinned and @stage(address) is not none)
+  claim @has_no_more_unpinned_than(old self, if is_pinned { none } else { address })
 
   was = @seats.get(address) else return
   @put(address, was.with_pin(is_pinned, was_unpinned: was.was_unpinned or not is_pinned))
@@ -244,7 +247,7 @@ internal fn Seats.are_still(self) -> Bool {
 // The entity that was chosen keeps to it, unless it can no longer leave or isn't needed.
 internal fn Seats.choose_reserve(edit self, is_needed: Bool, may_have_mail: Bool) {
   claim identical(self, Seats { ..old self, chosen_reserve: @chosen_reserve })
-  claim not is_needed or not @overlooks_reserves()
+  claim not is_needed or not @are_still() or not @overlooks_reserves()
 
   @chosen_reserve = if is_needed { @giving_way() else @next_reserve(may_have_mail) } else { none }
 }
@@ -267,12 +270,14 @@ internal fn Seats.giving_way(self) -> Address? {
 // everyone stays, though for one that's being saved that's decided when the save ends. For
 // each of the `lent` places, one fewer entity with mail is chosen.
 internal fn Seats.make_room(edit self, shortage: Int, lent: Int) {
-  claim @has_made_room(shortage) and @has_same_stages_as(old self)
+  proved require lent >= 0
+  claim @has_made_room(shortage, lent) and @has_same_stages_as(old self)
   claim terminates
 
   while shortage <= 0 and not @unpinned.is_empty() {
     decreases @unpinned.size
     invariant @has_same_stages_as(old self) and @keeps_pins_of(old self, none)
+    invariant @has_no_more_unpinned_than(old self, none)
 
     address = copy @unpinned.key_at(0)
     seat = @seat(address)
@@ -284,16 +289,17 @@ internal fn Seats.make_room(edit self, shortage: Int, lent: Int) {
       and @seat(address).stage is not :saving {
     decreases @leaving.size()
     invariant @has_same_stages_as(old self) and @keeps_pins_of(old self, none)
+    invariant @has_no_more_unpinned_than(old self, none) and (shortage > 0 or @unpinned.is_empty())
 
     @put(address, Seat { ..@seat(address), is_leaving: false })
   }
 
   while @leaving.size() < shortage
       and @candidates.first() is some(address)
-      and (not @seat(address).has_mail or @leaving.size() + lent < shortage) {
+      and (not @seat(address).has_mail or @leaving.size() < shortage - lent) {
     decreases @candidates.size()
     invariant @has_same_stages_as(old self) and @only_leave_for(shortage)
-    invariant @keeps_pins_of(old self, none)
+    invariant @keeps_pins_of(old self, none) and @has_no_more_unpinned_than(old self, none)
 
     @put(address, Seat { ..@seat(address), is_leaving: true })
   }
@@ -337,7 +343,10 @@ fn Seats.put(edit self, address: Address, seat: Seat?) {
 
 internal spec fn Seats.stage(self, address: Address) -> Stage? { @seats.get(address)?.stage }
 
-spec fn Seat.is_sound(self) -> Bool { not @is_leaving or (@can_leave() and not @is_kept()) }
+spec fn Seat.is_sound(self) -> Bool {
+  (not @is_leaving or (@can_leave() and not @is_kept()))
+    and (@stage is not :resting or not @has_mail)
+}
 
 internal spec fn Seats.is_pinned(self, address: Address) -> Bool {
   @seats.get(address) is some(seat) and seat.is_pinned
@@ -350,6 +359,16 @@ internal spec fn Seats.was_unpinned(self, address: Address) -> Bool {
 internal spec fn Seats.keeps_pins_of(self, other: Seats<Address>, except: Address?) -> Bool {
   every address: Address {
     except == address or @is_pinned(address) == other.is_pinned(address)
+  }
+}
+
+internal spec fn Seats.has_no_more_unpinned_than(
+  self,
+  other: Seats<Address>,
+  except: Address?,
+) -> Bool {
+  every address: Address {
+    except == address or not @was_unpinned(address) or other.was_unpinned(address)
   }
 }
 
@@ -383,11 +402,19 @@ internal spec fn Seats.has_same_stages_as(self, other: Seats<Address>) -> Bool {
     and every address: Address { @stage(address) == other.stage(address) }
 }
 
-// Whether enough entities are leaving, or else all that can.
-internal spec fn Seats.has_made_room(self, shortage: Int) -> Bool {
-  @only_leave_for(shortage) and (@leaving.size() >= shortage or @candidates.size() == 0)
+// Whether enough entities are leaving, or else all that can. Lent places only spare those with
+// mail.
+internal spec fn Seats.has_made_room(self, shortage: Int, lent: Int) -> Bool {
+  @only_leave_for(shortage)
+    and (@leaving.size() >= shortage
+      or @candidates.size() == 0
+      or (@leaving.size() + lent >= shortage
+        and @candidates.first() is some(next)
+        and @seats.get(next)?.has_mail == true))
 }
 
 spec fn Seats.only_leave_for(self, shortage: Int) -> Bool {
-  shortage > 0 or every address: Address { not @is_leaving(address) or @stage(address) == :saving }
+  shortage > 0 or every address: Address {
+    not @was_unpinned(address) and (not @is_leaving(address) or @stage(address) == :saving)
+  }
 }

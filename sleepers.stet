@@ -88,6 +88,9 @@ pub type Directory<Address: Key + Copy + Owned, Message: Owned> {
   claim every pub method except [pin, unpin, shut_down] {
     identical(@places.pins, old @places.pins)
   }
+  claim every method except [pin, unpin, set_pinned, shut_down] {
+    @places.has_no_more_unpinned_than(old @places, none)
+  }
   claim every pub method except [shut_down] { @is_shutting_down == old @is_shutting_down }
   claim every pub method { not @overlooks_pins() or (old self).overlooks_pins() }
   claim every pub method { @options.mailbox_limit == old @options.mailbox_limit }
@@ -182,7 +185,7 @@ pub fn Directory.next_order(edit self, now: MonotonicTime) -> Order<Address, Mes
   }
 
   claim if result is some(:unload(address)) and (old self).is_pinned(address) {
-    (old self).is_full_of_pinned_or_held_up()
+    (old self).was_unpinned(address) or (old self).is_full_of_pinned_or_held_up()
   }
 
   claim @places_held()
@@ -229,7 +232,7 @@ pub fn Directory.next_order(edit self, now: MonotonicTime) -> Order<Address, Mes
   }
 
   prove if @is_pinned(address) and @places.is_leaving(address) {
-    (old self).is_full_of_pinned_or_held_up()
+    (old self).was_unpinned(address) or (old self).is_full_of_pinned_or_held_up()
   }
 
   prove if @is_kept_by_pin(address) { @places.is_leaving(address) }
@@ -238,6 +241,7 @@ pub fn Directory.next_order(edit self, now: MonotonicTime) -> Order<Address, Mes
   }
 
   spec other_alarms = alarms_booked(@residents) - Int(@residents[address].booking is :alarm(_))
+  spec other_places = @places.held - Int(not @residents[address].entity.is_asleep())
 
   edit resident = @residents.get(address) else panic("only residents are given orders")
 
@@ -259,11 +263,14 @@ pub fn Directory.next_order(edit self, now: MonotonicTime) -> Order<Address, Mes
   }
 
   note_order(edit @places, address, resident.entity, order)
-  if order is :unload(_) and resident.entity.mailbox_size() == 0 {
-    _ = @residents.swap_remove(address)
-  }
+  is_gone = order is :unload(_) and resident.entity.mailbox_size() == 0
+  prove @residents[address].entity.is_asleep() == (order is :unload(_))
+  prove @places.held == other_places + Int(order is not :unload(_))
+  prove @places.held == places_taken(@residents)
+  if is_gone { _ = @residents.swap_remove(address) }
 
   prove alarms_booked(@residents) == other_alarms
+  prove @places.held == places_taken(@residents)
   @review_pins()
   order
 }
@@ -334,6 +341,7 @@ pub fn Directory.load_failed(edit self, load: Load<Address>) fails StaleTicket {
     invariant @chains.has_no_more_in_hand_than(old @chains)
     invariant was.phase == :loading(load.number) or identical(@places, old @places)
     invariant identical(@places.pins, old @places.pins)
+    invariant @places.has_no_more_unpinned_than(old @places, none)
     invariant @agenda.keeps_line_of(old @agenda)
     invariant @places.held == old @places.held and (not @is_jammed() or (old self).is_jammed())
 
@@ -426,6 +434,8 @@ pub fn Directory.save_failed(edit self, save: Save<Address>, now: MonotonicTime)
 // as usual. This loads nothing, and does nothing once a shutdown has begun.
 //
 // Under a limit, a pinned entity does give way if mail would otherwise wait for a place forever.
+// And if it was unpinned while places were short, a new pin doesn't stop it from making room until
+// they no longer are, or it has been unloaded.
 pub fn Directory.pin(edit self, address: Address) {
   claim @has_pin_set(old self, address, not @is_shutting_down)
 
@@ -701,6 +711,7 @@ fn note_order<Address: Key + Copy + Owned, Message: Owned>(
   )
   claim places.held == old places.held + Int(order is :load(_)) - Int(order is :unload(_))
   claim places.limit == old places.limit and not places.is_jammed()
+  claim places.has_no_more_unpinned_than(old places, none)
 
   match order {
     :load(_) => places.admit(address)
@@ -885,6 +896,15 @@ internal spec fn Directory.is_jammed(self) -> Bool { @places.is_jammed() }
 internal spec fn Directory.overlooks_pins(self) -> Bool { @places.overlooks_pins() }
 internal spec fn Directory.is_pinned(self, address: Address) -> Bool { @places.pins.has(address) }
 
+// Whether a pin would come too late for the entity.
+internal spec fn Directory.was_unpinned(self, address: Address) -> Bool {
+  claim if result {
+    @is_short_of_places() and @status(address).phase is not :asleep
+  }
+
+  @places.was_unpinned(address)
+}
+
 // Whether the two differ only in that one pin. If its entity has a change to save, then every order
 // is due just when it was.
 spec fn Directory.has_pin_set(
@@ -894,6 +914,10 @@ spec fn Directory.has_pin_set(
   is_pinned: Bool,
 ) -> Bool {
   @has_same_mail_as(other)
+    and @places.has_no_more_unpinned_than(
+      other.places,
+      if is_pinned or not other.is_pinned(changed) { none } else { changed },
+    )
     and (not other.status(changed).has_unsaved_changes or identical(@agenda, other.agenda))
     and every address: Address {
       @status(address) == other.status(address)
@@ -929,7 +953,7 @@ internal spec fn Directory.is_full_of_pinned_or_held_up(self) -> Bool {
 }
 
 // Whether more entities are waiting for a place than there are free ones.
-spec fn Directory.is_short_of_places(self) -> Bool {
+internal spec fn Directory.is_short_of_places(self) -> Bool {
   @options.loaded_limit is some(limit) and @waiting_for_place() > limit - @places_held()
 }
 
