@@ -65,8 +65,14 @@ test "each sleeping entity that's needed costs a few loads in a busy directory" 
     traffic.pass(rng.below(20))
   }
 
-  // By then the newcomers are done, and all the rooms are back.
-  traffic.pass(1000)
+  deadline = traffic.now + 1000
+  while traffic.unfinished.size > limit or traffic.directory.waiting_for_place() > 0 {
+    expect traffic.now < deadline
+    traffic.pass(1)
+  }
+
+  // The newcomers are done and all the rooms are back, and it has to stay so.
+  traffic.pass(30)
   expect traffic.unfinished.size == limit and traffic.directory.waiting_for_place() == 0
   expect traffic.loads <= 5 * needed and traffic.unloads == traffic.loads
 }
