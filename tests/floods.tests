@@ -98,6 +98,8 @@ fn Flood.report(edit self, makes_calls: Bool) -> Bool {
     else => panic("it needs no report")
   }
 
+  // Each sent message is replaced, so an entity always has mail, but its backlog doesn't grow.
+  if order is :run(_, :noise(2)) { @directory.send(address, :noise(2)) }
   @follow(before, address)
   match order {
     :load(load) => @directory.loaded(load)
@@ -106,7 +108,6 @@ fn Flood.report(edit self, makes_calls: Bool) -> Bool {
       @directory.call(turn, @rng.below(@crowd), :noise(depth - 1))
     }
     :run(turn, _) | :resume(turn, _) => {
-      if address < @crowd { @directory.send(address, :noise(2)) }
       @directory.finish(turn, @outcome, MonotonicTime.distant_past())
     }
     else => {}
