@@ -114,3 +114,23 @@ test "pins hold until the call ends of an entity that was pinned during it, unle
     expect host.finish("Q") == "save P, resume A answered, unload P, load X, run B to X"
   }
 }
+
+test "pins hold for a call that can end, however its entity came to be unpinned" {
+  var host = Host.new(3)
+  was_pinned = each(false, true)
+  if was_pinned { host.pin("A") }
+  host.send_each("P Q A")
+  host.finish("P")
+  host.call("A", "Q")
+  for address in ["P", "Q"] { host.pin(address) }
+  if was_pinned { host.unpin("A") }
+  expect host.send_each("B") == ""
+}
+
+test "pins hold while a pinned entity loads for an unpinned one's call" {
+  var host = with_pins(4, "P Q R")
+  host.send_each("R A B")
+  host.pin("X")
+  host.slow.add("X")
+  expect host.call("A", "X") == "save P, unload P, load X"
+}

@@ -157,3 +157,15 @@ test "calls that are waiting at busy rooms don't add to what a newcomer costs" (
   traffic.run_all_mail()
   expect traffic.loads <= 5
 }
+
+test "an entity is kept for the calls that it has when another leaves with one, and no longer" {
+  var host = Host.new(4)
+  host.send_each("A B C D E")
+  host.rooms.call(host.turns["D"], "D", "back")
+  host.rooms.call(host.turns["B"], "D", "B to D")
+  expect host.take_orders() == "run back" and host.finish("D") == "resume D answered"
+  expect host.send("D", "later") == "" and host.call("A", "C") == ""
+  expect host.finish("C") == "unload C, load C, run A to C"
+  expect host.finish("D") == "run B to D"
+  expect host.finish("D").starts_with("unload D")
+}

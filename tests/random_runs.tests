@@ -347,3 +347,35 @@ test "such runs reach the hard cases" {
     "late pin",
   ])
 }
+
+// Nearly all the entities fit, and they have calls open before anything is pinned. Then most are
+// pinned, so that whether one gives way often depends on where the others' calls lead.
+test "a directory agrees with the model when pins and open calls fill it" (seed: u64) {
+  var rng = random.new(seed)
+  entities = 5 + rng.below(5)
+  options = Options { loaded_limit: entities - 1 - rng.below(2) }
+  var world = World {
+    ..World.new(seed, has_limit: true, has_pins: false),
+    directory: Directory.new(options),
+    model: Model.new(options, entities),
+    loaded_limit: options.loaded_limit,
+    storage: List.filled(entities, 0),
+    changes_made: List.filled(entities, 0),
+    pin_share: 3,
+  }
+
+  world.run(rng.below(100))
+  for _ in 0..8 {
+    for _ in 0..entities { world.change_pin() }
+    for _ in 0..10 {
+      while world.take_order() {}
+      if world.jobs.is_empty() or rng.below(4) == 0 {
+        world.send_letter()
+      } else {
+        world.end_job(all_goes_well: false)
+      }
+    }
+  }
+
+  world.settle()
+}
