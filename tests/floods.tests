@@ -22,9 +22,18 @@ test "no mail waits for a place forever, whatever other mail comes and whatever 
 
   // One probe is under way at a time, to an entity that nothing else is sent to.
   directory.send(crowd, :probe)
-  for _ in 0..5000 {
+
+  // Mailboxes grow, and each load takes longer to work off. So the wait is bounded in places given,
+  // and the steps only from one place to the next.
+  var places_left = 3 * (limit + 1) * (crowd + 1), steps_left = 5000
+  while places_left >= 0 and steps_left > 0 {
+    steps_left -= 1
     match directory.next_order(now) {
-      some(:load(load)) => directory.loaded(load)
+      some(:load(load)) => {
+        places_left -= 1
+        steps_left = 5000
+        directory.loaded(load)
+      }
       some(:save(save)) => directory.saved(save)
       some(:run(turn, message)) => running.push((turn, message))
       some(:resume(turn, _)) => {
