@@ -4,7 +4,8 @@ ones in memory. A `Directory` wakes an entity when mail comes, grants it one tur
 call chain reenter an entity that's waiting on it, and saves and unloads the idle ones.
 
 It does no I/O, reads no clock and holds no instances. You pass in messages, results and the time,
-and it returns orders. An address is any Map key, and a message is any value that you own.
+and it returns orders. An address is any Map key. A message is any value that you own and may drop, so
+it can be of a `unique type`, but can't be or hold one that's `must finish`.
 
 ## Start here
 Add the package with `stet add path/to/sleepers my/sleepers`. This program counts visits to pages:
