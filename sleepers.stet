@@ -616,6 +616,10 @@ fn Directory.post(edit self, to: Address, take mail: Mail<Address, Message>) {
 
   resident.entity.post(mail)
   rebook(edit @agenda, edit @places, to, edit resident, @options)
+  prove @places.limit is none or @places.standing(to) == standing_of(@residents, to)
+  prove every other: Address {
+    other == to or standing_of(@residents, other) == standing_of(old @residents, other)
+  }
 }
 
 fn Directory.hand_back(edit self, to: Address, take mail: Mail<Address, Message>, reason: Reason) {
@@ -643,6 +647,7 @@ fn Directory.end_call(edit self, caller: Caller<Address>, end: CallEnd) {
   claim @has_same_mail_as(old self)
   claim not @is_jammed()
 
+  prove @chains.stack(caller.chain).waiting_at(caller.address).last()?.id == caller.id
   prove share_of(@residents, caller.address, caller.chain).waiting.last()?.id == caller.id
   prove @residents.get(caller.address) is some(found) and found.entity.is_waiting_in(caller.id)
   edit resident = @residents.get(caller.address) else panic("an entity with an open call is loaded")

@@ -20,13 +20,13 @@ type Action = pin_stranger | pin_last_cart | pin_any_cart | newcomer | hub_calls
 
 type Scene {
   rng: random.Rng,
-  directory: Directory<Int, Bool>,
+  directory: Directory<Int, Int>,
   running: Map<Int, Turn<Int>> = Map(),
   strangers: Int = 0,
   steps: Int = 0,
 }
 
-// A message says whether its turn is left running. So is one of the hub's that's resumed.
+// A turn is left running if its message is 1, or if it's the hub's and has been resumed.
 fn Scene.take_orders(edit self) {
   now = MonotonicTime.distant_past()
   @steps += 1
@@ -35,7 +35,7 @@ fn Scene.take_orders(edit self) {
     match order {
       :load(load) => @directory.loaded(load)
       :save(save) => @directory.saved(save)
-      :run(turn, true) => @running[turn.address] = turn
+      :run(turn, 1) => @running[turn.address] = turn
       :resume(turn, _) if turn.address == hub => @running[hub] = turn
       :run(turn, _) | :resume(turn, _) => @directory.finish(turn, :changed, now)
       :unload(_) | :hand_back(_) => {}
@@ -44,13 +44,13 @@ fn Scene.take_orders(edit self) {
 }
 
 fn Scene.send(edit self, to: Int, stays_running: Bool) {
-  @directory.send(to, stays_running)
+  @directory.send(to, Int(stays_running))
   @take_orders()
 }
 
 // It does nothing unless the entity has a running turn.
 fn Scene.call(edit self, from: Int, to: Int, stays_running: Bool) {
-  @directory.call(@running.swap_remove(from) else return, to, stays_running)
+  @directory.call(@running.swap_remove(from) else return, to, Int(stays_running))
   @take_orders()
 }
 

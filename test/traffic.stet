@@ -10,7 +10,9 @@ pub data Trip { route: List<Stop>, sent_at: Int }
 pub type Report = loaded(Load<Int>) | saved(Save<Int>) | worked(Turn<Int>, List<Stop>)
 
 pub data Traffic {
-  directory: Directory<Int, Trip>,
+  // A message is the number of a trip.
+  directory: Directory<Int, Int>,
+  trips: List<Trip> = [],
   load_time: Int = 1,
   save_time: Int = 1,
   outcome: Outcome = :changed,
@@ -67,10 +69,17 @@ pub fn Traffic.run_all_mail(edit self) {
 
 fn Traffic.clock(self) -> MonotonicTime { MonotonicTime.distant_past() + 1ms * @now }
 
-fn Traffic.post(edit self, take route: List<Stop>) {
+// Returns the address of the first stop, and the message for it.
+fn Traffic.start_trip(edit self, take route: List<Stop>) -> (Int, Int) {
   to = route[0].address
   @unfinished.increment(to)
-  @directory.send(to, Trip { route, sent_at: @now })
+  @trips.push(Trip { route, sent_at: @now })
+  (to, @trips.size - 1)
+}
+
+fn Traffic.post(edit self, take route: List<Stop>) {
+  (to, message) = @start_trip(route)
+  @directory.send(to, message)
 }
 
 fn Traffic.take_orders(edit self) {
@@ -80,7 +89,8 @@ fn Traffic.take_orders(edit self) {
         @loads += 1
         @report_in(@load_time, :loaded(load))
       }
-      :run(turn, trip) => {
+      :run(turn, message) => {
+        trip = copy @trips[message]
         edit longest = @longest_wait.get_or_insert(turn.address, 0)
         longest = max(longest, @now - trip.sent_at)
         @report_in(trip.route[0].work, :worked(turn, copy trip.route[1..]))
@@ -118,9 +128,8 @@ fn Traffic.make_reports(edit self) {
 }
 
 fn Traffic.call(edit self, turn: Turn<Int>, take route: List<Stop>) {
-  to = route[0].address
-  @unfinished.increment(to)
-  @directory.call(turn, to, Trip { route, sent_at: @now })
+  (to, message) = @start_trip(route)
+  @directory.call(turn, to, message)
 }
 
 fn Traffic.finish(edit self, turn: Turn<Int>) {
