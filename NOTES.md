@@ -1,7 +1,11 @@
 # Notes
 
 ## Open questions
-None.
+- **Should an entity that's unloaded with a call in its mailbox still go first for a place?** Today it
+  does, since calls go first, so it takes its own place back. That's cheap while callers' turns end and
+  they can make room. But if they're all pinned or in long jobs, and every entity that could leave
+  always has a call waiting, one message can cost as many loads as the limit. Sending such an entity
+  to the back of the line would end that, but its callers would wait there too.
 
 ## Rules that must always hold
 1. An entity never has two live instances.
@@ -82,7 +86,7 @@ None.
 - An unpinned entity's idle time, and its rank for making room, go by its last turn.
 - A pinned entity gives way only while an entity is waiting, no place is free, and each is held by a
   pinned entity or by a turn whose call can't end until a sleeping entity gets a place.
-- One then does, unless an entity was pinned while it waited on a call, and that call can still end.
-  Pins hold until it has, so long as any place is held by an unpinned entity.
-- One gives way at a time. It's chosen among the pinned ones by the rules above, stays after all if
-  the need passes before its unload is ordered, and keeps its pin.
+  For that, an entity that was pinned while it waited on a call counts as unpinned until it next runs,
+  unless every place is pinned.
+- One then gives way at a time. It's chosen among the pinned ones by the rules above, stays after all
+  if the need passes before its unload is ordered, and keeps its pin.

@@ -89,10 +89,10 @@ accepted, and the entity waits. Those that a call is waiting for go first, but c
 
 To make room, the entity that has been idle longest is saved and unloaded early. If none is idle, one
 that has run the mail that it was loaded for gives way between turns, and waits with the rest of its
-mail. No other busy entity gives way for it until the newcomer has run the mail that it was loaded for,
-so one message unloads only a few, but a slow newcomer can hold up the mail of one that it displaced.
-An entity whose save has failed stays until a retry succeeds, so mail may wait while your store is
-down. NOTES.md has the exact rules.
+mail. Unless a call is waiting for it, no other busy entity gives way on its account until the newcomer
+has run the mail that it was loaded for. So one message unloads only a few, but each slow newcomer can
+keep one entity waiting. An entity whose save has failed stays until a retry succeeds, so mail may wait
+while your store is down. NOTES.md has the exact rules.
 
 A turn that's waiting on a call keeps its place. So if open turns hold every place, and a call would
 leave no chain able to go on, it's handed back with `:no_room`. A sent message never is.
@@ -125,19 +125,19 @@ first one will have to wait for a place. The pin belongs to the address, and las
 
 **A pin can come too late.** Places are *short* while more entities wait than there are free places. If
 you unpin an entity then, pinning it again doesn't stop it from making room, until places are no longer
-short or it has been unloaded. So pins that come and go can't keep mail waiting, and a first pin is
-never too late.
+short or it has been unloaded. So pins that come and go can't keep mail waiting forever, and an
+address's first pin is never too late.
 
 **Add a place to your limit for each pin,** on top of what the table above gives. No mail may wait
 forever, so if an entity is waiting, and every place is held by a pinned entity or by a turn whose call
 needs a place too, one pinned entity is unloaded after all. It keeps its pin. That happens if you pin
 as many entities as there are places, or if a burst of calls to sleeping entities fills the rest. With
-a limit of at least `pins + chains * (depth - 1) + 1` it never does.
+a limit of at least `pins + chains * (depth - 1) + 1` it never does, if the pins stay put.
 
 **A pinned entity that's waiting for a place goes ahead** of those that no call is waiting for, whether
 it gave way or was never loaded. But it can't take back the place that it has just given up, and after
-one has gone ahead, the one that has waited longest is next. So the others get at least every second
-place that calls leave.
+one has gone ahead, the one that has waited longest is next. So of the places that calls leave, at
+least every second one goes in the usual order.
 
 ### Your part
 - **Report on every ticket,** even if the work timed out or panicked, since its entity waits till then.
@@ -173,7 +173,8 @@ These hold for any series of method calls, with any times and any stale reports 
 
 **Pins**
 - With no limit, a pinned entity is never unloaded. Under a limit, it's only unloaded while another
-  needs a place, and every place is held by an entity that's pinned or is waiting on a call.
+  needs a place, and either every place is held by an entity that's pinned or is waiting on a call,
+  or its pin came too late: it was unpinned while it held its place, and places have been short since.
 - An address is pinned from a `pin` until the next `unpin`, whatever happens to its entity. None is
   pinned once a shutdown has begun.
 - Pinning or unpinning an entity doesn't change when its save or retry is due, or that save's place in
@@ -207,7 +208,7 @@ These hold for any series of method calls, with any times and any stale reports 
 - No method panics or runs forever, short of running out of memory or of a counter's 2^63 numbers.
 
 The proofs show that the directory keeps moving, but not that a given entity ever gets a place. That
-busy entities, pinned or not, can't keep it waiting forever is only tested.
+busy entities can't keep it waiting forever, however pins come and go, is only tested.
 
 The laws are checked with Int addresses and messages. The code is the same for other types, which
 are only tested. The proofs know nothing of your instances and storage, so they rest on "Your part".
@@ -219,8 +220,10 @@ are only tested. The proofs know nothing of your instances and storage, so they 
   unload, a hand-back or the next step of a call chain forever.
 - **Who gets a place, and who makes room.** That covers the rules in NOTES.md on both, that an idle
   entity isn't unloaded early for nothing, and that endless mail can't keep a place from others.
+  It also covers that a newcomer costs only a few loads, and that a pinned entity soon gets a place.
 - **Exactly when a pinned entity gives way,** and which one. That covers that pins hold while an
   unpinned entity's call can still end, and that busy pinned entities can't keep a place from others.
+- **Speed.** With pins or without, computing time grows about in step with the work.
 - The table for picking a limit, and the rule for adding pins to it.
 - That a resumed turn is told rightly whether its call was answered, and only after any hand-back,
   and that `size()` and `waiting_for_place()` are right.
@@ -234,6 +237,7 @@ entities, waiting messages, hand-backs, nested calls and chains waiting in line.
 each of those took about two seconds at most, and they peaked at about 500 MB. Under a limit, a
 million entities passed through 1,000 places in two seconds, and a million calls got their places in
 three. Filling a million places and then replacing them all took eight, and the run peaked at about
-1 GB. In test/millions_pinned.stet, a million pinned entities gave way to as many others in about five
-seconds. A sleeping entity with no mail and no pin takes no memory, but a directory keeps the room that
-it needed at its busiest.
+1 GB. In test/millions_pinned.stet, a million pinned entities gave way to as many others in about six
+seconds. test/full_and_pinned.stet fills 100,000 places with open calls and pins, in runs of under two
+seconds, and test/pinned_scenes.stet times a hundred drawn ones. A sleeping entity with no mail and no
+pin takes no memory, but a directory keeps the room that it needed at its busiest.
