@@ -51,6 +51,8 @@ internal fn Entity.mailbox_size(self) -> Size { @mailbox.size }
 
 // How many turns have to end for its mail to be done, leaving out those that loop back.
 internal fn Entity.turns_to_go(self) -> Int {
+  claim result >= 0
+
   is_reentry_next = @mailbox.first() is some(mail) and @is_reentry(mail)
   @mailbox.size + Int(@holder() is not none) - Int(is_reentry_next)
 }
@@ -74,6 +76,9 @@ internal fn Entity.is_reentry(self, mail: Mail<Address, Message>) -> Bool {
 
 // A call that loops back goes ahead of the other mail, which can't run until it has.
 internal fn Entity.post(edit self, take mail: Mail<Address, Message>) {
+  claim @has_one_more_than(old self, mail.message, mail.place())
+  claim if (old self).is_reentry(mail) { @stage() == :going }
+  claim if @stage() == :blocked { (old self).stage() == :blocked }
   claim every chain: Chain {
     was = (old self).share_of(chain)
     if mail.caller?.chain != chain {

@@ -123,7 +123,7 @@ internal fn Places.wait_again(edit self, address: Address, caller: Chain?) {
 internal fn Places.note_call(edit self, address: Address, turns: Size) {
   claim @has_same_standings_as(old self)
 
-  if @limit is not none { @seats.note_call(address, turns) }
+  @seats.note_call(address, turns)
 }
 
 internal fn Places.admit(edit self, address: Address) {

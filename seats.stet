@@ -267,8 +267,8 @@ internal fn Seats.giving_way(self) -> Address? {
 }
 
 // `shortage` is how many more entities are waiting than there are free places. If there's none,
-// everyone stays, though for one that's being saved that's decided when the save ends. For
-// each of the `lent` places, one fewer entity with mail is chosen.
+// late pins take hold, and everyone stays, though for one that's being saved that's decided when
+// the save ends. For each of the `lent` places, one fewer entity with mail is chosen.
 internal fn Seats.make_room(edit self, shortage: Int, lent: Int) {
   proved require lent >= 0
   claim @has_made_room(shortage, lent) and @has_same_stages_as(old self)

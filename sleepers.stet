@@ -153,6 +153,7 @@ pub fn Directory.call(edit self, turn: Turn<Address>, to: Address, take message:
   } else {
     @lines.join(turn.chain, to)
     @post(to, mail)
+    @note_call(to)
   }
 
   @review_pins()
@@ -529,6 +530,18 @@ fn Directory.review_pins(edit self) {
   }
 }
 
+// The last of the entity's mail is a call. A sleeping one will be loaded for it anyway.
+fn Directory.note_call(edit self, to: Address) {
+  claim identical(self, Directory { ..old self, places: @places })
+  claim identical(@places.pins, old @places.pins)
+
+  if @places.limit is not none
+      and @residents.get(to) is some(resident)
+      and not resident.entity.is_asleep() {
+    @places.note_call(to, resident.entity.turns_to_go())
+  }
+}
+
 // Makes the running turn wait on a call, which then has to be posted or handed back.
 fn Directory.suspend(edit self, turn: Turn<Address>) fails StaleTicket {
   spec was = (old self).status(turn.address)
@@ -608,12 +621,7 @@ fn Directory.post(edit self, to: Address, take mail: Mail<Address, Message>) {
 
   edit resident = @residents.get_or_insert_by(to, () => Resident {})
   @chains = proof_only(@chains.with_call(mail.caller, :posted(to)))
-  if resident.entity.is_asleep() {
-    @places.wait(to, mail.caller?.chain)
-  } else if mail.caller is not none and not resident.entity.is_reentry(mail) {
-    @places.note_call(to, resident.entity.turns_to_go() + 1)
-  }
-
+  if resident.entity.is_asleep() { @places.wait(to, mail.caller?.chain) }
   resident.entity.post(mail)
   rebook(edit @agenda, edit @places, to, edit resident, @options)
   prove @places.limit is none or @places.standing(to) == standing_of(@residents, to)
