@@ -247,7 +247,7 @@ internal fn Seats.are_still(self) -> Bool {
 // The entity that was chosen keeps to it, unless it can no longer leave or isn't needed.
 internal fn Seats.choose_reserve(edit self, is_needed: Bool, may_have_mail: Bool) {
   claim identical(self, Seats { ..old self, chosen_reserve: @chosen_reserve })
-  claim not is_needed or not @are_still() or not @overlooks_reserves()
+  claim if is_needed and (may_have_mail or @are_still()) { not @overlooks_reserves() }
 
   @chosen_reserve = if is_needed { @giving_way() else @next_reserve(may_have_mail) } else { none }
 }
