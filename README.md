@@ -155,6 +155,16 @@ least every second one goes in the usual order.
 - **Don't count on waiting mail.** It lives in memory, and doesn't survive a crash. A `call` that
   fails with `StaleTicket` drops its message.
 
+## Known limits
+- An entity that can't be saved holds up all mail for sleeping ones, if pins hold the other places.
+- A slow save to make room holds up the entity that's waiting, even if another could have left at once.
+- A shutdown saves and unloads a called entity between the calls of a long job, which can make that job
+  far slower.
+- At exactly the limit in the table above, an older chain's long job can hold up a younger chain's call
+  until the job ends.
+- One message can cost as many loads as the limit, if calls are always waiting at every entity that
+  could leave and their callers can't make room.
+
 ## What's proved
 These hold for any series of method calls, with any times and any stale reports (proved.stet).
 
