@@ -134,3 +134,14 @@ test "pins hold while a pinned entity loads for an unpinned one's call" {
   host.slow.add("X")
   expect host.call("A", "X") == "save P, unload P, load X"
 }
+
+test "after a failed load has freed a place, the pinned entity that gives way is chosen afresh" {
+  var host = with_pins(3, "P Q")
+  for address in ["R", "S"] { host.pin(address) }
+  host.slow.add_all(Set.of(["P", "R"]))
+  expect host.send_each("R") == "load R" and host.send_each("S") == "save P"
+  expect host.send_each("A") == "" and host.send_each("P") == ""
+  expect host.fail_load("R")
+    == "load S, hand back r load_failed, save Q, run s, unload Q, load A, run a"
+  expect host.end_save("P") == "run p"
+}

@@ -95,3 +95,11 @@ test "a pin isn't too late after an unpin while there was room, or one that did 
   host.unpin("A")
   expect host.pin("A") == "" and host.finish("A") == ""
 }
+
+test "an entity whose pin came too late isn't retired for being idle" {
+  var host = with_late_pin()
+  host.slow.add("B")
+  expect host.finish("B", :changed) == "save B"
+  expect host.finish("A") == "" and host.wait(1h) == ""
+  expect host.end_save("B") == "unload B, load C, run c"
+}

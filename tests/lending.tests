@@ -169,3 +169,14 @@ test "an entity is kept for the calls that it has when another leaves with one, 
   expect host.finish("D") == "run B to D"
   expect host.finish("D").starts_with("unload D")
 }
+
+test "a lent place comes back if the borrower's load fails" {
+  var host = Host.new(2)
+  host.send_each("A B")
+  for address in ["A", "B"] { host.send(address, "more") }
+  host.slow.add("C")
+  expect host.send_each("C") == ""
+  expect host.finish("A") == "unload A, load C"
+  expect host.finish("B") == "run more"
+  expect host.fail_load("C") == "load A, hand back c load_failed, run more"
+}

@@ -166,3 +166,15 @@ test "a shutdown keeps to the limit, and delivers all mail" {
   expect host.finish("A") == "unload A"
   expect host.rooms.is_empty()
 }
+
+test "no other entity is chosen while a slow save is making room" {
+  var host = Host.new(2)
+  host.send_each("A")
+  host.finish("A", :changed)
+  host.send_each("B")
+  host.finish("B")
+  host.slow.add("A")
+  expect host.send_each("C") == "save A"
+  expect host.wait(5m - 1us) == ""
+  expect host.wait(1us) == "unload B, load C, run c"
+}

@@ -2,6 +2,7 @@ import ./helpers {
   Rooms, expect_hand_back, expect_load, expect_nothing, expect_run, expect_save, expect_unload, now,
   pass, wake,
 }
+import ./host { Host }
 
 test "a shutdown retires idle entities at once, and busy ones when their mail is done" {
   var rooms = Rooms.new()
@@ -47,4 +48,14 @@ test "a directory isn't empty while it has mail to hand back" {
   expect not rooms.is_empty()
   expect_hand_back(edit rooms, "hall", "look", :load_failed)
   expect rooms.is_empty()
+}
+
+test "a shutdown retires a called entity between the calls of a long job" {
+  var host = Host.new(none)
+  host.send_each("J")
+  expect host.shut_down() == ""
+  for _ in 0..2 {
+    expect host.call("J", "L") == "load L, run J to L"
+    expect host.finish("L", :changed) == "save L, resume J answered, unload L"
+  }
 }
