@@ -140,7 +140,7 @@ fn moving_line(count: Int) {
   check(head.address == count - 100_000, "the line moved in order")
 }
 
-// The ticket's case 8. It counts the instances itself, and has a report pending for each place.
+// All the mail comes at once, and a report is pending for each place.
 fn burst(count: Int) {
   var directory = Directory<Int, Int>.new(Options { loaded_limit: 1000 })
   var pending = Deque<Order<Int, Int>>(), steps = List.filled(count, 0), loads = 0, unloads = 0

@@ -4,7 +4,16 @@ import sleepers { Outcome }
 import /test/traffic { Stop, Traffic }
 import ./host { Host }
 
-test "case 5: a pinned entity that gave way is loaded ahead of those that no call is waiting for" {
+test "a pinned entity that's asleep waits for a place, ahead of the others" {
+  var host = Host.new(2)
+  host.pin("P")
+  expect host.send_each("A B") == "load A, run a, load B, run b" and host.send_each("C P") == ""
+  expect host.finish("A") == "unload A, load P, run p"
+  expect host.finish("B") == "unload B, load C, run c"
+  expect host.finish("P") == "" and host.send_each("D") == ""
+}
+
+test "a pinned entity that gave way is loaded ahead of those that no call is waiting for" {
   var host = Host.new(2)
   host.pin("P")
   host.send_each("P")
@@ -18,7 +27,7 @@ test "case 5: a pinned entity that gave way is loaded ahead of those that no cal
   expect host.finish("C") == "unload C, load D, run d"
 }
 
-test "case 6: pinned rooms answer soon during a burst of carts that make calls" {
+test "pinned rooms answer soon during a burst of carts that make calls" {
   var traffic = Traffic.new(100)
   for room in -10..0 { traffic.pin(room) }
   while traffic.now < 2000 {
@@ -37,7 +46,7 @@ test "case 6: pinned rooms answer soon during a burst of carts that make calls" 
   for cart in 0..10_000 { expect traffic.longest_wait.has(cart) }
 }
 
-test "case 7: pinned entities that always have mail don't shut others out" {
+test "pinned entities that always have mail don't shut others out" {
   var traffic = Traffic { ..Traffic.new(2), outcome: :unchanged, busy: Set.of([-1, -2]) }
   for room in [-1, -2] {
     traffic.pin(room)

@@ -2,7 +2,7 @@
 import /test/traffic { Traffic }
 import ./host { Host }
 
-test "case 1: mail gets a place though each entity is pinned while it's being saved" {
+test "mail gets a place though each entity is pinned while it's being saved" {
   var host = Host.new(2)
   host.send_each("A B")
   for address in ["A", "B"] { host.finish(address, :changed) }
@@ -22,7 +22,7 @@ test "case 1: mail gets a place though each entity is pinned while it's being sa
   expect host.turns.has("C")
 }
 
-test "case 2: mail gets a place though each entity is pinned whenever it's between turns" {
+test "mail gets a place though each entity is pinned whenever it's between turns" {
   var host = Host.new(2)
   host.send_each("A B C")
   for round in 0..10 {
@@ -36,7 +36,7 @@ test "case 2: mail gets a place though each entity is pinned whenever it's betwe
   expect host.turns.has("C")
 }
 
-test "case 3: a newcomer runs among devices that are pinned for each report" {
+test "a newcomer runs among devices that are pinned for each report" {
   set_time_limit(120s)
   var traffic = Traffic { ..Traffic.new(100), save_time: 20 }
   newcomer = 100

@@ -13,7 +13,7 @@ fn full_of_rooms(limit: Int, load_time: Int = 20) -> Traffic {
   traffic
 }
 
-test "case 8: one message to a sleeping entity unloads one of a thousand busy rooms" {
+test "one message to a sleeping entity unloads only one of many busy rooms" {
   var traffic = full_of_rooms(1000)
   for room in -1000..0 {
     for _ in 0..200 { traffic.send(room) }
@@ -25,7 +25,7 @@ test "case 8: one message to a sleeping entity unloads one of a thousand busy ro
   expect (traffic.unloads, traffic.loads) == (2, 2)
 }
 
-test "case 8: many newcomers are let in together" {
+test "many newcomers are let in together" {
   var traffic = full_of_rooms(100)
   for room in -100..0 {
     traffic.busy.add(room)

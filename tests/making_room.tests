@@ -1,7 +1,7 @@
-// The cases of the ticket on `loaded_limit`, and others like them.
+// Which entity is retired early when places are short, and when it stays after all.
 import ./host { Host }
 
-test "case 1: a burst of mail is served two entities at a time" {
+test "a burst of mail is served two entities at a time" {
   var host = Host.new(2)
   expect host.send_each("A B C D") == "load A, run a, load B, run b"
   expect (host.rooms.places_held(), host.rooms.waiting_for_place(), host.rooms.size()) == (2, 2, 4)
@@ -12,14 +12,14 @@ test "case 1: a burst of mail is served two entities at a time" {
   expect host.wait(1us) == "unload C, unload D"
 }
 
-test "case 2: the idle entity whose turn finished first makes room" {
+test "the idle entity whose turn finished first makes room" {
   var host = Host.new(3)
   host.send_each("A B C")
   for address in ["B", "A", "C"] { host.finish(address) }
   expect host.send_each("D") == "unload B, load D, run d"
 }
 
-test "case 3: mail that lands during the save doesn't keep an entity in" {
+test "mail that lands during the save doesn't keep an entity in" {
   var host = Host.new(1)
   host.send_each("A")
   host.finish("A", :changed)
@@ -33,7 +33,7 @@ test "case 3: mail that lands during the save doesn't keep an entity in" {
   expect host.finish("A") == "run 2"
 }
 
-test "case 4: if the save fails, another entity is chosen" {
+test "if a save to make room fails, another entity is chosen" {
   var host = Host.new(2)
   host.send_each("A B")
   for address in ["A", "B"] { host.finish(address, :changed) }
@@ -45,7 +45,7 @@ test "case 4: if the save fails, another entity is chosen" {
   expect host.end_save("A") == ""
 }
 
-test "case 4: with no other to choose, mail waits for the retry" {
+test "if a save to make room fails and no other entity can leave, mail waits for the retry" {
   var host = Host.new(1)
   host.send_each("A")
   host.finish("A", :changed)
@@ -57,7 +57,7 @@ test "case 4: with no other to choose, mail waits for the retry" {
   expect host.end_save("A") == "unload A, load C, run c"
 }
 
-test "case 5: an entity runs the mail that it was loaded for, and then gives way" {
+test "an entity runs the mail that it was loaded for, and then gives way" {
   var host = Host.new(1)
   for message in ["1", "2"] { host.rooms.send("A", message) }
   expect host.take_orders() == "load A, run 1"
@@ -65,27 +65,6 @@ test "case 5: an entity runs the mail that it was loaded for, and then gives way
   expect host.finish("A") == "run 2"
   expect host.finish("A") == "unload A, load B, run 4"
   expect host.finish("B") == "unload B, load A, run 3"
-}
-
-test "case 6: the last chain that can go on isn't allowed to wait" {
-  var host = Host.new(2)
-  host.send_each("A B C")
-  expect host.call("A", "X") == ""
-  expect host.call("B", "Y") == "hand back B to Y no_room, resume B undelivered(no_room)"
-  expect host.call("B", "A") == "hand back B to A no_room, resume B undelivered(no_room)"
-  expect host.call("B", "B") == "run B to B"
-  expect host.finish("B") == "resume B answered"
-  expect host.finish("B") == "unload B, load X, run A to X"
-}
-
-test "case 7: places go to the calls of the oldest chains" {
-  var host = Host.new(3)
-  host.send_each("A B C D")
-  host.slow.add_all(Set.of(["X", "Y"]))
-  expect host.call("B", "Y") == "" and host.call("A", "X") == ""
-  expect host.finish("C") == "unload C, load X"
-  expect host.fail_load("X")
-    == "load Y, hand back A to X load_failed, resume A undelivered(load_failed)"
 }
 
 test "the order of the reports says who is idle longest, and not their times" {
@@ -145,26 +124,6 @@ test "an entity whose save has failed serves its mail, and stays until a retry s
   host.now += 5s
   expect host.finish("A") == "save A"
   expect host.end_save("A") == "unload A, load B, run b"
-}
-
-test "an entity that's unloaded with a call in its mailbox waits as a called one" {
-  var host = Host.new(2)
-  host.send_each("A B C")
-  host.send("B", "1")
-  host.call("A", "B")
-  expect host.finish("B") == "unload B, load B, run 1"
-  expect host.finish("B") == "run A to B"
-}
-
-test "a shutdown keeps to the limit, and delivers all mail" {
-  var host = Host.new(1)
-  host.send_each("A B")
-  host.send("A", "1")
-  host.rooms.shut_down()
-  expect host.finish("A", :changed) == "save A, unload A, load B, run b"
-  expect host.finish("B") == "unload B, load A, run 1"
-  expect host.finish("A") == "unload A"
-  expect host.rooms.is_empty()
 }
 
 test "no other entity is chosen while a slow save is making room" {

@@ -1,8 +1,10 @@
+// When a call is handed back for lack of room, and which limit is enough to avoid that.
 import sleepers { Directory, Options, Turn }
 import ./helpers {
   Rooms, call_and_wake, expect_hand_back, expect_load, expect_nothing, expect_resume, expect_run,
   now, wake,
 }
+import ./host { Host }
 
 test "a chain can't hold more entities than the limit, but can always loop back" {
   limit = each(1..4)
@@ -15,6 +17,17 @@ test "a chain can't hold more entities than the limit, but can always loop back"
 
   rooms.call(expect_resume(edit rooms, turn, :undelivered(:no_room)), "room 0", "back")
   _ = expect_run(edit rooms, "room 0", "back")
+}
+
+test "the last chain that can go on isn't allowed to wait" {
+  var host = Host.new(2)
+  host.send_each("A B C")
+  expect host.call("A", "X") == ""
+  expect host.call("B", "Y") == "hand back B to Y no_room, resume B undelivered(no_room)"
+  expect host.call("B", "A") == "hand back B to A no_room, resume B undelivered(no_room)"
+  expect host.call("B", "B") == "run B to B"
+  expect host.finish("B") == "resume B answered"
+  expect host.finish("B") == "unload B, load X, run A to X"
 }
 
 test "a sent message is never handed back for room" {

@@ -1,7 +1,9 @@
+// How long an entity holds a place, and who gets the next one.
 import sleepers { Load, Options }
 import ./helpers {
   Rooms, expect_hand_back, expect_load, expect_nothing, expect_run, expect_unload, now, pass, wake,
 }
+import ./host { Host }
 
 fn counts(rooms: Rooms) -> (Int, Int) { (rooms.places_held(), rooms.waiting_for_place()) }
 
@@ -103,6 +105,25 @@ test "places go to calls first, and to the chain that began to run earliest" {
   rooms.call(turns[last], "X", "ask")
   rooms.send("X", "look")
   expect next_loads(edit rooms, 4) == ["X", "Y", "D", "E"]
+}
+
+test "places go to the calls of the oldest chains" {
+  var host = Host.new(3)
+  host.send_each("A B C D")
+  host.slow.add_all(Set.of(["X", "Y"]))
+  expect host.call("B", "Y") == "" and host.call("A", "X") == ""
+  expect host.finish("C") == "unload C, load X"
+  expect host.fail_load("X")
+    == "load Y, hand back A to X load_failed, resume A undelivered(load_failed)"
+}
+
+test "an entity that's unloaded with a call in its mailbox waits as a called one" {
+  var host = Host.new(2)
+  host.send_each("A B C")
+  host.send("B", "1")
+  host.call("A", "B")
+  expect host.finish("B") == "unload B, load B, run 1"
+  expect host.finish("B") == "run A to B"
 }
 
 // Takes orders until there are none, and returns the one load. A turn that's resumed calls again.

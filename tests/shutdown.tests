@@ -59,3 +59,38 @@ test "a shutdown retires a called entity between the calls of a long job" {
     expect host.finish("L", :changed) == "save L, resume J answered, unload L"
   }
 }
+
+test "a shutdown keeps to the limit, and delivers all mail" {
+  var host = Host.new(1)
+  host.send_each("A B")
+  host.send("A", "1")
+  host.rooms.shut_down()
+  expect host.finish("A", :changed) == "save A, unload A, load B, run b"
+  expect host.finish("B") == "unload B, load A, run 1"
+  expect host.finish("A") == "unload A"
+  expect host.rooms.is_empty()
+}
+
+test "a shutdown retires pinned entities, even if they're pinned after it begins" {
+  var host = Host.new(none)
+  host.pin("A")
+  host.send_each("A B")
+  host.finish("A")
+  expect host.shut_down() == "unload A"
+
+  for address in ["B", "C"] { host.pin(address) }
+  expect host.finish("B", :changed) == "save B, unload B"
+  host.send_each("C")
+  expect host.finish("C") == "unload C"
+  expect host.rooms.is_empty()
+}
+
+test "in a shutdown, pinned entities make room by their rank" {
+  var host = Host.new(3)
+  for address in ["A", "B"] { host.pin(address) }
+  host.send_each("A B C D")
+  for address in ["A", "B"] { host.rooms.send(address, "more") }
+  for address in ["B", "A"] { host.rooms.finish(host.turns[address], :unchanged, host.now) }
+  host.rooms.shut_down()
+  expect host.rooms.next_order(host.now) == :unload("B")
+}
