@@ -19,7 +19,7 @@ internal type Agenda<Address: Key + Owned> {
   alarms: SortedMap<Alarm, Address> = SortedMap.new(),
   alarms_set: Int = 0,
   was_last_out_of_line: Bool = false,
-  has_just_given_way: Bool = false,
+  have_places_just_gone: Bool = false,
 }
   claim @alarms.is_valid()
   claim every alarm in @alarms.entries() { alarm.key.1 <= @alarms_set }
@@ -31,8 +31,8 @@ internal fn Agenda.new() -> Agenda<Address> {
   Agenda {}
 }
 
-// Replaces an entity's booking. One that's ready keeps its place in line, since nothing but giving
-// its order can make it stop being ready.
+// Replaces an entity's booking. One that's ready keeps its position in line, since nothing but
+// giving its order can make it stop being ready.
 internal fn Agenda.book<Address: Key + Owned + Copy>(
   edit self,
   address: Address,
@@ -111,19 +111,20 @@ internal fn Agenda.pop(edit self, now: MonotonicTime) -> Entry<Address>? {
   :entity(alarm.value)
 }
 
-// Says whether an order that isn't in the agenda may go next. If not, `pop` has an entry.
+// Says whether an order of the places, which isn't in the agenda, may go next. If not, `pop` has an
+// entry.
 //
 // Such orders share the alarms' turns, so they don't slow the line, and nothing shuts them out.
-internal fn Agenda.gives_way(edit self, now: MonotonicTime) -> Bool {
+internal fn Agenda.lets_places_go_next(edit self, now: MonotonicTime) -> Bool {
   claim @wait_time(now) == (old self).wait_time(now) and (result or @wait_time(now) == 0s)
   claim @keeps_bookings_of(old self, none) and @alarm_count() == (old self).alarm_count()
   claim @hand_back_count() == (old self).hand_back_count()
   claim if result { @has_moved_up_from(old self, none) } else { @keeps_line_of(old self) }
 
   if @was_last_out_of_line and not @ready.is_empty() { return false }
-  @has_just_given_way = not (@has_just_given_way and @is_alarm_due(now))
-  if @has_just_given_way { @was_last_out_of_line = true }
-  @has_just_given_way
+  @have_places_just_gone = not (@have_places_just_gone and @is_alarm_due(now))
+  if @have_places_just_gone { @was_last_out_of_line = true }
+  @have_places_just_gone
 }
 
 // How long it is until `pop` has something to return, or none if the agenda is empty.

@@ -76,7 +76,7 @@ internal fn Entity.is_reentry(self, mail: Mail<Address, Message>) -> Bool {
 
 // A call that loops back goes ahead of the other mail, which can't run until it has.
 internal fn Entity.post(edit self, take mail: Mail<Address, Message>) {
-  claim @has_one_more_than(old self, mail.message, mail.place())
+  claim @has_one_more_than(old self, mail.message, mail.location())
   claim if (old self).is_reentry(mail) { @stage() == :going }
   claim if @stage() == :blocked { (old self).stage() == :blocked }
   claim every chain: Chain {
@@ -109,7 +109,7 @@ internal fn Entity.due(self, options: Options, is_pinned: Bool) -> Due {
 
 // What it's doing with its place, or none if it has none.
 internal fn Entity.stage(self) -> Stage? {
-  claim (result is none) == @is_asleep() and (result == :blocked) == @is_held_up()
+  claim (result is none) == @is_asleep() and (result == :blocked) == @is_blocked()
   claim result != :resting or @mailbox.is_empty()
 
   match @phase {
@@ -253,7 +253,7 @@ internal fn Entity.pop_stranded(edit self, number: Int) -> Mail<Address, Message
     fails StaleTicket {
   claim if succeeds and result is none { @holds_nothing() }
   claim if succeeds and result is some(mail) {
-    (old self).has_one_more_than(self, mail.message, mail.place())
+    (old self).has_one_more_than(self, mail.message, mail.location())
   }
 
   claim every chain: Chain {
@@ -276,7 +276,7 @@ internal fn Entity.suspend(edit self, ticket: Turn<Address>) fails StaleTicket {
   claim succeeds == (old self).status().is_running(ticket)
   claim @status()
     == if succeeds { (old self).status().after_call(ticket.id) } else { (old self).status() }
-  claim if succeeds and not (old self).share_of(ticket.chain).is_reentry_next { @is_held_up() }
+  claim if succeeds and not (old self).share_of(ticket.chain).is_reentry_next { @is_blocked() }
   claim every chain: Chain {
     was = (old self).share_of(chain)
     @share_of(chain)
@@ -482,7 +482,7 @@ internal spec fn Entity.holds_nothing(self) -> Bool {
   @holder() is none
     and (every chain: Chain { @share_of(chain) == Share {} })
     and every message: Message {
-      every place: Place { @copies_of(message, place) == 0 }
+      every location: Location { @copies_of(message, location) == 0 }
     }
 }
 
@@ -492,37 +492,41 @@ internal spec fn Entity.is_waiting_in(self, turn: TurnId) -> Bool {
 }
 
 // Whether it has an open turn, and nothing here can run until its call gets further.
-internal spec fn Entity.is_held_up(self) -> Bool {
+internal spec fn Entity.is_blocked(self) -> Bool {
   chain = @holder() else return false
   @running is none and @call_end is none and @mailbox.first()?.caller?.chain != chain
 }
 
 // Where a message is in the directory. One in a mailbox has its caller's chain, if it's a call.
-internal spec type Place = anywhere | mailbox(Chain?) | handed_back(Reason)
+internal spec type Location = anywhere | mailbox(Chain?) | handed_back(Reason)
 
-internal spec fn Place.covers(self, place: Place) -> Bool { self is :anywhere or self == place }
+internal spec fn Location.covers(self, location: Location) -> Bool {
+  self is :anywhere or self == location
+}
 
-internal spec fn Mail.place(self) -> Place { :mailbox(@caller?.chain) }
+internal spec fn Mail.location(self) -> Location { :mailbox(@caller?.chain) }
 
 // The chain that called the turn, going by its first ticket, or none if it began a chain.
 internal spec fn calling_chain<Address>(ticket: Turn<Address>) -> Chain? {
   if ticket.chain == ticket.number { none } else { ticket.chain }
 }
 
-internal spec fn Entity.copies_of(self, message: Message, place: Place) -> Int {
-  @mailbox.items().count(mail => identical(mail.message, message) and place.covers(mail.place()))
+internal spec fn Entity.copies_of(self, message: Message, location: Location) -> Int {
+  @mailbox.items()
+    .count(mail => identical(mail.message, message) and location.covers(mail.location()))
 }
 
 internal spec fn Entity.has_one_more_than(
   self,
   other: Entity<Address, Message>,
   added: Message,
-  at: Place,
+  at: Location,
 ) -> Bool {
   every message: Message {
-    every place: Place {
-      @copies_of(message, place)
-        == other.copies_of(message, place) + Int(identical(added, message) and place.covers(at))
+    every location: Location {
+      @copies_of(message, location)
+        == other.copies_of(message, location)
+          + Int(identical(added, message) and location.covers(at))
     }
   }
 }

@@ -1,8 +1,8 @@
 // The places that busy entities have given up, and want back.
 //
-// An entity that's unloaded with mail begins to wait. If another busy one gave way for it, that one
-// would wait too, and so on through the whole directory. So the place is only lent, and counts as
-// being freed while a borrower runs the mail that it was loaded for.
+// An entity that's unloaded with mail begins to wait. If another busy one made room for it, that
+// one would wait too, and so on through the whole directory. So the place is only lent, and counts
+// as being freed while a borrower runs the mail that it was loaded for.
 import ./counters { next_number }
 
 internal type Loans<Address: Key + Copy + Owned> {

@@ -1,5 +1,5 @@
 // Keeps the entities that are in memory within the limit, if there is one.
-import ./holdups { Holdups }
+import ./blocked_lines { BlockedLines }
 import ./lines { Lines }
 import ./loans { Loans }
 import ./options { LoadedLimit }
@@ -19,8 +19,8 @@ internal type Places<Address: Key + Copy + Owned> {
   loans: Loans<Address> = Loans.new(),
   // It has each blocked entity that has been without a pin that holds since it was blocked. If a
   // pin took one out, a long line might have to be followed again for every pin and unpin.
-  holdups: Holdups<Address> = Holdups.new(),
-  // Until then, calls don't pay for the holdups.
+  blocked_lines: BlockedLines<Address> = BlockedLines.new(),
+  // Until then, calls don't pay for the blocked_lines.
   has_had_pins: Bool = false,
 }
   claim if @limit is some(limit) { @held == @seats.size() <= limit }
@@ -33,7 +33,7 @@ internal type Places<Address: Key + Copy + Owned> {
   }
   claim @limit is not none or @seats.size() == 0
   claim every method { @limit == old @limit }
-  claim every method except [set_pinned, unpin_all] { @has_no_more_unpinned_than(old self, none) }
+  claim every method except [set_pinned, unpin_all] { @has_no_more_late_than(old self, none) }
 
 internal fn Places.new(limit: LoadedLimit?) -> Places<Address> {
   claim result.limit == limit and result.held == 0 and not result.is_jammed()
@@ -79,7 +79,7 @@ internal fn Places.is_leaving(self, address: Address) -> Bool {
   }
 
   claim if result and @pins.has(address) {
-    @was_unpinned(address) or @is_full_of_pinned_or_blocked()
+    @is_too_late_to_pin(address) or @is_full_of_pinned_or_blocked()
   }
 
   @limit is not none and (@seats.is_leaving(address) or @giving_way() == address)
@@ -115,7 +115,7 @@ internal fn Places.wait_again(edit self, address: Address, caller: Chain?) {
   claim @is_jammed() == (old self).is_jammed()
 
   limit = @limit else return
-  if caller is none { @loans.add() } else { @seats.keep_for_calls() }
+  if caller is none { @loans.add() } else { @seats.stay_for_calls() }
   @waiters.add(address, caller, @pins.has(address))
   make_room(@waiters, edit @seats, edit @loans, limit)
 }
@@ -135,7 +135,7 @@ internal fn Places.admit(edit self, address: Address) {
   limit = @limit else return
   @waiters.remove(address)
   @seats.add(address, @pins.has(address))
-  @holdups.go_on(address, none)
+  @blocked_lines.go_on(address, none)
   @loans.admit(address)
   make_room(@waiters, edit @seats, edit @loans, limit)
 }
@@ -154,9 +154,9 @@ internal fn Places.note(edit self, address: Address, stage: Stage, mail: Size, h
   limit = @limit else return
   @seats.note(address, stage, mail)
   if stage is not :blocked {
-    @holdups.go_on(address, holder)
-  } else if @has_had_pins and not @seats.is_kept(address) {
-    @holdups.add(address)
+    @blocked_lines.go_on(address, holder)
+  } else if @has_had_pins and not @seats.pin_holds(address) {
+    @blocked_lines.add(address)
   }
 
   if @loans.is_borrower(address) and @seats.has_run_first_mail(address) {
@@ -181,7 +181,7 @@ internal fn Places.release(edit self, address: Address) {
 
 internal fn Places.set_pinned(edit self, address: Address, is_pinned: Bool) {
   claim @has_same_standings_as(old self)
-  claim @has_no_more_unpinned_than(old self, if is_pinned { none } else { address })
+  claim @has_no_more_late_than(old self, if is_pinned { none } else { address })
   claim every each: Address {
     @pins.has(each) == if each == address { is_pinned } else { (old @pins).has(each) }
   }
@@ -189,10 +189,10 @@ internal fn Places.set_pinned(edit self, address: Address, is_pinned: Bool) {
   if is_pinned { @pins.add(address) } else { @pins.swap_remove(address) }
   limit = @limit else return
   if not replace(edit @has_had_pins, true) {
-    for blocked in @seats.all_blocked() { @holdups.add(blocked) }
+    for blocked in @seats.all_blocked() { @blocked_lines.add(blocked) }
   }
 
-  if not is_pinned and @seats.is_blocked(address) { @holdups.add(address) }
+  if not is_pinned and @seats.is_blocked(address) { @blocked_lines.add(address) }
   @waiters.set_pinned(address, is_pinned)
   @seats.set_pinned(address, is_pinned)
   make_room(@waiters, edit @seats, edit @loans, limit)
@@ -221,9 +221,9 @@ internal fn Places.review_pins(edit self, lines: Lines<Address>, holder_of: fn(A
   // An entity is stuck if its call can't end until a sleeping one gets a place. There's no need to
   // ask if all are pinned, or if none is at work that could answer a call.
   is_needed = @may_need_pinned_place()
-    and (@seats.are_all_kept()
+    and (@seats.are_all_pinned()
       or @seats.are_still()
-      or @holdups.all_need_a_place(node => match node {
+      or @blocked_lines.all_need_a_place(node => match node {
         :entity(address) if not @waiters.is_called(address) => :chain(try holder_of(address))
         :chain(chain) => :entity(try lines.callee(chain))
         else => :place
@@ -234,7 +234,7 @@ internal fn Places.review_pins(edit self, lines: Lines<Address>, holder_of: fn(A
 
 // Whether an entity is waiting, and every place is held by one that's pinned or blocked.
 fn Places.may_need_pinned_place(self) -> Bool {
-  @seats.are_kept_or_blocked() and @limit == @held and @waiters.size() > 0
+  @seats.are_pinned_or_blocked() and @limit == @held and @waiters.size() > 0
 }
 
 fn Places.giving_way(self) -> Address? {
@@ -254,7 +254,7 @@ fn make_room<Address: Key + Copy + Owned>(
     loans.coming_back(limit - seats.size()),
   )
   claim seats.has_same_stages_as(old seats) and seats.keeps_pins_of(old seats, none)
-  claim seats.has_no_more_unpinned_than(old seats, none)
+  claim seats.has_no_more_late_than(old seats, none)
 
   needed = shortage(waiters, seats, limit)
   loans.keep_at_most(min(max(needed, 0), waiters.uncalled()))
@@ -341,23 +341,23 @@ internal spec fn Places.has_same_standings_as(self, other: Places<Address>) -> B
 }
 
 // Whether a pin would come too late for the entity.
-internal spec fn Places.was_unpinned(self, address: Address) -> Bool {
+internal spec fn Places.is_too_late_to_pin(self, address: Address) -> Bool {
   opaque
 
   claim if result {
     @limit is some(limit) and @waiting() > limit - @held and @standing(address) is :holding(_)
   }
 
-  @seats.was_unpinned(address)
+  @seats.is_too_late_to_pin(address)
 }
 
-internal spec fn Places.has_no_more_unpinned_than(
+internal spec fn Places.has_no_more_late_than(
   self,
   other: Places<Address>,
   except: Address?,
 ) -> Bool {
   every address: Address {
-    except == address or not @was_unpinned(address) or other.was_unpinned(address)
+    except == address or not @is_too_late_to_pin(address) or other.is_too_late_to_pin(address)
   }
 }
 

@@ -1,7 +1,7 @@
 // This file is only here for its proofs, and the package's users can't import it. Each law is about
 // any series of calls on a directory, with any times and any tickets, stale or not.
 import ./counters { out_of_numbers }
-import ./entity { Entity, Place, Status, calling_chain }
+import ./entity { Entity, Location, Status, calling_chain }
 import ./lines { Lines }
 import ./orders { Chain, Reason }
 import ./sleepers {
@@ -83,11 +83,11 @@ pub fn a_pinned_entity_stays(options: Options, events: [Event], watched: Int) ->
   for event in events {
     invariant all_needed and is_pinned == directory.is_pinned(watched)
     invariant has_shut_down == directory.is_shutting_down
-    invariant has_shut_down or is_late or not directory.was_unpinned(watched)
+    invariant has_shut_down or is_late or not directory.is_too_late_to_pin(watched)
 
     spec may_leave = not is_pinned
       or is_late
-      or (options.loaded_limit is not none and directory.is_full_of_pinned_or_held_up())
+      or (options.loaded_limit is not none and directory.is_full_of_pinned_or_blocked())
     order = apply(edit directory, event) catch StaleTicket { .. } { continue }
     spec is_unpin = is_pinned and not is_pinned_after(event, watched, is_pinned)
     spec is_late = (is_late or is_unpin)
@@ -377,7 +377,7 @@ fn mail_out(order: Order<Int, Int>?) -> (Int, Int)? {
   }
 }
 
-spec fn taken_from(order: Order<Int, Int>?) -> Place {
+spec fn taken_from(order: Order<Int, Int>?) -> Location {
   match order {
     some(:run(turn, _)) => :mailbox(calling_chain(turn))
     some(:hand_back(mail)) => :handed_back(mail.reason)
@@ -430,12 +430,12 @@ fn apply(edit directory: Directory<Int, Int>, event: Event) -> Order<Int, Int>? 
   }
 
   claim if succeeds and result is some(:unload(address)) and (old directory).is_pinned(address) {
-    (old directory).was_unpinned(address) or (old directory).is_full_of_pinned_or_held_up()
+    (old directory).is_too_late_to_pin(address) or (old directory).is_full_of_pinned_or_blocked()
   }
 
   claim every address: Int {
-    if directory.was_unpinned(address) and not directory.is_shutting_down {
-      (old directory).was_unpinned(address)
+    if directory.is_too_late_to_pin(address) and not directory.is_shutting_down {
+      (old directory).is_too_late_to_pin(address)
         or ((old directory).is_pinned(address) and not directory.is_pinned(address))
     }
   }
@@ -461,17 +461,17 @@ fn apply(edit directory: Directory<Int, Int>, event: Event) -> Order<Int, Int>? 
 
   claim every to: Int {
     every message: Int {
-      every place: Place {
-        gained =
-          directory.copies_of(to, message, place) - (old directory).copies_of(to, message, place)
+      every location: Location {
+        gained = directory.copies_of(to, message, location)
+          - (old directory).copies_of(to, message, location)
         if fails {
           gained == 0
         } else if mail_in(event) == (to, message) {
-          gained == Int(place.covers((old directory).place_for(to, caller_in(event))))
+          gained == Int(location.covers((old directory).location_for(to, caller_in(event))))
         } else if mail_out(result) == (to, message) {
-          gained == -Int(place.covers(taken_from(result)))
-        } else if event is :load_failed(load) and load.address == to and place is not :anywhere {
-          gained <= 0 or place is :handed_back(:load_failed)
+          gained == -Int(location.covers(taken_from(result)))
+        } else if event is :load_failed(load) and load.address == to and location is not :anywhere {
+          gained <= 0 or location is :handed_back(:load_failed)
         } else {
           gained == 0
         }

@@ -31,15 +31,15 @@ type Seat {
   is_leaving: Bool = false,
   is_pinned: Bool = false,
   // Whether it has been unpinned since places last became short.
-  was_unpinned: Bool = false,
+  is_too_late_to_pin: Bool = false,
 }
 
 // If any pin held, entities that were pinned by turns could keep every place forever.
-fn Seat.is_kept(self) -> Bool { @is_pinned and not @was_unpinned }
+fn Seat.pin_holds(self) -> Bool { @is_pinned and not @is_too_late_to_pin }
 
-fn Seat.with_pin(self, is_pinned: Bool, was_unpinned: Bool) -> Seat {
-  seat = Seat { ..self, is_pinned, was_unpinned }
-  Seat { ..seat, is_leaving: @is_leaving and not seat.is_kept() }
+fn Seat.with_pin(self, is_pinned: Bool, is_too_late_to_pin: Bool) -> Seat {
+  seat = Seat { ..self, is_pinned, is_too_late_to_pin }
+  Seat { ..seat, is_leaving: @is_leaving and not seat.pin_holds() }
 }
 
 // If it could leave before its first mail had run, two entities might swap a place forever.
@@ -54,7 +54,7 @@ fn Seat.rank(self) -> Int? {
 }
 
 fn Seat.candidate_rank(self) -> Int? {
-  if @is_kept() { none } else { @rank() }
+  if @pin_holds() { none } else { @rank() }
 }
 
 // First come those whose order the agenda won't give, and last those that can't be called off.
@@ -73,17 +73,17 @@ internal type Seats<Address: Key + Copy + Owned> {
   candidates: Queue<Address> = Queue.new(),
   // Those that have been chosen, whose places are being freed.
   leaving: Queue<Address> = Queue.new(),
-  // The kept ones that could be retired if nothing else would free a place, and which was chosen.
+  // The pinned ones that could be retired if nothing else would free a place, and which was chosen.
   reserves: Queue<Address> = Queue.new(),
   chosen_reserve: Address? = none,
   // Those that a pin would come too late for.
   unpinned: Set<Address> = Set(),
-  // For those with calls that `keep_for_calls` has yet to see, how many turns it takes to run them.
+  // For those with calls that `stay_for_calls` has yet to see, how many turns it takes to run them.
   turns_to_call: Map<Address, Size> = Map(),
   internal readonly blocked: Int = 0,
-  kept: Int = 0,
-  kept_unblocked: Int = 0,
-  kept_resting: Int = 0,
+  pinned: Int = 0,
+  pinned_unblocked: Int = 0,
+  pinned_resting: Int = 0,
   turns_ended: Count = 0,
 }
   claim every address: Address {
@@ -93,18 +93,18 @@ internal type Seats<Address: Key + Copy + Owned> {
     @leaving.rank(address) == @seats.get(address)?.leaving_rank()
   }
   claim every address: Address {
-    @reserves.rank(address) == if @is_kept(address) { @seats.get(address)?.rank() } else { none }
+    @reserves.rank(address) == if @pin_holds(address) { @seats.get(address)?.rank() } else { none }
   }
-  claim every address: Address { @unpinned.has(address) == @was_unpinned(address) }
+  claim every address: Address { @unpinned.has(address) == @is_too_late_to_pin(address) }
   claim every _, seat in @seats { seat.is_sound() }
   claim @blocked == @seats.entry_list().count(entry => entry.value.stage is :blocked)
-  claim @kept == @seats.entry_list().count(entry => entry.value.is_kept())
-  claim @kept_unblocked == @seats.entry_list()
-    .count(entry => entry.value.is_kept() and entry.value.stage is not :blocked)
-  claim @kept_resting
-    == @seats.entry_list().count(entry => entry.value.is_kept() and entry.value.stage is :resting)
+  claim @pinned == @seats.entry_list().count(entry => entry.value.pin_holds())
+  claim @pinned_unblocked == @seats.entry_list()
+    .count(entry => entry.value.pin_holds() and entry.value.stage is not :blocked)
+  claim @pinned_resting
+    == @seats.entry_list().count(entry => entry.value.pin_holds() and entry.value.stage is :resting)
   claim every method except [add, remove, set_pinned, put] { @keeps_pins_of(old self, none) }
-  claim every method except [set_pinned, put] { @has_no_more_unpinned_than(old self, none) }
+  claim every method except [set_pinned, put] { @has_no_more_late_than(old self, none) }
 
 internal fn Seats.new() -> Seats<Address> {
   claim result.size() == 0 and result.blocked == 0
@@ -118,7 +118,7 @@ internal fn Seats.size(self) -> Size { @seats.size }
 
 internal fn Seats.is_leaving(self, address: Address) -> Bool {
   claim if result {
-    @stage(address) is some(:saving | :ready | :resting) and not @is_kept(address)
+    @stage(address) is some(:saving | :ready | :resting) and not @pin_holds(address)
   }
 
   @leaving.rank(address) is not none
@@ -133,8 +133,8 @@ internal fn Seats.next_to_leave(self) -> Address? {
 }
 
 // Whether it has a pin that holds.
-internal fn Seats.is_kept(self, address: Address) -> Bool {
-  @seats.get(address) is some(seat) and seat.is_kept()
+internal fn Seats.pin_holds(self, address: Address) -> Bool {
+  @seats.get(address) is some(seat) and seat.pin_holds()
 }
 
 internal fn Seats.has_run_first_mail(self, address: Address) -> Bool {
@@ -175,12 +175,12 @@ internal fn Seats.note_call(edit self, address: Address, turns: Size) {
 }
 
 // Each entity that has yet to be chosen now stays until it has run the calls in its mailbox.
-internal fn Seats.keep_for_calls(edit self) {
+internal fn Seats.stay_for_calls(edit self) {
   claim @has_same_stages_as(old self)
 
   for address, turns in replace(edit @turns_to_call, Map()) {
     invariant @has_same_stages_as(old self) and @keeps_pins_of(old self, none)
-    invariant @has_no_more_unpinned_than(old self, none)
+    invariant @has_no_more_late_than(old self, none)
 
     if @seats.get(address) is some(seat) and not seat.is_leaving {
       @put(address, Seat { ..seat, first_mail: max(seat.first_mail, turns) })
@@ -219,29 +219,33 @@ internal fn Seats.note(edit self, address: Address, stage: Stage, mail: Size) {
 internal fn Seats.set_pinned(edit self, address: Address, is_pinned: Bool) {
   claim @has_same_stages_as(old self) and @keeps_pins_of(old self, address)
   claim @is_pinned(address) == (is_pinned and @stage(address) is not none)
-  claim @has_no_more_unpinned_than(old self, if is_pinned { none } else { address })
+  claim @has_no_more_late_than(old self, if is_pinned { none } else { address })
 
   was = @seats.get(address) else return
-  @put(address, was.with_pin(is_pinned, was_unpinned: was.was_unpinned or not is_pinned))
+  @put(
+    address,
+    was.with_pin(is_pinned, is_too_late_to_pin: was.is_too_late_to_pin or not is_pinned),
+  )
 }
 
-internal fn Seats.are_all_kept(self) -> Bool { @kept == @seats.size }
+internal fn Seats.are_all_pinned(self) -> Bool { @pinned == @seats.size }
 
-internal fn Seats.are_kept_or_blocked(self) -> Bool {
+internal fn Seats.are_pinned_or_blocked(self) -> Bool {
   claim result == every address: Address {
-    @stage(address) is none | some(:blocked) or @is_kept(address)
+    @stage(address) is none | some(:blocked) or @pin_holds(address)
   }
 
-  @blocked + @kept_unblocked == @seats.size
+  @blocked + @pinned_unblocked == @seats.size
 }
 
-// Whether every entity is blocked, or is kept and has nothing to do.
+// Whether every entity is blocked, or is pinned and has nothing to do.
 internal fn Seats.are_still(self) -> Bool {
   claim result == every address: Address {
-    @stage(address) is none | some(:blocked) or (@stage(address) == :resting and @is_kept(address))
+    @stage(address) is none | some(:blocked)
+      or (@stage(address) == :resting and @pin_holds(address))
   }
 
-  @blocked + @kept_resting == @seats.size
+  @blocked + @pinned_resting == @seats.size
 }
 
 // The entity that was chosen keeps to it, unless it can no longer leave or isn't needed.
@@ -259,7 +263,7 @@ fn Seats.next_reserve(self, may_have_mail: Bool) -> Address? {
 
 internal fn Seats.giving_way(self) -> Address? {
   claim if result is some(address) {
-    @is_kept(address) and @stage(address) is some(:saving | :ready | :resting)
+    @pin_holds(address) and @stage(address) is some(:saving | :ready | :resting)
   }
 
   address = try @chosen_reserve
@@ -277,11 +281,11 @@ internal fn Seats.make_room(edit self, shortage: Int, lent: Int) {
   while shortage <= 0 and not @unpinned.is_empty() {
     decreases @unpinned.size
     invariant @has_same_stages_as(old self) and @keeps_pins_of(old self, none)
-    invariant @has_no_more_unpinned_than(old self, none)
+    invariant @has_no_more_late_than(old self, none)
 
     address = copy @unpinned.key_at(0)
     seat = @seat(address)
-    @put(address, seat.with_pin(seat.is_pinned, was_unpinned: false))
+    @put(address, seat.with_pin(seat.is_pinned, is_too_late_to_pin: false))
   }
 
   while shortage <= 0
@@ -289,7 +293,7 @@ internal fn Seats.make_room(edit self, shortage: Int, lent: Int) {
       and @seat(address).stage is not :saving {
     decreases @leaving.size()
     invariant @has_same_stages_as(old self) and @keeps_pins_of(old self, none)
-    invariant @has_no_more_unpinned_than(old self, none) and (shortage > 0 or @unpinned.is_empty())
+    invariant @has_no_more_late_than(old self, none) and (shortage > 0 or @unpinned.is_empty())
 
     @put(address, Seat { ..@seat(address), is_leaving: false })
   }
@@ -299,7 +303,7 @@ internal fn Seats.make_room(edit self, shortage: Int, lent: Int) {
       and (not @seat(address).has_mail or @leaving.size() < shortage - lent) {
     decreases @candidates.size()
     invariant @has_same_stages_as(old self) and @only_leave_for(shortage)
-    invariant @keeps_pins_of(old self, none) and @has_no_more_unpinned_than(old self, none)
+    invariant @keeps_pins_of(old self, none) and @has_no_more_late_than(old self, none)
 
     @put(address, Seat { ..@seat(address), is_leaving: true })
   }
@@ -318,23 +322,23 @@ fn Seats.put(edit self, address: Address, seat: Seat?) {
   @blocked += Int(seat?.stage == :blocked) - Int(was?.stage == :blocked)
   @candidates.set(address, seat?.candidate_rank())
   @leaving.set(address, seat?.leaving_rank())
-  if seat?.was_unpinned == true {
+  if seat?.is_too_late_to_pin == true {
     @unpinned.add(address)
-  } else if was?.was_unpinned == true {
+  } else if was?.is_too_late_to_pin == true {
     @unpinned.swap_remove(address)
   }
 
-  if was is some(before) and before.is_kept() {
-    @kept -= 1
-    @kept_unblocked -= Int(before.stage is not :blocked)
-    @kept_resting -= Int(before.stage is :resting)
-    if seat?.is_kept() != true { @reserves.set(address, none) }
+  if was is some(before) and before.pin_holds() {
+    @pinned -= 1
+    @pinned_unblocked -= Int(before.stage is not :blocked)
+    @pinned_resting -= Int(before.stage is :resting)
+    if seat?.pin_holds() != true { @reserves.set(address, none) }
   }
 
-  if seat is some(now) and now.is_kept() {
-    @kept += 1
-    @kept_unblocked += Int(now.stage is not :blocked)
-    @kept_resting += Int(now.stage is :resting)
+  if seat is some(now) and now.pin_holds() {
+    @pinned += 1
+    @pinned_unblocked += Int(now.stage is not :blocked)
+    @pinned_resting += Int(now.stage is :resting)
     @reserves.set(address, now.rank())
   }
 }
@@ -344,7 +348,7 @@ fn Seats.put(edit self, address: Address, seat: Seat?) {
 internal spec fn Seats.stage(self, address: Address) -> Stage? { @seats.get(address)?.stage }
 
 spec fn Seat.is_sound(self) -> Bool {
-  (not @is_leaving or (@can_leave() and not @is_kept()))
+  (not @is_leaving or (@can_leave() and not @pin_holds()))
     and (@stage is not :resting or not @has_mail)
 }
 
@@ -352,8 +356,8 @@ internal spec fn Seats.is_pinned(self, address: Address) -> Bool {
   @seats.get(address) is some(seat) and seat.is_pinned
 }
 
-internal spec fn Seats.was_unpinned(self, address: Address) -> Bool {
-  @seats.get(address) is some(seat) and seat.was_unpinned
+internal spec fn Seats.is_too_late_to_pin(self, address: Address) -> Bool {
+  @seats.get(address) is some(seat) and seat.is_too_late_to_pin
 }
 
 internal spec fn Seats.keeps_pins_of(self, other: Seats<Address>, except: Address?) -> Bool {
@@ -362,13 +366,13 @@ internal spec fn Seats.keeps_pins_of(self, other: Seats<Address>, except: Addres
   }
 }
 
-internal spec fn Seats.has_no_more_unpinned_than(
+internal spec fn Seats.has_no_more_late_than(
   self,
   other: Seats<Address>,
   except: Address?,
 ) -> Bool {
   every address: Address {
-    except == address or not @was_unpinned(address) or other.was_unpinned(address)
+    except == address or not @is_too_late_to_pin(address) or other.is_too_late_to_pin(address)
   }
 }
 
@@ -376,7 +380,7 @@ internal spec fn Seats.has_no_more_unpinned_than(
 internal spec fn Seats.overlooks_reserves(self) -> Bool {
   claim result
     or @giving_way() is not none
-    or every address: Address { @stage(address) != :resting or not @is_kept(address) }
+    or every address: Address { @stage(address) != :resting or not @pin_holds(address) }
 
   @giving_way() is none and @reserves.size() > 0
 }
@@ -415,6 +419,6 @@ internal spec fn Seats.has_made_room(self, shortage: Int, lent: Int) -> Bool {
 
 spec fn Seats.only_leave_for(self, shortage: Int) -> Bool {
   shortage > 0 or every address: Address {
-    not @was_unpinned(address) and (not @is_leaving(address) or @stage(address) == :saving)
+    not @is_too_late_to_pin(address) and (not @is_leaving(address) or @stage(address) == :saving)
   }
 }

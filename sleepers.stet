@@ -8,7 +8,7 @@ pub module
 import ./agenda { Agenda, Booking, Entry, booked_for }
 import ./chains { Chains, call_keeps_shares, grant_keeps_shares }
 import ./counters { next_number }
-import ./entity { Entity, Mail, Place, Share, Status, calling_chain }
+import ./entity { Entity, Mail, Location, Share, Status, calling_chain }
 import ./lines { Lines }
 import ./options as settings
 import ./orders { Chain }
@@ -89,7 +89,7 @@ pub type Directory<Address: Key + Copy + Owned, Message: Owned> {
     identical(@places.pins, old @places.pins)
   }
   claim every method except [pin, unpin, set_pinned, shut_down] {
-    @places.has_no_more_unpinned_than(old @places, none)
+    @places.has_no_more_late_than(old @places, none)
   }
   claim every pub method except [shut_down] { @is_shutting_down == old @is_shutting_down }
   claim every pub method { not @overlooks_pins() or (old self).overlooks_pins() }
@@ -114,7 +114,7 @@ pub fn Directory.new(options: Options = Options {}) -> Directory<Address, Messag
 // even if a turn sends it, so it never reenters an entity.
 pub fn Directory.send(edit self, to: Address, take message: Message) {
   claim every address: Address { @status(address) == (old self).status(address) }
-  claim @has_one_more_than(old self, to, message, (old self).place_for(to, none))
+  claim @has_one_more_than(old self, to, message, (old self).location_for(to, none))
 
   mail = Mail<Address, Message> { message, caller: none }
   if @is_full(to) { @hand_back(to, mail, :mailbox_full) } else { @post(to, mail) }
@@ -135,7 +135,7 @@ pub fn Directory.call(edit self, turn: Turn<Address>, to: Address, take message:
     if succeeds { was.after_call(turn.id) } else { was },
   )
   claim if succeeds {
-    @has_one_more_than(old self, to, message, (old self).place_for(to, turn.as_caller()))
+    @has_one_more_than(old self, to, message, (old self).location_for(to, turn.as_caller()))
   } else {
     @has_same_mail_as(old self)
   }
@@ -186,7 +186,7 @@ pub fn Directory.next_order(edit self, now: MonotonicTime) -> Order<Address, Mes
   }
 
   claim if result is some(:unload(address)) and (old self).is_pinned(address) {
-    (old self).was_unpinned(address) or (old self).is_full_of_pinned_or_held_up()
+    (old self).is_too_late_to_pin(address) or (old self).is_full_of_pinned_or_blocked()
   }
 
   claim @places_held()
@@ -214,7 +214,7 @@ pub fn Directory.next_order(edit self, now: MonotonicTime) -> Order<Address, Mes
   }
 
   // Under a limit, the places order loads and early retirements, in turns with the agenda.
-  for_place: Address? = if @places.next() is some(next) and @agenda.gives_way(now) {
+  for_place: Address? = if @places.next() is some(next) and @agenda.lets_places_go_next(now) {
     next
   } else {
     none
@@ -233,10 +233,10 @@ pub fn Directory.next_order(edit self, now: MonotonicTime) -> Order<Address, Mes
   }
 
   prove if @is_pinned(address) and @places.is_leaving(address) {
-    (old self).was_unpinned(address) or (old self).is_full_of_pinned_or_held_up()
+    (old self).is_too_late_to_pin(address) or (old self).is_full_of_pinned_or_blocked()
   }
 
-  prove if @is_kept_by_pin(address) { @places.is_leaving(address) }
+  prove if @is_pinned_with_nothing_to_do(address) { @places.is_leaving(address) }
   prove if @places.is_leaving(address) and @status(address).phase is :awake {
     (old self).is_short_of_places()
   }
@@ -295,7 +295,7 @@ pub fn Directory.wait_time(self, now: MonotonicTime) -> Duration? {
     @status(address).phase is :asleep
       or @status(address).is_busy()
       or result is not none
-      or @is_kept_by_pin(address)
+      or @is_pinned_with_nothing_to_do(address)
   }
 
   if @places.next() is none { @agenda.wait_time(now) } else { 0s }
@@ -342,7 +342,7 @@ pub fn Directory.load_failed(edit self, load: Load<Address>) fails StaleTicket {
     invariant @chains.has_no_more_in_hand_than(old @chains)
     invariant was.phase == :loading(load.number) or identical(@places, old @places)
     invariant identical(@places.pins, old @places.pins)
-    invariant @places.has_no_more_unpinned_than(old @places, none)
+    invariant @places.has_no_more_late_than(old @places, none)
     invariant @agenda.keeps_line_of(old @agenda)
     invariant @places.held == old @places.held and (not @is_jammed() or (old self).is_jammed())
 
@@ -584,7 +584,7 @@ fn Directory.pop_stranded(edit self, load: Load<Address>) -> Mail<Address, Messa
   claim succeeds == ((old self).status(load.address).phase == :loading(load.number))
   claim every address: Address { @status(address) == (old self).status(address) }
   claim if succeeds and result is some(mail) {
-    (old self).has_one_more_than(self, load.address, mail.message, mail.place())
+    (old self).has_one_more_than(self, load.address, mail.message, mail.location())
       and identical(@chains, (old @chains).with_call(mail.caller, :in_hand))
       and @chains.has_in_hand(mail.caller)
       and @mailbox_size(load.address) < (old self).mailbox_size(load.address)
@@ -614,7 +614,7 @@ fn Directory.post(edit self, to: Address, take mail: Mail<Address, Message>) {
 
   claim identical(@chains, (old @chains).with_call(mail.caller, :posted(to)))
   claim every address: Address { @status(address) == (old self).status(address) }
-  claim @has_one_more_than(old self, to, mail.message, mail.place())
+  claim @has_one_more_than(old self, to, mail.message, mail.location())
   claim if mail.caller is some(caller) and holder_of(old @residents, to) == caller.chain {
     not @is_jammed()
   }
@@ -724,7 +724,7 @@ fn note_order<Address: Key + Copy + Owned, Message: Owned>(
   )
   claim places.held == old places.held + Int(order is :load(_)) - Int(order is :unload(_))
   claim places.limit == old places.limit and not places.is_jammed()
-  claim places.has_no_more_unpinned_than(old places, none)
+  claim places.has_no_more_late_than(old places, none)
 
   match order {
     :load(_) => places.admit(address)
@@ -826,16 +826,21 @@ internal spec fn Directory.has_no_call_in_hand(self) -> Bool {
 }
 
 // How many such messages the directory holds, to deliver or to hand back.
-internal spec fn Directory.copies_of(self, to: Address, message: Message, place: Place) -> Int {
+internal spec fn Directory.copies_of(
+  self,
+  to: Address,
+  message: Message,
+  location: Location,
+) -> Int {
   handed_back = @undelivered.items().count(
     mail => mail.to == to
       and identical(mail.message, message)
-      and place.covers(:handed_back(mail.reason))
+      and location.covers(:handed_back(mail.reason))
   )
 
   handed_back
     + if @residents.get(to) is some(resident) {
-      resident.entity.copies_of(message, place)
+      resident.entity.copies_of(message, location)
     } else {
       0
     }
@@ -846,14 +851,14 @@ internal spec fn Directory.has_one_more_than(
   other: Directory<Address, Message>,
   to: Address,
   added: Message,
-  at: Place,
+  at: Location,
 ) -> Bool {
   every address: Address {
     every message: Message {
-      every place: Place {
-        @copies_of(address, message, place)
-          == other.copies_of(address, message, place)
-            + Int(address == to and identical(added, message) and place.covers(at))
+      every location: Location {
+        @copies_of(address, message, location)
+          == other.copies_of(address, message, location)
+            + Int(address == to and identical(added, message) and location.covers(at))
       }
     }
   }
@@ -862,8 +867,8 @@ internal spec fn Directory.has_one_more_than(
 spec fn Directory.has_same_mail_as(self, other: Directory<Address, Message>) -> Bool {
   every to: Address {
     every message: Message {
-      every place: Place {
-        @copies_of(to, message, place) == other.copies_of(to, message, place)
+      every location: Location {
+        @copies_of(to, message, location) == other.copies_of(to, message, location)
       }
     }
   }
@@ -877,9 +882,9 @@ spec fn Directory.has_stranded_mail_of(
 ) -> Bool {
   every to: Address {
     every message: Message {
-      every place: Place {
-        gained = @copies_of(to, message, place) - other.copies_of(to, message, place)
-        match place {
+      every location: Location {
+        gained = @copies_of(to, message, location) - other.copies_of(to, message, location)
+        match location {
           :mailbox(_) if to == loading => gained <= 0
           :handed_back(:load_failed) if to == loading => gained >= 0
           else => gained == 0
@@ -899,7 +904,7 @@ internal spec fn Directory.would_jam(self, caller: Address) -> Bool {
   opaque
   @options.loaded_limit == @places_held() and every address: Address {
     if address != caller and @residents.get(address) is some(resident) {
-      resident.entity.is_asleep() or resident.entity.is_held_up()
+      resident.entity.is_asleep() or resident.entity.is_blocked()
     }
   }
 }
@@ -910,12 +915,12 @@ internal spec fn Directory.overlooks_pins(self) -> Bool { @places.overlooks_pins
 internal spec fn Directory.is_pinned(self, address: Address) -> Bool { @places.pins.has(address) }
 
 // Whether a pin would come too late for the entity.
-internal spec fn Directory.was_unpinned(self, address: Address) -> Bool {
+internal spec fn Directory.is_too_late_to_pin(self, address: Address) -> Bool {
   claim if result {
     @is_short_of_places() and @status(address).phase is not :asleep
   }
 
-  @places.was_unpinned(address)
+  @places.is_too_late_to_pin(address)
 }
 
 // Whether the two differ only in that one pin. If its entity has a change to save, then every order
@@ -927,7 +932,7 @@ spec fn Directory.has_pin_set(
   is_pinned: Bool,
 ) -> Bool {
   @has_same_mail_as(other)
-    and @places.has_no_more_unpinned_than(
+    and @places.has_no_more_late_than(
       other.places,
       if is_pinned or not other.is_pinned(changed) { none } else { changed },
     )
@@ -940,7 +945,7 @@ spec fn Directory.has_pin_set(
 }
 
 // Whether it's pinned and loaded, and has no mail, no open turn and nothing to save.
-internal spec fn Directory.is_kept_by_pin(self, address: Address) -> Bool {
+internal spec fn Directory.is_pinned_with_nothing_to_do(self, address: Address) -> Bool {
   @is_pinned(address)
     and @status(address) == Status { phase: :awake }
     and @mailbox_size(address) == 0
@@ -948,19 +953,20 @@ internal spec fn Directory.is_kept_by_pin(self, address: Address) -> Bool {
 
 // Whether the directory would be empty but for its pins.
 internal spec fn Directory.is_done(self) -> Bool {
-  @undelivered.is_empty()
-    and every address: Address { not @residents.has(address) or @is_kept_by_pin(address) }
+  @undelivered.is_empty() and every address: Address {
+    not @residents.has(address) or @is_pinned_with_nothing_to_do(address)
+  }
 }
 
 // Whether an entity is waiting for a place, and each is held by one that's pinned or can't go on.
-internal spec fn Directory.is_full_of_pinned_or_held_up(self) -> Bool {
+internal spec fn Directory.is_full_of_pinned_or_blocked(self) -> Bool {
   opaque
 
   claim result == @places.is_full_of_pinned_or_blocked()
 
   @options.loaded_limit == @places_held() and @waiting_for_place() > 0 and every address: Address {
     if @residents.get(address) is some(resident) {
-      resident.entity.is_asleep() or resident.entity.is_held_up() or @is_pinned(address)
+      resident.entity.is_asleep() or resident.entity.is_blocked() or @is_pinned(address)
     }
   }
 }
@@ -971,7 +977,7 @@ internal spec fn Directory.is_short_of_places(self) -> Bool {
 }
 
 // Where new mail goes.
-internal spec fn Directory.place_for(self, to: Address, caller: Caller<Address>?) -> Place {
+internal spec fn Directory.location_for(self, to: Address, caller: Caller<Address>?) -> Location {
   chain = caller?.chain
   if chain is not none and @status(to).holder == chain { return :mailbox(chain) }
   if @would_deadlock(to, chain) { return :handed_back(:deadlock) }

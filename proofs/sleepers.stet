@@ -16,9 +16,9 @@ internal proof fn nobody_is_awake_at_rest<Address: Key + Copy + Owned, Message: 
   require directory.has_no_call_in_hand() and directory.is_at_rest(now)
   require not directory.is_jammed() and not directory.overlooks_pins()
   decreases directory.lines.length_from(holder_of(directory.residents, address))
-  claim not directory.residents.has(address) or directory.is_kept_by_pin(address)
+  claim not directory.residents.has(address) or directory.is_pinned_with_nothing_to_do(address)
 
-  if directory.residents.has(address) and not directory.is_kept_by_pin(address) {
+  if directory.residents.has(address) and not directory.is_pinned_with_nothing_to_do(address) {
     waits_in_line_at_rest(directory, now, address)
     if holder_of(directory.residents, address) is some(chain)
         and directory.lines.queued_at(chain) is some(to) {
@@ -34,11 +34,11 @@ proof fn waits_in_line_at_rest<Address: Key + Copy + Owned, Message: Owned>(
 ) {
   require directory.has_no_call_in_hand() and directory.is_at_rest(now)
   require not directory.is_jammed() and not directory.overlooks_pins()
-  require directory.residents.has(address) and not directory.is_kept_by_pin(address)
+  require directory.residents.has(address) and not directory.is_pinned_with_nothing_to_do(address)
   claim holder_of(directory.residents, address) is some(chain)
     and directory.lines.queued_at(chain) is some(to)
     and directory.residents.has(to)
-    and not directory.is_kept_by_pin(to)
+    and not directory.is_pinned_with_nothing_to_do(to)
 
   prove every each: Address {
     if directory.residents.get(each) is some(resident) {
@@ -91,7 +91,7 @@ internal proof fn is_done_at_rest<Address: Key + Copy + Owned, Message: Owned>(
 
   if directory.is_at_rest(now) {
     prove every address: Address {
-      not directory.residents.has(address) or directory.is_kept_by_pin(address)
+      not directory.residents.has(address) or directory.is_pinned_with_nothing_to_do(address)
     } by {
       nobody_is_awake_at_rest(directory, now, address)
     }
@@ -102,9 +102,11 @@ internal proof fn anywhere_counts_all<Address: Key + Copy + Owned, Message: Owne
   directory: Directory<Address, Message>,
   to: Address,
   message: Message,
-  place: Place,
+  location: Location,
 ) {
-  claim 0 <= directory.copies_of(to, message, place) <= directory.copies_of(to, message, :anywhere)
+  claim 0
+    <= directory.copies_of(to, message, location)
+    <= directory.copies_of(to, message, :anywhere)
 }
 
 internal proof fn mail_is_in_line<Address: Key + Copy + Owned, Message: Owned>(

@@ -77,7 +77,7 @@ test "each sleeping entity that's needed costs a few loads in a busy directory" 
   expect traffic.loads <= 5 * needed and traffic.unloads == traffic.loads
 }
 
-// A has given way to C with mail left, and B has more mail too. B and C are running.
+// A has made room for C with mail left, and B has more mail too. B and C are running.
 fn with_loan() -> Host {
   var host = Host.new(2)
   host.send_each("A B")
@@ -87,7 +87,7 @@ fn with_loan() -> Host {
   host
 }
 
-test "no busy entity gives way for one that was displaced, until the newcomer has run its mail" {
+test "no busy entity makes room for one that was displaced, until the newcomer has run its mail" {
   var host = with_loan()
   expect host.finish("B") == "run more" and host.send("C", "2") == ""
   expect host.finish("C") == "unload C, load A, run more"
@@ -158,7 +158,7 @@ test "calls that are waiting at busy rooms don't add to what a newcomer costs" (
   expect traffic.loads <= 5
 }
 
-test "an entity is kept for the calls that it has when another leaves with one, and no longer" {
+test "an entity stays for the calls that it has when another leaves with one, and no longer" {
   var host = Host.new(4)
   host.send_each("A B C D E")
   host.rooms.call(host.turns["D"], "D", "back")

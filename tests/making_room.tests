@@ -57,7 +57,7 @@ test "if a save to make room fails and no other entity can leave, mail waits for
   expect host.end_save("A") == "unload A, load C, run c"
 }
 
-test "an entity runs the mail that it was loaded for, and then gives way" {
+test "an entity runs the mail that it was loaded for, and then makes room" {
   var host = Host.new(1)
   for message in ["1", "2"] { host.rooms.send("A", message) }
   expect host.take_orders() == "load A, run 1"

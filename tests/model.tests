@@ -16,12 +16,12 @@ type Body {
   used_at: MonotonicTime = MonotonicTime.distant_past(),
   changed_at: MonotonicTime? = none,
   failed_at: MonotonicTime? = none,
-  // The messages that it had when its load was reported, and the calls that it's being kept for.
+  // The messages that it had when its load was reported, and the calls that it's staying for.
   first_mail: List<Int> = [],
   // Whether it has been chosen to make room.
   is_leaving: Bool = false,
   // Whether it has been unpinned, and places have been short ever since.
-  was_unpinned: Bool = false,
+  is_too_late_to_pin: Bool = false,
   // Whether it's waiting on a call, and has been without a pin that holds since it last ran.
   has_waited_unpinned: Bool = false,
 }
@@ -106,7 +106,7 @@ pub fn Model.give(edit self, address: Int, owed: Owed) {
       @make_room()
       if @has_mail(address) { @waiters.push(address) }
       if @has_mail(address) and not @is_called(address) { @loans += 1 }
-      if @is_called(address) { @keep_in_for_calls() }
+      if @is_called(address) { @stay_for_calls() }
     }
     :resume(id, _) => @visit(id).state = :running
     :run(id) => {
@@ -124,7 +124,7 @@ pub fn Model.post(edit self, letter: Letter) {
   waiting = @letters.count(other => other.to == letter.to)
   if @loops_back(letter) {
     @letters.push(letter)
-  } else if letter.caller is some(caller) and @is_held_up_by(letter.to, caller) {
+  } else if letter.caller is some(caller) and @depends_on(letter.to, caller) {
     @refuse(letter, :deadlock)
   } else if @options.mailbox_limit is some(limit) and waiting >= limit {
     @refuse(letter, :mailbox_full)
@@ -174,16 +174,16 @@ pub fn Model.finish(edit self, id: Int, outcome: Outcome, now: MonotonicTime) ->
 }
 
 pub fn Model.pin(edit self, address: Int) {
-  was_kept = @is_kept(address)
+  pin_held = @pin_holds(address)
   @pins.add(address)
-  if @is_kept(address) and not was_kept { @bodies[address].is_leaving = false }
+  if @pin_holds(address) and not pin_held { @bodies[address].is_leaving = false }
   @make_room()
 }
 
 pub fn Model.unpin(edit self, address: Int) {
-  if @is_kept(address) { @bodies[address].is_leaving = false }
+  if @pin_holds(address) { @bodies[address].is_leaving = false }
   if @is_pinned(address) and @bodies[address].stage is not :asleep {
-    @bodies[address].was_unpinned = true
+    @bodies[address].is_too_late_to_pin = true
   }
 
   @pins.swap_remove(address)
@@ -191,7 +191,7 @@ pub fn Model.unpin(edit self, address: Int) {
 }
 
 pub fn Model.shut_down(edit self) {
-  @keep_pinned_in()
+  @call_off_giving_way()
   @is_shutting_down = true
   @make_room()
 }
@@ -199,8 +199,8 @@ pub fn Model.shut_down(edit self) {
 pub fn Model.is_pinned(self, address: Int) -> Bool { @pins.has(address) and not @is_shutting_down }
 
 // Whether it has a pin that didn't come too late.
-pub fn Model.is_kept(self, address: Int) -> Bool {
-  @is_pinned(address) and not @bodies[address].was_unpinned
+pub fn Model.pin_holds(self, address: Int) -> Bool {
+  @is_pinned(address) and not @bodies[address].is_too_late_to_pin
 }
 
 pub fn Model.size(self) -> Int {
@@ -216,7 +216,7 @@ pub fn Model.places_held(self) -> Int { @bodies.count(body => body.stage is not 
 
 pub fn Model.has_mail(self, address: Int) -> Bool { @letters.any(letter => letter.to == address) }
 
-fn Model.keep_in_for_calls(edit self) {
+fn Model.stay_for_calls(edit self) {
   for call in @letters.filter(letter => letter.caller is not none and not @loops_back(letter)) {
     edit body = @bodies[call.to]
     if body.stage is not :asleep and not body.is_leaving { body.first_mail.push(call.id) }
@@ -236,11 +236,11 @@ fn Model.make_room(edit self) {
   free = (@options.loaded_limit else return) - @places_held()
   for address in 0..@bodies.size {
     @bodies[address].has_waited_unpinned =
-      @is_blocked(address) and (@bodies[address].has_waited_unpinned or not @is_kept(address))
+      @is_blocked(address) and (@bodies[address].has_waited_unpinned or not @pin_holds(address))
   }
 
   for edit body in @bodies {
-    if @waiters.size <= free { body.was_unpinned = false }
+    if @waiters.size <= free { body.is_too_late_to_pin = false }
     if @waiters.size <= free and body.stage is not :saving { body.is_leaving = false }
   }
 
@@ -249,11 +249,11 @@ fn Model.make_room(edit self) {
   coming_back = min(@loans, free + @borrowers.size)
 
   is_last_resort = @would_mail_wait_forever()
-  if not is_last_resort { @keep_pinned_in() }
+  if not is_last_resort { @call_off_giving_way() }
   loop {
     leaving = @bodies.count(body => body.is_leaving)
     if @waiters.size <= free + leaving or (is_last_resort and leaving > 0) { return }
-    address = @choose_to_leave(is_kept: is_last_resort) else return
+    address = @choose_to_leave(pin_holds: is_last_resort) else return
     if @has_mail(address) and @waiters.size <= free + leaving + coming_back { return }
     @bodies[address].is_leaving = true
   }
@@ -266,9 +266,9 @@ fn Model.is_new(self, address: Int) -> Bool {
     or body.first_mail.any(id => not @begun.has(id) or @visits.any(visit => visit.letter.id == id))
 }
 
-fn Model.keep_pinned_in(edit self) {
+fn Model.call_off_giving_way(edit self) {
   for address in 0..@bodies.size {
-    if @is_kept(address) { @bodies[address].is_leaving = false }
+    if @pin_holds(address) { @bodies[address].is_leaving = false }
   }
 }
 
@@ -278,11 +278,11 @@ fn Model.would_mail_wait_forever(self) -> Bool {
     .filled_by(@bodies.size, address => address)
     .filter(address => @bodies[address].stage is not :asleep)
   is_loose = loaded.any(
-    address => (not @is_kept(address) or @bodies[address].has_waited_unpinned)
+    address => (not @pin_holds(address) or @bodies[address].has_waited_unpinned)
       and not @needs_place(address)
   )
 
-  if is_loose and not loaded.all(address => @is_kept(address)) { return false }
+  if is_loose and not loaded.all(address => @pin_holds(address)) { return false }
   not @waiters.is_empty() and @options.loaded_limit == @places_held()
 }
 
@@ -296,15 +296,15 @@ fn Model.needs_place(self, address: Int) -> Bool {
   @letters.any(
     letter => letter.caller is some(caller)
       and @waiters.has(letter.to)
-      and @is_held_up_by(address, caller)
+      and @depends_on(address, caller)
   )
 }
 
 // If none is idle, the rules allow any. This takes the same one as the package, to stay in step.
-fn Model.choose_to_leave(self, is_kept: Bool) -> Int? {
+fn Model.choose_to_leave(self, pin_holds: Bool) -> Int? {
   able = List
     .filled_by(@bodies.size, address => address)
-    .filter(address => @can_leave(address) and @is_kept(address) == is_kept)
+    .filter(address => @can_leave(address) and @pin_holds(address) == pin_holds)
   idle = able.filter(address => not @has_mail(address))
   choices = if idle.is_empty() { able } else { idle }
   choices.min_by(address => @finishes.find_last_where(finished => finished == address) else -1)
@@ -378,7 +378,7 @@ fn Model.loops_back(self, letter: Letter) -> Bool {
 }
 
 // Whether the entity can't be free until the given turn has ended.
-fn Model.is_held_up_by(self, address: Int, turn: Int) -> Bool {
+fn Model.depends_on(self, address: Int, turn: Int) -> Bool {
   @visits_at(address).any(visit => @waits_for(visit.letter.id, turn))
 }
 
@@ -386,8 +386,6 @@ fn Model.waits_for(self, waiter: Int, turn: Int) -> Bool {
   waiter == turn
     or @visits.any(visit => visit.letter.caller == waiter and @waits_for(visit.letter.id, turn))
     or @letters.any(
-      letter => letter.caller == waiter
-        and not @loops_back(letter)
-        and @is_held_up_by(letter.to, turn)
+      letter => letter.caller == waiter and not @loops_back(letter) and @depends_on(letter.to, turn)
     )
 }

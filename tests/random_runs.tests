@@ -132,8 +132,8 @@ fn World.carry_out(edit self, order: Order<Int, Int>) {
     }
     :unload(address) => {
       if @model.has_mail(address) { @expect_place_needed() }
-      if @model.is_kept(address) { @expect_pinned_place_needed() }
-      if @model.is_pinned(address) and not @model.is_kept(address) { @seen.add("late pin") }
+      if @model.pin_holds(address) { @expect_pinned_place_needed() }
+      if @model.is_pinned(address) and not @model.pin_holds(address) { @seen.add("late pin") }
       @expect_owed(address, :unload)
       expect not @has_open_turn(address)
       expect @instances.swap_remove(address) == @storage[address]

@@ -9,7 +9,7 @@ import ./orders { Chain }
 // its call is queued.
 internal type Node<Address> = entity(Address) | chain(Chain) | place
 
-internal type Holdups<Address: Key + Copy + Owned> {
+internal type BlockedLines<Address: Key + Copy + Owned> {
   // The entities whose lines matter.
   starts: Set<Address> = Set(),
   // Each entity and chain in those lines is linked to what it waits for, or is a loose end.
@@ -20,16 +20,16 @@ internal type Holdups<Address: Key + Copy + Owned> {
 }
   claim every node: Node<Address> { not @links.has(node) or not @loose_ends.has(node) }
 
-internal fn Holdups.new() -> Holdups<Address> { Holdups {} }
+internal fn BlockedLines.new() -> BlockedLines<Address> { BlockedLines {} }
 
 // The entity is waiting on a call. Its line matters from now until `go_on`.
-internal fn Holdups.add(edit self, address: Address) {
+internal fn BlockedLines.add(edit self, address: Address) {
   @starts.add(address)
   @reach(:entity(address))
 }
 
 // The entity isn't waiting for anything now, and nor is any chain that holds it.
-internal fn Holdups.go_on(edit self, address: Address, holder: Chain?) {
+internal fn BlockedLines.go_on(edit self, address: Address, holder: Chain?) {
   if @starts.is_empty() { return }
   if holder is some(chain) { @unlink(:chain(chain)) }
   @unlink(:entity(address))
@@ -37,7 +37,7 @@ internal fn Holdups.go_on(edit self, address: Address, holder: Chain?) {
 }
 
 // `waits_for` returns none for a node that can go on.
-internal fn Holdups.all_need_a_place(
+internal fn BlockedLines.all_need_a_place(
   edit self,
   waits_for: fn(Node<Address>) -> Node<Address>?,
 ) -> Bool {
@@ -57,11 +57,11 @@ internal fn Holdups.all_need_a_place(
   true
 }
 
-fn Holdups.reach(edit self, node: Node<Address>) {
+fn BlockedLines.reach(edit self, node: Node<Address>) {
   if node is not :place and not @links.has(node) { @loose_ends.add(node) }
 }
 
-fn Holdups.unlink(edit self, node: Node<Address>) {
+fn BlockedLines.unlink(edit self, node: Node<Address>) {
   next = @links.swap_remove(node) else return
   @loose_ends.add(node)
   if @links_to.get(next) is some(count) and count > 1 {
@@ -73,7 +73,7 @@ fn Holdups.unlink(edit self, node: Node<Address>) {
 }
 
 // Lines only move at their heads, so the node has no link of its own to remove.
-fn Holdups.forget_if_unused(edit self, node: Node<Address>) {
+fn BlockedLines.forget_if_unused(edit self, node: Node<Address>) {
   is_start = node is :entity(address) and @starts.has(address)
   if not is_start and not @links_to.has(node) { @loose_ends.swap_remove(node) }
 }
