@@ -4,6 +4,7 @@ import ./lines { Lines }
 import ./loans { Loans }
 import ./options { LoadedLimit }
 import ./orders { Chain }
+import ./pins { Pins }
 import ./seats { Seats, Stage }
 import ./waiters { Waiters }
 
@@ -12,8 +13,7 @@ import ./waiters { Waiters }
 internal type Places<Address: Key + Copy + Owned> {
   internal readonly limit: LoadedLimit?,
   internal readonly held: Int = 0,
-  // A pin belongs to the address, whether or not its entity has a place.
-  internal readonly pins: Set<Address> = Set(),
+  internal readonly pins: Pins<Address> = Pins.new(),
   waiters: Waiters<Address> = Waiters.new(),
   seats: Seats<Address> = Seats.new(),
   loans: Loans<Address> = Loans.new(),
@@ -29,11 +29,16 @@ internal type Places<Address: Key + Copy + Owned> {
   }
   claim every address: Address { @seats.stage(address) is none or not @waiters.has(address) }
   claim every address: Address {
-    @seats.is_pinned(address) == (@seats.stage(address) is not none and @pins.has(address))
+    @seats.pin_holds(address) == (@seats.has(address) and @pins.holds(address))
+  }
+  claim every address: Address {
+    if @pins.too_late.has(address) {
+      @seats.has(address) and @limit is some(limit) and shortage(@waiters, @seats, limit) > 0
+    }
   }
   claim @limit is not none or @seats.size() == 0
   claim every method { @limit == old @limit }
-  claim every method except [set_pinned, unpin_all] { @has_no_more_late_than(old self, none) }
+  claim every method except [set_pinned] { @has_no_more_late_than(old self, none) }
 
 internal fn Places.new(limit: LoadedLimit?) -> Places<Address> {
   claim result.limit == limit and result.held == 0 and not result.is_jammed()
@@ -60,13 +65,6 @@ internal fn Places.next(self) -> Address? {
   limit = try @limit
   if @giving_way() is some(pinned) and @seats.is_resting(pinned) { return pinned }
   @seats.next_to_leave() else if @held < limit { @waiters.first(limit) } else { none }
-}
-
-// A directory with no pins doesn't hash the address.
-internal fn Places.is_pinned(self, address: Address) -> Bool {
-  claim result == @pins.has(address)
-
-  not @pins.is_empty() and @pins.has(address)
 }
 
 // Whether the entity is being retired early, so that it mustn't start another turn.
@@ -103,7 +101,7 @@ internal fn Places.wait(edit self, address: Address, caller: Chain?) {
   claim @is_jammed() == (old self).is_jammed()
 
   limit = @limit else return
-  @waiters.add(address, caller, @is_pinned(address))
+  @waiters.add(address, caller, @pins.has(address))
   make_room(@waiters, edit @seats, edit @loans, limit)
 }
 
@@ -176,6 +174,17 @@ internal fn Places.release(edit self, address: Address) {
   if @pins.has(address) { @waiters.note_pinned_left(address) }
   @seats.remove(address)
   @loans.remove_borrower(address)
+  @pins.end_lateness(address)
+
+  // Nothing else can end a shortage, so this is where late pins take hold.
+  while not @pins.too_late.is_empty() and shortage(@waiters, @seats, limit) <= 0 {
+    decreases @pins.too_late.size
+
+    late = copy @pins.too_late.key_at(0)
+    @pins.end_lateness(late)
+    @seats.set_pin_holds(late, @pins.has(late))
+  }
+
   make_room(@waiters, edit @seats, edit @loans, limit)
 }
 
@@ -186,7 +195,12 @@ internal fn Places.set_pinned(edit self, address: Address, is_pinned: Bool) {
     @pins.has(each) == if each == address { is_pinned } else { (old @pins).has(each) }
   }
 
-  if is_pinned { @pins.add(address) } else { @pins.swap_remove(address) }
+  if is_pinned {
+    @pins.add(address)
+  } else {
+    @pins.remove(address, has_place_in_shortage: @are_short() and @seats.has(address))
+  }
+
   limit = @limit else return
   if not replace(edit @has_had_pins, true) {
     for blocked in @seats.all_blocked() { @blocked_lines.add(blocked) }
@@ -194,7 +208,7 @@ internal fn Places.set_pinned(edit self, address: Address, is_pinned: Bool) {
 
   if not is_pinned and @seats.is_blocked(address) { @blocked_lines.add(address) }
   @waiters.set_pinned(address, is_pinned)
-  @seats.set_pinned(address, is_pinned)
+  @seats.set_pin_holds(address, @pins.holds(address))
   make_room(@waiters, edit @seats, edit @loans, limit)
 }
 
@@ -202,15 +216,15 @@ internal fn Places.set_pinned(edit self, address: Address, is_pinned: Bool) {
 internal fn Places.unpin_all(edit self) {
   claim @has_same_standings_as(old self) and @pins.is_empty()
 
-  for address in @pins {
+  for address in @pins.addresses {
     invariant @seats.has_same_stages_as(old @seats) and @waiters.has_same_as(old @waiters)
-    invariant every each: Address { not @seats.is_pinned(each) or _rest.has(each) }
+    invariant every each: Address { not @seats.pin_holds(each) or _rest.has(each) }
 
     @waiters.set_pinned(address, false)
-    @seats.set_pinned(address, false)
+    @seats.set_pin_holds(address, false)
   }
 
-  @pins.clear()
+  @pins = Pins.new()
   if @limit is some(limit) { make_room(@waiters, edit @seats, edit @loans, limit) }
 }
 
@@ -237,6 +251,10 @@ fn Places.may_need_pinned_place(self) -> Bool {
   @seats.are_pinned_or_blocked() and @limit == @held and @waiters.size() > 0
 }
 
+fn Places.are_short(self) -> Bool {
+  @limit is some(limit) and shortage(@waiters, @seats, limit) > 0
+}
+
 fn Places.giving_way(self) -> Address? {
   if @may_need_pinned_place() { @seats.giving_way() } else { none }
 }
@@ -254,7 +272,6 @@ fn make_room<Address: Key + Copy + Owned>(
     loans.coming_back(limit - seats.size()),
   )
   claim seats.has_same_stages_as(old seats) and seats.keeps_pins_of(old seats, none)
-  claim seats.has_no_more_late_than(old seats, none)
 
   needed = shortage(waiters, seats, limit)
   loans.keep_at_most(min(max(needed, 0), waiters.uncalled()))
@@ -348,7 +365,7 @@ internal spec fn Places.is_too_late_to_pin(self, address: Address) -> Bool {
     @limit is some(limit) and @waiting() > limit - @held and @standing(address) is :holding(_)
   }
 
-  @seats.is_too_late_to_pin(address)
+  @pins.too_late.has(address)
 }
 
 internal spec fn Places.has_no_more_late_than(

@@ -29,17 +29,7 @@ type Seat {
   // The number of its last turn. Turns are numbered as they're reported finished.
   last_turn: Count = 0,
   is_leaving: Bool = false,
-  is_pinned: Bool = false,
-  // Whether it has been unpinned since places last became short.
-  is_too_late_to_pin: Bool = false,
-}
-
-// If any pin held, entities that were pinned by turns could keep every place forever.
-fn Seat.pin_holds(self) -> Bool { @is_pinned and not @is_too_late_to_pin }
-
-fn Seat.with_pin(self, is_pinned: Bool, is_too_late_to_pin: Bool) -> Seat {
-  seat = Seat { ..self, is_pinned, is_too_late_to_pin }
-  Seat { ..seat, is_leaving: @is_leaving and not seat.pin_holds() }
+  pin_holds: Bool = false,
 }
 
 // If it could leave before its first mail had run, two entities might swap a place forever.
@@ -54,7 +44,7 @@ fn Seat.rank(self) -> Int? {
 }
 
 fn Seat.candidate_rank(self) -> Int? {
-  if @pin_holds() { none } else { @rank() }
+  if @pin_holds { none } else { @rank() }
 }
 
 // First come those whose order the agenda won't give, and last those that can't be called off.
@@ -76,8 +66,6 @@ internal type Seats<Address: Key + Copy + Owned> {
   // The pinned ones that could be retired if nothing else would free a place, and which was chosen.
   reserves: Queue<Address> = Queue.new(),
   chosen_reserve: Address? = none,
-  // Those that a pin would come too late for.
-  unpinned: Set<Address> = Set(),
   // For those with calls that `stay_for_calls` has yet to see, how many turns it takes to run them.
   turns_to_call: Map<Address, Size> = Map(),
   internal readonly blocked: Int = 0,
@@ -95,16 +83,14 @@ internal type Seats<Address: Key + Copy + Owned> {
   claim every address: Address {
     @reserves.rank(address) == if @pin_holds(address) { @seats.get(address)?.rank() } else { none }
   }
-  claim every address: Address { @unpinned.has(address) == @is_too_late_to_pin(address) }
   claim every _, seat in @seats { seat.is_sound() }
   claim @blocked == @seats.entry_list().count(entry => entry.value.stage is :blocked)
-  claim @pinned == @seats.entry_list().count(entry => entry.value.pin_holds())
+  claim @pinned == @seats.entry_list().count(entry => entry.value.pin_holds)
   claim @pinned_unblocked == @seats.entry_list()
-    .count(entry => entry.value.pin_holds() and entry.value.stage is not :blocked)
+    .count(entry => entry.value.pin_holds and entry.value.stage is not :blocked)
   claim @pinned_resting
-    == @seats.entry_list().count(entry => entry.value.pin_holds() and entry.value.stage is :resting)
-  claim every method except [add, remove, set_pinned, put] { @keeps_pins_of(old self, none) }
-  claim every method except [set_pinned, put] { @has_no_more_late_than(old self, none) }
+    == @seats.entry_list().count(entry => entry.value.pin_holds and entry.value.stage is :resting)
+  claim every method except [add, remove, set_pin_holds, put] { @keeps_pins_of(old self, none) }
 
 internal fn Seats.new() -> Seats<Address> {
   claim result.size() == 0 and result.blocked == 0
@@ -115,6 +101,7 @@ internal fn Seats.new() -> Seats<Address> {
 }
 
 internal fn Seats.size(self) -> Size { @seats.size }
+internal fn Seats.has(self, address: Address) -> Bool { @seats.has(address) }
 
 internal fn Seats.is_leaving(self, address: Address) -> Bool {
   claim if result {
@@ -134,7 +121,7 @@ internal fn Seats.next_to_leave(self) -> Address? {
 
 // Whether it has a pin that holds.
 internal fn Seats.pin_holds(self, address: Address) -> Bool {
-  @seats.get(address) is some(seat) and seat.pin_holds()
+  @seats.get(address) is some(seat) and seat.pin_holds
 }
 
 internal fn Seats.has_run_first_mail(self, address: Address) -> Bool {
@@ -153,11 +140,11 @@ internal fn Seats.is_resting(self, address: Address) -> Bool {
   @seats.get(address)?.stage == :resting
 }
 
-internal fn Seats.add(edit self, address: Address, is_pinned: Bool) {
+internal fn Seats.add(edit self, address: Address, pin_holds: Bool) {
   claim @has_stages_of(old self, address, :loading)
-  claim @keeps_pins_of(old self, address) and @is_pinned(address) == is_pinned
+  claim @keeps_pins_of(old self, address) and @pin_holds(address) == pin_holds
 
-  @put(address, Seat { is_pinned })
+  @put(address, Seat { pin_holds })
 }
 
 internal fn Seats.remove(edit self, address: Address) {
@@ -180,7 +167,6 @@ internal fn Seats.stay_for_calls(edit self) {
 
   for address, turns in replace(edit @turns_to_call, Map()) {
     invariant @has_same_stages_as(old self) and @keeps_pins_of(old self, none)
-    invariant @has_no_more_late_than(old self, none)
 
     if @seats.get(address) is some(seat) and not seat.is_leaving {
       @put(address, Seat { ..seat, first_mail: max(seat.first_mail, turns) })
@@ -216,16 +202,12 @@ internal fn Seats.note(edit self, address: Address, stage: Stage, mail: Size) {
 }
 
 // A pin that holds calls off any early retirement. This does nothing if the entity has no place.
-internal fn Seats.set_pinned(edit self, address: Address, is_pinned: Bool) {
+internal fn Seats.set_pin_holds(edit self, address: Address, pin_holds: Bool) {
   claim @has_same_stages_as(old self) and @keeps_pins_of(old self, address)
-  claim @is_pinned(address) == (is_pinned and @stage(address) is not none)
-  claim @has_no_more_late_than(old self, if is_pinned { none } else { address })
+  claim @pin_holds(address) == (pin_holds and @stage(address) is not none)
 
   was = @seats.get(address) else return
-  @put(
-    address,
-    was.with_pin(is_pinned, is_too_late_to_pin: was.is_too_late_to_pin or not is_pinned),
-  )
+  @put(address, Seat { ..was, pin_holds, is_leaving: was.is_leaving and not pin_holds })
 }
 
 internal fn Seats.are_all_pinned(self) -> Bool { @pinned == @seats.size }
@@ -271,29 +253,18 @@ internal fn Seats.giving_way(self) -> Address? {
 }
 
 // `shortage` is how many more entities are waiting than there are free places. If there's none,
-// late pins take hold, and everyone stays, though for one that's being saved that's decided when
+// everyone stays, though for one that's being saved that's decided when
 // the save ends. For each of the `lent` places, one fewer entity with mail is chosen.
 internal fn Seats.make_room(edit self, shortage: Int, lent: Int) {
   proved require lent >= 0
   claim @has_made_room(shortage, lent) and @has_same_stages_as(old self)
   claim terminates
 
-  while shortage <= 0 and not @unpinned.is_empty() {
-    decreases @unpinned.size
-    invariant @has_same_stages_as(old self) and @keeps_pins_of(old self, none)
-    invariant @has_no_more_late_than(old self, none)
-
-    address = copy @unpinned.key_at(0)
-    seat = @seat(address)
-    @put(address, seat.with_pin(seat.is_pinned, is_too_late_to_pin: false))
-  }
-
   while shortage <= 0
       and @leaving.first() is some(address)
       and @seat(address).stage is not :saving {
     decreases @leaving.size()
     invariant @has_same_stages_as(old self) and @keeps_pins_of(old self, none)
-    invariant @has_no_more_late_than(old self, none) and (shortage > 0 or @unpinned.is_empty())
 
     @put(address, Seat { ..@seat(address), is_leaving: false })
   }
@@ -303,7 +274,7 @@ internal fn Seats.make_room(edit self, shortage: Int, lent: Int) {
       and (not @seat(address).has_mail or @leaving.size() < shortage - lent) {
     decreases @candidates.size()
     invariant @has_same_stages_as(old self) and @only_leave_for(shortage)
-    invariant @keeps_pins_of(old self, none) and @has_no_more_late_than(old self, none)
+    invariant @keeps_pins_of(old self, none)
 
     @put(address, Seat { ..@seat(address), is_leaving: true })
   }
@@ -322,20 +293,15 @@ fn Seats.put(edit self, address: Address, seat: Seat?) {
   @blocked += Int(seat?.stage == :blocked) - Int(was?.stage == :blocked)
   @candidates.set(address, seat?.candidate_rank())
   @leaving.set(address, seat?.leaving_rank())
-  if seat?.is_too_late_to_pin == true {
-    @unpinned.add(address)
-  } else if was?.is_too_late_to_pin == true {
-    @unpinned.swap_remove(address)
-  }
 
-  if was is some(before) and before.pin_holds() {
+  if was is some(before) and before.pin_holds {
     @pinned -= 1
     @pinned_unblocked -= Int(before.stage is not :blocked)
     @pinned_resting -= Int(before.stage is :resting)
-    if seat?.pin_holds() != true { @reserves.set(address, none) }
+    if seat?.pin_holds != true { @reserves.set(address, none) }
   }
 
-  if seat is some(now) and now.pin_holds() {
+  if seat is some(now) and now.pin_holds {
     @pinned += 1
     @pinned_unblocked += Int(now.stage is not :blocked)
     @pinned_resting += Int(now.stage is :resting)
@@ -348,31 +314,13 @@ fn Seats.put(edit self, address: Address, seat: Seat?) {
 internal spec fn Seats.stage(self, address: Address) -> Stage? { @seats.get(address)?.stage }
 
 spec fn Seat.is_sound(self) -> Bool {
-  (not @is_leaving or (@can_leave() and not @pin_holds()))
+  (not @is_leaving or (@can_leave() and not @pin_holds))
     and (@stage is not :resting or not @has_mail)
-}
-
-internal spec fn Seats.is_pinned(self, address: Address) -> Bool {
-  @seats.get(address) is some(seat) and seat.is_pinned
-}
-
-internal spec fn Seats.is_too_late_to_pin(self, address: Address) -> Bool {
-  @seats.get(address) is some(seat) and seat.is_too_late_to_pin
 }
 
 internal spec fn Seats.keeps_pins_of(self, other: Seats<Address>, except: Address?) -> Bool {
   every address: Address {
-    except == address or @is_pinned(address) == other.is_pinned(address)
-  }
-}
-
-internal spec fn Seats.has_no_more_late_than(
-  self,
-  other: Seats<Address>,
-  except: Address?,
-) -> Bool {
-  every address: Address {
-    except == address or not @is_too_late_to_pin(address) or other.is_too_late_to_pin(address)
+    except == address or @pin_holds(address) == other.pin_holds(address)
   }
 }
 
@@ -418,7 +366,5 @@ internal spec fn Seats.has_made_room(self, shortage: Int, lent: Int) -> Bool {
 }
 
 spec fn Seats.only_leave_for(self, shortage: Int) -> Bool {
-  shortage > 0 or every address: Address {
-    not @is_too_late_to_pin(address) and (not @is_leaving(address) or @stage(address) == :saving)
-  }
+  shortage > 0 or every address: Address { not @is_leaving(address) or @stage(address) == :saving }
 }

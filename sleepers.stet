@@ -66,7 +66,7 @@ pub type Directory<Address: Key + Copy + Owned, Message: Owned> {
     @agenda.has_booking(address, @residents.get(address)?.booking else :unbooked)
   }
   claim every address: Address {
-    is_booked_on_time(@residents, address, @options, @places.pins)
+    is_booked_on_time(@residents, address, @options, @places.pins.addresses)
   }
   // So is each message that has to be handed back.
   claim @agenda.hand_back_count() == @undelivered.size
@@ -86,7 +86,7 @@ pub type Directory<Address: Key + Copy + Owned, Message: Owned> {
   }
   claim not @is_shutting_down or @places.pins.is_empty()
   claim every pub method except [pin, unpin, shut_down] {
-    identical(@places.pins, old @places.pins)
+    identical(@places.pins.addresses, old @places.pins.addresses)
   }
   claim every method except [pin, unpin, set_pinned, shut_down] {
     @places.has_no_more_late_than(old @places, none)
@@ -341,7 +341,7 @@ pub fn Directory.load_failed(edit self, load: Load<Address>) fails StaleTicket {
     invariant was.phase == :loading(load.number) or @has_same_mail_as(old self)
     invariant @chains.has_no_more_in_hand_than(old @chains)
     invariant was.phase == :loading(load.number) or identical(@places, old @places)
-    invariant identical(@places.pins, old @places.pins)
+    invariant identical(@places.pins.addresses, old @places.pins.addresses)
     invariant @places.has_no_more_late_than(old @places, none)
     invariant @agenda.keeps_line_of(old @agenda)
     invariant @places.held == old @places.held and (not @is_jammed() or (old self).is_jammed())
@@ -469,9 +469,9 @@ pub fn Directory.shut_down(edit self) {
 
     invariant every each: Address {
       if _rest.has(each) {
-        is_booked_on_time(@residents, each, old @options, old @places.pins)
+        is_booked_on_time(@residents, each, old @options, old @places.pins.addresses)
       } else {
-        is_booked_on_time(@residents, each, @options, @places.pins)
+        is_booked_on_time(@residents, each, @options, @places.pins.addresses)
       }
     }
 
@@ -521,7 +521,7 @@ fn Directory.set_pinned(edit self, address: Address, is_pinned: Bool) {
 
 // Has to end any call that changes the directory, since it goes by what every entity is doing.
 fn Directory.review_pins(edit self) {
-  claim not @overlooks_pins() and identical(@places.pins, old @places.pins)
+  claim not @overlooks_pins() and identical(@places.pins.addresses, old @places.pins.addresses)
   claim every address: Address { @status(address) == (old self).status(address) }
   claim @has_same_mail_as(old self)
 
@@ -533,7 +533,7 @@ fn Directory.review_pins(edit self) {
 // The last of the entity's mail is a call. A sleeping one will be loaded for it anyway.
 fn Directory.note_call(edit self, to: Address) {
   claim identical(self, Directory { ..old self, places: @places })
-  claim identical(@places.pins, old @places.pins)
+  claim identical(@places.pins.addresses, old @places.pins.addresses)
 
   if @places.limit is not none
       and @residents.get(to) is some(resident)
@@ -680,7 +680,8 @@ fn rebook<Address: Key + Copy + Owned, Message: Owned>(
     or resident.entity.is_asleep()
     or places.standing(address) is :holding(_)
 
-  claim identical(resident.entity, old resident.entity) and identical(places.pins, old places.pins)
+  claim identical(resident.entity, old resident.entity)
+    and identical(places.pins.addresses, old places.pins.addresses)
   claim agenda.has_booking(address, resident.booking)
     and agenda.keeps_bookings_of(old agenda, address)
   claim agenda.keeps_line_of(old agenda)
@@ -692,7 +693,7 @@ fn rebook<Address: Key + Copy + Owned, Message: Owned>(
   agenda.book(
     address,
     edit resident.booking,
-    resident.entity.due(options, places.is_pinned(address)),
+    resident.entity.due(options, places.pins.has(address)),
   )
   note_stage(edit places, address, resident.entity)
 }
