@@ -4,7 +4,7 @@ import ./options { Options }
 import ./orders {
   CallEnd, Caller, Chain, Load, Order, Outcome, Reason, Save, StaleTicket, Turn, TurnId,
 }
-import ./seats { Stage }
+import ./seat { Activity, Stage }
 
 // A number is that of the ticket whose report the entity is waiting for.
 internal type Phase = asleep | loading(Int) | awake | saving(Int)
@@ -48,14 +48,6 @@ internal fn Entity.new() -> Entity<Address, Message> { Entity {} }
 
 internal fn Entity.is_asleep(self) -> Bool { @phase is :asleep }
 internal fn Entity.mailbox_size(self) -> Size { @mailbox.size }
-
-// How many turns have to end for its mail to be done, leaving out those that loop back.
-internal fn Entity.turns_to_go(self) -> Int {
-  claim result >= 0
-
-  is_reentry_next = @mailbox.first() is some(mail) and @is_reentry(mail)
-  @mailbox.size + Int(@holder() is not none) - Int(is_reentry_next)
-}
 
 // Of the chains that have a call in the mailbox, the one that began to run first.
 internal fn Entity.earliest_caller(self) -> Chain? {
@@ -108,6 +100,20 @@ internal fn Entity.due(self, options: Options, is_pinned: Bool) -> Due {
 }
 
 // What it's doing with its place, or none if it has none.
+internal fn Entity.activity(self) -> Activity? {
+  claim result?.stage == @stage()
+  claim if result is some(activity) and activity.stage is :resting { activity.turns_to_go == 0 }
+
+  holder = @holder()
+  is_reentry_next = not @waiting.is_empty() and @mailbox.first() is some(mail) and @is_reentry(mail)
+  Activity {
+    stage: try @stage(),
+    holder,
+    turns_to_go: @mailbox.size + Int(holder is not none) - Int(is_reentry_next),
+    is_last_mail_a_call: @mailbox.last() is some(last) and last.caller is not none,
+  }
+}
+
 internal fn Entity.stage(self) -> Stage? {
   claim (result is none) == @is_asleep() and (result == :blocked) == @is_blocked()
   claim result != :resting or @mailbox.is_empty()

@@ -31,6 +31,4 @@ internal fn Loans.admit(edit self, address: Address) {
   if @count > 0 { @borrowers.add(address) } else { @borrowers = Set() }
 }
 
-internal fn Loans.is_borrower(self, address: Address) -> Bool { @borrowers.has(address) }
-
 internal fn Loans.remove_borrower(edit self, address: Address) { @borrowers.swap_remove(address) }

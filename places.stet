@@ -5,7 +5,8 @@ import ./loans { Loans }
 import ./options { LoadedLimit }
 import ./orders { Chain }
 import ./pins { Pins }
-import ./seats { Seats, Stage }
+import ./seat { Activity, Stage }
+import ./seats { Seats }
 import ./waiters { Waiters }
 
 // An entity holds a place from its load order until its unload order, or until its load fails.
@@ -95,33 +96,26 @@ internal fn Places.is_jammed(self) -> Bool {
 }
 
 // The entity has mail and no place. `caller` is a chain whose call is part of that mail.
-internal fn Places.wait(edit self, address: Address, caller: Chain?) {
+internal fn Places.wait(
+  edit self,
+  address: Address,
+  caller: Chain?,
+  was_just_unloaded: Bool = false,
+) {
   proved require @limit is none or @standing(address) is not :holding(_)
   claim @has_standings_of(old self, address, :waiting) and @held == old @held
   claim @is_jammed() == (old self).is_jammed()
 
   limit = @limit else return
+
+  // An entity that's unloaded with mail mustn't set off one unload after another. If it has a call,
+  // it will take the next place, as would any other that left with one.
+  if was_just_unloaded {
+    if caller is none { @loans.add() } else { @seats.stay_for_calls() }
+  }
+
   @waiters.add(address, caller, @pins.has(address))
   make_room(@waiters, edit @seats, edit @loans, limit)
-}
-
-// The entity has just been unloaded, and still has mail. That mustn't set off one unload after
-// another. If it has a call, it will take the next place, as would any other that left with one.
-internal fn Places.wait_again(edit self, address: Address, caller: Chain?) {
-  proved require @limit is none or @standing(address) is not :holding(_)
-  claim @has_standings_of(old self, address, :waiting) and @held == old @held
-  claim @is_jammed() == (old self).is_jammed()
-
-  limit = @limit else return
-  if caller is none { @loans.add() } else { @seats.stay_for_calls() }
-  @waiters.add(address, caller, @pins.has(address))
-  make_room(@waiters, edit @seats, edit @loans, limit)
-}
-
-internal fn Places.note_call(edit self, address: Address, turns: Size) {
-  claim @has_same_standings_as(old self)
-
-  @seats.note_call(address, turns)
 }
 
 internal fn Places.admit(edit self, address: Address) {
@@ -139,9 +133,11 @@ internal fn Places.admit(edit self, address: Address) {
 }
 
 // Has to follow any change to an entity that holds a place.
-internal fn Places.note(edit self, address: Address, stage: Stage, mail: Size, holder: Chain?) {
+internal fn Places.note(edit self, address: Address, activity: Activity) {
+  spec stage = activity.stage
+
   proved require @limit is none or @standing(address) is :holding(_)
-  proved require stage is not :resting or mail == 0
+  proved require stage is not :resting or activity.turns_to_go == 0
   claim @has_standings_of(old self, address, :holding(stage)) and @held == old @held
   claim if stage is :blocked { @is_jammed() == (old self).is_jammed_but_for(address) }
   claim if @is_jammed() {
@@ -150,16 +146,14 @@ internal fn Places.note(edit self, address: Address, stage: Stage, mail: Size, h
   }
 
   limit = @limit else return
-  @seats.note(address, stage, mail)
-  if stage is not :blocked {
-    @blocked_lines.go_on(address, holder)
-  } else if @has_had_pins and not @seats.pin_holds(address) {
+  seat = @seats.note(address, activity)
+  if seat.stage is not :blocked {
+    @blocked_lines.go_on(address, activity.holder)
+  } else if @has_had_pins and not seat.pin_holds {
     @blocked_lines.add(address)
   }
 
-  if @loans.is_borrower(address) and @seats.has_run_first_mail(address) {
-    @loans.remove_borrower(address)
-  }
+  if not seat.has_to_stay() { @loans.remove_borrower(address) }
 
   make_room(@waiters, edit @seats, edit @loans, limit)
 }

@@ -1,61 +1,6 @@
 // What each entity that holds a place is doing, and which of them have to leave to make room.
-import ./counters { next_number }
 import ./queue { Queue }
-
-internal type Stage =
-  | loading
-  // It has an open turn, and one is running here or is about to be.
-  | going
-  // It has an open turn, which can't go on until something happens at another entity.
-  | blocked
-  // The rest are between turns. In this one its last save failed, and no retry has succeeded.
-  | retrying
-  | saving
-  // It's in the agenda's line, for its mail or for a save that's overdue.
-  | ready
-  // It has nothing to do until its alarm.
-  | resting
-
-fn Stage.has_open_turn(self) -> Bool { self is :going | :blocked }
-
-type Count = Int where it >= 0
-
-type Seat {
-  stage: Stage = :loading,
-  has_mail: Bool = true,
-  // How many messages it has to finish before it can leave. At first, that's all that it had when
-  // its load was reported.
-  first_mail: Size = 0,
-  // The number of its last turn. Turns are numbered as they're reported finished.
-  last_turn: Count = 0,
-  is_leaving: Bool = false,
-  pin_holds: Bool = false,
-}
-
-// If it could leave before its first mail had run, two entities might swap a place forever.
-fn Seat.can_leave(self) -> Bool {
-  @stage is :resting or (@stage is :saving | :ready and @first_mail == 0)
-}
-
-// Idle entities go ahead of all those with mail.
-fn Seat.rank(self) -> Int? {
-  if @is_leaving or not @can_leave() { return none }
-  if @has_mail { @last_turn } else { Int.min_value() + @last_turn }
-}
-
-fn Seat.candidate_rank(self) -> Int? {
-  if @pin_holds { none } else { @rank() }
-}
-
-// First come those whose order the agenda won't give, and last those that can't be called off.
-fn Seat.leaving_rank(self) -> Int? {
-  if not @is_leaving { return none }
-  match @stage {
-    :resting => 0
-    :saving => 2
-    else => 1
-  }
-}
+import ./seat { Activity, Seat, Stage, TurnNumber }
 
 internal type Seats<Address: Key + Copy + Owned> {
   seats: Map<Address, Seat> = Map(),
@@ -66,13 +11,13 @@ internal type Seats<Address: Key + Copy + Owned> {
   // The pinned ones that could be retired if nothing else would free a place, and which was chosen.
   reserves: Queue<Address> = Queue.new(),
   chosen_reserve: Address? = none,
-  // For those with calls that `stay_for_calls` has yet to see, how many turns it takes to run them.
-  turns_to_call: Map<Address, Size> = Map(),
+  // Those that have yet to run a call that came after the last `stay_for_calls`.
+  newly_called: Set<Address> = Set(),
   internal readonly blocked: Int = 0,
   pinned: Int = 0,
   pinned_unblocked: Int = 0,
   pinned_resting: Int = 0,
-  turns_ended: Count = 0,
+  turns_ended: TurnNumber = 0,
 }
   claim every address: Address {
     @candidates.rank(address) == @seats.get(address)?.candidate_rank()
@@ -124,10 +69,6 @@ internal fn Seats.pin_holds(self, address: Address) -> Bool {
   @seats.get(address) is some(seat) and seat.pin_holds
 }
 
-internal fn Seats.has_run_first_mail(self, address: Address) -> Bool {
-  @seats.get(address) is some(seat) and seat.stage is not :loading and seat.first_mail == 0
-}
-
 internal fn Seats.is_blocked(self, address: Address) -> Bool {
   @seats.get(address)?.stage == :blocked
 }
@@ -150,55 +91,34 @@ internal fn Seats.add(edit self, address: Address, pin_holds: Bool) {
 internal fn Seats.remove(edit self, address: Address) {
   claim @has_stages_of(old self, address, none) and @keeps_pins_of(old self, address)
 
-  @turns_to_call.swap_remove(address)
+  @newly_called.swap_remove(address)
   @put(address, none)
-}
-
-// A call is last in the entity's mailbox, and will have run once this many turns have ended.
-internal fn Seats.note_call(edit self, address: Address, turns: Size) {
-  claim identical(self, Seats { ..old self, turns_to_call: @turns_to_call })
-
-  @turns_to_call[address] = turns
 }
 
 // Each entity that has yet to be chosen now stays until it has run the calls in its mailbox.
 internal fn Seats.stay_for_calls(edit self) {
   claim @has_same_stages_as(old self)
 
-  for address, turns in replace(edit @turns_to_call, Map()) {
+  for address in replace(edit @newly_called, Set()) {
     invariant @has_same_stages_as(old self) and @keeps_pins_of(old self, none)
 
     if @seats.get(address) is some(seat) and not seat.is_leaving {
-      @put(address, Seat { ..seat, first_mail: max(seat.first_mail, turns) })
+      @put(address, seat.staying_for_calls())
     }
   }
 }
 
-// `mail` is how many messages are waiting for it.
-internal fn Seats.note(edit self, address: Address, stage: Stage, mail: Size) {
-  proved require @stage(address) is not none and (stage is not :resting or mail == 0)
-  claim @has_stages_of(old self, address, stage)
+internal fn Seats.note(edit self, address: Address, activity: Activity) -> Seat {
+  proved require @has(address) and (activity.stage is not :resting or activity.turns_to_go == 0)
+  claim @has_stages_of(old self, address, activity.stage)
 
-  was = @seat(address)
-  var seat = Seat { ..was, stage, has_mail: mail > 0 }
-  if was.stage is :loading { seat.first_mail = mail }
-
-  // Calls that loop back come and go within one such turn, so they aren't counted.
-  if was.stage.has_open_turn() and not stage.has_open_turn() {
-    @turns_ended = next_number(@turns_ended)
-    seat.last_turn = @turns_ended
-    if seat.first_mail > 0 { seat.first_mail -= 1 }
-    if @turns_to_call.get(address) is some(turns) {
-      if turns > 1 {
-        @turns_to_call[address] = turns - 1
-      } else {
-        @turns_to_call.swap_remove(address)
-      }
-    }
-  }
-
-  seat.is_leaving = was.is_leaving and seat.can_leave()
+  var seat = @seat(address)
+  had_call = seat.turns_to_last_call > 0
+  if seat.note(activity, edit @turns_ended) { @newly_called.add(address) }
+  if had_call and seat.turns_to_last_call == 0 { @newly_called.swap_remove(address) }
+  seat.is_leaving = seat.is_leaving and seat.can_leave()
   @put(address, seat)
+  seat
 }
 
 // A pin that holds calls off any early retirement. This does nothing if the entity has no place.
@@ -240,7 +160,7 @@ internal fn Seats.choose_reserve(edit self, is_needed: Bool, may_have_mail: Bool
 
 fn Seats.next_reserve(self, may_have_mail: Bool) -> Address? {
   address = try @reserves.first()
-  if may_have_mail or not @seat(address).has_mail { address } else { none }
+  if may_have_mail or not @seat(address).has_mail() { address } else { none }
 }
 
 internal fn Seats.giving_way(self) -> Address? {
@@ -271,7 +191,7 @@ internal fn Seats.make_room(edit self, shortage: Int, lent: Int) {
 
   while @leaving.size() < shortage
       and @candidates.first() is some(address)
-      and (not @seat(address).has_mail or @leaving.size() < shortage - lent) {
+      and (not @seat(address).has_mail() or @leaving.size() < shortage - lent) {
     decreases @candidates.size()
     invariant @has_same_stages_as(old self) and @only_leave_for(shortage)
     invariant @keeps_pins_of(old self, none)
@@ -312,11 +232,6 @@ fn Seats.put(edit self, address: Address, seat: Seat?) {
 // The claims are written in these terms, which are never compiled.
 
 internal spec fn Seats.stage(self, address: Address) -> Stage? { @seats.get(address)?.stage }
-
-spec fn Seat.is_sound(self) -> Bool {
-  (not @is_leaving or (@can_leave() and not @pin_holds))
-    and (@stage is not :resting or not @has_mail)
-}
 
 internal spec fn Seats.keeps_pins_of(self, other: Seats<Address>, except: Address?) -> Bool {
   every address: Address {
@@ -362,7 +277,7 @@ internal spec fn Seats.has_made_room(self, shortage: Int, lent: Int) -> Bool {
       or @candidates.size() == 0
       or (@leaving.size() + lent >= shortage
         and @candidates.first() is some(next)
-        and @seats.get(next)?.has_mail == true))
+        and @seats.get(next)?.has_mail() == true))
 }
 
 spec fn Seats.only_leave_for(self, shortage: Int) -> Bool {

@@ -153,7 +153,6 @@ pub fn Directory.call(edit self, turn: Turn<Address>, to: Address, take message:
   } else {
     @lines.join(turn.chain, to)
     @post(to, mail)
-    @note_call(to)
   }
 
   @review_pins()
@@ -530,18 +529,6 @@ fn Directory.review_pins(edit self) {
   }
 }
 
-// The last of the entity's mail is a call. A sleeping one will be loaded for it anyway.
-fn Directory.note_call(edit self, to: Address) {
-  claim identical(self, Directory { ..old self, places: @places })
-  claim identical(@places.pins.addresses, old @places.pins.addresses)
-
-  if @places.limit is not none
-      and @residents.get(to) is some(resident)
-      and not resident.entity.is_asleep() {
-    @places.note_call(to, resident.entity.turns_to_go())
-  }
-}
-
 // Makes the running turn wait on a call, which then has to be posted or handed back.
 fn Directory.suspend(edit self, turn: Turn<Address>) fails StaleTicket {
   spec was = (old self).status(turn.address)
@@ -731,7 +718,9 @@ fn note_order<Address: Key + Copy + Owned, Message: Owned>(
     :load(_) => places.admit(address)
     :unload(_) => {
       places.release(address)
-      if entity.mailbox_size() > 0 { places.wait_again(address, entity.earliest_caller()) }
+      if entity.mailbox_size() > 0 {
+        places.wait(address, entity.earliest_caller(), was_just_unloaded: true)
+      }
     }
     else => note_stage(edit places, address, entity)
   }
@@ -743,8 +732,8 @@ inline fn note_stage<Address: Key + Copy + Owned, Message: Owned>(
   address: Address,
   entity: Entity<Address, Message>,
 ) {
-  if places.limit is not none and entity.stage() is some(stage) {
-    places.note(address, stage, entity.mailbox_size(), entity.holder())
+  if places.limit is not none and entity.activity() is some(activity) {
+    places.note(address, activity)
   }
 }
 
