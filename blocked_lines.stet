@@ -2,6 +2,11 @@
 //
 // Each line is followed a link at a time, and lines that meet are followed as one. A link stays
 // true until the line moves up to it, so it's only followed once, however many wait behind it.
+//
+// Lines follows the same chains, but for another question: where one line ends, when a call joins
+// it. That takes a search each time. This question is about all the lines at once, and may be asked
+// after every step, so a search of each would take quadratic time. The answer is kept up instead,
+// which costs more for each call, so only a directory that has a limit and has had a pin does it.
 import ./counters { next_number }
 import ./orders { Chain }
 
@@ -41,6 +46,7 @@ internal fn BlockedLines.all_need_a_place(
   edit self,
   waits_for: fn(Node<Address>) -> Node<Address>?,
 ) -> Bool {
+  claim result == @all_end_at_a_place()
   claim terminates
 
   while not @loose_ends.is_empty() {
@@ -77,3 +83,6 @@ fn BlockedLines.forget_if_unused(edit self, node: Node<Address>) {
   is_start = node is :entity(address) and @starts.has(address)
   if not is_start and not @links_to.has(node) { @loose_ends.swap_remove(node) }
 }
+
+// This is only for claims.
+internal spec fn BlockedLines.all_end_at_a_place(self) -> Bool { @loose_ends.is_empty() }

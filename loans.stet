@@ -4,6 +4,7 @@
 // one would wait too, and so on through the whole directory. So the place is only lent, and counts
 // as being freed while a borrower runs the mail that it was loaded for.
 import ./counters { next_number }
+import ./seat { Seat }
 
 internal type Loans<Address: Key + Copy + Owned> {
   count: Int = 0,
@@ -20,6 +21,14 @@ internal fn Loans.coming_back(self, free: Int) -> Int {
   claim result == min(@count, free + @borrowers.size)
 
   free + min(@count - free, @borrowers.size)
+}
+
+// Whether the entity needn't be chosen to leave: it has mail, and a lent place is coming back for
+// each of the places that are still `needed`.
+internal fn Loans.spare(self, seat: Seat, needed: Int, free: Int) -> Bool {
+  proved require free >= 0
+
+  seat.has_mail() and needed <= @coming_back(free)
 }
 
 internal fn Loans.add(edit self) { @count = next_number(@count) }

@@ -1,11 +1,11 @@
 // Keeps the entities that are in memory within the limit, if there is one.
-import ./blocked_lines { BlockedLines }
+import ./giving_way { GivingWay, is_full_of_pinned_or_blocked }
 import ./lines { Lines }
 import ./loans { Loans }
 import ./options { LoadedLimit }
 import ./orders { Chain }
 import ./pins { Pins }
-import ./seat { Activity, Stage }
+import ./seat { Activity, Seat, Stage }
 import ./seats { Seats }
 import ./waiters { Waiters }
 
@@ -18,11 +18,7 @@ internal type Places<Address: Key + Copy + Owned> {
   waiters: Waiters<Address> = Waiters.new(),
   seats: Seats<Address> = Seats.new(),
   loans: Loans<Address> = Loans.new(),
-  // It has each blocked entity that has been without a pin that holds since it was blocked. If a
-  // pin took one out, a long line might have to be followed again for every pin and unpin.
-  blocked_lines: BlockedLines<Address> = BlockedLines.new(),
-  // Until then, calls don't pay for the blocked_lines.
-  has_had_pins: Bool = false,
+  giving_way: GivingWay<Address> = GivingWay.new(),
 }
   claim if @limit is some(limit) { @held == @seats.size() <= limit }
   claim if @limit is some(limit) {
@@ -37,6 +33,7 @@ internal type Places<Address: Key + Copy + Owned> {
       @seats.has(address) and @limit is some(limit) and shortage(@waiters, @seats, limit) > 0
     }
   }
+  claim @giving_way.agrees_with(@seats)
   claim @limit is not none or @seats.size() == 0
   claim every method { @limit == old @limit }
   claim every method except [set_pinned] { @has_no_more_late_than(old self, none) }
@@ -64,7 +61,11 @@ internal fn Places.next(self) -> Address? {
   }
 
   limit = try @limit
-  if @giving_way() is some(pinned) and @seats.is_resting(pinned) { return pinned }
+  if @giving_way.chosen(@seats, @waiters, limit) is some(pinned)
+      and @seats.at(pinned).stage is :resting {
+    return pinned
+  }
+
   @seats.next_to_leave() else if @held < limit { @waiters.first(limit) } else { none }
 }
 
@@ -81,7 +82,8 @@ internal fn Places.is_leaving(self, address: Address) -> Bool {
     @is_too_late_to_pin(address) or @is_full_of_pinned_or_blocked()
   }
 
-  @limit is not none and (@seats.is_leaving(address) or @giving_way() == address)
+  limit = @limit else return false
+  @seats.is_leaving(address) or @giving_way.chosen(@seats, @waiters, limit) == address
 }
 
 // Whether every place is held by an entity whose turn can't go on, so that none could ever be
@@ -110,9 +112,8 @@ internal fn Places.wait(
 
   // An entity that's unloaded with mail mustn't set off one unload after another. If it has a call,
   // it will take the next place, as would any other that left with one.
-  if was_just_unloaded {
-    if caller is none { @loans.add() } else { @seats.stay_for_calls() }
-  }
+  if was_just_unloaded and caller is none { @loans.add() }
+  if was_just_unloaded and caller is not none { stay_for_calls(edit @seats, edit @giving_way) }
 
   @waiters.add(address, caller, @pins.has(address))
   make_room(@waiters, edit @seats, edit @loans, limit)
@@ -126,8 +127,9 @@ internal fn Places.admit(edit self, address: Address) {
   @held += 1
   limit = @limit else return
   @waiters.remove(address)
-  @seats.add(address, @pins.has(address))
-  @blocked_lines.go_on(address, none)
+  seat = Seat { pin_holds: @pins.has(address) }
+  @seats.put(address, seat)
+  @giving_way.note(address, seat, holder: none)
   @loans.admit(address)
   make_room(@waiters, edit @seats, edit @loans, limit)
 }
@@ -147,12 +149,7 @@ internal fn Places.note(edit self, address: Address, activity: Activity) {
 
   limit = @limit else return
   seat = @seats.note(address, activity)
-  if seat.stage is not :blocked {
-    @blocked_lines.go_on(address, activity.holder)
-  } else if @has_had_pins and not seat.pin_holds {
-    @blocked_lines.add(address)
-  }
-
+  @giving_way.note(address, seat, activity.holder)
   if not seat.has_to_stay() { @loans.remove_borrower(address) }
 
   make_room(@waiters, edit @seats, edit @loans, limit)
@@ -165,7 +162,11 @@ internal fn Places.release(edit self, address: Address) {
 
   @held -= 1
   limit = @limit else return
-  if @pins.has(address) { @waiters.note_pinned_left(address) }
+  if @pins.has(address) {
+    @waiters.note_pinned_left(address)
+    @giving_way.rank(address, none)
+  }
+
   @seats.remove(address)
   @loans.remove_borrower(address)
   @pins.end_lateness(address)
@@ -176,7 +177,7 @@ internal fn Places.release(edit self, address: Address) {
 
     late = copy @pins.too_late.key_at(0)
     @pins.end_lateness(late)
-    @seats.set_pin_holds(late, @pins.has(late))
+    set_pin_holds(edit @seats, edit @giving_way, late, @pins.has(late))
   }
 
   make_room(@waiters, edit @seats, edit @loans, limit)
@@ -196,13 +197,9 @@ internal fn Places.set_pinned(edit self, address: Address, is_pinned: Bool) {
   }
 
   limit = @limit else return
-  if not replace(edit @has_had_pins, true) {
-    for blocked in @seats.all_blocked() { @blocked_lines.add(blocked) }
-  }
-
-  if not is_pinned and @seats.is_blocked(address) { @blocked_lines.add(address) }
+  @giving_way.note_pin(address, is_pinned, @seats)
   @waiters.set_pinned(address, is_pinned)
-  @seats.set_pin_holds(address, @pins.holds(address))
+  set_pin_holds(edit @seats, edit @giving_way, address, @pins.holds(address))
   make_room(@waiters, edit @seats, edit @loans, limit)
 }
 
@@ -215,42 +212,51 @@ internal fn Places.unpin_all(edit self) {
     invariant every each: Address { not @seats.pin_holds(each) or _rest.has(each) }
 
     @waiters.set_pinned(address, false)
-    @seats.set_pin_holds(address, false)
+    set_pin_holds(edit @seats, edit @giving_way, address, false)
   }
 
   @pins = Pins.new()
   if @limit is some(limit) { make_room(@waiters, edit @seats, edit @loans, limit) }
 }
 
-// No mail may wait for a place forever, so a pinned entity gives way if no other ever could.
-internal fn Places.review_pins(edit self, lines: Lines<Address>, holder_of: fn(Address) -> Chain?) {
+internal fn Places.review_giving_way(
+  edit self,
+  lines: Lines<Address>,
+  holder_of: fn(Address) -> Chain?,
+) {
   claim @has_same_standings_as(old self) and not @overlooks_pins()
 
-  // An entity is stuck if its call can't end until a sleeping one gets a place. There's no need to
-  // ask if all are pinned, or if none is at work that could answer a call.
-  is_needed = @may_need_pinned_place()
-    and (@seats.are_all_pinned()
-      or @seats.are_still()
-      or @blocked_lines.all_need_a_place(node => match node {
-        :entity(address) if not @waiters.is_called(address) => :chain(try holder_of(address))
-        :chain(chain) => :entity(try lines.callee(chain))
-        else => :place
-      }))
-
-  @seats.choose_reserve(is_needed, may_have_mail: @waiters.size() > @loans.coming_back(free: 0))
-}
-
-// Whether an entity is waiting, and every place is held by one that's pinned or blocked.
-fn Places.may_need_pinned_place(self) -> Bool {
-  @seats.are_pinned_or_blocked() and @limit == @held and @waiters.size() > 0
+  @giving_way.review(@seats, @waiters, @loans, @limit else return, lines, holder_of)
 }
 
 fn Places.are_short(self) -> Bool {
   @limit is some(limit) and shortage(@waiters, @seats, limit) > 0
 }
 
-fn Places.giving_way(self) -> Address? {
-  if @may_need_pinned_place() { @seats.giving_way() } else { none }
+// It does nothing if the entity has no place.
+fn set_pin_holds<Address: Key + Copy + Owned>(
+  edit seats: Seats<Address>,
+  edit giving_way: GivingWay<Address>,
+  address: Address,
+  pin_holds: Bool,
+) {
+  was = seats.get(address) else return
+  seat = Seat { ..was, pin_holds, is_leaving: was.is_leaving and not pin_holds }
+  seats.put(address, seat)
+  giving_way.rank(address, seat)
+}
+
+// Each entity that has yet to be chosen now stays until it has run the calls in its mailbox.
+fn stay_for_calls<Address: Key + Copy + Owned>(
+  edit seats: Seats<Address>,
+  edit giving_way: GivingWay<Address>,
+) {
+  for address in seats.take_newly_called() {
+    if seats.is_leaving(address) { continue }
+    seat = seats.get(address)?.staying_for_calls() else continue
+    seats.put(address, seat)
+    giving_way.rank(address, seat)
+  }
 }
 
 // A call never waits for a loan to end, since the borrower may be waiting for that call.
@@ -325,9 +331,10 @@ internal spec fn Places.overlooks_pins(self) -> Bool {
   claim if result { @limit is not none and not @pins.is_empty() }
 
   not @pins.is_empty()
-    and @may_need_pinned_place()
+    and @limit is some(limit)
+    and is_full_of_pinned_or_blocked(@seats, @waiters, limit)
     and @seats.are_still()
-    and @seats.overlooks_reserves()
+    and @giving_way.overlooks_candidates()
 }
 
 // If nothing is at work and no order is due for a place, then pins aren't what's in the way.

@@ -8,10 +8,7 @@ internal type Seats<Address: Key + Copy + Owned> {
   candidates: Queue<Address> = Queue.new(),
   // Those that have been chosen, whose places are being freed.
   leaving: Queue<Address> = Queue.new(),
-  // The pinned ones that could be retired if nothing else would free a place, and which was chosen.
-  reserves: Queue<Address> = Queue.new(),
-  chosen_reserve: Address? = none,
-  // Those that have yet to run a call that came after the last `stay_for_calls`.
+  // It saves a search of all the seats for those that have calls to stay for.
   newly_called: Set<Address> = Set(),
   internal readonly blocked: Int = 0,
   pinned: Int = 0,
@@ -25,9 +22,6 @@ internal type Seats<Address: Key + Copy + Owned> {
   claim every address: Address {
     @leaving.rank(address) == @seats.get(address)?.leaving_rank()
   }
-  claim every address: Address {
-    @reserves.rank(address) == if @pin_holds(address) { @seats.get(address)?.rank() } else { none }
-  }
   claim every _, seat in @seats { seat.is_sound() }
   claim @blocked == @seats.entry_list().count(entry => entry.value.stage is :blocked)
   claim @pinned == @seats.entry_list().count(entry => entry.value.pin_holds)
@@ -35,7 +29,7 @@ internal type Seats<Address: Key + Copy + Owned> {
     .count(entry => entry.value.pin_holds and entry.value.stage is not :blocked)
   claim @pinned_resting
     == @seats.entry_list().count(entry => entry.value.pin_holds and entry.value.stage is :resting)
-  claim every method except [add, remove, set_pin_holds, put] { @keeps_pins_of(old self, none) }
+  claim every method except [remove, put] { @keeps_pins_of(old self, none) }
 
 internal fn Seats.new() -> Seats<Address> {
   claim result.size() == 0 and result.blocked == 0
@@ -47,6 +41,13 @@ internal fn Seats.new() -> Seats<Address> {
 
 internal fn Seats.size(self) -> Size { @seats.size }
 internal fn Seats.has(self, address: Address) -> Bool { @seats.has(address) }
+internal fn Seats.get(self, address: Address) -> Seat? { @seats.get(address) }
+
+internal fn Seats.at(self, address: Address) -> Seat {
+  proved require @has(address)
+
+  @seats[address]
+}
 
 internal fn Seats.is_leaving(self, address: Address) -> Bool {
   claim if result {
@@ -69,23 +70,12 @@ internal fn Seats.pin_holds(self, address: Address) -> Bool {
   @seats.get(address) is some(seat) and seat.pin_holds
 }
 
-internal fn Seats.is_blocked(self, address: Address) -> Bool {
-  @seats.get(address)?.stage == :blocked
-}
-
 internal fn Seats.all_blocked(self) -> List<Address> {
   @seats.filter_map((address, seat) => if seat.stage is :blocked { address } else { none })
 }
 
 internal fn Seats.is_resting(self, address: Address) -> Bool {
   @seats.get(address)?.stage == :resting
-}
-
-internal fn Seats.add(edit self, address: Address, pin_holds: Bool) {
-  claim @has_stages_of(old self, address, :loading)
-  claim @keeps_pins_of(old self, address) and @pin_holds(address) == pin_holds
-
-  @put(address, Seat { pin_holds })
 }
 
 internal fn Seats.remove(edit self, address: Address) {
@@ -95,39 +85,24 @@ internal fn Seats.remove(edit self, address: Address) {
   @put(address, none)
 }
 
-// Each entity that has yet to be chosen now stays until it has run the calls in its mailbox.
-internal fn Seats.stay_for_calls(edit self) {
-  claim @has_same_stages_as(old self)
+// Returns those that have yet to run a call that came after this was last asked.
+internal fn Seats.take_newly_called(edit self) -> Set<Address> {
+  claim identical(self, Seats { ..old self, newly_called: @newly_called })
 
-  for address in replace(edit @newly_called, Set()) {
-    invariant @has_same_stages_as(old self) and @keeps_pins_of(old self, none)
-
-    if @seats.get(address) is some(seat) and not seat.is_leaving {
-      @put(address, seat.staying_for_calls())
-    }
-  }
+  replace(edit @newly_called, Set())
 }
 
 internal fn Seats.note(edit self, address: Address, activity: Activity) -> Seat {
   proved require @has(address) and (activity.stage is not :resting or activity.turns_to_go == 0)
   claim @has_stages_of(old self, address, activity.stage)
 
-  var seat = @seat(address)
+  var seat = @at(address)
   had_call = seat.turns_to_last_call > 0
   if seat.note(activity, edit @turns_ended) { @newly_called.add(address) }
   if had_call and seat.turns_to_last_call == 0 { @newly_called.swap_remove(address) }
   seat.is_leaving = seat.is_leaving and seat.can_leave()
   @put(address, seat)
   seat
-}
-
-// A pin that holds calls off any early retirement. This does nothing if the entity has no place.
-internal fn Seats.set_pin_holds(edit self, address: Address, pin_holds: Bool) {
-  claim @has_same_stages_as(old self) and @keeps_pins_of(old self, address)
-  claim @pin_holds(address) == (pin_holds and @stage(address) is not none)
-
-  was = @seats.get(address) else return
-  @put(address, Seat { ..was, pin_holds, is_leaving: was.is_leaving and not pin_holds })
 }
 
 internal fn Seats.are_all_pinned(self) -> Bool { @pinned == @seats.size }
@@ -150,28 +125,6 @@ internal fn Seats.are_still(self) -> Bool {
   @blocked + @pinned_resting == @seats.size
 }
 
-// The entity that was chosen keeps to it, unless it can no longer leave or isn't needed.
-internal fn Seats.choose_reserve(edit self, is_needed: Bool, may_have_mail: Bool) {
-  claim identical(self, Seats { ..old self, chosen_reserve: @chosen_reserve })
-  claim if is_needed and (may_have_mail or @are_still()) { not @overlooks_reserves() }
-
-  @chosen_reserve = if is_needed { @giving_way() else @next_reserve(may_have_mail) } else { none }
-}
-
-fn Seats.next_reserve(self, may_have_mail: Bool) -> Address? {
-  address = try @reserves.first()
-  if may_have_mail or not @seat(address).has_mail() { address } else { none }
-}
-
-internal fn Seats.giving_way(self) -> Address? {
-  claim if result is some(address) {
-    @pin_holds(address) and @stage(address) is some(:saving | :ready | :resting)
-  }
-
-  address = try @chosen_reserve
-  if @reserves.rank(address) is none { none } else { address }
-}
-
 // `shortage` is how many more entities are waiting than there are free places. If there's none,
 // everyone stays, though for one that's being saved that's decided when
 // the save ends. For each of the `lent` places, one fewer entity with mail is chosen.
@@ -180,33 +133,25 @@ internal fn Seats.make_room(edit self, shortage: Int, lent: Int) {
   claim @has_made_room(shortage, lent) and @has_same_stages_as(old self)
   claim terminates
 
-  while shortage <= 0
-      and @leaving.first() is some(address)
-      and @seat(address).stage is not :saving {
+  while shortage <= 0 and @leaving.first() is some(address) and @at(address).stage is not :saving {
     decreases @leaving.size()
     invariant @has_same_stages_as(old self) and @keeps_pins_of(old self, none)
 
-    @put(address, Seat { ..@seat(address), is_leaving: false })
+    @put(address, Seat { ..@at(address), is_leaving: false })
   }
 
   while @leaving.size() < shortage
       and @candidates.first() is some(address)
-      and (not @seat(address).has_mail() or @leaving.size() < shortage - lent) {
+      and (not @at(address).has_mail() or @leaving.size() < shortage - lent) {
     decreases @candidates.size()
     invariant @has_same_stages_as(old self) and @only_leave_for(shortage)
     invariant @keeps_pins_of(old self, none)
 
-    @put(address, Seat { ..@seat(address), is_leaving: true })
+    @put(address, Seat { ..@at(address), is_leaving: true })
   }
 }
 
-fn Seats.seat(self, address: Address) -> Seat {
-  proved require @seats.has(address)
-
-  @seats[address]
-}
-
-fn Seats.put(edit self, address: Address, seat: Seat?) {
+internal fn Seats.put(edit self, address: Address, seat: Seat?) {
   proved require if seat is some(now) { now.is_sound() }
 
   was = if seat is some(now) { @seats.put(address, now) } else { @seats.swap_remove(address) }
@@ -218,14 +163,12 @@ fn Seats.put(edit self, address: Address, seat: Seat?) {
     @pinned -= 1
     @pinned_unblocked -= Int(before.stage is not :blocked)
     @pinned_resting -= Int(before.stage is :resting)
-    if seat?.pin_holds != true { @reserves.set(address, none) }
   }
 
   if seat is some(now) and now.pin_holds {
     @pinned += 1
     @pinned_unblocked += Int(now.stage is not :blocked)
     @pinned_resting += Int(now.stage is :resting)
-    @reserves.set(address, now.rank())
   }
 }
 
@@ -237,15 +180,6 @@ internal spec fn Seats.keeps_pins_of(self, other: Seats<Address>, except: Addres
   every address: Address {
     except == address or @pin_holds(address) == other.pin_holds(address)
   }
-}
-
-// Whether a pinned entity could give way, and none is doing so.
-internal spec fn Seats.overlooks_reserves(self) -> Bool {
-  claim result
-    or @giving_way() is not none
-    or every address: Address { @stage(address) != :resting or not @pin_holds(address) }
-
-  @giving_way() is none and @reserves.size() > 0
 }
 
 // Whether the two have the same stages, apart from the one that's given.

@@ -118,7 +118,7 @@ pub fn Directory.send(edit self, to: Address, take message: Message) {
 
   mail = Mail<Address, Message> { message, caller: none }
   if @is_full(to) { @hand_back(to, mail, :mailbox_full) } else { @post(to, mail) }
-  @review_pins()
+  @review_giving_way()
 }
 
 // Accepts a message from a running turn, which then waits until an order resumes it with a new
@@ -155,7 +155,7 @@ pub fn Directory.call(edit self, turn: Turn<Address>, to: Address, take message:
     @post(to, mail)
   }
 
-  @review_pins()
+  @review_giving_way()
 }
 
 // Returns the next thing to do, or none if there's nothing for now.
@@ -271,7 +271,7 @@ pub fn Directory.next_order(edit self, now: MonotonicTime) -> Order<Address, Mes
 
   prove alarms_booked(@residents) == other_alarms
   prove @places.held == places_taken(@residents)
-  @review_pins()
+  @review_giving_way()
   order
 }
 
@@ -315,7 +315,7 @@ pub fn Directory.loaded(edit self, load: Load<Address>) fails StaleTicket {
   edit resident = @residents.get(load.address) else fail StaleTicket {}
   resident.entity.loaded(load.number)
   rebook(edit @agenda, edit @places, load.address, edit resident, @options)
-  @review_pins()
+  @review_giving_way()
 }
 
 // Reports that no instance was made. The entity's mail is handed back, and its next message starts
@@ -351,7 +351,7 @@ pub fn Directory.load_failed(edit self, load: Load<Address>) fails StaleTicket {
   prove @has_stranded_mail_of(old self, load.address)
   @places.release(load.address)
   _ = @residents.swap_remove(load.address)
-  @review_pins()
+  @review_giving_way()
 }
 
 // Reports that a turn has ended. `outcome` covers all of it, including what it did before its
@@ -388,7 +388,7 @@ pub fn Directory.finish(
   prove @has_statuses_of(old self, turn.address, was.after_finish(outcome))
   prove @has_same_mail_as(old self)
   if caller is some(waiting) { @end_call(waiting, :answered) }
-  @review_pins()
+  @review_giving_way()
   caller
 }
 
@@ -408,7 +408,7 @@ pub fn Directory.saved(edit self, save: Save<Address>) fails StaleTicket {
   edit resident = @residents.get(save.address) else fail StaleTicket {}
   resident.entity.saved(save.number)
   rebook(edit @agenda, edit @places, save.address, edit resident, @options)
-  @review_pins()
+  @review_giving_way()
 }
 
 // Reports that the state may not be in storage. The entity stays loaded and goes on with its mail,
@@ -427,7 +427,7 @@ pub fn Directory.save_failed(edit self, save: Save<Address>, now: MonotonicTime)
   edit resident = @residents.get(save.address) else fail StaleTicket {}
   resident.entity.save_failed(save.number, now + @options.retry_after)
   rebook(edit @agenda, edit @places, save.address, edit resident, @options)
-  @review_pins()
+  @review_giving_way()
 }
 
 // Keeps the entity in memory from whenever it's next loaded, or from now if it is. It's still saved
@@ -515,17 +515,17 @@ fn Directory.set_pinned(edit self, address: Address, is_pinned: Bool) {
     }
   }
 
-  @review_pins()
+  @review_giving_way()
 }
 
 // Has to end any call that changes the directory, since it goes by what every entity is doing.
-fn Directory.review_pins(edit self) {
+fn Directory.review_giving_way(edit self) {
   claim not @overlooks_pins() and identical(@places.pins.addresses, old @places.pins.addresses)
   claim every address: Address { @status(address) == (old self).status(address) }
   claim @has_same_mail_as(old self)
 
   if @places.limit is not none and not @places.pins.is_empty() {
-    @places.review_pins(@lines, address => holder_of(@residents, address))
+    @places.review_giving_way(@lines, address => holder_of(@residents, address))
   }
 }
 
