@@ -1,7 +1,12 @@
 // Keeps the entities that are in memory within the limit, if there is one.
+//
+// It passes each change on to the modules that decide: waiters.stet who gets a place,
+// making_room.stet who leaves to free one, giving_way.stet when a pinned entity has to, and
+// pins.stet whose pin holds. They go by what seats.stet knows of each entity that has a place.
 import ./giving_way { GivingWay, is_full_of_pinned_or_blocked }
 import ./lines { Lines }
 import ./loans { Loans }
+import ./making_room { MakingRoom }
 import ./options { LoadedLimit }
 import ./orders { Chain }
 import ./pins { Pins }
@@ -18,22 +23,21 @@ internal type Places<Address: Key + Copy + Owned> {
   waiters: Waiters<Address> = Waiters.new(),
   seats: Seats<Address> = Seats.new(),
   loans: Loans<Address> = Loans.new(),
+  making_room: MakingRoom<Address> = MakingRoom.new(),
   giving_way: GivingWay<Address> = GivingWay.new(),
 }
   claim if @limit is some(limit) { @held == @seats.size() <= limit }
-  claim if @limit is some(limit) {
-    @seats.has_made_room(shortage(@waiters, @seats, limit), @loans.coming_back(limit - @held))
-  }
+  claim if @limit is some(limit) { @making_room.has_made_room(@seats, @waiters, @loans, limit) }
   claim every address: Address { @seats.stage(address) is none or not @waiters.has(address) }
   claim every address: Address {
     @seats.pin_holds(address) == (@seats.has(address) and @pins.holds(address))
   }
   claim every address: Address {
     if @pins.too_late.has(address) {
-      @seats.has(address) and @limit is some(limit) and shortage(@waiters, @seats, limit) > 0
+      @seats.has(address) and @limit is some(limit) and @waiters.size() > limit - @held
     }
   }
-  claim @giving_way.agrees_with(@seats)
+  claim @making_room.agrees_with(@seats) and @giving_way.agrees_with(@seats)
   claim @limit is not none or @seats.size() == 0
   claim every method { @limit == old @limit }
   claim every method except [set_pinned] { @has_no_more_late_than(old self, none) }
@@ -62,11 +66,11 @@ internal fn Places.next(self) -> Address? {
 
   limit = try @limit
   if @giving_way.chosen(@seats, @waiters, limit) is some(pinned)
-      and @seats.at(pinned).stage is :resting {
+      and @seats.stage(pinned) == :resting {
     return pinned
   }
 
-  @seats.next_to_leave() else if @held < limit { @waiters.first(limit) } else { none }
+  @making_room.next_to_leave(@seats) else if @held < limit { @waiters.first(limit) } else { none }
 }
 
 // Whether the entity is being retired early, so that it mustn't start another turn.
@@ -83,7 +87,7 @@ internal fn Places.is_leaving(self, address: Address) -> Bool {
   }
 
   limit = @limit else return false
-  @seats.is_leaving(address) or @giving_way.chosen(@seats, @waiters, limit) == address
+  @making_room.is_leaving(address) or @giving_way.chosen(@seats, @waiters, limit) == address
 }
 
 // Whether every place is held by an entity whose turn can't go on, so that none could ever be
@@ -94,7 +98,7 @@ internal fn Places.is_jammed(self) -> Bool {
       @standing(address) is :absent | :waiting | :holding(:blocked)
     })
 
-  @limit == @seats.blocked
+  @limit == @seats.blocked()
 }
 
 // The entity has mail and no place. `caller` is a chain whose call is part of that mail.
@@ -113,10 +117,12 @@ internal fn Places.wait(
   // An entity that's unloaded with mail mustn't set off one unload after another. If it has a call,
   // it will take the next place, as would any other that left with one.
   if was_just_unloaded and caller is none { @loans.add() }
-  if was_just_unloaded and caller is not none { stay_for_calls(edit @seats, edit @giving_way) }
+  if was_just_unloaded and caller is not none {
+    stay_for_calls(edit @seats, edit @making_room, edit @giving_way)
+  }
 
   @waiters.add(address, caller, @pins.has(address))
-  make_room(@waiters, edit @seats, edit @loans, limit)
+  @making_room.review(@seats, @waiters, edit @loans, limit)
 }
 
 internal fn Places.admit(edit self, address: Address) {
@@ -131,7 +137,7 @@ internal fn Places.admit(edit self, address: Address) {
   @seats.put(address, seat)
   @giving_way.note(address, seat, holder: none)
   @loans.admit(address)
-  make_room(@waiters, edit @seats, edit @loans, limit)
+  @making_room.review(@seats, @waiters, edit @loans, limit)
 }
 
 // Has to follow any change to an entity that holds a place.
@@ -149,10 +155,11 @@ internal fn Places.note(edit self, address: Address, activity: Activity) {
 
   limit = @limit else return
   seat = @seats.note(address, activity)
+  @making_room.rank(address, seat)
   @giving_way.note(address, seat, activity.holder)
   if not seat.has_to_stay() { @loans.remove_borrower(address) }
 
-  make_room(@waiters, edit @seats, edit @loans, limit)
+  @making_room.review(@seats, @waiters, edit @loans, limit)
 }
 
 internal fn Places.release(edit self, address: Address) {
@@ -167,20 +174,21 @@ internal fn Places.release(edit self, address: Address) {
     @giving_way.rank(address, none)
   }
 
-  @seats.remove(address)
+  @seats.put(address, none)
+  @making_room.rank(address, none)
   @loans.remove_borrower(address)
   @pins.end_lateness(address)
 
   // Nothing else can end a shortage, so this is where late pins take hold.
-  while not @pins.too_late.is_empty() and shortage(@waiters, @seats, limit) <= 0 {
+  while not @pins.too_late.is_empty() and @waiters.size() <= limit - @held {
     decreases @pins.too_late.size
 
     late = copy @pins.too_late.key_at(0)
     @pins.end_lateness(late)
-    set_pin_holds(edit @seats, edit @giving_way, late, @pins.has(late))
+    set_pin_holds(edit @seats, edit @making_room, edit @giving_way, late, @pins.has(late))
   }
 
-  make_room(@waiters, edit @seats, edit @loans, limit)
+  @making_room.review(@seats, @waiters, edit @loans, limit)
 }
 
 internal fn Places.set_pinned(edit self, address: Address, is_pinned: Bool) {
@@ -199,8 +207,8 @@ internal fn Places.set_pinned(edit self, address: Address, is_pinned: Bool) {
   limit = @limit else return
   @giving_way.note_pin(address, is_pinned, @seats)
   @waiters.set_pinned(address, is_pinned)
-  set_pin_holds(edit @seats, edit @giving_way, address, @pins.holds(address))
-  make_room(@waiters, edit @seats, edit @loans, limit)
+  set_pin_holds(edit @seats, edit @making_room, edit @giving_way, address, @pins.holds(address))
+  @making_room.review(@seats, @waiters, edit @loans, limit)
 }
 
 // Room is only made at the end, so that it goes by rank and not by the order of the pins.
@@ -212,11 +220,11 @@ internal fn Places.unpin_all(edit self) {
     invariant every each: Address { not @seats.pin_holds(each) or _rest.has(each) }
 
     @waiters.set_pinned(address, false)
-    set_pin_holds(edit @seats, edit @giving_way, address, false)
+    set_pin_holds(edit @seats, edit @making_room, edit @giving_way, address, false)
   }
 
   @pins = Pins.new()
-  if @limit is some(limit) { make_room(@waiters, edit @seats, edit @loans, limit) }
+  if @limit is some(limit) { @making_room.review(@seats, @waiters, edit @loans, limit) }
 }
 
 internal fn Places.review_giving_way(
@@ -229,62 +237,51 @@ internal fn Places.review_giving_way(
   @giving_way.review(@seats, @waiters, @loans, @limit else return, lines, holder_of)
 }
 
-fn Places.are_short(self) -> Bool {
-  @limit is some(limit) and shortage(@waiters, @seats, limit) > 0
-}
+// Whether more entities are waiting than there are free places.
+fn Places.are_short(self) -> Bool { @limit is some(limit) and @waiters.size() > limit - @held }
 
 // It does nothing if the entity has no place.
 fn set_pin_holds<Address: Key + Copy + Owned>(
   edit seats: Seats<Address>,
+  edit making_room: MakingRoom<Address>,
   edit giving_way: GivingWay<Address>,
   address: Address,
   pin_holds: Bool,
 ) {
+  proved require making_room.agrees_with(seats) and giving_way.agrees_with(seats)
+  claim making_room.agrees_with(seats) and giving_way.agrees_with(seats)
+  claim seats.has_same_stages_as(old seats) and seats.keeps_pins_of(old seats, address)
+  claim seats.pin_holds(address) == (pin_holds and seats.has(address))
+
   was = seats.get(address) else return
-  seat = Seat { ..was, pin_holds, is_leaving: was.is_leaving and not pin_holds }
+  seat = Seat { ..was, pin_holds }
   seats.put(address, seat)
+  making_room.rank(address, seat)
   giving_way.rank(address, seat)
 }
 
-// Each entity that has yet to be chosen now stays until it has run the calls in its mailbox.
+// Each entity now stays until it has run the calls in its mailbox. One that's already making room
+// is passed over, and won't stay for those calls later, even if that's called off.
 fn stay_for_calls<Address: Key + Copy + Owned>(
   edit seats: Seats<Address>,
+  edit making_room: MakingRoom<Address>,
   edit giving_way: GivingWay<Address>,
 ) {
-  for address in seats.take_newly_called() {
-    if seats.is_leaving(address) { continue }
-    seat = seats.get(address)?.staying_for_calls() else continue
-    seats.put(address, seat)
-    giving_way.rank(address, seat)
-  }
-}
-
-// A call never waits for a loan to end, since the borrower may be waiting for that call.
-fn make_room<Address: Key + Copy + Owned>(
-  waiters: Waiters<Address>,
-  edit seats: Seats<Address>,
-  edit loans: Loans<Address>,
-  limit: LoadedLimit,
-) {
-  proved require seats.size() <= limit
-  claim seats.has_made_room(
-    shortage(waiters, seats, limit),
-    loans.coming_back(limit - seats.size()),
-  )
+  proved require making_room.agrees_with(seats) and giving_way.agrees_with(seats)
+  claim making_room.agrees_with(seats) and giving_way.agrees_with(seats)
   claim seats.has_same_stages_as(old seats) and seats.keeps_pins_of(old seats, none)
 
-  needed = shortage(waiters, seats, limit)
-  loans.keep_at_most(min(max(needed, 0), waiters.uncalled()))
-  seats.make_room(needed, loans.coming_back(free: limit - seats.size()))
-}
+  for address in seats.take_newly_called() {
+    invariant making_room.agrees_with(seats) and giving_way.agrees_with(seats)
+    invariant seats.has_same_stages_as(old seats) and seats.keeps_pins_of(old seats, none)
 
-// How many more entities are waiting than there are free places.
-fn shortage<Address: Key + Copy + Owned>(
-  waiters: Waiters<Address>,
-  seats: Seats<Address>,
-  limit: LoadedLimit,
-) -> Int {
-  waiters.size() + seats.size() - limit
+    if seats.get(address) is some(was) and not making_room.is_leaving(address) {
+      seat = was.staying_for_calls()
+      seats.put(address, seat)
+      making_room.rank(address, seat)
+      giving_way.rank(address, seat)
+    }
+  }
 }
 
 // The claims are written in these terms, which are never compiled.

@@ -39,7 +39,6 @@ internal data Seat {
   turns_to_stay: Size = 0,
   // Turns are numbered as they're reported finished.
   last_turn: TurnNumber = 0,
-  is_leaving: Bool = false,
 }
 
 // Brings the seat up to date after one change to its entity. Returns whether that was a new call
@@ -73,32 +72,13 @@ internal fn Seat.has_mail(self) -> Bool { @turns_to_go > 0 }
 // Whether it has yet to finish the mail that it was loaded for, or calls that it's staying for.
 internal fn Seat.has_to_stay(self) -> Bool { @stage is :loading or @turns_to_stay > 0 }
 
-internal fn Seat.can_leave(self) -> Bool {
-  @stage is :resting or (@stage is :saving | :ready and not @has_to_stay())
-}
-
 // Of the entities that can leave, the one with the lowest rank goes first. Idle ones go ahead of
 // all those with mail.
 internal fn Seat.rank(self) -> Int? {
-  if @is_leaving or not @can_leave() { return none }
+  can_leave = @stage is :resting or (@stage is :saving | :ready and not @has_to_stay())
+  if not can_leave { return none }
   if @has_mail() { @last_turn } else { Int.min_value() + @last_turn }
 }
 
-internal fn Seat.candidate_rank(self) -> Int? {
-  if @pin_holds { none } else { @rank() }
-}
-
-// First come those whose order the agenda won't give, and last those that can't be called off.
-internal fn Seat.leaving_rank(self) -> Int? {
-  if not @is_leaving { return none }
-  match @stage {
-    :resting => 0
-    :saving => 2
-    else => 1
-  }
-}
-
-internal spec fn Seat.is_sound(self) -> Bool {
-  (not @is_leaving or (@can_leave() and not @pin_holds))
-    and (@stage is not :resting or not @has_mail())
-}
+// This is only for claims.
+internal spec fn Seat.is_sound(self) -> Bool { @stage is not :resting or not @has_mail() }

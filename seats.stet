@@ -1,40 +1,35 @@
-// What each entity that holds a place is doing, and which of them have to leave to make room.
-import ./queue { Queue }
+// What each entity that holds a place is doing.
 import ./seat { Activity, Seat, Stage, TurnNumber }
 
 internal type Seats<Address: Key + Copy + Owned> {
   seats: Map<Address, Seat> = Map(),
-  // Those that could be retired early, in the order that they'd be chosen.
-  candidates: Queue<Address> = Queue.new(),
-  // Those that have been chosen, whose places are being freed.
-  leaving: Queue<Address> = Queue.new(),
-  // It saves a search of all the seats for those that have calls to stay for.
-  newly_called: Set<Address> = Set(),
-  internal readonly blocked: Int = 0,
-  pinned: Int = 0,
-  pinned_unblocked: Int = 0,
-  pinned_resting: Int = 0,
   turns_ended: TurnNumber = 0,
+  // These two only save searches of all the seats.
+  tally: Tally = Tally {},
+  newly_called: Set<Address> = Set(),
 }
-  claim every address: Address {
-    @candidates.rank(address) == @seats.get(address)?.candidate_rank()
-  }
-  claim every address: Address {
-    @leaving.rank(address) == @seats.get(address)?.leaving_rank()
-  }
   claim every _, seat in @seats { seat.is_sound() }
-  claim @blocked == @seats.entry_list().count(entry => entry.value.stage is :blocked)
-  claim @pinned == @seats.entry_list().count(entry => entry.value.pin_holds)
-  claim @pinned_unblocked == @seats.entry_list()
+  claim @tally.blocked == @seats.entry_list().count(entry => entry.value.stage is :blocked)
+  claim @tally.pinned == @seats.entry_list().count(entry => entry.value.pin_holds)
+  claim @tally.pinned_unblocked == @seats.entry_list()
     .count(entry => entry.value.pin_holds and entry.value.stage is not :blocked)
-  claim @pinned_resting
+  claim @tally.pinned_resting
     == @seats.entry_list().count(entry => entry.value.pin_holds and entry.value.stage is :resting)
-  claim every method except [remove, put] { @keeps_pins_of(old self, none) }
+
+// An entity is only counted as pinned if its pin holds.
+type Tally { blocked: Int = 0, pinned: Int = 0, pinned_unblocked: Int = 0, pinned_resting: Int = 0 }
+
+inline fn Tally.add(edit self, seat: Seat, count: Int) {
+  if seat.stage is :blocked { @blocked += count }
+  if not seat.pin_holds { return }
+  @pinned += count
+  if seat.stage is not :blocked { @pinned_unblocked += count }
+  if seat.stage is :resting { @pinned_resting += count }
+}
 
 internal fn Seats.new() -> Seats<Address> {
-  claim result.size() == 0 and result.blocked == 0
-  claim every address: Address { result.stage(address) is none }
-  claim every shortage: Int { result.has_made_room(shortage, lent: 0) }
+  claim result.size() == 0 and result.blocked() == 0
+  claim every address: Address { result.get(address) is none }
 
   Seats {}
 }
@@ -42,6 +37,7 @@ internal fn Seats.new() -> Seats<Address> {
 internal fn Seats.size(self) -> Size { @seats.size }
 internal fn Seats.has(self, address: Address) -> Bool { @seats.has(address) }
 internal fn Seats.get(self, address: Address) -> Seat? { @seats.get(address) }
+internal fn Seats.stage(self, address: Address) -> Stage? { @seats.get(address)?.stage }
 
 internal fn Seats.at(self, address: Address) -> Seat {
   proved require @has(address)
@@ -49,40 +45,29 @@ internal fn Seats.at(self, address: Address) -> Seat {
   @seats[address]
 }
 
-internal fn Seats.is_leaving(self, address: Address) -> Bool {
-  claim if result {
-    @stage(address) is some(:saving | :ready | :resting) and not @pin_holds(address)
-  }
+// A seat of none takes the entity out.
+internal fn Seats.put(edit self, address: Address, seat: Seat?) {
+  proved require if seat is some(now) { now.is_sound() }
+  claim @has_seats_of(old self, address, seat)
 
-  @leaving.rank(address) is not none
+  was = if seat is some(now) { @seats.put(address, now) } else { @seats.swap_remove(address) }
+  if was is some(before) { @tally.add(before, -1) }
+  if seat is some(now) { @tally.add(now, 1) } else { @newly_called.swap_remove(address) }
 }
 
-// An entity that's leaving, and would otherwise wait for its alarm.
-internal fn Seats.next_to_leave(self) -> Address? {
-  claim if result is some(address) { @is_leaving(address) and @stage(address) == :resting }
+// Returns the seat as it is now.
+internal fn Seats.note(edit self, address: Address, activity: Activity) -> Seat {
+  proved require @has(address) and (activity.stage is not :resting or activity.turns_to_go == 0)
+  claim @has_seats_of(old self, address, result)
+  claim result.stage == activity.stage and result.pin_holds == (old self).pin_holds(address)
 
-  address = try @leaving.first()
-  if @is_resting(address) { address } else { none }
-}
-
-// Whether it has a pin that holds.
-internal fn Seats.pin_holds(self, address: Address) -> Bool {
-  @seats.get(address) is some(seat) and seat.pin_holds
-}
-
-internal fn Seats.all_blocked(self) -> List<Address> {
-  @seats.filter_map((address, seat) => if seat.stage is :blocked { address } else { none })
-}
-
-internal fn Seats.is_resting(self, address: Address) -> Bool {
-  @seats.get(address)?.stage == :resting
-}
-
-internal fn Seats.remove(edit self, address: Address) {
-  claim @has_stages_of(old self, address, none) and @keeps_pins_of(old self, address)
-
-  @newly_called.swap_remove(address)
-  @put(address, none)
+  var seat = @at(address)
+  had_call = seat.turns_to_last_call > 0
+  is_newly_called = seat.note(activity, edit @turns_ended)
+  if is_newly_called { @newly_called.add(address) }
+  if had_call and seat.turns_to_last_call == 0 { @newly_called.swap_remove(address) }
+  @put(address, seat)
+  seat
 }
 
 // Returns those that have yet to run a call that came after this was last asked.
@@ -92,27 +77,20 @@ internal fn Seats.take_newly_called(edit self) -> Set<Address> {
   replace(edit @newly_called, Set())
 }
 
-internal fn Seats.note(edit self, address: Address, activity: Activity) -> Seat {
-  proved require @has(address) and (activity.stage is not :resting or activity.turns_to_go == 0)
-  claim @has_stages_of(old self, address, activity.stage)
+internal fn Seats.blocked(self) -> Int { @tally.blocked }
 
-  var seat = @at(address)
-  had_call = seat.turns_to_last_call > 0
-  if seat.note(activity, edit @turns_ended) { @newly_called.add(address) }
-  if had_call and seat.turns_to_last_call == 0 { @newly_called.swap_remove(address) }
-  seat.is_leaving = seat.is_leaving and seat.can_leave()
-  @put(address, seat)
-  seat
+internal fn Seats.all_blocked(self) -> List<Address> {
+  @seats.filter_map((address, seat) => if seat.stage is :blocked { address } else { none })
 }
 
-internal fn Seats.are_all_pinned(self) -> Bool { @pinned == @seats.size }
+internal fn Seats.are_all_pinned(self) -> Bool { @tally.pinned == @seats.size }
 
 internal fn Seats.are_pinned_or_blocked(self) -> Bool {
   claim result == every address: Address {
     @stage(address) is none | some(:blocked) or @pin_holds(address)
   }
 
-  @blocked + @pinned_unblocked == @seats.size
+  @tally.blocked + @tally.pinned_unblocked == @seats.size
 }
 
 // Whether every entity is blocked, or is pinned and has nothing to do.
@@ -122,98 +100,38 @@ internal fn Seats.are_still(self) -> Bool {
       or (@stage(address) == :resting and @pin_holds(address))
   }
 
-  @blocked + @pinned_resting == @seats.size
-}
-
-// `shortage` is how many more entities are waiting than there are free places. If there's none,
-// everyone stays, though for one that's being saved that's decided when
-// the save ends. For each of the `lent` places, one fewer entity with mail is chosen.
-internal fn Seats.make_room(edit self, shortage: Int, lent: Int) {
-  proved require lent >= 0
-  claim @has_made_room(shortage, lent) and @has_same_stages_as(old self)
-  claim terminates
-
-  while shortage <= 0 and @leaving.first() is some(address) and @at(address).stage is not :saving {
-    decreases @leaving.size()
-    invariant @has_same_stages_as(old self) and @keeps_pins_of(old self, none)
-
-    @put(address, Seat { ..@at(address), is_leaving: false })
-  }
-
-  while @leaving.size() < shortage
-      and @candidates.first() is some(address)
-      and (not @at(address).has_mail() or @leaving.size() < shortage - lent) {
-    decreases @candidates.size()
-    invariant @has_same_stages_as(old self) and @only_leave_for(shortage)
-    invariant @keeps_pins_of(old self, none)
-
-    @put(address, Seat { ..@at(address), is_leaving: true })
-  }
-}
-
-internal fn Seats.put(edit self, address: Address, seat: Seat?) {
-  proved require if seat is some(now) { now.is_sound() }
-
-  was = if seat is some(now) { @seats.put(address, now) } else { @seats.swap_remove(address) }
-  @blocked += Int(seat?.stage == :blocked) - Int(was?.stage == :blocked)
-  @candidates.set(address, seat?.candidate_rank())
-  @leaving.set(address, seat?.leaving_rank())
-
-  if was is some(before) and before.pin_holds {
-    @pinned -= 1
-    @pinned_unblocked -= Int(before.stage is not :blocked)
-    @pinned_resting -= Int(before.stage is :resting)
-  }
-
-  if seat is some(now) and now.pin_holds {
-    @pinned += 1
-    @pinned_unblocked += Int(now.stage is not :blocked)
-    @pinned_resting += Int(now.stage is :resting)
-  }
+  @tally.blocked + @tally.pinned_resting == @seats.size
 }
 
 // The claims are written in these terms, which are never compiled.
 
-internal spec fn Seats.stage(self, address: Address) -> Stage? { @seats.get(address)?.stage }
-
-internal spec fn Seats.keeps_pins_of(self, other: Seats<Address>, except: Address?) -> Bool {
-  every address: Address {
-    except == address or @pin_holds(address) == other.pin_holds(address)
-  }
+internal spec fn Seats.pin_holds(self, address: Address) -> Bool {
+  @seats.get(address) is some(seat) and seat.pin_holds
 }
 
-// Whether the two have the same stages, apart from the one that's given.
-internal spec fn Seats.has_stages_of(
+// Whether the two have the same seats, apart from the one that's given.
+internal spec fn Seats.has_seats_of(
   self,
   other: Seats<Address>,
   changed: Address,
-  stage: Stage?,
+  seat: Seat?,
 ) -> Bool {
   was = other.stage(changed)
-  @size() - Int(stage is not none) == other.size() - Int(was is not none)
-    and @blocked - Int(stage == :blocked) == other.blocked - Int(was == :blocked)
+  @size() - Int(seat is not none) == other.size() - Int(was is not none)
+    and @blocked() - Int(seat?.stage == :blocked) == other.blocked() - Int(was == :blocked)
     and every address: Address {
-      @stage(address) == if address == changed { stage } else { other.stage(address) }
+      @get(address) == if address == changed { seat } else { other.get(address) }
     }
 }
 
 internal spec fn Seats.has_same_stages_as(self, other: Seats<Address>) -> Bool {
   @size() == other.size()
-    and @blocked == other.blocked
+    and @blocked() == other.blocked()
     and every address: Address { @stage(address) == other.stage(address) }
 }
 
-// Whether enough entities are leaving, or else all that can. Lent places only spare those with
-// mail.
-internal spec fn Seats.has_made_room(self, shortage: Int, lent: Int) -> Bool {
-  @only_leave_for(shortage)
-    and (@leaving.size() >= shortage
-      or @candidates.size() == 0
-      or (@leaving.size() + lent >= shortage
-        and @candidates.first() is some(next)
-        and @seats.get(next)?.has_mail() == true))
-}
-
-spec fn Seats.only_leave_for(self, shortage: Int) -> Bool {
-  shortage > 0 or every address: Address { not @is_leaving(address) or @stage(address) == :saving }
+internal spec fn Seats.keeps_pins_of(self, other: Seats<Address>, except: Address?) -> Bool {
+  every address: Address {
+    except == address or @pin_holds(address) == other.pin_holds(address)
+  }
 }
