@@ -1,4 +1,5 @@
-// The numbers on tickets, alarms and queued calls. None may be used twice, so they can't wrap.
+// Adds one to any number or count that the proofs have no bound for, such as a ticket's number or
+// the count of loans. None may wrap, and this leaves them all a single place to panic.
 
 internal fn next_number(last: Int) -> Int { last.checked_add(1) else out_of_numbers() }
 
