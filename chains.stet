@@ -149,21 +149,33 @@ spec fn Stack.after_grant(self, ticket: Turn<Address>) -> Stack<Address> {
   Stack { waiting: below, top: :running(frame) }
 }
 
-// The entity that's granted a turn ends up with the right share, and no other's share changes.
+// Whether the turn can be the chain's next, and leave its entity with this share.
+internal spec fn Stack.can_grant(self, ticket: Turn<Address>, now: Share<Address>) -> Bool {
+  was = @share_at(ticket.address)
+  @is_linked(ticket.chain)
+    and (ticket.chain != ticket.number or @top is :nothing)
+    and (now.is_after_run(was, ticket) or now.is_after_resume(was, ticket))
+}
+
+// Whether the entity that's granted the turn ends up with this share, and no other's share changes.
+internal spec fn Stack.keeps_shares_in_grant(
+  self,
+  ticket: Turn<Address>,
+  now: Share<Address>,
+) -> Bool {
+  after = @after_grant(ticket)
+  after.is_linked(ticket.chain) and after.share_at(ticket.address) == now and every other: Address {
+    other == ticket.address or after.share_at(other) == @share_at(other)
+  }
+}
+
 internal proof fn grant_keeps_shares<Address: Key + Copy + Owned>(
   stack: Stack<Address>,
   ticket: Turn<Address>,
   now: Share<Address>,
 ) {
-  require stack.is_linked(ticket.chain)
-  require ticket.chain != ticket.number or stack.top is :nothing
-  require now.is_after_run(stack.share_at(ticket.address), ticket)
-    or now.is_after_resume(stack.share_at(ticket.address), ticket)
-  claim stack.after_grant(ticket).is_linked(ticket.chain)
-  claim stack.after_grant(ticket).share_at(ticket.address) == now
-  claim every other: Address {
-    other == ticket.address or stack.after_grant(ticket).share_at(other) == stack.share_at(other)
-  }
+  require stack.can_grant(ticket, now)
+  claim stack.keeps_shares_in_grant(ticket, now)
 }
 
 // A call only changes the share of the entity that makes it.

@@ -263,6 +263,66 @@ fn rebook<Address: Key + Copy + Owned, Message: Owned>(
   note_stage(edit places, address, resident.entity)
 }
 
+// Says whose order is next, and whether it's for the sake of a place. Under a limit, the places
+// order loads and early retirements, in turns with the agenda.
+inline fn choose_next<Address: Key + Copy + Owned>(
+  edit agenda: Agenda<Address>,
+  places: Places<Address>,
+  now: MonotonicTime,
+) -> (Entry<Address>, Bool)? {
+  if places.next() is some(address) and agenda.lets_places_go_next(now) {
+    return (:entity(address), true)
+  }
+
+  (try agenda.pop(now), false)
+}
+
+// The entity has been chosen for an order. If the places chose it, it may still have an alarm.
+inline fn unbook<Address: Key + Copy + Owned>(
+  edit agenda: Agenda<Address>,
+  address: Address,
+  edit booking: Booking,
+  is_for_place: Bool,
+) {
+  proved require if is_for_place {
+    agenda.has_booking(address, booking) and booking is not :ready
+  }
+
+  proved require agenda.alarm_count() < 1 << 32
+
+  if is_for_place { agenda.book(address, edit booking, :after_report) } else { booking = :unbooked }
+}
+
+// The entity has just been given the order. If that's a turn, its chain is no longer queued.
+inline fn note_turn<Address: Key + Copy + Owned, Message: Owned>(
+  edit lines: Lines<Address>,
+  edit chains: ProofOnly<Chains<Address>>,
+  entity: Entity<Address, Message>,
+  order: Order<Address, Message>,
+) {
+  proved require if order is :run(turn, _) { lines.can_grant(turn.address, turn.chain) }
+  proved require if order is :run(turn, _) | :resume(turn, _) {
+    chains.stack(turn.chain).can_grant(turn, entity.share_of(turn.chain))
+  }
+
+  claim if order is :run(turn, _) | :resume(turn, _) {
+    identical(chains, (old chains).after_grant(turn))
+      and (old chains).stack(turn.chain).keeps_shares_in_grant(turn, entity.share_of(turn.chain))
+  } else {
+    identical(chains, old chains)
+  }
+
+  if order is :run(turn, _) {
+    lines.leave(turn.chain)
+    lines.note_holder(proof_only(turn.address), proof_only(turn.chain))
+  }
+
+  if order is :run(turn, _) | :resume(turn, _) {
+    proof grant_keeps_shares(chains.stack(turn.chain), turn, entity.share_of(turn.chain))
+    chains = proof_only(chains.after_grant(turn))
+  }
+}
+
 // The entity has just been given the order. If that unloads it, any mail waits for a place again.
 fn note_order<Address: Key + Copy + Owned, Message: Owned>(
   edit places: Places<Address>,

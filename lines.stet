@@ -3,6 +3,8 @@
 // A chain is queued while its latest call sits in a mailbox. It's then in line behind the chain
 // that holds that entity, which may be queued too. Only a call can close a circle, since a chain
 // that's granted an entity isn't queued anywhere.
+//
+// blocked_lines.stet follows these lines too, and says why it can't use `head`.
 import ./counters { next_number }
 import ./orders { Chain }
 
@@ -126,6 +128,11 @@ spec fn Lines.is_queued(self, chain: Chain?) -> Bool {
 
 // The chain that this one is queued behind.
 internal spec fn Lines.blocker(self, chain: Chain) -> Chain? { @holder(try @queued_at(chain)) }
+
+// Whether the chain can leave its line, if it's in one, and then hold the entity.
+internal spec fn Lines.can_grant(self, address: Address, chain: Chain) -> Bool {
+  @blocker(chain) is none and (@holder(address) is none or @holder(address) == chain)
+}
 
 // The chain and all that it waits for, nearest first, as far as they're queued.
 spec fn Lines.line_from(self, start: Chain?) -> [Chain] {

@@ -141,65 +141,22 @@ pub fn Directory.next_order(edit self, now: MonotonicTime) -> Order<Address, Mes
     }
   }
 
-  // Under a limit, the places order loads and early retirements, in turns with the agenda.
-  for_place: Address? = if @places.next() is some(next) and @agenda.lets_places_go_next(now) {
-    next
-  } else {
-    none
-  }
-
-  entry: Entry<Address> = if for_place is some(next) { :entity(next) } else { try @agenda.pop(now) }
+  (entry, is_for_place) = try choose_next(edit @agenda, @places, now)
   :entity(address) = take entry
     else return :hand_back(@undelivered.pop_front() else panic("each hand-back has its message"))
 
-  prove @residents.has(address)
-  prove @status(address).phase is not :asleep or @places.held < @residents.size
-  prove if @status(address).phase is :asleep {
-    @places.can_admit(address)
-  } else {
-    @places.can_release(address)
-  }
-
-  prove if @is_pinned(address) and @places.is_leaving(address) {
-    (old self).is_too_late_to_pin(address) or (old self).is_full_of_pinned_or_blocked()
-  }
-
-  prove if @is_pinned_with_nothing_to_do(address) { @places.is_leaving(address) }
-  prove if @places.is_leaving(address) and @status(address).phase is :awake {
-    (old self).is_short_of_places()
-  }
-
-  spec other_alarms = alarms_booked(@residents) - Int(@residents[address].booking is :alarm(_))
-  spec other_places = @places.held - Int(not @residents[address].entity.is_asleep())
-
+  proof places_allow_order(old self, address)
   edit resident = @residents.get(address) else panic("only residents are given orders")
-
-  // An entity that's retired early still has its alarm.
-  if for_place is not none { @agenda.book(address, edit resident.booking, :after_report) }
-  resident.booking = :unbooked
-  prove @agenda.alarm_count() == other_alarms
+  unbook(edit @agenda, address, edit resident.booking, is_for_place)
   @tickets_given = next_number(@tickets_given)
   order = resident.entity.give_order(address, @tickets_given, @places.is_leaving(address))
-  prove if order is :unload(_) and @places.pins.has(address) { @places.is_leaving(address) }
-  if order is :run(turn, _) {
-    @lines.leave(turn.chain)
-    @lines.note_holder(proof_only(address), proof_only(turn.chain))
-  }
 
-  if order is :run(turn, _) | :resume(turn, _) {
-    proof grant_keeps_shares(@chains.stack(turn.chain), turn, resident.entity.share_of(turn.chain))
-    @chains = proof_only(@chains.after_grant(turn))
-  }
-
+  note_turn(edit @lines, edit @chains, resident.entity, order)
   note_order(edit @places, address, resident.entity, order)
   is_gone = order is :unload(_) and resident.entity.mailbox_size() == 0
-  prove @residents[address].entity.is_asleep() == (order is :unload(_))
-  prove @places.held == other_places + Int(order is not :unload(_))
   prove @places.held == places_taken(@residents)
+    and @agenda.alarm_count() == alarms_booked(@residents)
   if is_gone { _ = @residents.swap_remove(address) }
-
-  prove alarms_booked(@residents) == other_alarms
-  prove @places.held == places_taken(@residents)
   @review_giving_way()
   order
 }

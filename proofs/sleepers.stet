@@ -1,5 +1,26 @@
-// Lemmas for the laws in proved.stet. Most are about why a directory is never stuck.
+// Lemmas for the directory and the laws in proved.stet. Most are about why a directory is never
+// stuck.
 part of sleepers
+
+// What the places know of an entity that's about to be given an order.
+proof fn places_allow_order<Address: Key + Copy + Owned, Message: Owned>(
+  directory: Directory<Address, Message>,
+  address: Address,
+) {
+  spec places = directory.places
+  spec phase = directory.status(address).phase
+
+  require directory.residents.has(address)
+  require phase is not :asleep or places.limit is none or places.next() == address
+
+  claim if phase is :asleep { places.can_admit(address) } else { places.can_release(address) }
+  claim if places.is_leaving(address) and phase is :awake { directory.is_short_of_places() }
+  claim if places.is_leaving(address) and directory.is_pinned(address) {
+    directory.is_too_late_to_pin(address) or directory.is_full_of_pinned_or_blocked()
+  }
+
+  prove phase is not :asleep or places.held < directory.residents.size
+}
 
 // The directory has no order to give at any time, and the caller has no report to make.
 internal spec fn Directory.is_at_rest(self, now: MonotonicTime) -> Bool {
