@@ -71,7 +71,8 @@ internal fn GivingWay.chosen(
   waiters: Waiters<Address>,
   limit: LoadedLimit,
 ) -> Address? {
-  if is_full_of_pinned_or_blocked(seats, waiters, limit) { @still_chosen() } else { none }
+  address = try @still_chosen()
+  if is_full_of_pinned_or_blocked(seats, waiters, limit) { address } else { none }
 }
 
 // Whether an entity is waiting, and every place is held by one that's pinned or blocked.
@@ -120,18 +121,14 @@ internal fn GivingWay.rank(edit self, address: Address, seat: Seat?) {
   @candidates.set(address, rank_if_pinned(seat))
 }
 
-// The address is about to be pinned or unpinned.
-internal fn GivingWay.note_pin(
-  edit self,
-  address: Address,
-  is_pinned: Bool,
-  seats: Seats<Address>,
-) {
-  if not replace(edit @has_had_pins, true) {
-    for blocked in seats.all_blocked() { @blocked_lines.add(blocked) }
-  }
+// Has to follow each pin, though only the first has anything to do.
+internal fn GivingWay.note_pin(edit self, seats: Seats<Address>) {
+  if replace(edit @has_had_pins, true) { return }
+  for blocked in seats.all_blocked() { @blocked_lines.add(blocked) }
+}
 
-  if not is_pinned and seats.get(address)?.stage == :blocked { @blocked_lines.add(address) }
+internal fn GivingWay.note_unpin(edit self, address: Address, seat: Seat?) {
+  if seat?.stage == :blocked { @blocked_lines.add(address) }
 }
 
 fn rank_if_pinned(seat: Seat?) -> Int? {

@@ -74,7 +74,7 @@ internal fn Places.next(self) -> Address? {
 }
 
 // Whether the entity is being retired early, so that it mustn't start another turn.
-internal fn Places.is_leaving(self, address: Address) -> Bool {
+internal inline fn Places.is_leaving(self, address: Address) -> Bool {
   claim if result {
     @limit is some(limit) and @standing(address) is :holding(stage) and match stage {
       :ready | :resting => @waiting() > limit - @held
@@ -185,7 +185,8 @@ internal fn Places.release(edit self, address: Address) {
 
     late = copy @pins.too_late.key_at(0)
     @pins.end_lateness(late)
-    set_pin_holds(edit @seats, edit @making_room, edit @giving_way, late, @pins.has(late))
+    seat = Seat { ..@seats.at(late), pin_holds: @pins.has(late) }
+    replace_seat(edit @seats, edit @making_room, edit @giving_way, late, seat)
   }
 
   @making_room.review(@seats, @waiters, edit @loans, limit)
@@ -198,16 +199,21 @@ internal fn Places.set_pinned(edit self, address: Address, is_pinned: Bool) {
     @pins.has(each) == if each == address { is_pinned } else { (old @pins).has(each) }
   }
 
+  was = @seats.get(address)
   if is_pinned {
     @pins.add(address)
   } else {
-    @pins.remove(address, has_place_in_shortage: @are_short() and @seats.has(address))
+    @pins.remove(address, has_place_in_shortage: was is not none and @are_short())
   }
 
   limit = @limit else return
-  @giving_way.note_pin(address, is_pinned, @seats)
+  if is_pinned { @giving_way.note_pin(@seats) } else { @giving_way.note_unpin(address, was) }
   @waiters.set_pinned(address, is_pinned)
-  set_pin_holds(edit @seats, edit @making_room, edit @giving_way, address, @pins.holds(address))
+  if was is some(held) {
+    seat = Seat { ..held, pin_holds: @pins.holds(address) }
+    replace_seat(edit @seats, edit @making_room, edit @giving_way, address, seat)
+  }
+
   @making_room.review(@seats, @waiters, edit @loans, limit)
 }
 
@@ -220,7 +226,10 @@ internal fn Places.unpin_all(edit self) {
     invariant every each: Address { not @seats.pin_holds(each) or _rest.has(each) }
 
     @waiters.set_pinned(address, false)
-    set_pin_holds(edit @seats, edit @making_room, edit @giving_way, address, false)
+    if @seats.get(address) is some(was) {
+      seat = Seat { ..was, pin_holds: false }
+      replace_seat(edit @seats, edit @making_room, edit @giving_way, address, seat)
+    }
   }
 
   @pins = Pins.new()
@@ -240,21 +249,20 @@ internal fn Places.review_giving_way(
 // Whether more entities are waiting than there are free places.
 fn Places.are_short(self) -> Bool { @limit is some(limit) and @waiters.size() > limit - @held }
 
-// It does nothing if the entity has no place.
-fn set_pin_holds<Address: Key + Copy + Owned>(
+// Changes the seat of an entity whose stage is as it was.
+fn replace_seat<Address: Key + Copy + Owned>(
   edit seats: Seats<Address>,
   edit making_room: MakingRoom<Address>,
   edit giving_way: GivingWay<Address>,
   address: Address,
-  pin_holds: Bool,
+  seat: Seat,
 ) {
   proved require making_room.agrees_with(seats) and giving_way.agrees_with(seats)
+  proved require seats.stage(address) == seat.stage and seat.is_sound()
   claim making_room.agrees_with(seats) and giving_way.agrees_with(seats)
   claim seats.has_same_stages_as(old seats) and seats.keeps_pins_of(old seats, address)
-  claim seats.pin_holds(address) == (pin_holds and seats.has(address))
+  claim seats.pin_holds(address) == seat.pin_holds
 
-  was = seats.get(address) else return
-  seat = Seat { ..was, pin_holds }
   seats.put(address, seat)
   making_room.rank(address, seat)
   giving_way.rank(address, seat)
@@ -276,10 +284,7 @@ fn stay_for_calls<Address: Key + Copy + Owned>(
     invariant seats.has_same_stages_as(old seats) and seats.keeps_pins_of(old seats, none)
 
     if seats.get(address) is some(was) and not making_room.is_leaving(address) {
-      seat = was.staying_for_calls()
-      seats.put(address, seat)
-      making_room.rank(address, seat)
-      giving_way.rank(address, seat)
+      replace_seat(edit seats, edit making_room, edit giving_way, address, was.staying_for_calls())
     }
   }
 }

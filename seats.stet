@@ -61,12 +61,13 @@ internal fn Seats.note(edit self, address: Address, activity: Activity) -> Seat 
   claim @has_seats_of(old self, address, result)
   claim result.stage == activity.stage and result.pin_holds == (old self).pin_holds(address)
 
-  var seat = @at(address)
+  edit seat = @seats[address]
   had_call = seat.turns_to_last_call > 0
+  @tally.add(seat, -1)
   is_newly_called = seat.note(activity, edit @turns_ended)
+  @tally.add(seat, 1)
   if is_newly_called { @newly_called.add(address) }
   if had_call and seat.turns_to_last_call == 0 { @newly_called.swap_remove(address) }
-  @put(address, seat)
   seat
 }
 
