@@ -263,34 +263,38 @@ fn rebook<Address: Key + Copy + Owned, Message: Owned>(
   note_stage(edit places, address, resident.entity)
 }
 
-// Says whose order is next, and whether it's for the sake of a place. Under a limit, the places
-// order loads and early retirements, in turns with the agenda.
-inline fn choose_next<Address: Key + Copy + Owned>(
+// Says whose order is next. Under a limit, the places order loads and early retirements, in turns
+// with the agenda. Either way an entity is taken out of the agenda, so its booking has to be reset.
+inline fn choose_next<Address: Key + Copy + Owned, Message: Owned>(
   edit agenda: Agenda<Address>,
   places: Places<Address>,
+  residents: Map<Address, Resident<Address, Message>>,
   now: MonotonicTime,
-) -> (Entry<Address>, Bool)? {
-  if places.next() is some(address) and agenda.lets_places_go_next(now) {
-    return (:entity(address), true)
+) -> Entry<Address>? {
+  proved require every address: Address {
+    agenda.has_booking(address, residents.get(address)?.booking else :unbooked)
   }
 
-  (try agenda.pop(now), false)
-}
-
-// The entity has been chosen for an order. If the places chose it, it may still have an alarm.
-inline fn unbook<Address: Key + Copy + Owned>(
-  edit agenda: Agenda<Address>,
-  address: Address,
-  edit booking: Booking,
-  is_for_place: Bool,
-) {
-  proved require if is_for_place {
-    agenda.has_booking(address, booking) and booking is not :ready
+  proved require if places.next() is some(address) {
+    residents.get(address) is some(resident) and resident.booking is not :ready
   }
 
   proved require agenda.alarm_count() < 1 << 32
+  claim agenda.has_moved_up_from(old agenda, result)
+  claim if result is some(:entity(address)) {
+    residents.get(address) is some(resident)
+      and agenda.has_booking(address, :unbooked)
+      and agenda.keeps_bookings_of(old agenda, address)
+      and agenda.alarm_count() == (old agenda).alarm_count() - Int(resident.booking is :alarm(_))
+  }
 
-  if is_for_place { agenda.book(address, edit booking, :after_report) } else { booking = :unbooked }
+  if places.next() is some(address) and agenda.lets_places_go_next(now) {
+    var booking = residents[address].booking
+    agenda.book(address, edit booking, :after_report)
+    return :entity(address)
+  }
+
+  agenda.pop(now)
 }
 
 // The entity has just been given the order. If that's a turn, its chain is no longer queued.
@@ -310,6 +314,12 @@ inline fn note_turn<Address: Key + Copy + Owned, Message: Owned>(
       and (old chains).stack(turn.chain).keeps_shares_in_grant(turn, entity.share_of(turn.chain))
   } else {
     identical(chains, old chains)
+  }
+
+  claim if order is :run(turn, _) {
+    lines.is_after_grant(old lines, turn.address, turn.chain)
+  } else {
+    identical(lines, old lines)
   }
 
   if order is :run(turn, _) {

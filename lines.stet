@@ -134,6 +134,17 @@ internal spec fn Lines.can_grant(self, address: Address, chain: Chain) -> Bool {
   @blocker(chain) is none and (@holder(address) is none or @holder(address) == chain)
 }
 
+internal spec fn Lines.is_after_grant(
+  self,
+  was: Lines<Address>,
+  granted: Address,
+  chain: Chain,
+) -> Bool {
+  @queued_at(chain) is none and @keeps_calls_of(was, chain) and every address: Address {
+    @holder(address) == if address == granted { some(chain) } else { was.holder(address) }
+  }
+}
+
 // The chain and all that it waits for, nearest first, as far as they're queued.
 spec fn Lines.line_from(self, start: Chain?) -> [Chain] {
   if start is some(chain) and @calls.has(chain) { [chain] + @ahead.of(chain) } else { [] }

@@ -3,6 +3,7 @@
 // If every pin held, entities that were pinned by turns could keep every place forever. So once an
 // entity that has a place is unpinned while places are short, it's too late to pin it again, until
 // they no longer are or it has let go of its place.
+import ./seats { Seats }
 
 internal type Pins<Address: Key + Copy + Owned> {
   // A pin belongs to the address, whether or not its entity has a place.
@@ -35,3 +36,15 @@ internal fn Pins.remove(edit self, address: Address, has_place_in_shortage: Bool
 
 // The entity has let go of its place, or places are no longer short.
 internal fn Pins.end_lateness(edit self, address: Address) { @too_late.swap_remove(address) }
+
+// Whether each seat is right about its pin, and only those with a seat are too late. This is only
+// for claims.
+internal spec fn Pins.agree_with(self, seats: Seats<Address>) -> Bool {
+  every address: Address {
+    if seats.has(address) {
+      seats.pin_holds(address) == @holds(address)
+    } else {
+      not @too_late.has(address)
+    }
+  }
+}

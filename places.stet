@@ -29,14 +29,8 @@ internal type Places<Address: Key + Copy + Owned> {
   claim if @limit is some(limit) { @held == @seats.size() <= limit }
   claim if @limit is some(limit) { @making_room.has_made_room(@seats, @waiters, @loans, limit) }
   claim every address: Address { @seats.stage(address) is none or not @waiters.has(address) }
-  claim every address: Address {
-    @seats.pin_holds(address) == (@seats.has(address) and @pins.holds(address))
-  }
-  claim every address: Address {
-    if @pins.too_late.has(address) {
-      @seats.has(address) and @limit is some(limit) and @waiters.size() > limit - @held
-    }
-  }
+  claim @pins.agree_with(@seats)
+  claim @pins.too_late.is_empty() or (@limit is some(limit) and @waiters.size() > limit - @held)
   claim @making_room.agrees_with(@seats) and @giving_way.agrees_with(@seats)
   claim @limit is not none or @seats.size() == 0
   claim every method { @limit == old @limit }
@@ -179,14 +173,9 @@ internal fn Places.release(edit self, address: Address) {
   @loans.remove_borrower(address)
   @pins.end_lateness(address)
 
-  // Nothing else can end a shortage, so this is where late pins take hold.
-  while not @pins.too_late.is_empty() and @waiters.size() <= limit - @held {
-    decreases @pins.too_late.size
-
-    late = copy @pins.too_late.key_at(0)
-    @pins.end_lateness(late)
-    seat = Seat { ..@seats.at(late), pin_holds: @pins.has(late) }
-    replace_seat(edit @seats, edit @making_room, edit @giving_way, late, seat)
+  // Nothing else can end a shortage.
+  if not @pins.too_late.is_empty() and @waiters.size() <= limit - @held {
+    let_late_pins_hold(edit @pins, edit @seats, edit @making_room, edit @giving_way)
   }
 
   @making_room.review(@seats, @waiters, edit @loans, limit)
@@ -266,6 +255,32 @@ fn replace_seat<Address: Key + Copy + Owned>(
   seats.put(address, seat)
   making_room.rank(address, seat)
   giving_way.rank(address, seat)
+}
+
+fn let_late_pins_hold<Address: Key + Copy + Owned>(
+  edit pins: Pins<Address>,
+  edit seats: Seats<Address>,
+  edit making_room: MakingRoom<Address>,
+  edit giving_way: GivingWay<Address>,
+) {
+  proved require making_room.agrees_with(seats) and giving_way.agrees_with(seats)
+  proved require pins.agree_with(seats)
+  claim making_room.agrees_with(seats) and giving_way.agrees_with(seats) and pins.agree_with(seats)
+  claim seats.has_same_stages_as(old seats) and identical(pins.addresses, old pins.addresses)
+  claim pins.too_late.is_empty()
+  claim terminates
+
+  while not pins.too_late.is_empty() {
+    decreases pins.too_late.size
+    invariant making_room.agrees_with(seats) and giving_way.agrees_with(seats)
+    invariant pins.agree_with(seats) and identical(pins.addresses, old pins.addresses)
+    invariant seats.has_same_stages_as(old seats)
+
+    address = copy pins.too_late.key_at(0)
+    pins.end_lateness(address)
+    seat = Seat { ..seats.at(address), pin_holds: pins.has(address) }
+    replace_seat(edit seats, edit making_room, edit giving_way, address, seat)
+  }
 }
 
 // Each entity now stays until it has run the calls in its mailbox. One that's already making room

@@ -141,15 +141,16 @@ pub fn Directory.next_order(edit self, now: MonotonicTime) -> Order<Address, Mes
     }
   }
 
-  (entry, is_for_place) = try choose_next(edit @agenda, @places, now)
+  entry = try choose_next(edit @agenda, @places, @residents, now)
   :entity(address) = take entry
     else return :hand_back(@undelivered.pop_front() else panic("each hand-back has its message"))
 
   proof places_allow_order(old self, address)
   edit resident = @residents.get(address) else panic("only residents are given orders")
-  unbook(edit @agenda, address, edit resident.booking, is_for_place)
+  resident.booking = :unbooked
   @tickets_given = next_number(@tickets_given)
   order = resident.entity.give_order(address, @tickets_given, @places.is_leaving(address))
+  prove if order is :unload(_) and @places.pins.has(address) { @places.is_leaving(address) }
 
   note_turn(edit @lines, edit @chains, resident.entity, order)
   note_order(edit @places, address, resident.entity, order)
