@@ -1,6 +1,8 @@
 // The runs that pins once made quadratic. Each checks its totals, and that its time grows in step.
 import sleepers { StaleTicket }
-import ./millions { Server, check }
+import ./helpers/checks { check }
+import ./helpers/crowds { fill_with_calls, replace_pinned }
+import ./helpers/server { Server }
 import ./traffic { Stop, Traffic }
 
 // Half the carts wait for a slow room, while the other room's calls need one place after another.
@@ -34,17 +36,10 @@ fn one_open_call(count: Int) {
   (caller, called) = (-1, -2)
   for address in [caller, called] { server.directory.pin(address) }
   server.directory.call(server.start_turn(caller), called, 0)
-  some(:load(load)) = server.directory.next_order(server.now) else panic("expected a load")
+  some(:load(load)) = server.next_order() else panic("expected a load")
   server.directory.loaded(load)
-  check(server.directory.next_order(server.now) is some(:run(_, _)), "the call is running")
-
-  for address in 0..2 * count {
-    server.directory.pin(address)
-    server.directory.send(address, 0)
-    server.carry_out_orders()
-  }
-
-  check(server.turns == 2 * count and server.saves == count, "each newcomer took one place")
+  check(server.next_order() is some(:run(_, _)), "the call is running")
+  replace_pinned(edit server, count)
 }
 
 // Every cart but the first needs a place for its call, and the pins are of no entity's.
@@ -53,14 +48,12 @@ fn idle_unpins(count: Int) {
   room = -1
   server.directory.pin(room)
   _ = server.start_turn(room)
-  turns = List.filled_by(count, address => server.start_turn(address))
-  server.directory.call(turns[0], room, 0)
-  for turn in turns[1..] { server.directory.call(turn, count + turn.address, 0) }
+  fill_with_calls(edit server, count, room)
 
   for address in 2 * count..3 * count {
     server.directory.pin(address)
     server.directory.unpin(address)
-    check(server.directory.next_order(server.now) is none, "there's no order")
+    check(server.next_order() is none, "there's no order")
   }
 }
 

@@ -1,16 +1,12 @@
-// Runs pins at the real size, as millions.stet does the rest.
-import ./millions { Server, check, timed }
+// Runs a directory with pins at its real size, as millions.stet does one with none.
+import ./helpers/checks { check, timed }
+import ./helpers/crowds { fill_with_calls, replace_pinned }
+import ./helpers/server { Server }
 
 // Every place is pinned, and so is each of as many others that then need one.
 fn all_pinned(count: Int) {
   var server = Server.with_limit(count)
-  for address in 0..2 * count {
-    server.directory.pin(address)
-    server.directory.send(address, 0)
-    server.carry_out_orders()
-  }
-
-  check(server.turns == 2 * count and server.saves == count, "each newcomer took one place")
+  replace_pinned(edit server, count)
   server.stop()
 }
 
@@ -22,9 +18,7 @@ fn all_but_one_stuck(count: Int) {
   for address in [slow, busy] { server.directory.pin(address) }
   server.directory.finish(server.start_turn(busy), :changed, server.now)
   slow_turn = server.start_turn(slow)
-  turns = List.filled_by(count, address => server.start_turn(address))
-  server.directory.call(turns[0], slow, 0)
-  for turn in turns[1..] { server.directory.call(turn, count + turn.address, 0) }
+  fill_with_calls(edit server, count, room: slow)
   for _ in 0..count {
     server.directory.send(busy, 0)
     server.carry_out_orders()
