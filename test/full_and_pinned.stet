@@ -3,7 +3,7 @@ import sleepers { StaleTicket }
 import ./helpers/checks { check }
 import ./helpers/crowds { fill_with_calls, replace_pinned }
 import ./helpers/server { Server }
-import ./traffic { Stop, Traffic }
+import ./helpers/traffic { Stop, Traffic }
 
 // Half the carts wait for a slow room, while the other room's calls need one place after another.
 fn two_rooms(count: Int) {

@@ -1,7 +1,8 @@
 // Whatever the calls in a full directory look like, and whatever then happens again and again, a
 // step takes about as long as one does with no pins.
 import random
-import sleepers { Directory, Options, Turn }
+import sleepers { Order, Turn }
+import ./helpers/server { Server }
 
 const carts = 20_000
 
@@ -20,44 +21,44 @@ type Action = pin_stranger | pin_last_cart | pin_any_cart | newcomer | hub_calls
 
 type Scene {
   rng: random.Rng,
-  directory: Directory<Int, Int>,
+  server: Server,
   running: Map<Int, Turn<Int>> = Map(),
   strangers: Int = 0,
   steps: Int = 0,
 }
 
 // A turn is left running if its message is 1, or if it's the hub's and has been resumed.
+fn is_left_running(order: Order<Int, Int>) -> Bool {
+  order is :run(_, 1) or (order is :resume(turn, _) and turn.address == hub)
+}
+
 fn Scene.take_orders(edit self) {
-  now = MonotonicTime.distant_past()
   @steps += 1
-  while @directory.next_order(now) is some(order) {
+  @server.take_orders(is_left_pending: order => {
     @steps += 1
-    match order {
-      :load(load) => @directory.loaded(load)
-      :save(save) => @directory.saved(save)
-      :run(turn, 1) => @running[turn.address] = turn
-      :resume(turn, _) if turn.address == hub => @running[hub] = turn
-      :run(turn, _) | :resume(turn, _) => @directory.finish(turn, :changed, now)
-      :unload(_) | :hand_back(_) => {}
-    }
+    is_left_running(order)
+  })
+
+  while @server.pending.pop_front() is some(:run(turn, _) | :resume(turn, _)) {
+    @running[turn.address] = turn
   }
 }
 
 fn Scene.send(edit self, to: Int, stays_running: Bool) {
-  @directory.send(to, Int(stays_running))
+  @server.directory.send(to, Int(stays_running))
   @take_orders()
 }
 
 // It does nothing unless the entity has a running turn.
 fn Scene.call(edit self, from: Int, to: Int, stays_running: Bool) {
-  @directory.call(@running.swap_remove(from) else return, to, Int(stays_running))
+  @server.directory.call(@running.swap_remove(from) else return, to, Int(stays_running))
   @take_orders()
 }
 
 fn Scene.pin_briefly(edit self, address: Int) {
-  @directory.pin(address)
+  @server.directory.pin(address)
   @take_orders()
-  @directory.unpin(address)
+  @server.directory.unpin(address)
   @take_orders()
 }
 
@@ -90,7 +91,7 @@ fn Scene.act(edit self, action: Action) {
     :pin_any_cart => @pin_briefly(@rng.below(carts))
     :newcomer => {
       address = @stranger()
-      @directory.pin(address)
+      @server.directory.pin(address)
       @send(address, false)
     }
     :hub_calls => {
@@ -99,14 +100,15 @@ fn Scene.act(edit self, action: Action) {
     }
     :hub_finishes => {
       turn = @running.swap_remove(hub) else return
-      @directory.finish(turn, :changed, MonotonicTime.distant_past())
+      @server.finish(turn)
       @take_orders()
     }
   }
 }
 
 fn Scene.new(seed: Int, limit: Int) -> Scene {
-  Scene { rng: random.new(u64(seed)), directory: Directory.new(Options { loaded_limit: limit }) }
+  server = Server { ..Server.with_limit(limit), hand_backs: :dropped }
+  Scene { rng: random.new(u64(seed)), server }
 }
 
 // How long a thousand steps take on this machine, as entities with no pins take each other's
@@ -127,7 +129,10 @@ fn play(seed: Int, allowed: Duration) -> Bool {
 
   start = Clock.monotonic()
   var scene = Scene.new(seed, carts + 3 + Int(has_patient))
-  for address in spare..if pins_carts { carts - 1 } else { 0 } { scene.directory.pin(address) }
+  for address in spare..if pins_carts { carts - 1 } else { 0 } {
+    scene.server.directory.pin(address)
+  }
+
   scene.set_up(shape, has_patient)
   scene.send(scene.stranger(), false)
   for _ in 0..carts {

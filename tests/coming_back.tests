@@ -1,7 +1,7 @@
 // A pinned entity that has no place gets one soon, but can't keep others from theirs.
 import random
 import sleepers { Outcome }
-import /test/traffic { Stop, Traffic }
+import /test/helpers/traffic { Stop, Traffic }
 import ./host { Host }
 
 test "a pinned entity that's asleep waits for a place, ahead of the others" {
@@ -47,7 +47,7 @@ test "pinned rooms answer soon during a burst of carts that make calls" {
 }
 
 test "pinned entities that always have mail don't shut others out" {
-  var traffic = Traffic { ..Traffic.new(2), outcome: :unchanged, busy: Set.of([-1, -2]) }
+  var traffic = Traffic { ..Traffic.new(2, :unchanged), busy: Set.of([-1, -2]) }
   for room in [-1, -2] {
     traffic.pin(room)
     traffic.send(room)
@@ -64,7 +64,7 @@ test "pinned entities never wait out a burst, and never hold it up for good" (se
   var rng = random.new(seed)
   limit = 1 + rng.below(6)
   (rooms, calls, period) = (1 + rng.below(limit + 1), rng.below(3), 5 + rng.below(30))
-  var traffic = Traffic { ..Traffic.new(limit), outcome: Outcome.all[rng.below(2)] }
+  var traffic = Traffic.new(limit, Outcome.all[rng.below(2)])
   for room in -rooms..0 {
     traffic.pin(room)
     if rng.below(2) == 0 { traffic.send(room) }

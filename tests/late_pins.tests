@@ -1,5 +1,5 @@
 // Pins that come and go can't keep mail waiting for a place.
-import /test/traffic { Traffic }
+import /test/helpers/traffic { Traffic }
 import ./host { Host }
 
 test "mail gets a place though each entity is pinned while it's being saved" {
@@ -51,7 +51,7 @@ test "a newcomer runs among devices that are pinned for each report" {
 
   traffic.run_all_mail()
   expect traffic.longest_wait[newcomer] <= 3000
-  expect traffic.hand_backs == 0 and traffic.saves < 2000
+  expect traffic.hand_backs == 0 and traffic.server.saves < 2000
 }
 
 // A and B are running, and C is waiting for a place. A has been unpinned meanwhile, and pinned

@@ -1,16 +1,20 @@
 // Making room for a few entities unloads only a few, however many are busy.
 import random
 import sleepers { Outcome }
-import /test/traffic { Stop, Traffic }
+import /test/helpers/traffic { Stop, Traffic }
 import ./host { Host }
 
 // Every place is held by a room that has run a message. The rooms have negative addresses.
 fn full_of_rooms(limit: Int, load_time: Int = 20) -> Traffic {
-  var traffic = Traffic { ..Traffic.new(limit), load_time, save_time: 20, outcome: :unchanged }
+  var traffic = Traffic { ..Traffic.new(limit, :unchanged), load_time, save_time: 20 }
   for room in -limit..0 { traffic.send(room) }
   traffic.run_all_mail()
-  traffic.loads = 0
   traffic
+}
+
+// It leaves out the rooms' first loads.
+fn extra_loads(traffic: Traffic) -> Int {
+  traffic.server.loads - (traffic.server.limit else panic("traffic has a limit"))
 }
 
 test "one message to a sleeping entity unloads only one of many busy rooms" {
@@ -22,7 +26,7 @@ test "one message to a sleeping entity unloads only one of many busy rooms" {
   traffic.send(0)
   traffic.run_all_mail()
   expect traffic.longest_wait[0] <= 100
-  expect (traffic.unloads, traffic.loads) == (2, 2)
+  expect (traffic.server.unloads, extra_loads(traffic)) == (2, 2)
 }
 
 test "many newcomers are let in together" {
@@ -43,7 +47,7 @@ test "each sleeping entity that's needed costs a few loads in a busy directory" 
   var rng = random.new(seed)
   limit = 60
   var traffic = full_of_rooms(limit, load_time: [0, 1, 20][rng.below(3)])
-  traffic.outcome = Outcome.all[rng.below(2)]
+  traffic.server.outcome = Outcome.all[rng.below(2)]
   has_pins = rng.below(3) == 0
   for room in -limit..0 {
     if has_pins { traffic.pin(room) }
@@ -66,15 +70,15 @@ test "each sleeping entity that's needed costs a few loads in a busy directory" 
   }
 
   deadline = traffic.now + 1000
-  while traffic.unfinished.size > limit or traffic.directory.waiting_for_place() > 0 {
+  while traffic.unfinished.size > limit or traffic.server.directory.waiting_for_place() > 0 {
     expect traffic.now < deadline
     traffic.pass(1)
   }
 
   // The newcomers are done and all the rooms are back, and it has to stay so.
   traffic.pass(30)
-  expect traffic.unfinished.size == limit and traffic.directory.waiting_for_place() == 0
-  expect traffic.loads <= 5 * needed and traffic.unloads == traffic.loads
+  expect traffic.unfinished.size == limit and traffic.server.directory.waiting_for_place() == 0
+  expect extra_loads(traffic) <= 5 * needed and traffic.server.unloads == extra_loads(traffic)
 }
 
 // A has made room for C with mail left, and B has more mail too. B and C are running.
@@ -119,7 +123,7 @@ test "a slow newcomer that got an idle entity's place doesn't set the rooms taki
   traffic.pass(each(15..25))
   traffic.send_along([Stop { address: 1, work: 500 }])
   traffic.pass(1000)
-  expect traffic.loads <= 6 and traffic.directory.waiting_for_place() == 0
+  expect extra_loads(traffic) <= 6 and traffic.server.directory.waiting_for_place() == 0
 }
 
 test "one message unloads only a few busy rooms, though a call is waiting at each" {
@@ -132,7 +136,7 @@ test "one message unloads only a few busy rooms, though a call is waiting at eac
   traffic.pass(5)
   traffic.send(0)
   traffic.run_all_mail()
-  expect traffic.loads <= 3 and traffic.longest_wait[0] <= 250
+  expect extra_loads(traffic) <= 3 and traffic.longest_wait[0] <= 250
 }
 
 test "calls that are waiting at busy rooms don't add to what a newcomer costs" (seed: u64) {
@@ -140,7 +144,7 @@ test "calls that are waiting at busy rooms don't add to what a newcomer costs" (
   (rooms, callers) = (20 + rng.below(20), 1 + rng.below(2))
   limit = rooms + rooms * callers
   var traffic = full_of_rooms(limit, load_time: [0, 1, 20][rng.below(3)])
-  traffic.outcome = Outcome.all[rng.below(2)]
+  traffic.server.outcome = Outcome.all[rng.below(2)]
   if rng.below(3) == 0 {
     for address in -limit..0 { traffic.pin(address) }
   }
@@ -155,7 +159,7 @@ test "calls that are waiting at busy rooms don't add to what a newcomer costs" (
   traffic.pass(2 + rng.below(5))
   traffic.send(0)
   traffic.run_all_mail()
-  expect traffic.loads <= 5
+  expect extra_loads(traffic) <= 5
 }
 
 test "an entity stays for the calls that it has when another leaves with one, and no longer" {

@@ -1,40 +1,35 @@
-// A caller whose loads, saves and turns take time, by a simulated clock that counts milliseconds.
-// It takes every order after each step. Both the tests and the scripts use it.
-import sleepers { Directory, Load, Options, Outcome, Save, Turn }
+// A server whose loads, saves and turns take time, by a simulated clock that counts milliseconds.
+// It takes every order after each step.
+import sleepers { Order, Outcome, Turn }
+import ./server { Server }
 
 // A turn at the address works for this long. Then it calls the next stop of its route, or finishes.
 pub data Stop { address: Int, work: Int = 1 }
 
 pub data Trip { route: List<Stop>, sent_at: Int }
 
-pub type Report = loaded(Load<Int>) | saved(Save<Int>) | worked(Turn<Int>, List<Stop>)
-
 pub data Traffic {
   // A message is the number of a trip.
-  directory: Directory<Int, Int>,
+  server: Server,
   trips: List<Trip> = [],
   load_time: Int = 1,
   save_time: Int = 1,
-  outcome: Outcome = :changed,
   // Each turn at one of these sends it another message, so that it always has mail.
   busy: Set<Int> = Set(),
   // Each of these is unpinned whenever it has run all its mail.
   pinned_briefly: Set<Int> = Set(),
   now: Int = 0,
-  // By the time that they're due.
-  reports: Map<Int, Deque<Report>> = Map(),
+  // By the time that their reports are due.
+  under_way: Map<Int, Deque<Order<Int, Int>>> = Map(),
   // For each entity that has any, how many of its messages have yet to be finished or handed back.
   unfinished: Map<Int, Int> = Map(),
   // For each entity that has run a message, the longest that one waited.
   longest_wait: Map<Int, Int> = Map(),
-  loads: Int = 0,
-  saves: Int = 0,
-  unloads: Int = 0,
   hand_backs: Int = 0,
 }
 
-pub fn Traffic.new(loaded_limit: Int) -> Traffic {
-  Traffic { directory: Directory.new(Options { loaded_limit }) }
+pub fn Traffic.new(loaded_limit: Int, outcome: Outcome = :changed) -> Traffic {
+  Traffic { server: Server { ..Server.with_limit(loaded_limit), outcome } }
 }
 
 pub fn Traffic.send(edit self, address: Int) { @send_along([Stop { address }]) }
@@ -45,12 +40,12 @@ pub fn Traffic.send_along(edit self, take route: List<Stop>) {
 }
 
 pub fn Traffic.pin(edit self, address: Int) {
-  @directory.pin(address)
+  @server.directory.pin(address)
   @take_orders()
 }
 
 pub fn Traffic.unpin(edit self, address: Int) {
-  @directory.unpin(address)
+  @server.directory.unpin(address)
   @take_orders()
 }
 
@@ -58,6 +53,7 @@ pub fn Traffic.pass(edit self, time: Int) {
   @make_reports()
   for _ in 0..time {
     @now += 1
+    @server.now += 1ms
     @take_orders()
     @make_reports()
   }
@@ -66,8 +62,6 @@ pub fn Traffic.pass(edit self, time: Int) {
 pub fn Traffic.run_all_mail(edit self) {
   while not @unfinished.is_empty() { @pass(1) }
 }
-
-fn Traffic.clock(self) -> MonotonicTime { MonotonicTime.distant_past() + 1ms * @now }
 
 // Returns the address of the first stop, and the message for it.
 fn Traffic.start_trip(edit self, take route: List<Stop>) -> (Int, Int) {
@@ -79,62 +73,63 @@ fn Traffic.start_trip(edit self, take route: List<Stop>) -> (Int, Int) {
 
 fn Traffic.post(edit self, take route: List<Stop>) {
   (to, message) = @start_trip(route)
-  @directory.send(to, message)
+  @server.directory.send(to, message)
 }
 
 fn Traffic.take_orders(edit self) {
-  while @directory.next_order(@clock()) is some(order) {
-    match order {
-      :load(load) => {
-        @loads += 1
-        @report_in(@load_time, :loaded(load))
-      }
-      :run(turn, message) => {
-        trip = copy @trips[message]
-        edit longest = @longest_wait.get_or_insert(turn.address, 0)
-        longest = max(longest, @now - trip.sent_at)
-        @report_in(trip.route[0].work, :worked(turn, copy trip.route[1..]))
-      }
-      :resume(turn, _) => @report_in(0, :worked(turn, []))
-      :save(save) => {
-        @saves += 1
-        @report_in(@save_time, :saved(save))
-      }
-      :unload(_) => @unloads += 1
-      :hand_back(mail) => {
-        @hand_backs += 1
-        @count_as_finished(mail.to)
-      }
+  @server.take_orders(is_left_pending: _ => true)
+  while @server.pending.pop_front() is some(order) {
+    if order is :run(turn, message) {
+      edit longest = @longest_wait.get_or_insert(turn.address, 0)
+      longest = max(longest, @now - @trips[message].sent_at)
+    }
+
+    if order is :hand_back(mail) {
+      @hand_backs += 1
+      @count_as_finished(mail.to)
+    }
+
+    if @time_for(order) is some(time) {
+      @under_way.get_or_insert(@now + time, Deque()).push_back(order)
     }
   }
 }
 
-fn Traffic.report_in(edit self, time: Int, take report: Report) {
-  @reports.get_or_insert(@now + time, Deque()).push_back(report)
+// How long it is until the order is reported on, if it needs a report.
+fn Traffic.time_for(self, order: Order<Int, Int>) -> Int? {
+  match order {
+    :load(_) => @load_time
+    :run(_, message) => @trips[message].route[0].work
+    :resume(_, _) => 0
+    :save(_) => @save_time
+    :unload(_) | :hand_back(_) => none
+  }
 }
 
 fn Traffic.make_reports(edit self) {
-  while edit @reports.get(@now) is some(due) and due.pop_front() is some(report) {
-    match report {
-      :loaded(load) => @directory.loaded(load)
-      :saved(save) => @directory.saved(save)
-      :worked(turn, route) => if route.is_empty() { @finish(turn) } else { @call(turn, route) }
+  while edit @under_way.get(@now) is some(due) and due.pop_front() is some(order) {
+    match order {
+      :run(turn, message) if @trips[message].route.size > 1 => {
+        @call(turn, copy @trips[message].route[1..])
+      }
+      :run(turn, _) | :resume(turn, _) => @finish(turn)
+      else => @server.carry_out(order)
     }
 
     @take_orders()
   }
 
-  _ = @reports.swap_remove(@now)
+  _ = @under_way.swap_remove(@now)
 }
 
 fn Traffic.call(edit self, turn: Turn<Int>, take route: List<Stop>) {
   (to, message) = @start_trip(route)
-  @directory.call(turn, to, message)
+  @server.directory.call(turn, to, message)
 }
 
 fn Traffic.finish(edit self, turn: Turn<Int>) {
   if @busy.has(turn.address) { @post([Stop { address: turn.address }]) }
-  @directory.finish(turn, @outcome, @clock())
+  @server.finish(turn)
   @take_orders()
   @count_as_finished(turn.address)
 }
@@ -143,5 +138,5 @@ fn Traffic.count_as_finished(edit self, address: Int) {
   @unfinished[address] -= 1
   if @unfinished[address] > 0 { return }
   _ = @unfinished.swap_remove(address)
-  if @pinned_briefly.has(address) { @directory.unpin(address) }
+  if @pinned_briefly.has(address) { @server.directory.unpin(address) }
 }
