@@ -1,5 +1,6 @@
 // When a call is handed back for lack of room, and which limit is enough to avoid that.
-import sleepers { Directory, Options, Turn }
+import sleepers { Options }
+import /test/helpers/server { Server }
 import ./helpers {
   Rooms, call_and_wake, expect_hand_back, expect_load, expect_nothing, expect_resume, expect_run,
   now, wake,
@@ -78,31 +79,22 @@ test "deadlock and a full mailbox come before no room" {
 // Runs chains that each go through `depth` entities of their own, a turn at a time from each.
 // Pinned entities, which have negative addresses, are loaded first.
 fn is_short_of_room(chains: Int, depth: Int, limit: Int, pins: Int = 0) -> Bool {
-  var directory = Directory<Int, Int>.new(Options { loaded_limit: limit })
-  var running = Deque<(Turn<Int>, Int)>()
+  var server = Server { ..Server.with_limit(limit), outcome: :unchanged, hand_backs: :dropped }
   for address in -pins..0 {
-    directory.pin(address)
-    directory.send(address, 0)
+    server.directory.pin(address)
+    server.directory.send(address, 0)
   }
 
-  for chain in 0..chains { directory.send(chain * depth, depth - 1) }
+  for chain in 0..chains { server.directory.send(chain * depth, depth - 1) }
+  var is_short = false
   loop {
-    match directory.next_order(now()) {
-      some(:load(load)) => directory.loaded(load)
-      some(:run(turn, calls_left)) => running.push_back((turn, calls_left))
-      some(:resume(turn, _)) => running.push_back((turn, 0))
-      some(:hand_back(_)) => return true
-      some(:unload(address)) if address < 0 => return true
-      some(:save(_) | :unload(_)) => {}
-      none => {
-        (turn, calls_left) = running.pop_front() else return false
-        if calls_left > 0 {
-          directory.call(turn, turn.address + 1, calls_left - 1)
-        } else {
-          directory.finish(turn, :unchanged, now())
-        }
-      }
-    }
+    server.take_orders(is_left_pending: order => {
+      if order is :hand_back(_) or (order is :unload(address) and address < 0) { is_short = true }
+      order is :run(_, _) | :resume(_, _)
+    })
+
+    oldest = server.pending.pop_front() else return is_short
+    server.carry_out(oldest)
   }
 }
 
