@@ -1,5 +1,11 @@
 # Notes
 
+## Open question
+- **Should an entity stay for a call that it had while it was making room?** The last rule under "Who
+  makes room" says so, once that's called off. Today it doesn't, if another entity was unloaded with a
+  call while it was still chosen. That can cost it one more load. tests/model.tests follows the rule,
+  and no random run has reached the difference.
+
 ## Rules that must always hold
 1. An entity never has two live instances.
 2. An entity is never unloaded with unsaved changes, even to make room. It's never saved or unloaded in

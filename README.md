@@ -1,14 +1,14 @@
 # sleepers
-A Stet package for servers that stand for millions of carts, rooms or devices, and keep only the busy
-ones in memory. A `Directory` wakes an entity when mail comes, grants it one turn at a time, lets a
-call chain reenter an entity that's waiting on it, and saves and unloads the idle ones.
+This Stet package is for servers that stand for millions of carts, rooms or devices, and keep only the
+busy ones in memory. Each of those is an *entity*, which has an address. A `Directory` wakes an entity
+when mail comes for it, lets it handle one message at a time, and saves and unloads it once it's idle.
 
-It does no I/O, reads no clock and holds no instances. You pass in messages, results and the time,
-and it returns orders. An address is any Map key. A message is any value that you own and may drop, so
-it can be of a `unique type`, but can't be or hold one that's `must finish`.
+The directory does no I/O, reads no clock and holds no instances. You give it messages, results and the
+time, and it gives you orders to carry out.
 
 ## Start here
-Add the package with `stet add path/to/sleepers my/sleepers`. This program counts visits to pages:
+Add the package to your project with `stet add path/to/sleepers my/sleepers`. This program counts visits
+to pages. Put it in src/main.stet, and run it with `stet run`.
 
 ```stet
 import my/sleepers { Directory }
@@ -48,17 +48,28 @@ fn main() {
 demo/main.stet goes further, with a call that loops back, a reply, and mail that lands during a save.
 
 ## Using it
-| Call | What it does |
+An address is any Map key. A message is any value that you own and may drop, so it can be of a
+`unique type`, but can't be or hold one that's `must finish`.
+
+The handling of one message is a *turn*. A turn can send messages, which nobody waits for, or *call*
+another entity and wait for the answer. A sent message starts a *chain*, which is its turn and all the
+calls that it leads to. While an entity waits on a call, only that chain can reenter it.
+
+These are the directory's methods.
+
+| Method | What it does |
 |-|-|
 | `send(to, message)` | Accepts a message, from outside or from a turn. Nobody waits for it. |
 | `call(turn, to, message)` | Accepts a message from a running turn, which waits until it's resumed. |
-| `next_order(now)` | Returns the next thing to do. After any other call, take orders until it's none. |
+| `next_order(now)` | Returns the next thing to do. After any change, take orders until it's none. |
 | `wait_time(now)` | Says how long you can then sleep, unless a message or a result comes. |
 | `pin(address)`, `unpin(address)` | Keeps an entity in memory once it's loaded, or stops doing so. |
 | `shut_down()` | Retires each entity, pinned or not, as soon as its mail is done. Go on until `is_empty()`. |
 | `size()` | Counts the entities that are loaded or have mail. |
 | `places_held()` | Counts those that are loaded or being loaded. |
 | `waiting_for_place()` | Counts those that have mail, and whose load has yet to be ordered. |
+
+An order for work that takes time comes with a *ticket*, which you pass back to report how it ended.
 
 | Order | What you do | What you report |
 |-|-|-|
@@ -74,70 +85,15 @@ report, so a turn gets a new one when it's resumed. Keep a waiting turn's state 
 `TurnId` that stays the same. If a call started a turn, `finish` returns its `Caller`, so that you can
 leave a reply under its `id`.
 
+To change a default, make the directory with options, as in `Directory.new(Options { idle_after: 30s })`.
+
 | Option | Default | Meaning |
 |-|-|-|
-| `idle_after` | 5m | How long after its last turn an entity is retired. |
+| `idle_after` | 5m | How long after its last turn an entity is *retired*: saved if it has changed, and unloaded. |
 | `save_after` | 1m | How long after its first unsaved change an entity is saved, even if it's busy. An open turn ends first. |
 | `retry_after` | 5s | How long after a failed save it's tried again. |
 | `mailbox_limit` | none | The most messages that may wait for one entity. |
 | `loaded_limit` | none | The most entities that may be loaded or being loaded. |
-
-### Limiting what's loaded
-With `Options { loaded_limit: 1000 }` there are 1,000 places. An entity holds one from its load order
-until it's unloaded or the load fails. When all are held, mail for a sleeping entity is still
-accepted, and the entity waits. Those that a call is waiting for go first, but can't shut others out.
-
-To make room, the entity that has been idle longest is saved and unloaded early. If none is idle, one
-that has run the mail that it was loaded for gives way between turns, and waits with the rest of its
-mail. Unless a call is waiting for it, no other busy entity gives way on its account until the newcomer
-has run the mail that it was loaded for. So one message unloads only a few, but each slow newcomer can
-keep one entity waiting. An entity whose save has failed stays until a retry succeeds, so mail may wait
-while your store is down. NOTES.md has the exact rules.
-
-A turn that's waiting on a call keeps its place. So if open turns hold every place, and a call would
-leave no chain able to go on, it's handed back with `:no_room`. A sent message never is.
-
-**To pick a limit,** start from how many instances fit in memory, and then check it against the
-*depth* of your calls: the most entities that one chain needs at once. A cart that calls a stock room
-that calls a supplier has a depth of 3. A call that loops back adds nothing.
-
-| Limit | What happens to calls |
-|-|-|
-| Less than `depth` | The deepest chains always get `:no_room`. |
-| At least `chains * (depth - 1) + 1`, with at most `chains` under way at once | None gets `:no_room`. For 100 chains of depth 3, that's 201. |
-| In between | Some get `:no_room` when many chains run together. |
-
-Any sent message can start a chain, so a burst of them can fill any limit. Either bound how many
-messages that lead to calls you have under way, or be ready for `:no_room`. The limit doesn't bound
-waiting mail either, which takes memory of its own. And if more entities are busy than there are
-places, they take turns, at the cost of a save and a load each time.
-
-### Pinning
-A pin is worth using for the few entities that must answer quickly, in two cases. Under a limit, a
-burst of mail for others can unload a busy entity, which then waits at the back of the line. And with
-or without one, an entity that's slow to load may get mail too seldom to stay loaded. If most of your
-entities need one, raise `loaded_limit` or `idle_after` instead.
-
-Once it's loaded, a pinned entity isn't retired for being idle or chosen to make room. It holds a place,
-and it's saved at the usual times. Pinning loads nothing, so send it a message before the rush, or its
-first one will have to wait for a place. The pin belongs to the address, and lasts until one
-`unpin` or a shutdown. Until then, a loaded entity keeps the directory from being empty.
-
-**A pin can come too late.** Places are *short* while more entities wait than there are free places. If
-you unpin an entity then, pinning it again doesn't stop it from making room, until places are no longer
-short or it has been unloaded. So pins that come and go can't keep mail waiting forever, and an
-address's first pin is never too late.
-
-**Add a place to your limit for each pin,** on top of what the table above gives. No mail may wait
-forever, so if an entity is waiting, and every place is held by a pinned entity or by a turn whose call
-needs a place too, one pinned entity is unloaded after all. It keeps its pin. That happens if you pin
-as many entities as there are places, or if a burst of calls to sleeping entities fills the rest. With
-a limit of at least `pins + chains * (depth - 1) + 1` it never does, if the pins stay put.
-
-**A pinned entity that's waiting for a place goes ahead** of those that no call is waiting for, whether
-it gave way or was never loaded. But it can't take back the place that it has just given up, and after
-one has gone ahead, the one that has waited longest is next. So of the places that calls leave, at
-least every second one goes in the usual order.
 
 ### Your part
 - **Report on every ticket,** even if the work timed out or panicked, since its entity waits till then.
@@ -155,6 +111,48 @@ least every second one goes in the usual order.
 - **Don't count on waiting mail.** It lives in memory, and doesn't survive a crash. A `call` that
   fails with `StaleTicket` drops its message.
 
+## Limiting what's loaded
+With `Options { loaded_limit: 1000 }` there are 1,000 *places*. An entity holds one from its load order
+until it's unloaded or the load fails. When all are held, mail for a sleeping entity is still accepted,
+and the entity waits. Places are *short* while more entities wait than there are free ones. The entity
+that has been idle longest then *makes room* by being retired early. If none is idle, a busy one makes
+room between turns, and waits with the rest of its mail.
+
+A turn that's waiting on a call keeps its place. So if open turns hold every place, and a call would
+leave no chain able to go on, it's handed back with `:no_room`. A sent message never is.
+
+To pick a limit, start from how many instances fit in memory. Then check it against the *depth* of your
+calls, which is the most entities that one chain needs at once. A cart that calls a stock room that
+calls a supplier has a depth of 3. A call that loops back adds nothing.
+
+| Limit | What happens to calls |
+|-|-|
+| Less than `depth` | The deepest chains always get `:no_room`. |
+| At least `chains * (depth - 1) + 1`, with at most `chains` under way at once | None gets `:no_room`. For 100 chains of depth 3, that's 201. |
+| In between | Some get `:no_room` when many chains run together. |
+
+Any sent message can start a chain, so a burst of them can fill any limit. Either bound how many
+messages that lead to calls you have under way, or be ready for `:no_room`. If more entities are busy
+than there are places, they take turns, at the cost of a save and a load each time.
+
+## Pinning
+Pin the few entities that must answer quickly. Once it's loaded, a pinned entity isn't retired for being
+idle or chosen to make room, and it's still saved at the usual times. If most of your entities need a
+pin, raise `loaded_limit` or `idle_after` instead.
+
+- **Send it a message before the rush,** since pinning loads nothing. If it has to wait for a place, it
+  usually goes ahead of the entities that no call is waiting for.
+- **Add a place to your limit for each pin,** on top of what the table above gives. No mail may wait
+  forever, so if nothing else could free a place, a pinned entity *gives way*: it's unloaded, and keeps
+  its pin. That never happens with `pins + chains * (depth - 1) + 1` places, if the pins stay put.
+- **Leave a pin on for as long as you need it.** If you unpin an entity while places are short, pinning
+  it again comes *too late* to stop it from making room in that shortage.
+
+A pin belongs to the address, and lasts until one `unpin` or a shutdown. Until then, a loaded entity
+keeps the directory from being empty.
+
+NOTES.md has the exact rules on who gets a place, who makes room, and pins.
+
 ## Known limits
 - An entity that can't be saved holds up all mail for sleeping ones, if pins hold the other places.
 - A slow save to make room holds up the entity that's waiting, even if another could have left at once.
@@ -164,6 +162,8 @@ least every second one goes in the usual order.
   until the job ends.
 - One message can cost as many loads as the limit, if calls are always waiting at every entity that
   could leave and their callers can't make room.
+- The limit doesn't bound waiting mail, which takes memory of its own. A sleeping entity with no mail
+  and no pin takes none, but a directory keeps the memory that it needed at its busiest.
 
 ## What's proved
 These hold for any series of method calls, with any times and any stale reports (proved.stet).
@@ -187,8 +187,8 @@ These hold for any series of method calls, with any times and any stale reports 
   or its pin came too late: it was unpinned while it held its place, and places have been short since.
 - An address is pinned from a `pin` until the next `unpin`, whatever happens to its entity. None is
   pinned once a shutdown has begun.
-- Pinning or unpinning an entity doesn't change when its save or retry is due, or that save's place in
-  line. That leaves out an early save to make room, which a pin can call off.
+- Pinning or unpinning an entity doesn't change when its save or retry is due, or that save's position
+  in line. That leaves out an early save to make room, which a pin can call off.
 
 **Mail**
 - A message is never delivered or handed back more often than it was accepted. When the directory
@@ -224,30 +224,24 @@ The laws are checked with Int addresses and messages. The code is the same for o
 are only tested. The proofs know nothing of your instances and storage, so they rest on "Your part".
 
 ## What's only tested
-- **When** a save, a retry or an unload comes, including each option's default and the effect of
-  `shut_down`. The proofs say that an order is coming, but not how soon.
-- **Whose turn it is.** An entity's mail runs in order, and endless mail doesn't put off a save, an
-  unload, a hand-back or the next step of a call chain forever.
-- **Who gets a place, and who makes room.** That covers the rules in NOTES.md on both, that an idle
-  entity isn't unloaded early for nothing, and that endless mail can't keep a place from others.
-  It also covers that a newcomer costs only a few loads, and that a pinned entity soon gets a place.
-- **Exactly when a pinned entity gives way,** and which one. That covers that pins hold while an
-  unpinned entity's call can still end, and that busy pinned entities can't keep a place from others.
-- **Speed.** With pins or without, computing time grows about in step with the work.
-- The table for picking a limit, and the rule for adding pins to it.
-- That a resumed turn is told rightly whether its call was answered, and only after any hand-back,
-  and that `size()` and `waiting_for_place()` are right.
+- Saves, retries and unloads come at the times that the options and `shut_down` set. The proofs say that
+  an order is coming, but not how soon.
+- An entity's mail runs in order, and endless mail doesn't put off a save, an unload, a hand-back or the
+  next step of a call chain forever.
+- Places are given, and room is made, by the rules in NOTES.md. So an idle entity isn't unloaded early
+  for nothing, endless mail can't keep a place from others, and a pinned entity soon gets a place. A
+  newcomer costs only a few loads, apart from the known limit above.
+- A pinned entity gives way exactly when NOTES.md says. So pins hold while an unpinned entity's call can
+  still end, and busy pinned entities can't keep a place from others.
+- The table for picking a limit is right, and so is the rule for adding pins to it.
+- A resumed turn is told rightly whether its call was answered, and only after any hand-back.
+- `size()` and `waiting_for_place()` give the right counts.
+- With pins or without, computing time grows about in step with the work.
 
 Examples cover these, and random runs compare every order with a plain model, amid failures, pins
 and repeated reports. The model says who gets a place and who makes room. Otherwise it doesn't say which
 of several entities goes first, but each order has to come within a limit that later mail can't move.
 
-test/millions.stet runs five million entities through a directory, and a million each of loaded
-entities, waiting messages, hand-backs, nested calls and chains waiting in line. With Int addresses,
-each of those took about two seconds at most, and they peaked at about 500 MB. Under a limit, a
-million entities passed through 1,000 places in two seconds, and a million calls got their places in
-three. Filling a million places and then replacing them all took eight, and the run peaked at about
-1 GB. In test/millions_pinned.stet, a million pinned entities gave way to as many others in about six
-seconds. test/full_and_pinned.stet fills 100,000 places with open calls and pins, in runs of under two
-seconds, and test/pinned_scenes.stet times a hundred drawn ones. A sleeping entity with no mail and no
-pin takes no memory, but a directory keeps the room that it needed at its busiest.
+The scripts in test/ run the package at its real size, and `stet test --scripts -v` prints their times.
+With Int addresses, a run with a million loaded entities takes a few seconds. It needs about 500 MB, or
+about 1 GB under a limit.
