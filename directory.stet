@@ -193,6 +193,17 @@ fn Directory.post(edit self, to: Address, take mail: Mail<Address, Message>) {
   prove every other: Address {
     other == to or standing_of(@residents, other) == standing_of(old @residents, other)
   }
+
+  prove every address: Address {
+    @places.limit is none or @places.standing(address) == standing_of(@residents, address)
+  } by {
+    prove @places.limit is none
+      or (old @places).standing(address) == standing_of(old @residents, address)
+    prove @places.limit is none
+      or address == to
+      or @places.standing(address) == (old @places).standing(address)
+    cases address == to
+  }
 }
 
 fn Directory.hand_back(edit self, to: Address, take mail: Mail<Address, Message>, reason: Reason) {

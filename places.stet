@@ -68,7 +68,7 @@ internal fn Places.next(self) -> Address? {
 }
 
 // Whether the entity is being retired early, so that it mustn't start another turn.
-internal inline fn Places.is_leaving(self, address: Address) -> Bool {
+internal fn Places.is_leaving(self, address: Address) -> Bool {
   claim if result {
     @limit is some(limit) and @standing(address) is :holding(stage) and match stage {
       :ready | :resting => @waiting() > limit - @held
@@ -152,7 +152,6 @@ internal fn Places.note(edit self, address: Address, activity: Activity) {
   @making_room.rank(address, seat)
   @giving_way.note(address, seat, activity.holder)
   if not seat.has_to_stay() { @loans.remove_borrower(address) }
-
   @making_room.review(@seats, @waiters, edit @loans, limit)
 }
 
@@ -237,6 +236,8 @@ internal fn Places.review_giving_way(
 
 // Whether more entities are waiting than there are free places.
 fn Places.are_short(self) -> Bool { @limit is some(limit) and @waiters.size() > limit - @held }
+
+// The rest are parts of a change, so they're given fields. A method would need the claims to hold.
 
 // Changes the seat of an entity whose stage is as it was.
 fn replace_seat<Address: Key + Copy + Owned>(

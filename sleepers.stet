@@ -236,6 +236,8 @@ pub fn Directory.load_failed(edit self, load: Load<Address>) fails StaleTicket {
   }
 
   prove @has_stranded_mail_of(old self, load.address)
+  prove @residents.get(load.address) is some(loading) and not loading.entity.is_asleep()
+  prove places_taken(@residents) > 0
   @places.release(load.address)
   _ = @residents.swap_remove(load.address)
   @review_giving_way()
