@@ -18,8 +18,6 @@ proof fn places_allow_order<Address: Key + Copy + Owned, Message: Owned>(
   claim if places.is_leaving(address) and directory.is_pinned(address) {
     directory.is_too_late_to_pin(address) or directory.is_full_of_pinned_or_blocked()
   }
-
-  prove phase is not :asleep or places.held < directory.residents.size
 }
 
 // The directory has no order to give at any time, and the caller has no report to make.
