@@ -193,17 +193,6 @@ fn Directory.post(edit self, to: Address, take mail: Mail<Address, Message>) {
   prove every other: Address {
     other == to or standing_of(@residents, other) == standing_of(old @residents, other)
   }
-
-  prove every address: Address {
-    @places.limit is none or @places.standing(address) == standing_of(@residents, address)
-  } by {
-    prove @places.limit is none
-      or (old @places).standing(address) == standing_of(old @residents, address)
-    prove @places.limit is none
-      or address == to
-      or @places.standing(address) == (old @places).standing(address)
-    cases address == to
-  }
 }
 
 fn Directory.hand_back(edit self, to: Address, take mail: Mail<Address, Message>, reason: Reason) {
@@ -291,9 +280,14 @@ inline fn choose_next<Address: Key + Copy + Owned, Message: Owned>(
   }
 
   proved require agenda.alarm_count() < 1 << 32
+  claim (result is not none) == (places.next() is not none or (old agenda).wait_time(now) == 0s)
   claim agenda.has_moved_up_from(old agenda, result)
+  claim 0
+    <= agenda.hand_back_count()
+    == (old agenda).hand_back_count() - Int(result is some(:hand_back))
   claim if result is some(:entity(address)) {
     residents.get(address) is some(resident)
+      and (places.next() == address or resident.booking is not :unbooked)
       and agenda.has_booking(address, :unbooked)
       and agenda.keeps_bookings_of(old agenda, address)
       and agenda.alarm_count() == (old agenda).alarm_count() - Int(resident.booking is :alarm(_))

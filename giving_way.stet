@@ -71,6 +71,8 @@ internal fn GivingWay.chosen(
   waiters: Waiters<Address>,
   limit: LoadedLimit,
 ) -> Address? {
+  claim if result is some(chosen) { @rank_of(chosen) is not none }
+
   address = try @still_chosen()
   if is_full_of_pinned_or_blocked(seats, waiters, limit) { address } else { none }
 }
@@ -132,6 +134,10 @@ internal fn GivingWay.note_unpin(edit self, address: Address, seat: Seat?) {
 }
 
 fn rank_if_pinned(seat: Seat?) -> Int? {
+  claim if result is not none {
+    seat is some(ranked) and ranked.pin_holds and ranked.stage is :saving | :ready | :resting
+  }
+
   if seat is some(held) and held.pin_holds { held.rank() } else { none }
 }
 

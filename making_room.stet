@@ -88,6 +88,10 @@ internal fn MakingRoom.next_to_leave(self, seats: Seats<Address>) -> Address? {
 }
 
 fn rank_if_unpinned(seat: Seat?) -> Int? {
+  claim if result is not none {
+    seat is some(ranked) and not ranked.pin_holds and ranked.stage is :saving | :ready | :resting
+  }
+
   if seat is some(held) and not held.pin_holds { held.rank() } else { none }
 }
 

@@ -147,6 +147,8 @@ pub fn Directory.next_order(edit self, now: MonotonicTime) -> Order<Address, Mes
 
   proof places_allow_order(old self, address)
   edit resident = @residents.get(address) else panic("only residents are given orders")
+  prove resident.entity.stage() is none | some(:resting)
+    or resident.entity.due(@options, @places.pins.has(address)) is not :after_report
   resident.booking = :unbooked
   @tickets_given = next_number(@tickets_given)
   order = resident.entity.give_order(address, @tickets_given, @places.is_leaving(address))
