@@ -30,8 +30,9 @@
   call that loops back goes first. Entities that are ready take turns, and mail that's to be handed
   back waits in the same line.
 - A failed load hands back all the mail that was waiting for it, and isn't retried until more comes.
-- If a call could be handed back for several reasons, deadlock comes first, then a full mailbox, and
-  then no room.
+- A call that would close a circle of waiting chains is handed back as a deadlock. If there are several
+  reasons to hand it back, that one comes first, then a full mailbox, and then no room.
+- A turn that panics leaves its instance loaded, like any other.
 
 ### Saves and shutdowns
 - A save goes ahead of waiting mail only to make room, or once a turn has ended at or after its
